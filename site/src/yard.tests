@@ -1,0 +1,15 @@
+test "distances are measured along the ground" {
+  expect Spot { x: 0, y: 0 }.distance(Spot { x: -300, y: 400, z: 90 }) == 500
+}
+
+test "the nearest cover is the one that counts" {
+  expect Spot { x: -460, y: 340 }.distance_to_cover() == 100
+  expect Spot { x: 130, y: 1165 }.distance_to_cover() == 60
+}
+
+test "a spot that's out of reach is brought in" {
+  expect lawn_spot(2000, 600) == Spot { x: 620, y: 600 }
+  expect lawn_spot(-10, 0) == Spot { x: -10, y: 200 }
+  expect railing_spot(-900) == Spot { x: -230, y: 0, z: 50 }
+  expect railing_spot(0).is_on_railing() and not railing_spot(0).is_on_lawn()
+}
