@@ -1,0 +1,101 @@
+// What has become of each peanut in the bag.
+import ./flock { Name }
+import ./yard { Spot }
+
+pub const bag_size = 30
+
+pub type Id = Int where 0 <= it < bag_size
+
+pub type Fate = in_bag | in_air | lying(Spot) | carried(Name) | eaten(Name) | hidden(Name, Spot)
+
+pub fn Fate.owner(self) -> Name? {
+  match self {
+    :carried(name) | :eaten(name) | :hidden(name, _) => name
+    else => none
+  }
+}
+
+pub fn Fate.is_settled(self) -> Bool { self is :lying(_) | :eaten(_) | :hidden(_, _) }
+
+// A peanut only moves forward, and one stage at a time.
+spec fn can_become(was: Fate, now: Fate) -> Bool {
+  was == now or match was {
+    :in_bag => now is :in_air
+    :in_air => now is :lying(_)
+    :lying(_) => now is :carried(_)
+    :carried(name) => now.is_settled() and now.owner() == name
+    :eaten(_) | :hidden(_, _) => false
+  }
+}
+
+pub type Peanuts { pub readonly fates: List<Fate> }
+  claim @fates.size == bag_size
+  claim every method {
+    every id in 0..bag_size { can_become(old @fates[id], @fates[id]) }
+  }
+  // Once a crow has a peanut, no other crow ever does.
+  claim every method {
+    every id in 0..bag_size {
+      if old @fates[id].owner() is some(name) { @fates[id].owner() == name }
+    }
+  }
+
+pub fn Peanuts.new() -> Peanuts {
+  claim every fate in result.fates { fate is :in_bag }
+
+  Peanuts { fates: List.filled(bag_size, Fate.in_bag) }
+}
+
+pub data Tally { in_bag: Int, eaten: Int, hidden: Int, lying: Int }
+
+// A peanut that's in the air or in a beak isn't counted yet.
+pub fn Peanuts.tally(self) -> Tally {
+  Tally {
+    in_bag: @left(),
+    eaten: @fates.count(fate => fate is :eaten(_)),
+    hidden: @fates.count(fate => fate is :hidden(_, _)),
+    lying: @fates.count(fate => fate is :lying(_)),
+  }
+}
+
+pub fn Peanuts.left(self) -> Int { @fates.count(fate => fate is :in_bag) }
+
+pub fn Peanuts.are_all_settled(self) -> Bool { @fates.all(fate => fate.is_settled()) }
+
+// Takes the next peanut out of the bag.
+pub fn Peanuts.toss(edit self) -> Id? {
+  claim (result is none) == (old @left() == 0)
+  claim if result is none { identical(self, old self) } else { @left() == old @left() - 1 }
+
+  id = try @fates.find_where(fate => fate is :in_bag)
+  @fates[id] = :in_air
+  id
+}
+
+pub fn Peanuts.come_to_rest(edit self, id: Id, spot: Spot) {
+  require @fates[id] is :in_air
+
+  @fates[id] = :lying(spot)
+}
+
+// Returns false if the peanut isn't there for the taking.
+pub fn Peanuts.pick_up(edit self, id: Id, name: Name) -> Bool {
+  claim result == (old @fates[id] is :lying(_))
+  claim if result { @fates[id] == :carried(name) } else { identical(self, old self) }
+
+  if @fates[id] is not :lying(_) { return false }
+  @fates[id] = :carried(name)
+  true
+}
+
+pub fn Peanuts.eat(edit self, id: Id, name: Name) {
+  require @fates[id] == :carried(name)
+
+  @fates[id] = :eaten(name)
+}
+
+pub fn Peanuts.hide(edit self, id: Id, name: Name, spot: Spot) {
+  require @fates[id] == :carried(name)
+
+  @fates[id] = :hidden(name, spot)
+}
