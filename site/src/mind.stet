@@ -1,0 +1,104 @@
+// Hunger, fear and memory. Hunger and fear are on one scale, so that they can be weighed against
+// each other.
+import ./flock { Name }
+import ./yard { Spot }
+
+pub const starving = 100
+
+pub type Hunger = Int where 0 <= it <= starving
+
+const meal_size = 30
+
+// A crow has to be hungrier than it's afraid by this much to eat in the open.
+pub const ease_margin = 12
+
+// How a lesson changes fear: most at the spot where it was learned, less and less out to its reach,
+// and a little everywhere, which is the crow's opinion of the thrower.
+pub table Lesson | at_spot: Int | reach: Int | everywhere: Int {
+  gentle_landing | 0            | 1          | -1
+  own_startle    | 30           | 300        | 3
+  others_startle | 10           | 300        | 1
+  own_meal       | -30          | 420        | 0
+  others_meal    | -24          | 420        | 0
+  own_snatch     | -14          | 420        | 0
+  others_snatch  | -10          | 420        | 0
+}
+
+pub data Memory { lesson: Lesson, spot: Spot }
+
+fn Memory.fear_at(self, place: Spot) -> Int {
+  whole = @lesson.reach * @lesson.reach
+  nearness = max(0, whole - @spot.squared_distance(place))
+  @lesson.everywhere + @lesson.at_spot * nearness / whole
+}
+
+// What a crow has against a place before it has learned anything.
+pub data Worries { open_ground: Int, scarecrow: Int, thrower: Int }
+
+pub fn Worries.total(self) -> Int { @open_ground + @scarecrow + @thrower }
+
+pub fn worries_at(name: Name, place: Spot) -> Worries {
+  weigh(
+    name,
+    place.distance_to_cover(),
+    place.distance(yard.scarecrow),
+    place.distance(yard.thrower),
+  )
+}
+
+fn weigh(name: Name, to_cover: Int, to_scarecrow: Int, to_thrower: Int) -> Worries {
+  Worries {
+    open_ground: min(to_cover, 500) * name.open_ground / 1600,
+    scarecrow: max(0, 400 - to_scarecrow) * name.scarecrow / 400,
+    thrower: max(0, 1250 - to_thrower) * name.thrower / 640,
+  }
+}
+
+// Moving away from cover, or toward the scarecrow or the thrower, never puts a crow more at ease.
+pub proof fn each_distance_counts(
+  name: Name,
+  cover: Size,
+  scarecrow: Size,
+  thrower: Size,
+  more: u16,
+) {
+  spec worry = weigh(name, cover, scarecrow, thrower).total()
+  claim weigh(name, cover + more, scarecrow, thrower).total() >= worry
+  claim weigh(name, cover, scarecrow + more, thrower).total() <= worry
+  claim weigh(name, cover, scarecrow, thrower + more).total() <= worry
+}
+
+pub type Mind {
+  pub readonly name: Name,
+  pub readonly hunger: Hunger,
+  pub readonly memories: List<Memory> = [],
+}
+
+pub fn Mind.new(name: Name, hunger: Hunger) -> Mind { Mind { name, hunger } }
+
+pub fn Mind.fear(self, place: Spot) -> Int {
+  max(0, worries_at(@name, place).total() + @memories.sum(memory => memory.fear_at(place)))
+}
+
+pub fn Mind.dares(self, place: Spot) -> Bool { @hunger > @fear(place) }
+
+pub fn Mind.is_at_ease(self, place: Spot) -> Bool { @hunger > @fear(place) + ease_margin }
+
+pub fn Mind.learn(edit self, lesson: Lesson, spot: Spot) {
+  claim @memories == old @memories + [Memory { lesson, spot }]
+
+  // A startle makes its spot more frightening, if there's any fear there at all.
+  claim if lesson is :own_startle | :others_startle {
+    @fear(spot) > old @fear(spot) or @fear(spot) == 0
+  } else {
+    // Every other lesson makes its spot less frightening, and nowhere more so.
+    (@fear(spot) < old @fear(spot) or old @fear(spot) == 0)
+      and every place: Spot { @fear(place) <= (old self).fear(place) }
+  }
+
+  @memories.push(Memory { lesson, spot })
+}
+
+pub fn Mind.grow_hungrier(edit self) { @hunger = min(@hunger + 1, starving) }
+
+pub fn Mind.eat(edit self) { @hunger = max(@hunger - meal_size, 0) }

@@ -1,0 +1,44 @@
+const by_brambles = Spot { x: 130, y: 1145 }
+const mid_lawn = Spot { x: 20, y: 400 }
+
+test "a crow weighs cover, the scarecrow and the thrower" {
+  // This is 5.25 m from the pumpkins, 2.4 m from the scarecrow and 5 m from the thrower.
+  expect worries_at(:soot, mid_lawn) == Worries { open_ground: 25, scarecrow: 76, thrower: 117 }
+  expect worries_at(:parson, mid_lawn) == Worries { open_ground: 31, scarecrow: 10, thrower: 128 }
+}
+
+test "hunger has to outweigh fear, so a tie isn't enough" {
+  expect Mind(:parson, 5).fear(by_brambles) == 5
+  expect not Mind(:parson, 5).dares(by_brambles)
+  expect Mind(:parson, 6).dares(by_brambles)
+}
+
+test "no crow dares the railing at first, however hungry" (name: Name, x: i16) {
+  expect not Mind(name, starving).dares(yard.railing_spot(x))
+}
+
+test "a meal counts most where it was eaten, and not at all far away" {
+  fresh = Mind(:mote, 50)
+  var fed = copy fresh
+  fed.learn(:own_meal, mid_lawn)
+  for (across, relief) in [(0, 30), (210, 22), (420, 0)] {
+    place = yard.lawn_spot(20 + across, 400)
+    expect fresh.fear(place) - fed.fear(place) == relief
+  }
+}
+
+test "a startle is held against the thrower everywhere, and a gentle landing makes up for some" {
+  var mind = Mind(:parson, 50)
+  mind.learn(:own_startle, mid_lawn)
+  expect mind.fear(mid_lawn) == 169 + 33 and mind.fear(by_brambles) == 5 + 3
+  mind.learn(:gentle_landing, mid_lawn)
+  expect mind.fear(by_brambles) == 5 + 2
+}
+
+test "hunger stays between full and starving" {
+  var mind = Mind(:pepper, 99)
+  for _ in 0..3 { mind.grow_hungrier() }
+  expect mind.hunger == 100
+  for _ in 0..4 { mind.eat() }
+  expect mind.hunger == 0
+}
