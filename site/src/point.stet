@@ -1,0 +1,22 @@
+// Things move in floats, and the rules are decided on whole centimeters. This goes between the two.
+import ./yard { Spot }
+
+pub data Point { x: F64 = 0.0, y: F64 = 0.0, z: F64 = 0.0 }
+pub Point is vector
+
+pub fn Point.at(spot: Spot) -> Point { Point { x: F64(spot.x), y: F64(spot.y), z: F64(spot.z) } }
+
+pub fn Point.spot(self) -> Spot { Spot { x: whole(@x), y: whole(@y), z: whole(@z) } }
+
+fn whole(length: F64) -> yard.Centimeters { length.round().to_int_clamped(-5000, 5000) }
+
+pub fn Point.length(self) -> F64 { (@x * @x + @y * @y + @z * @z).sqrt() }
+
+pub fn Point.toward(self, other: Point, fraction: F64) -> Point { self + (other - self) * fraction }
+
+pub fn Point.raised(self, height: F64) -> Point { Point { ..self, z: @z + height } }
+
+// Turns it about the upright axis, by an angle in radians.
+pub fn Point.turned(self, angle: F64) -> Point {
+  Point { x: @x * angle.cos() - @y * angle.sin(), y: @x * angle.sin() + @y * angle.cos(), z: @z }
+}

@@ -1,0 +1,32 @@
+test "a peanut lands where it's aimed, and bounces and rolls on from there" {
+  aim = Spot { x: 250, y: 1000 }
+  toss = Toss.intended(aim)
+  expect toss.landing().distance(aim) < 10
+  expect toss.bounces.size >= 3 and toss.seconds() > toss.bounces[2].seconds
+  expect 60 < toss.rest().y - aim.y < 140
+}
+
+test "a low toss is stopped by the washing, and a long one clears it" {
+  expect Toss.intended(Spot { x: -420, y: 680 }).rest().y < 640
+  expect Toss.intended(Spot { x: -600, y: 1000 }).rest().y > 1000
+}
+
+test "a peanut bounces back off the scarecrow" {
+  expect Toss.intended(Spot { x: 15, y: 680 }).rest().y < 640
+}
+
+type Across = Int where -900 <= it <= 900
+type Along = Int where 0 <= it <= 1300
+
+test "a peanut that's tossed at the lawn lands and stops on it" (x: Across, y: Along, seed: u16) {
+  var rng = random.new(seed)
+  toss = Toss.thrown(yard.lawn_spot(x, y), edit rng)
+  expect toss.landing().is_on_lawn() and toss.rest().is_on_lawn()
+  expect toss.seconds() < 4.0
+}
+
+test "a peanut that's tossed onto the railing stays there" (x: Across, seed: u16) {
+  var rng = random.new(seed)
+  toss = Toss.thrown(yard.railing_spot(x), edit rng)
+  expect toss.landing().is_on_railing() and toss.rest().is_on_railing()
+}
