@@ -1,0 +1,78 @@
+// Where a crow is, and the moves that it has lined up. A body decides nothing for itself.
+import math { pi }
+import ./point { Point }
+import ./sight
+
+const flying_speed = 560.0
+const hopping_speed = 125.0
+const longest_hop = 220.0
+
+pub type Gait = standing | hopping | flying
+
+data Move { gait: Gait, from: Point, to: Point, seconds: F64 }
+
+pub type Body {
+  pub readonly position: Point,
+  pub readonly faces_right: Bool,
+  pub readonly elapsed: F64 = 0.0,  // The seconds since the current move began.
+  moves: List<Move> = [],
+}
+
+pub fn Body.new(position: Point) -> Body { Body { position, faces_right: position.x < 0.0 } }
+
+pub fn Body.is_done(self) -> Bool { @moves.is_empty() }
+
+pub fn Body.gait(self) -> Gait { @moves.first()?.gait else :standing }
+
+// Where it will be once it has made all its moves.
+pub fn Body.destination(self) -> Point { @moves.last()?.to else @position }
+
+pub fn Body.stop(edit self) {
+  @moves.clear()
+  @elapsed = 0.0
+}
+
+pub fn Body.face(edit self, x: F64) {
+  if (x - @position.x).abs() > 1.0 { @faces_right = x > @position.x }
+}
+
+pub fn Body.wait(edit self, seconds: F64) { @add(:standing, @destination(), seconds) }
+
+pub fn Body.fly_to(edit self, to: Point) {
+  @add(:flying, to, 0.5 + (to - @destination()).length() / flying_speed)
+}
+
+// Hops there if it's a short, clear way along the ground, and otherwise flies.
+pub fn Body.go_to(edit self, to: Point) {
+  from = @destination()
+  distance = (to - from).length()
+  is_level = from.z == 0.0 and to.z == 0.0
+  if is_level and distance <= longest_hop and sight.is_clear(from.spot(), to.spot()) {
+    @add(:hopping, to, 0.1 + distance / hopping_speed)
+  } else {
+    @fly_to(to)
+  }
+}
+
+fn Body.add(edit self, gait: Gait, to: Point, seconds: F64) {
+  @moves.push(Move { gait, from: @destination(), to, seconds })
+}
+
+pub fn Body.advance(edit self, seconds: F64) {
+  move = copy (@moves.first() else return)
+  @face(move.to.x)
+  @elapsed += seconds
+  if @elapsed < move.seconds {
+    @position = move.position(@elapsed / move.seconds)
+  } else {
+    @position = move.to
+    @elapsed = 0.0
+    _ = @moves.remove(0)
+  }
+}
+
+fn Move.position(self, fraction: F64) -> Point {
+  if @gait != :flying { return @from.toward(@to, fraction) }
+  lift = (35.0 + (@to - @from).length() * 0.16) * (fraction * pi).sin()
+  @from.toward(@to, (1.0 - (fraction * pi).cos()) / 2.0).raised(lift)
+}

@@ -1,0 +1,22 @@
+fn gait_between(from: Point, to: Point) -> Gait {
+  var body = Body(from)
+  body.go_to(to)
+  body.gait()
+}
+
+test "a crow hops a short way, and flies a long way or over the washing" {
+  start = Point { x: -400.0, y: 700.0 }
+  expect gait_between(start, Point { x: -400.0, y: 800.0 }) == :hopping
+  expect gait_between(start, Point { x: -400.0, y: 1100.0 }) == :flying
+  expect gait_between(start, Point { x: -400.0, y: 600.0 }) == :flying
+}
+
+test "a flight leaves the ground, and ends just where it was meant to" {
+  goal = Point { x: -500.0, y: 900.0 }
+  var body = Body(Point { x: -10.0, y: 900.0 })
+  body.fly_to(goal)
+  body.advance(0.5)
+  expect body.position.z > 50.0 and not body.faces_right
+  body.advance(2.0)
+  expect body.position == goal and body.is_done()
+}

@@ -1,0 +1,170 @@
+// A crow's mind and body together. This is the only file that can move a crow or teach it anything.
+import ./body { Body }
+import ./flock { Name }
+import ./mind { Hunger, Lesson, Mind }
+import ./peanuts { Id }
+import ./point { Point }
+import ./sight
+import ./yard { Spot }
+
+pub const startle_distance = 115
+
+const eye_height = 25.0
+const beak_length = 20.0
+const seconds_to_eat = 2.2
+const seconds_to_bury = 2.5
+
+// A crow may approach a place just to stand there, and then its goal has no peanut.
+pub data Goal { spot: Spot, peanut: Id? = none }
+
+pub type Activity =
+  | resting
+  | retreating
+  | approaching(Goal)
+  | eating(Id)
+  | carrying(Id)
+  | burying(Id)
+
+// An alarming landing is one that's close enough to startle some crow.
+pub type Happening = gentle_landing | alarming_landing | meal(Name) | snatch(Name)
+
+pub data Event { what: Happening, spot: Spot }
+
+pub type Crow { pub readonly mind: Mind, pub readonly body: Body, pub readonly activity: Activity }
+  // For every moment of an approach, the crow's hunger outweighs its fear of that place.
+  claim if @activity is :approaching(goal) { @mind.hunger > @mind.fear(goal.spot) }
+  // Witnessing is the only way to learn.
+  claim every pub method except [witness] { @mind.memories == old @mind.memories }
+
+pub fn Crow.new(name: Name, hunger: Hunger) -> Crow {
+  Crow { mind: Mind(name, hunger), body: Body(Point.at(flock.perch(name))), activity: :resting }
+}
+
+pub fn Crow.name(self) -> Name { @mind.name }
+pub fn Crow.spot(self) -> Spot { @body.position.spot() }
+pub fn Crow.eye(self) -> Spot { @body.position.raised(eye_height).spot() }
+
+pub fn Crow.held(self) -> Id? {
+  match @activity {
+    :eating(id) | :carrying(id) | :burying(id) => id
+    else => none
+  }
+}
+
+pub fn Crow.wanted(self) -> Id? {
+  if @activity is :approaching(goal) { goal.peanut } else { none }
+}
+
+pub fn Crow.is_close_to(self, spot: Spot) -> Bool {
+  here = @spot()
+  here.squared_distance(spot) < startle_distance * startle_distance
+    and here.z - spot.z < startle_distance
+}
+
+// A crow that's burying has its head down, and sees only what's right beside it.
+pub fn Crow.can_see(self, spot: Spot) -> Bool {
+  sight.is_clear(@eye(), spot) and (@activity is not :burying(_) or @is_close_to(spot))
+}
+
+pub fn Crow.would_startle_at(self, spot: Spot) -> Bool { @is_close_to(spot) and @can_see(spot) }
+
+// Returns what the crow learned, or none if it couldn't see.
+pub fn Crow.witness(edit self, event: Event) -> Lesson? {
+  claim (result is none) == not (old self).can_see(event.spot)
+  claim if not sight.is_clear(old @eye(), event.spot) { identical(self, old self) }
+  claim if result is some(lesson) {
+    @mind.memories == old @mind.memories + [mind.Memory { lesson, spot: event.spot }]
+  } else {
+    identical(self, old self)
+  }
+
+  // A close landing startles it, and it gives up any approach.
+  claim if event.what is :gentle_landing | :alarming_landing {
+    (result == Lesson.own_startle) == (old self).would_startle_at(event.spot)
+  }
+
+  claim if result == Lesson.own_startle { @activity is :retreating | :carrying(_) }
+
+  // A safe meal makes its spot less frightening to whoever watches.
+  claim if event.what is :meal(_) and (old self).can_see(event.spot) {
+    @mind.fear(event.spot) < old @mind.fear(event.spot) or @mind.fear(event.spot) == 0
+  }
+
+  if not @can_see(event.spot) { return none }
+  lesson = @lesson_from(event)
+  var wiser = copy @mind
+  wiser.learn(lesson, event.spot)
+  loses_nerve = @activity is :approaching(goal) and not wiser.dares(goal.spot)
+  if lesson == :own_startle or loses_nerve { @flee() }
+  @mind = wiser
+  lesson
+}
+
+fn Crow.lesson_from(self, event: Event) -> Lesson {
+  match event.what {
+    :meal(eater) => if eater == @name() { :own_meal } else { :others_meal }
+    :snatch(taker) => if taker == @name() { :own_snatch } else { :others_snatch }
+    :gentle_landing | :alarming_landing if @is_close_to(event.spot) => :own_startle
+    :gentle_landing => :gentle_landing
+    :alarming_landing => :others_startle
+  }
+}
+
+// Sets off for the goal by way of `halt`, where it stops to look things over. Returns false if it
+// doesn't dare, or has its beak full.
+pub fn Crow.approach(edit self, goal: Goal, halt: Spot) -> Bool {
+  claim result == (old @mind.hunger > old @mind.fear(goal.spot) and old @held() is none)
+  claim if result { @activity == :approaching(goal) } else { identical(self, old self) }
+
+  if @held() is not none or not @mind.dares(goal.spot) { return false }
+  @body.stop()
+  @body.go_to(Point.at(halt))
+  if goal.peanut is not none {
+    @body.wait(if @mind.is_at_ease(goal.spot) { 0.25 } else { 1.1 })
+    stand_off = if halt.x < goal.spot.x { -beak_length } else { beak_length }
+    @body.go_to(Point.at(goal.spot) + Point { x: stand_off })
+  }
+
+  @activity = :approaching(goal)
+  true
+}
+
+// Makes for cover, and takes along anything that's in its beak.
+pub fn Crow.flee(edit self) {
+  @body.stop()
+  if @held() is some(id) {
+    @body.fly_to(Point.at(flock.larder(@name())))
+    @activity = :carrying(id)
+  } else {
+    @body.fly_to(Point.at(flock.perch(@name())))
+    @activity = :retreating
+  }
+}
+
+pub fn Crow.rest(edit self, seconds: F64, facing: Spot) {
+  @activity = :resting
+  @body.stop()
+  @body.face(F64(facing.x))
+  @body.wait(seconds)
+}
+
+// A crow that's at ease eats where it stands, and a nervous one carries the peanut off.
+pub fn Crow.seize(edit self, id: Id, spot: Spot) {
+  @activity = :eating(id)
+  @body.stop()
+  if @mind.is_at_ease(spot) { @body.wait(seconds_to_eat) } else { @flee() }
+}
+
+pub fn Crow.swallow(edit self) {
+  @activity = :resting
+  @mind.eat()
+}
+
+pub fn Crow.start_burying(edit self, id: Id) {
+  @activity = :burying(id)
+  @body.wait(seconds_to_bury)
+}
+
+pub fn Crow.grow_hungrier(edit self) { @mind.grow_hungrier() }
+
+pub fn Crow.advance(edit self, seconds: F64) { @body.advance(seconds) }
