@@ -3,11 +3,11 @@ import ./yard { Spot }
 
 // Each of the three worries is a percentage of an ordinary crow's.
 pub table Name | title: Str | open_ground: Percent | scarecrow: Percent | thrower: Percent {
-  pepper       | "Pepper"   | 90                   | 110                | 92
-  bramble      | "Bramble"  | 170                  | 80                 | 94
+  pepper       | "Pepper"   | 90                   | 110                | 82
+  bramble      | "Bramble"  | 170                  | 80                 | 88
   soot         | "Soot"     | 80                   | 190                | 100
-  parson       | "Parson"   | 100                  | 25                 | 110
-  mote         | "Mote"     | 115                  | 115                | 112
+  parson       | "Parson"   | 100                  | 25                 | 114
+  mote         | "Mote"     | 115                  | 115                | 128
 }
 
 pub type Percent = Int where 1 <= it <= 200

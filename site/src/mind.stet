@@ -18,10 +18,10 @@ pub table Lesson | at_spot: Int | reach: Int | everywhere: Int {
   gentle_landing | 0            | 1          | -1
   own_startle    | 30           | 300        | 3
   others_startle | 10           | 300        | 1
-  own_meal       | -30          | 420        | 0
-  others_meal    | -24          | 420        | 0
-  own_snatch     | -14          | 420        | 0
-  others_snatch  | -10          | 420        | 0
+  own_meal       | -36          | 420        | 0
+  others_meal    | -22          | 420        | 0
+  own_snatch     | -18          | 420        | 0
+  others_snatch  | -12          | 420        | 0
 }
 
 pub data Memory { lesson: Lesson, spot: Spot }

@@ -4,7 +4,7 @@ const mid_lawn = Spot { x: 20, y: 400 }
 test "a crow weighs cover, the scarecrow and the thrower" {
   // This is 5.25 m from the pumpkins, 2.4 m from the scarecrow and 5 m from the thrower.
   expect worries_at(:soot, mid_lawn) == Worries { open_ground: 25, scarecrow: 76, thrower: 117 }
-  expect worries_at(:parson, mid_lawn) == Worries { open_ground: 31, scarecrow: 10, thrower: 128 }
+  expect worries_at(:parson, mid_lawn) == Worries { open_ground: 31, scarecrow: 10, thrower: 133 }
 }
 
 test "hunger has to outweigh fear, so a tie isn't enough" {
@@ -21,7 +21,7 @@ test "a meal counts most where it was eaten, and not at all far away" {
   fresh = Mind(:mote, 50)
   var fed = copy fresh
   fed.learn(:own_meal, mid_lawn)
-  for (across, relief) in [(0, 30), (210, 22), (420, 0)] {
+  for (across, relief) in [(0, 36), (210, 27), (420, 0)] {
     place = yard.lawn_spot(20 + across, 400)
     expect fresh.fear(place) - fed.fear(place) == relief
   }
@@ -30,7 +30,7 @@ test "a meal counts most where it was eaten, and not at all far away" {
 test "a startle is held against the thrower everywhere, and a gentle landing makes up for some" {
   var mind = Mind(:parson, 50)
   mind.learn(:own_startle, mid_lawn)
-  expect mind.fear(mid_lawn) == 169 + 33 and mind.fear(by_brambles) == 5 + 3
+  expect mind.fear(mid_lawn) == 174 + 33 and mind.fear(by_brambles) == 5 + 3
   mind.learn(:gentle_landing, mid_lawn)
   expect mind.fear(by_brambles) == 5 + 2
 }

@@ -1,0 +1,231 @@
+// One game, from a full bag until dusk.
+import random { Rng }
+import ./crow { Crow, Event, Goal }
+import ./flock { Name }
+import ./habits
+import ./mind { Lesson }
+import ./peanuts { Id, Peanuts }
+import ./toss { Toss }
+import ./yard { Spot }
+
+const longest_step = 0.05
+const seconds_per_hunger = 0.8
+
+// Once the bag is empty, the evening ends after this long without a peanut being touched. It's the
+// longer time while some crow could still get hungry enough for one that's lying out.
+const seconds_with_hope = 60.0
+const seconds_without_hope = 3.0
+
+// A crow that couldn't see has no lesson.
+pub data Reaction { name: Name, lesson: Lesson? }
+
+pub type News =
+  | bounced(Spot)
+  | happened(Event, List<Reaction>)
+  | beaten(loser: Name, winner: Name)
+  | buried(Name)
+  | first_visit(Name)
+  | dusk
+
+pub data Flight { id: Id, toss: Toss, seconds: F64 = 0.0, bounces_made: Int = 0 }
+
+pub type Evening {
+  pub readonly crows: List<Crow>,
+  pub readonly peanuts: Peanuts = Peanuts(),
+  pub readonly flight: Flight? = none,
+  pub readonly visitors: List<Name> = [],  // The crows that have come to the railing, in order.
+  pub readonly is_over: Bool = false,
+  interest: Spot = Spot { x: 0, y: 780 },
+  seconds_since_hunger: F64 = 0.0,
+  quiet_seconds: F64 = 0.0,
+  news: List<News> = [],
+  rng: Rng,
+}
+  claim @crows.size == Name.all.size and every i, crow in @crows { Int(crow.name()) == i }
+  // A peanut in a crow's beak is that crow's, so it's in no other beak and not on the ground.
+  claim every crow in @crows {
+    if crow.held() is some(id) { @peanuts.fates[id] == :carried(crow.name()) }
+  }
+  // When the evening ends, each peanut is eaten, hidden or left lying.
+  claim if @is_over {
+    every fate in @peanuts.fates { fate is :eaten(_) | :hidden(_, _) | :lying(_) }
+  }
+
+pub fn Evening.new(seed: Int) -> Evening {
+  var rng = random.new(seed)
+  crows = Name.all.map(name => Crow(name, rng.between(35, 50)))
+  Evening { crows, rng }
+}
+
+pub fn Evening.crow(self, name: Name) -> read Crow { @crows[Int(name)] }
+
+pub fn Evening.can_toss(self) -> Bool { @flight is none and @peanuts.left() > 0 }
+
+// Returns false if the bag is empty, or the last peanut is still moving.
+pub fn Evening.toss(edit self, aim: Spot) -> Bool {
+  if not @can_toss() { return false }
+  id = @peanuts.toss() else return false
+  @flight = Flight { id, toss: Toss.thrown(aim, edit @rng) }
+  true
+}
+
+// Lets time pass, and returns what happened.
+pub fn Evening.advance(edit self, seconds: F64) -> List<News> {
+  steps = (seconds / longest_step).ceil().to_int_clamped(1, 10_000)
+  for _ in 0..steps { @step(seconds / F64(steps)) }
+  replace(edit @news, [])
+}
+
+fn Evening.step(edit self, seconds: F64) {
+  for edit crow in @crows { crow.advance(seconds) }
+  if @is_over { return }
+  @grow_hungrier(seconds)
+  @move_peanut(seconds)
+  for i in 0..@crows.size {
+    if @crows[i].body.is_done() { @carry_on(i) }
+  }
+
+  @watch_for_dusk(seconds)
+}
+
+fn Evening.grow_hungrier(edit self, seconds: F64) {
+  @seconds_since_hunger += seconds
+  if @seconds_since_hunger < seconds_per_hunger { return }
+  @seconds_since_hunger -= seconds_per_hunger
+  for edit crow in @crows { crow.grow_hungrier() }
+}
+
+fn Evening.move_peanut(edit self, seconds: F64) {
+  proved require not @is_over
+
+  var flight = @flight.take() else return
+  flight.seconds += seconds
+  while flight.toss.bounces.get(flight.bounces_made) is some(bounce)
+      and bounce.seconds <= flight.seconds {
+    if flight.bounces_made == 0 { @land(bounce.spot) }
+    @news.push(:bounced(bounce.spot))
+    flight.bounces_made += 1
+  }
+
+  if flight.seconds < flight.toss.seconds() {
+    @flight = flight
+  } else {
+    @peanuts.come_to_rest(flight.id, flight.toss.rest())
+  }
+}
+
+fn Evening.land(edit self, spot: Spot) {
+  @interest = spot
+  is_alarming = @crows.any(crow => crow.would_startle_at(spot))
+  @announce(Event { what: if is_alarming { :alarming_landing } else { :gentle_landing }, spot })
+}
+
+fn Evening.announce(edit self, event: Event) {
+  var reactions = List<Reaction>()
+  for edit crow in @crows {
+    reactions.push(Reaction { name: crow.name(), lesson: crow.witness(event) })
+  }
+
+  @news.push(:happened(event, reactions))
+}
+
+// The crow has made all its moves, so it goes on to whatever they were leading up to.
+fn Evening.carry_on(edit self, i: Int) {
+  proved require not @is_over
+
+  name = @crows[i].name()
+  match copy @crows[i].activity {
+    :approaching(Goal { spot, peanut: some(id) }) => @reach_peanut(i, id, spot)
+    :approaching(_) | :retreating => @rest(i)
+    :resting => @decide(i)
+    :carrying(id) => @crows[i].start_burying(id)
+    :eating(id) => {
+      @peanuts.eat(id, name)
+      @crows[i].swallow()
+      @announce(Event { what: :meal(name), spot: @crows[i].spot() })
+      @rest(i)
+    }
+    :burying(id) => {
+      @rest(i)
+      @peanuts.hide(id, name, @crows[i].spot())
+      @news.push(:buried(name))
+    }
+  }
+}
+
+fn Evening.rest(edit self, i: Int) { @crows[i].rest(0.4 + @rng.float(), facing: @interest) }
+
+fn Evening.reach_peanut(edit self, i: Int, id: Id, spot: Spot) {
+  proved require not @is_over
+
+  name = @crows[i].name()
+  if not @peanuts.pick_up(id, name) { return @move_along(i) }
+  @crows[i].seize(id, spot)
+  if spot.is_on_railing() and not @visitors.has(name) {
+    @visitors.push(name)
+    @news.push(:first_visit(name))
+  }
+
+  if @crows[i].activity is :carrying(_) { @announce(Event { what: :snatch(name), spot }) }
+  for rival in 0..@crows.size {
+    if @crows[rival].wanted() != id { continue }
+    @news.push(:beaten(loser: @crows[rival].name(), winner: name))
+    @move_along(rival)
+  }
+}
+
+fn Evening.decide(edit self, i: Int) {
+  if habits.best_peanut(@crows[i], @peanuts) is some(goal) and not @gives_way(i, goal) {
+    halt = habits.halt_before(@crows[i], goal.spot, edit @rng)
+    if @crows[i].approach(goal, halt) { return }
+  }
+
+  // Nobody strolls while a peanut is in the air, since the thrower couldn't have allowed for that.
+  if @flight is none and @is_restless(i) { @move_along(i) } else { @rest(i) }
+}
+
+// A crow that has been to the railing lets a newcomer have its turn there.
+fn Evening.gives_way(self, i: Int, goal: Goal) -> Bool {
+  goal.spot.is_on_railing() and @visitors.has(@crows[i].name()) and @crows.any(other => {
+    not @visitors.has(other.name()) and other.can_see(goal.spot) and other.mind.dares(goal.spot)
+  })
+}
+
+fn Evening.is_restless(edit self, i: Int) -> Bool {
+  here = @crows[i].spot()
+  if here == flock.perch(@crows[i].name()) { return @rng.chance(0.2) }
+  is_out_in_front = here.y < @interest.y + 200
+  not @crows[i].mind.dares(here) or @rng.chance(if is_out_in_front { 0.45 } else { 0.15 })
+}
+
+// Finds somewhere to watch from, or else goes back to its perch.
+fn Evening.move_along(edit self, i: Int) {
+  if habits.lookout(@crows[i], @crows, @interest, edit @rng) is some(spot) {
+    if @crows[i].approach(Goal { spot }, halt: spot) { return }
+  }
+
+  if @crows[i].spot() == flock.perch(@crows[i].name()) { @rest(i) } else { @crows[i].flee() }
+}
+
+fn Evening.watch_for_dusk(edit self, seconds: F64) {
+  if not @peanuts.are_all_settled() or @crows.any(crow => crow.wanted() is not none) {
+    @quiet_seconds = 0.0
+    return
+  }
+
+  @quiet_seconds += seconds
+  if @quiet_seconds < (if @has_hope() { seconds_with_hope } else { seconds_without_hope }) {
+    return
+  }
+
+  @is_over = true
+  @news.push(:dusk)
+  for edit crow in @crows { crow.flee() }
+}
+
+// Whether some crow would dare a peanut that's lying out, if only it were hungry enough.
+pub fn Evening.has_hope(self) -> Bool {
+  @peanuts.fates.any(fate => {
+    fate is :lying(spot) and @crows.any(crow => crow.mind.fear(spot) < mind.starving)
+  })
+}

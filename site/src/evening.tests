@@ -1,0 +1,95 @@
+import ./players
+import ./sight
+
+const by_brambles = Spot { x: 120, y: 1000 }
+
+test "a peanut near cover is soon eaten" {
+  var game = Evening(1)
+  expect game.toss(by_brambles)
+  _ = game.advance(15.0)
+  expect game.peanuts.tally() == peanuts.Tally { in_bag: 29, eaten: 1, hidden: 0, lying: 0 }
+}
+
+test "only one peanut moves at a time" {
+  var game = Evening(1)
+  expect game.toss(by_brambles) and not game.toss(by_brambles)
+  expect game.peanuts.left() == 29
+}
+
+test "when crows race for a peanut, one gets it and the rest are told" {
+  var game = Evening(1)
+  _ = game.advance(60.0)
+  expect game.toss(Spot { x: 120, y: 820 })
+  news = game.advance(15.0)
+  winner = game.peanuts.fates[0].owner() else panic("nobody got it")
+  losers =
+    news.filter_map(item => if item is :beaten(loser, by) and by == winner { loser } else { none })
+  expect not losers.is_empty() and not losers.has(winner)
+}
+
+test "a careful player gets a crow onto the railing with peanuts to spare" {
+  tossed = players.play(each(0..3), 3.0, game => players.careful_aim(game))
+  expect tossed.first() is some(first) and 12 <= first <= 24
+}
+
+test "a player who only ever offers the railing gets nobody, and the evening ends" {
+  var game = Evening(1)
+  while game.toss(yard.railing_spot(0)) { _ = game.advance(3.0) }
+  _ = game.advance(70.0)
+  expect game.is_over and game.visitors.is_empty() and game.peanuts.tally().lying == 30
+}
+
+// The more careful the player, the fewer of the tosses are foolish ones.
+fn erratic_aim(game: Evening, care: Int, edit rng: Rng) -> Spot {
+  victim = game.crows[rng.below(5)].spot()
+  match rng.below(4 + care) {
+    0 => yard.railing_spot(rng.between(-300, 300))
+    1 => yard.lawn_spot(victim.x, victim.y)
+    2 | 3 => yard.lawn_spot(rng.between(-800, 800), rng.between(200, 1200))
+    else => players.careful_aim(game)
+  }
+}
+
+// This watches from outside, and goes by where the crows are and not by what they intend.
+fn referee(was: Evening, now: Evening) {
+  for i, crow in now.crows {
+    for memory in crow.mind.memories[was.crows[i].mind.memories.size..] {
+      expect sight.is_clear(crow.eye(), memory.spot)
+    }
+
+    if crow.held() is some(id) {
+      expect now.peanuts.fates[id] == :carried(crow.name())
+      if was.peanuts.fates[id] is :lying(spot) {
+        expect crow.spot().distance(spot) <= 21
+        expect crow.mind.hunger > was.crows[i].mind.fear(spot)
+      }
+    }
+
+    if crow.spot().is_on_railing() { expect now.visitors.has(crow.name()) }
+  }
+}
+
+fn watch(edit game: Evening, steps: Int) {
+  for _ in 0..steps {
+    was = copy game
+    _ = game.advance(longest_step)
+    referee(was, game)
+  }
+}
+
+test "however it's played, an evening keeps the rules and comes to an end" {
+  set_time_limit(120s)
+  seed = each(0..8)
+  var game = Evening(seed), rng = random.new(seed)
+  while game.peanuts.left() > 0 {
+    _ = game.toss(erratic_aim(game, seed * 4, edit rng))
+    watch(edit game, rng.between(20, 220))
+  }
+
+  for _ in 0..60 {
+    if not game.is_over { watch(edit game, 200) }
+  }
+
+  tally = game.peanuts.tally()
+  expect game.is_over and tally.eaten + tally.hidden + tally.lying == 30
+}

@@ -1,0 +1,45 @@
+// What a crow does when it has nothing in hand. These only make suggestions, since `Crow.approach`
+// refuses any that the crow doesn't dare.
+import random { Rng }
+import ./crow { Crow, Goal }
+import ./peanuts { Peanuts }
+import ./sight
+import ./yard { Spot }
+
+const personal_space = 110
+const watching_distance = 330
+
+// The least frightening peanut that the crow can see and dares to fetch.
+pub fn best_peanut(crow: Crow, peanuts: Peanuts) -> Goal? {
+  var goals = List<Goal>()
+  for id, fate in peanuts.fates {
+    if fate is :lying(spot) and crow.can_see(spot) and crow.mind.dares(spot) {
+      goals.push(Goal { spot, peanut: id })
+    }
+  }
+
+  try goals.min_by(goal => crow.mind.fear(goal.spot))
+}
+
+// A crow never lands right on a peanut. It comes down to one side, and sidles up.
+pub fn halt_before(crow: Crow, peanut: Spot, edit rng: Rng) -> Spot {
+  side = if crow.spot().x < peanut.x { -1 } else { 1 }
+  x = peanut.x + side * rng.between(70, 130)
+  halt = yard.lawn_spot(x, max(peanut.y, yard.lawn_front) + rng.between(0, 70))
+  if sight.is_clear(halt, peanut) { halt } else { yard.lawn_spot(x, peanut.y) }
+}
+
+// Somewhere comfortable and uncrowded to watch from, a little way behind the latest landing.
+pub fn lookout(crow: Crow, flock: [Crow], interest: Spot, edit rng: Rng) -> Spot? {
+  y = interest.y + watching_distance
+  var spots = List.filled_by(6, _ => {
+    yard.lawn_spot(interest.x + rng.between(-520, 520), y + rng.between(-60, 420))
+  })
+
+  spots.retain(spot => crow.mind.is_at_ease(spot) and has_room(spot, flock))
+  try spots.min_by(spot => (not sight.is_clear(spot, interest), spot.distance(crow.spot())))
+}
+
+fn has_room(spot: Spot, flock: [Crow]) -> Bool {
+  flock.all(other => other.body.destination().spot().distance(spot) > personal_space)
+}

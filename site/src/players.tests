@@ -1,0 +1,48 @@
+// Ways to play a whole evening, for the tests of other files.
+import ./evening { Evening }
+import ./toss { Toss }
+import ./yard { Spot }
+
+// Waits until nobody is fetching or eating a peanut, and then for a while longer.
+pub fn let_settle(edit game: Evening, pause: F64) {
+  _ = game.advance(4.0)
+  while game.crows.any(crow => crow.wanted() is not none or crow.activity is :eating(_)) {
+    _ = game.advance(0.25)
+  }
+
+  _ = game.advance(pause)
+}
+
+// A careful player aims for the nearest spot where a crow would stay to eat, and startles nobody.
+pub fn careful_aim(game: Evening) -> Spot {
+  railing = yard.railing_spot(0)
+  if game.crows.any(crow => not game.visitors.has(crow.name()) and crow.mind.dares(railing)) {
+    return railing
+  }
+
+  for y in 200..=1200 by 50 {
+    for x in [0, 100, -100, 200, -200, 300, -300, 400, -400] {
+      aim = yard.lawn_spot(x, y)
+      if not game.crows.any(crow => crow.mind.is_at_ease(yard.lawn_spot(x, y + 60))) { continue }
+      toss = Toss.intended(aim)
+      is_welcome =
+        game.crows.any(crow => crow.mind.is_at_ease(toss.rest()) and crow.can_see(toss.rest()))
+      if is_welcome and game.crows.all(crow => crow.spot().distance(toss.landing()) > 150) {
+        return aim
+      }
+    }
+  }
+
+  yard.lawn_spot(0, 1050)
+}
+
+// How many peanuts had been tossed when each visitor first came to the railing.
+pub fn play(seed: Int, pause: F64, aim: fn(Evening) -> Spot) -> List<Int> {
+  var game = Evening(seed), tossed = List<Int>()
+  while game.toss(aim(game)) {
+    let_settle(edit game, pause)
+    while tossed.size < game.visitors.size { tossed.push(30 - game.peanuts.left()) }
+  }
+
+  tossed
+}
