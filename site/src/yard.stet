@@ -22,11 +22,11 @@ pub const screens = [washing, hedge]
 pub const oak = Spot { x: -690, y: 1210 }
 pub const brambles = Spot { x: 130, y: 1225 }
 pub const hedge_middle = Spot { x: 520, y: 860 }
-pub const lilac = Spot { x: -560, y: 340 }
+pub const shrub = Spot { x: -560, y: 340 }
 pub const pumpkins = Spot { x: 545, y: 400 }
 
 // The places that a crow could duck into.
-pub const cover = [oak, brambles, hedge_middle, lilac, pumpkins]
+pub const cover = [oak, brambles, hedge_middle, shrub, pumpkins]
 
 // The lawn fans out from the porch, so it's wider at the back.
 pub fn lawn_half_width(y: Int) -> Int { 420 + y.clamp(lawn_front, lawn_back) / 3 }

@@ -3,6 +3,8 @@ import browser
 import ../camera { Camera, width }
 import ./backdrop
 import ./brush { Pen }
+import ./porch
+import ./props { Prop }
 import ./sky
 
 // A canvas, with its backdrop painted ahead of time on a second one of the same size.
@@ -28,5 +30,11 @@ fn fit(canvas: HTMLCanvasElement, pixels_wide: Int, pixels_high: Int) -> Pen? {
 pub fn Easel.paint(self, dusk: F64, seconds: F64) {
   sky.paint(@pen, @camera, dusk, seconds)
   @pen.draw_image(@backdrop, 0, 0, width, @camera.height)
+  for prop in Prop.all.sorted_by(prop => -prop.spot().y) {
+    props.paint(@pen, @camera, prop, seconds)
+  }
+
+  porch.paint(@pen, @camera, seconds)
   sky.tint(@pen, @camera, dusk)
+  porch.paint_lights(@pen, @camera, dusk, seconds)
 }
