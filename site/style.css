@@ -49,6 +49,28 @@ canvas {
   display: block;
   width: 100%;
   aspect-ratio: 3 / 2;
+  cursor: crosshair;
+  touch-action: none;
+  user-select: none;
   border-radius: 12px;
   box-shadow: 0 10px 40px rgb(0 0 0 / 0.45);
+}
+
+.below {
+  display: flex;
+  gap: 10px 28px;
+  align-items: start;
+  padding: 12px 4px 0;
+}
+
+.tally {
+  display: flex;
+  gap: 20px;
+  margin: 0 0 0 auto;
+  text-align: center;
+  white-space: nowrap;
+
+  div { display: flex; flex-direction: column-reverse; }
+  dd { margin: 0; font-size: 1.6rem; line-height: 1.15; font-variant-numeric: lining-nums tabular-nums; }
+  dt { font-size: 0.85rem; font-style: italic; color: #cdbd9f; }
 }

@@ -53,7 +53,8 @@ pub type Evening {
 
 pub fn Evening.new(seed: Int) -> Evening {
   var rng = random.new(seed)
-  crows = Name.all.map(name => Crow(name, rng.between(35, 50)))
+  var crows = Name.all.map(name => Crow(name, rng.between(35, 50)))
+  for edit crow in crows { crow.rest(1.5 + rng.float(), facing: yard.scarecrow) }
   Evening { crows, rng }
 }
 
@@ -175,8 +176,8 @@ fn Evening.reach_peanut(edit self, i: Int, id: Id, spot: Spot) {
 }
 
 fn Evening.decide(edit self, i: Int) {
-  if habits.best_peanut(@crows[i], @peanuts) is some(goal) and not @gives_way(i, goal) {
-    halt = habits.halt_before(@crows[i], goal.spot, edit @rng)
+  if habits.best_peanut(@crows[i], @crows, @peanuts) is some(goal) and not @gives_way(i, goal) {
+    halt = habits.halt_before(@crows[i], @crows, goal, edit @rng)
     if @crows[i].approach(goal, halt) { return }
   }
 

@@ -6,14 +6,18 @@ import ./peanuts { Peanuts }
 import ./sight
 import ./yard { Spot }
 
-const personal_space = 110
+const personal_space = 150
 const watching_distance = 330
 
-// The least frightening peanut that the crow can see and dares to fetch.
-pub fn best_peanut(crow: Crow, peanuts: Peanuts) -> Goal? {
+// The least frightening peanut that the crow can see and dares to fetch. Two crows will race for
+// one on the lawn, but they come to the railing one at a time.
+pub fn best_peanut(crow: Crow, flock: [Crow], peanuts: Peanuts) -> Goal? {
   var goals = List<Goal>()
   for id, fate in peanuts.fates {
-    if fate is :lying(spot) and crow.can_see(spot) and crow.mind.dares(spot) {
+    :lying(spot) = fate else continue
+    has_place =
+      flock.count(other => other.wanted() == id) < (if spot.is_on_railing() { 1 } else { 2 })
+    if has_place and crow.can_see(spot) and crow.mind.dares(spot) {
       goals.push(Goal { spot, peanut: id })
     }
   }
@@ -21,10 +25,16 @@ pub fn best_peanut(crow: Crow, peanuts: Peanuts) -> Goal? {
   try goals.min_by(goal => crow.mind.fear(goal.spot))
 }
 
-// A crow never lands right on a peanut. It comes down to one side, and sidles up.
-pub fn halt_before(crow: Crow, peanut: Spot, edit rng: Rng) -> Spot {
-  side = if crow.spot().x < peanut.x { -1 } else { 1 }
-  x = peanut.x + side * rng.between(70, 130)
+// A crow never lands right on a peanut. It comes down to one side, across from any rival, and
+// sidles up.
+pub fn halt_before(crow: Crow, flock: [Crow], goal: Goal, edit rng: Rng) -> Spot {
+  peanut = goal.spot
+  is_from_left = match flock.first_where(other => other.wanted() == goal.peanut) {
+    some(rival) => rival.body.destination().x > F64(peanut.x)
+    none => crow.spot().x < peanut.x
+  }
+
+  x = peanut.x + rng.between(70, 130) * (if is_from_left { -1 } else { 1 })
   halt = yard.lawn_spot(x, max(peanut.y, yard.lawn_front) + rng.between(0, 70))
   if sight.is_clear(halt, peanut) { halt } else { yard.lawn_spot(x, peanut.y) }
 }

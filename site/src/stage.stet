@@ -1,9 +1,49 @@
-// The canvas.
+// The canvas, and the pointer on it.
 import browser
-import ./paint/scene { Easel }
+import ./camera { Camera }
+import ./paint/scene { Easel, Scene }
+import ./session
+import ./yard { Spot }
 
 pub view Stage() {
-  <canvas role="img" aria-label="The yard" on.mount={await keep_painted(element)}></canvas>
+  // The pointer that's down. Its peanut is tossed when it's let go, unless it has left the canvas.
+  var pressed: Int? = none
+
+  fn press(event: PointerEvent) {
+    if event.button != 0 or @pressed is not none { return }
+    @pressed = event.id
+    session.aim_at(spot_under(event))
+  }
+
+  fn release(event: PointerEvent) {
+    if @pressed != event.id { return }
+    @pressed = none
+    session.aim_at(spot_under(event))
+    session.toss()
+  }
+
+  fn abandon(event: PointerEvent) {
+    if @pressed is some(id) and id != event.id { return }
+    @pressed = none
+    session.aim_at(none)
+  }
+
+  <canvas
+    role="img"
+    aria-label="The yard"
+    on.pointerdown={press(event)}
+    on.pointermove={if (@pressed else event.id) == event.id { session.aim_at(spot_under(event)) }}
+    on.pointerup={release(event)}
+    on.pointercancel={abandon(event)}
+    on.pointerleave={abandon(event)}
+    on.mount={await keep_painted(element)}
+  ></canvas>
+}
+
+fn spot_under(event: PointerEvent) -> Spot? {
+  if not (0.0 <= event.x < event.width and 0.0 <= event.y < event.height) { return none }
+  zoom = camera.width / event.width
+  Camera.fitting(event.width, event.height).spot_at(event.x * zoom, event.y * zoom)
 }
 
 fn keep_painted(canvas: HTMLCanvasElement) {
@@ -15,7 +55,10 @@ fn keep_painted(canvas: HTMLCanvasElement) {
       easel = Easel.set_up(canvas, size.0, size.1)
     }
 
-    if easel is some(ready) { ready.paint(0.0, 0.0) }
+    if easel is some(ready) {
+      ready.paint(Scene { evening: session.evening, dusk: session.dusk, seconds: session.seconds })
+    }
+
     _ = await Window.next_frame()
   }
 }

@@ -97,3 +97,14 @@ pub fn foliage(pen: Pen, kind: Foliage, x: F64, y: F64, across: F64, down: F64) 
     }
   }
 }
+
+// Words with a pale edge, so that they can be read on anything.
+pub fn label(pen: Pen, text: Str, color: Str, x: F64, y: F64, size: F64) {
+  pen.font = "italic bold {size}px Georgia, serif"
+  pen.text_align = :center
+  pen.line_width = size * 0.26
+  pen.stroke_style = "#fbf3dc"
+  pen.stroke_text(text, x, y)
+  pen.fill_style = color
+  pen.fill_text(text, x, y)
+}

@@ -1,20 +1,28 @@
 // Puts the picture together, from the back to the front.
 import browser
 import ../camera { Camera, width }
+import ../evening { Evening }
+import ../flock { Name }
+import ../yard { Spot }
 import ./backdrop
+import ./birds
 import ./brush { Pen }
+import ./nuts
 import ./porch
 import ./props { Prop }
 import ./sky
 
 // A canvas, with its backdrop painted ahead of time on a second one of the same size.
-pub type Easel { pen: Pen, backdrop: HTMLCanvasElement, camera: Camera }
+pub type Easel { pen: Pen, backdrop: HTMLCanvasElement, camera: Camera, text_size: F64 }
 
 pub fn Easel.set_up(canvas: HTMLCanvasElement, pixels_wide: Int, pixels_high: Int) -> Easel? {
   spare = try document.create_element("canvas").as<HTMLCanvasElement>()
   camera = Camera.fitting(F64(pixels_wide), F64(pixels_high))
   backdrop.paint(try fit(spare, pixels_wide, pixels_high), camera)
-  Easel { pen: try fit(canvas, pixels_wide, pixels_high), backdrop: spare, camera }
+
+  // Words stay readable on a small screen.
+  text_size = max(14.0, 10.0 * width / F64(canvas.client_width))
+  Easel { pen: try fit(canvas, pixels_wide, pixels_high), backdrop: spare, camera, text_size }
 }
 
 fn fit(canvas: HTMLCanvasElement, pixels_wide: Int, pixels_high: Int) -> Pen? {
@@ -27,14 +35,63 @@ fn fit(canvas: HTMLCanvasElement, pixels_wide: Int, pixels_high: Int) -> Pen? {
   pen
 }
 
-pub fn Easel.paint(self, dusk: F64, seconds: F64) {
+pub data Scene { evening: read Evening, dusk: F64, seconds: F64 }
+
+pub fn Easel.paint(self, scene: Scene) {
+  Scene { evening, dusk, seconds } = scene
   sky.paint(@pen, @camera, dusk, seconds)
   @pen.draw_image(@backdrop, 0, 0, width, @camera.height)
-  for prop in Prop.all.sorted_by(prop => -prop.spot().y) {
-    props.paint(@pen, @camera, prop, seconds)
+  for id, fate in evening.peanuts.fates {
+    if fate is :hidden(_, spot) { nuts.paint_hidden(@pen, @camera, id, spot) }
   }
 
-  porch.paint(@pen, @camera, seconds)
+  for crow in evening.crows { birds.paint_shadow(@pen, @camera, crow) }
+  @paint_figures(scene)
+  nuts.paint_bag(@pen, @camera, evening.peanuts.left())
+  nuts.paint_hand(@pen, @camera, evening.flight, is_holding: evening.can_toss())
   sky.tint(@pen, @camera, dusk)
   porch.paint_lights(@pen, @camera, dusk, seconds)
+  for crow in evening.crows { birds.paint_name(@pen, @camera, crow, @text_size) }
+}
+
+// Anything that can be in front of or behind something else.
+type Figure = prop(Prop) | porch | crow(Name) | lying(id: Int, spot: Spot) | flying
+
+fn Easel.paint_figures(self, scene: Scene) {
+  figures = back_to_front(scene.evening)
+  for figure in figures { @paint_figure(scene, figure) }
+
+  // Crows and peanuts show faintly through whatever is in front of them, so that none gets lost.
+  @pen.global_alpha = 0.3
+  for figure in figures {
+    if figure is :crow(_) | :lying(_, _) { @paint_figure(scene, figure) }
+  }
+
+  @pen.global_alpha = 1
+}
+
+fn back_to_front(evening: Evening) -> List<Figure> {
+  var figures: List<(Int, Figure)> = [(60, :porch)]
+  for prop in Prop.all { figures.push((prop.spot().y, :prop(prop))) }
+  for id, fate in evening.peanuts.fates {
+    if fate is :lying(spot) { figures.push((spot.y, :lying(id, spot))) }
+  }
+
+  for crow in evening.crows { figures.push((crow.spot().y, :crow(crow.name()))) }
+  if evening.flight is some(flight) {
+    figures.push((flight.toss.position(flight.seconds).spot().y, :flying))
+  }
+
+  figures.sorted_by(((y, _)) => -y).map(((_, figure)) => figure)
+}
+
+fn Easel.paint_figure(self, scene: Scene, figure: Figure) {
+  Scene { evening, seconds, .. } = scene
+  match figure {
+    :prop(prop) => props.paint(@pen, @camera, prop, seconds)
+    :porch => porch.paint(@pen, @camera, seconds)
+    :crow(name) => birds.paint(@pen, @camera, evening.crow(name), seconds)
+    :lying(id, spot) => nuts.paint_lying(@pen, @camera, id, spot)
+    :flying => if evening.flight is some(flight) { nuts.paint_flying(@pen, @camera, flight) }
+  }
 }

@@ -1,0 +1,40 @@
+// What the page's tests do at the porch.
+import test_tabs { BrowserTab, TestColor, css, open_tab, wait }
+import ./camera { Camera }
+import ./yard { Spot }
+
+pub const by_brambles = Spot { x: 170, y: 960 }
+pub const near_porch = Spot { x: 200, y: 260 }
+
+pub fn sit_down() -> BrowserTab {
+  tab = open_tab("/")
+  tab.set_frame_rate(4)
+  wait(500ms)
+  tab
+}
+
+// Where a spot is on the canvas, in the screen's pixels.
+pub fn on_canvas(tab: BrowserTab, spot: Spot) -> (F64, F64) {
+  box = tab.bounding_box(css("canvas"))
+  pixel = Camera.fitting(box.width, box.height).locate(spot)
+  (pixel.x * box.width / camera.width, pixel.y * box.width / camera.width)
+}
+
+pub fn aim_at(tab: BrowserTab, spot: Spot) {
+  (x, y) = on_canvas(tab, spot)
+  tab.point_at(css("canvas"), x, y)
+}
+
+pub fn toss_at(tab: BrowserTab, spot: Spot) {
+  aim_at(tab, spot)
+  tab.pointer_down()
+  tab.pointer_up()
+}
+
+pub fn color_of(tab: BrowserTab, spot: Spot) -> TestColor {
+  (x, y) = on_canvas(tab, spot)
+  tab.color_at(css("canvas"), x, y)
+}
+
+// How many peanuts are in the bag, eaten, hidden and lying.
+pub fn tally(tab: BrowserTab) -> Text { tab.texts(css(".tally dd")).join(" ") }

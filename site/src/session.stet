@@ -1,0 +1,33 @@
+// The game that's being played, and the clock that drives it.
+import ./evening { Evening }
+import ./peanuts { bag_size }
+import ./yard { Spot }
+
+// A hidden tab gets no frames, so a long gap counts as a short one.
+const longest_frame = 0.25
+
+pub var evening = Evening(Random.below(1_000_000))
+pub var aim: Spot? = none
+pub var seconds = 0.0
+
+// The sun sinks as the bag empties.
+pub var dusk = 0.0
+
+task keep_time {
+  var last_frame = await Window.next_frame()
+  loop {
+    now = await Window.next_frame()
+    advance(min((now - last_frame) / 1000.0, longest_frame))
+    last_frame = now
+  }
+}
+
+fn advance(elapsed: F64) {
+  @seconds += elapsed
+  @dusk += (1.0 - F64(@evening.peanuts.left()) / F64(bag_size) - @dusk) * elapsed
+  _ = @evening.advance(elapsed)
+}
+
+pub fn aim_at(spot: Spot?) { @aim = spot }
+
+pub fn toss() { _ = @evening.toss(@aim else return) }

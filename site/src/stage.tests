@@ -1,0 +1,60 @@
+import test_tabs { css, open_blank_tab, wait }
+import ./flock
+import ./porch { aim_at, by_brambles, color_of, near_porch, on_canvas, sit_down, tally, toss_at }
+
+with test_tabs
+
+test "the yard has a green lawn, and each crow is on its perch" {
+  tab = sit_down()
+  lawn = color_of(tab, near_porch)
+  expect lawn.g > lawn.r > lawn.b
+  for name in flock.Name.all {
+    perch = flock.perch(name)
+    breast = color_of(tab, Spot { ..perch, z: perch.z + 21 })
+    expect breast.r < 90 and breast.g < 90
+  }
+}
+
+test "a peanut by the brambles is eaten, and one by the porch is left lying" {
+  tab = sit_down()
+  expect tally(tab) == "30 0 0 0"
+  toss_at(tab, by_brambles)
+  expect tally(tab) == "29 0 0 0"
+  wait(10s)
+  toss_at(tab, near_porch)
+  wait(8s)
+  expect tally(tab) == "28 1 0 1"
+}
+
+test "a double click tosses one peanut, and a right click none" {
+  tab = sit_down()
+  tab.right_click(css("canvas"))
+  expect tally(tab) == "30 0 0 0"
+  tab.double_click(css("canvas"))
+  expect tally(tab) == "29 0 0 0"
+}
+
+test "letting go outside the yard keeps the peanut" {
+  tab = sit_down()
+  aim_at(tab, by_brambles)
+  tab.pointer_down()
+  tab.point_at(css("h1"), 5.0, 5.0)
+  tab.pointer_up()
+  expect tally(tab) == "30 0 0 0"
+  toss_at(tab, by_brambles)
+  expect tally(tab) == "29 0 0 0"
+}
+
+test "a finger tosses when it lifts, and a second finger does nothing" {
+  tab = open_blank_tab()
+  tab.add_touch_screen()
+  tab.visit("/")
+  (x, y) = on_canvas(tab, by_brambles)
+  tab.finger_down(css("canvas"), x, y + 80.0)
+  tab.finger_move(css("canvas"), x, y)
+  tab.finger_down(css("canvas"), 50.0, 200.0, finger: 2)
+  tab.finger_up(finger: 2)
+  expect tally(tab) == "30 0 0 0"
+  tab.finger_up()
+  expect tally(tab) == "29 0 0 0"
+}
