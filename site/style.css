@@ -63,6 +63,14 @@ canvas {
   padding: 12px 4px 0;
 }
 
+.advice p { margin: 0; }
+
+.forecast { font-size: 1.2rem; }
+.outlook-good { color: #cfe89a; }
+.outlook-fair { color: #ffd878; }
+.outlook-poor { color: #cdbd9f; }
+.outlook-harmful { color: #ff9680; }
+
 .tally {
   display: flex;
   gap: 20px;

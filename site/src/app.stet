@@ -6,9 +6,21 @@ view Page() {
     <header><h1>"Peanuts for the Crows"</h1></header>
     <section class="yard" aria-label="The game">
       <Stage/>
-      <div class="below"><Tally/></div>
+      <div class="below"><Advice/><Tally/></div>
     </section>
   </main>
+}
+
+view Advice() {
+  <div class="advice">
+    if session.forecast is some(forecast) {
+      <p class="forecast outlook-{forecast.verdict.outlook().name}">
+        {forecast.verdict.sentence()}
+      </p>
+    } else {
+      <p class="forecast">"Point at the lawn to aim, and click to toss."</p>
+    }
+  </div>
 }
 
 view Tally() {

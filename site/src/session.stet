@@ -1,5 +1,6 @@
 // The game that's being played, and the clock that drives it.
 import ./evening { Evening }
+import ./forecast { Forecast }
 import ./peanuts { bag_size }
 import ./yard { Spot }
 
@@ -7,11 +8,17 @@ import ./yard { Spot }
 const longest_frame = 0.25
 
 pub var evening = Evening(Random.below(1_000_000))
-pub var aim: Spot? = none
+var aim: Spot? = none
 pub var seconds = 0.0
 
 // The sun sinks as the bag empties.
 pub var dusk = 0.0
+
+pub live forecast: Forecast? = if @aim is some(spot) and @evening.peanuts.left() > 0 {
+  Forecast(@evening.crows, spot)
+} else {
+  none
+}
 
 task keep_time {
   var last_frame = await Window.next_frame()

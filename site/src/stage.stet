@@ -55,12 +55,18 @@ fn keep_painted(canvas: HTMLCanvasElement) {
       easel = Easel.set_up(canvas, size.0, size.1)
     }
 
-    if easel is some(ready) {
-      ready.paint(Scene { evening: session.evening, dusk: session.dusk, seconds: session.seconds })
-    }
-
+    if easel is some(ready) { paint(ready) }
     _ = await Window.next_frame()
   }
+}
+
+fn paint(easel: Easel) {
+  easel.paint(Scene {
+    evening: session.evening,
+    forecast: session.forecast,
+    dusk: session.dusk,
+    seconds: session.seconds,
+  })
 }
 
 // More than two pixels to the point would cost a lot and show little.

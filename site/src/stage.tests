@@ -1,6 +1,7 @@
 import test_tabs { css, open_blank_tab, wait }
 import ./flock
 import ./porch { aim_at, by_brambles, color_of, near_porch, on_canvas, sit_down, tally, toss_at }
+import ./toss
 
 with test_tabs
 
@@ -57,4 +58,17 @@ test "a finger tosses when it lifts, and a second finger does nothing" {
   expect tally(tab) == "30 0 0 0"
   tab.finger_up()
   expect tally(tab) == "29 0 0 0"
+}
+
+test "aiming says what would come of the toss, and marks where the peanut would stop" {
+  tab = sit_down()
+  rest = toss.Toss.intended(near_porch).rest()
+  expect color_of(tab, rest).g > 120
+  aim_at(tab, near_porch)
+  wait(250ms)
+  expect tab.texts(css(".forecast")) == ["Too near you, for now."]
+  expect color_of(tab, rest).g < 80
+
+  aim_at(tab, Spot { x: -130, y: 1190 })
+  expect tab.texts(css(".forecast")) == ["Too close! That would startle Pepper."]
 }

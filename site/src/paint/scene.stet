@@ -3,7 +3,9 @@ import browser
 import ../camera { Camera, width }
 import ../evening { Evening }
 import ../flock { Name }
+import ../forecast { Forecast }
 import ../yard { Spot }
+import ./aiming
 import ./backdrop
 import ./birds
 import ./brush { Pen }
@@ -35,10 +37,10 @@ fn fit(canvas: HTMLCanvasElement, pixels_wide: Int, pixels_high: Int) -> Pen? {
   pen
 }
 
-pub data Scene { evening: read Evening, dusk: F64, seconds: F64 }
+pub data Scene { evening: read Evening, forecast: Forecast?, dusk: F64, seconds: F64 }
 
 pub fn Easel.paint(self, scene: Scene) {
-  Scene { evening, dusk, seconds } = scene
+  Scene { evening, dusk, seconds, .. } = scene
   sky.paint(@pen, @camera, dusk, seconds)
   @pen.draw_image(@backdrop, 0, 0, width, @camera.height)
   for id, fate in evening.peanuts.fates {
@@ -51,6 +53,10 @@ pub fn Easel.paint(self, scene: Scene) {
   nuts.paint_hand(@pen, @camera, evening.flight, is_holding: evening.can_toss())
   sky.tint(@pen, @camera, dusk)
   porch.paint_lights(@pen, @camera, dusk, seconds)
+  if scene.forecast is some(forecast) {
+    aiming.paint(@pen, @camera, forecast, is_ready: evening.can_toss())
+  }
+
   for crow in evening.crows { birds.paint_name(@pen, @camera, crow, @text_size) }
 }
 

@@ -1,0 +1,82 @@
+// What would come of a toss, if it went just as intended and the crows stayed as they are.
+import ./crow { Crow }
+import ./flock { Name }
+import ./mind { Mind }
+import ./toss { Toss }
+import ./words
+import ./yard { Spot }
+
+pub table Worry | reason: Str {
+  bad_memory    | "They remember a fright there."
+  scarecrow     | "Too near the scarecrow."
+  open_ground   | "Too far from cover."
+  thrower       | "Too near you, for now."
+}
+
+pub type Verdict =
+  | startle(List<Name>)
+  | visit(List<Name>)
+  | meal(List<Name>)
+  | snatch(List<Name>)
+  | unseen(List<Name>)
+  | refusal(Worry, if_hungrier: Name?)
+
+pub data Forecast { toss: Toss, verdict: Verdict }
+
+pub fn Forecast.new(crows: [Crow], aim: Spot) -> Forecast {
+  toss = Toss.intended(aim)
+  Forecast { verdict: judge(crows, toss.landing(), toss.rest()), toss }
+}
+
+fn judge(crows: [Crow], landing: Spot, rest: Spot) -> Verdict {
+  startled = names(crows, crow => crow.would_startle_at(landing))
+  eaters = names(crows, crow => crow.can_see(rest) and crow.mind.is_at_ease(rest))
+  takers = names(crows, crow => crow.can_see(rest) and crow.mind.dares(rest))
+  willing = names(crows, crow => crow.mind.dares(rest))
+  if not startled.is_empty() { return :startle(startled) }
+  if not takers.is_empty() and rest.is_on_railing() { return :visit(takers) }
+  if not eaters.is_empty() { return :meal(eaters) }
+  if not takers.is_empty() { return :snatch(takers) }
+  if not willing.is_empty() { return :unseen(willing) }
+
+  boldest = crows.min_by(crow => crow.mind.fear(rest)) else panic("there are no crows")
+  hopeful: Name? = if boldest.mind.fear(rest) < mind.starving { boldest.name() } else { none }
+  :refusal(deciding_worry(boldest.mind, rest), if_hungrier: hopeful)
+}
+
+fn names(crows: [Crow], applies: fn(Crow) -> Bool) -> List<Name> {
+  crows.filter_map(crow => if applies(crow) { crow.name() } else { none })
+}
+
+// The thrower is nearly always the largest worry, so another gets the blame if the crow would come
+// without it.
+fn deciding_worry(thinker: Mind, place: Spot) -> Worry {
+  worries = mind.worries_at(thinker.name, place)
+  excess = thinker.fear(place) - thinker.hunger
+  if thinker.fear(place) - worries.total() > excess { return :bad_memory }
+  if worries.scarecrow > excess { return :scarecrow }
+  if worries.open_ground > excess { :open_ground } else { :thrower }
+}
+
+pub fn Verdict.sentence(self) -> Text {
+  match self {
+    :startle(crows) => "Too close! That would startle {words.list(crows)}."
+    :visit(crows) => "{words.list(crows, last_joint: "or")} would come to the railing!"
+    :meal(crows) => "{words.list(crows, last_joint: "or")} would stay and eat it there."
+    :snatch(crows) => "{words.list(crows, last_joint: "or")} would only snatch it and fly."
+    :unseen(crows) => "{words.list(crows)} would dare, but can't see that spot just now."
+    :refusal(worry, none) => worry.reason
+    :refusal(worry, some(name)) => "{worry.reason} {name.title} might, once hungrier."
+  }
+}
+
+pub type Outlook = good | fair | poor | harmful
+
+pub fn Verdict.outlook(self) -> Outlook {
+  match self {
+    :visit(_) | :meal(_) => :good
+    :snatch(_) => :fair
+    :unseen(_) | :refusal(_, _) => :poor
+    :startle(_) => :harmful
+  }
+}

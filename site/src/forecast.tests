@@ -1,0 +1,34 @@
+fn verdict_at(crows: [Crow], x: Int, y: Int) -> Text {
+  spot = yard.lawn_spot(x, y)
+  judge(crows, spot, spot).sentence()
+}
+
+// Pepper's fear at this spot is 28 for the open ground, none for the scarecrow and 27 for the
+// thrower.
+test "a hungry crow would eat, a less hungry one would snatch, and a full one would stay away" {
+  expect verdict_at([Crow(:pepper, 68)], -300, 890) == "Pepper would stay and eat it there."
+  expect verdict_at([Crow(:pepper, 67)], -300, 890) == "Pepper would only snatch it and fly."
+  expect verdict_at([Crow(:pepper, 55)], -300, 890)
+    == "Too far from cover. Pepper might, once hungrier."
+}
+
+test "a refusal names what stands in the way" {
+  expect verdict_at([Crow(:soot, 100)], 20, 700) == "Too near the scarecrow."
+  expect verdict_at([Crow(:mote, 100)], 0, 200) == "Too near you, for now."
+
+  var scarred = Crow(:pepper, 30)
+  _ = scarred.witness(crow.Event { what: :alarming_landing, spot: Spot { x: -130, y: 1190 } })
+  expect verdict_at([scarred], -130, 1100)
+    == "They remember a fright there. Pepper might, once hungrier."
+}
+
+test "a startle is warned of, even if another crow would eat" {
+  crows = [Crow(:pepper, 90), Crow(:parson, 90)]
+  expect verdict_at(crows, -130, 1180) == "Too close! That would startle Pepper."
+  expect verdict_at(crows, -130, 1100) == "Pepper or Parson would stay and eat it there."
+}
+
+test "a spot that the hedge hides is no use" {
+  expect verdict_at([Crow(:parson, 90)], 520, 820)
+    == "Parson would dare, but can't see that spot just now."
+}

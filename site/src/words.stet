@@ -1,0 +1,11 @@
+import ./flock { Name }
+
+// Such as "Pepper, Soot and Mote".
+pub fn list(names: [Name], last_joint: Str = "and") -> Text {
+  titles = names.map(name => name.title)
+  if titles.size < 2 { return titles.join("") }
+  "{titles[..titles.size - 1].join(", ")} {last_joint} {titles[titles.size - 1]}"
+}
+
+expect list([:mote]) == "Mote"
+expect list([:pepper, :soot, :mote], last_joint: "or") == "Pepper, Soot or Mote"
