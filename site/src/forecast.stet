@@ -49,12 +49,12 @@ fn names(crows: [Crow], applies: fn(Crow) -> Bool) -> List<Name> {
 }
 
 // The thrower is nearly always the largest worry, so another gets the blame if the crow would come
-// without it.
+// without it. The scarecrow is easy to steer round, so it's blamed sooner than that.
 fn deciding_worry(thinker: Mind, place: Spot) -> Worry {
   worries = mind.worries_at(thinker.name, place)
   excess = thinker.fear(place) - thinker.hunger
   if thinker.fear(place) - worries.total() > excess { return :bad_memory }
-  if worries.scarecrow > excess { return :scarecrow }
+  if worries.scarecrow > excess / 2 { return :scarecrow }
   if worries.open_ground > excess { :open_ground } else { :thrower }
 }
 

@@ -2,12 +2,14 @@
 import ./evening { Evening }
 import ./forecast { Forecast }
 import ./peanuts { bag_size }
+import ./survey { Survey }
 import ./yard { Spot }
 
 // A hidden tab gets no frames, so a long gap counts as a short one.
 const longest_frame = 0.25
 
 pub var evening = Evening(Random.below(1_000_000))
+pub var survey = Survey()
 var aim: Spot? = none
 pub var seconds = 0.0
 
@@ -33,6 +35,8 @@ fn advance(elapsed: F64) {
   @seconds += elapsed
   @dusk += (1.0 - F64(@evening.peanuts.left()) / F64(bag_size) - @dusk) * elapsed
   _ = @evening.advance(elapsed)
+  minds = @evening.crows.map(crow => crow.mind)
+  if not @survey.is_of(minds) { @survey.update(minds) }
 }
 
 pub fn aim_at(spot: Spot?) { @aim = spot }

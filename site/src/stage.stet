@@ -55,14 +55,15 @@ fn keep_painted(canvas: HTMLCanvasElement) {
       easel = Easel.set_up(canvas, size.0, size.1)
     }
 
-    if easel is some(ready) { paint(ready) }
+    if edit easel is some(ready) { paint(edit ready) }
     _ = await Window.next_frame()
   }
 }
 
-fn paint(easel: Easel) {
+fn paint(edit easel: Easel) {
   easel.paint(Scene {
     evening: session.evening,
+    survey: session.survey,
     forecast: session.forecast,
     dusk: session.dusk,
     seconds: session.seconds,

@@ -16,6 +16,14 @@ test "the yard has a green lawn, and each crow is on its perch" {
   }
 }
 
+test "the lawn glows where a crow would eat, and the glow spreads as they get hungry" {
+  tab = sit_down()
+  (far, middle) = (Spot { x: 230, y: 1080 }, Spot { x: 400, y: 720 })
+  expect color_of(tab, far).r > 190 and color_of(tab, middle).r < 175
+  wait(50s)
+  expect color_of(tab, middle).r > 190 and color_of(tab, near_porch).r < 175
+}
+
 test "a peanut by the brambles is eaten, and one by the porch is left lying" {
   tab = sit_down()
   expect tally(tab) == "30 0 0 0"

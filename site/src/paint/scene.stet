@@ -4,6 +4,7 @@ import ../camera { Camera, width }
 import ../evening { Evening }
 import ../flock { Name }
 import ../forecast { Forecast }
+import ../survey { Survey }
 import ../yard { Spot }
 import ./aiming
 import ./backdrop
@@ -13,9 +14,16 @@ import ./nuts
 import ./porch
 import ./props { Prop }
 import ./sky
+import ./zones { Tracing }
 
 // A canvas, with its backdrop painted ahead of time on a second one of the same size.
-pub type Easel { pen: Pen, backdrop: HTMLCanvasElement, camera: Camera, text_size: F64 }
+pub type Easel {
+  pen: Pen,
+  backdrop: HTMLCanvasElement,
+  camera: Camera,
+  text_size: F64,
+  tracing: Tracing? = none,
+}
 
 pub fn Easel.set_up(canvas: HTMLCanvasElement, pixels_wide: Int, pixels_high: Int) -> Easel? {
   spare = try document.create_element("canvas").as<HTMLCanvasElement>()
@@ -37,12 +45,19 @@ fn fit(canvas: HTMLCanvasElement, pixels_wide: Int, pixels_high: Int) -> Pen? {
   pen
 }
 
-pub data Scene { evening: read Evening, forecast: Forecast?, dusk: F64, seconds: F64 }
+pub data Scene {
+  evening: read Evening,
+  survey: read Survey,
+  forecast: Forecast?,
+  dusk: F64,
+  seconds: F64,
+}
 
-pub fn Easel.paint(self, scene: Scene) {
+pub fn Easel.paint(edit self, scene: Scene) {
   Scene { evening, dusk, seconds, .. } = scene
   sky.paint(@pen, @camera, dusk, seconds)
   @pen.draw_image(@backdrop, 0, 0, width, @camera.height)
+  @paint_zones(scene.survey)
   for id, fate in evening.peanuts.fates {
     if fate is :hidden(_, spot) { nuts.paint_hidden(@pen, @camera, id, spot) }
   }
@@ -60,6 +75,13 @@ pub fn Easel.paint(self, scene: Scene) {
   for crow in evening.crows { birds.paint_name(@pen, @camera, crow, @text_size) }
 }
 
+fn Easel.paint_zones(edit self, survey: Survey) {
+  if @tracing?.revision != survey.revision { @tracing = Tracing(@camera, survey) }
+  tracing = @tracing else return
+  tracing.paint_glow(@pen)
+  tracing.paint_edges(@pen)
+}
+
 // Anything that can be in front of or behind something else.
 type Figure = prop(Prop) | porch | crow(Name) | lying(id: Int, spot: Spot) | flying
 
@@ -67,8 +89,9 @@ fn Easel.paint_figures(self, scene: Scene) {
   figures = back_to_front(scene.evening)
   for figure in figures { @paint_figure(scene, figure) }
 
-  // Crows and peanuts show faintly through whatever is in front of them, so that none gets lost.
+  // Whatever the player needs to see shows faintly through what's in front of it.
   @pen.global_alpha = 0.3
+  if @tracing is some(tracing) { tracing.paint_edges(@pen) }
   for figure in figures {
     if figure is :crow(_) | :lying(_, _) { @paint_figure(scene, figure) }
   }
@@ -95,7 +118,10 @@ fn Easel.paint_figure(self, scene: Scene, figure: Figure) {
   Scene { evening, seconds, .. } = scene
   match figure {
     :prop(prop) => props.paint(@pen, @camera, prop, seconds)
-    :porch => porch.paint(@pen, @camera, seconds)
+    :porch => {
+      porch.paint(@pen, @camera, seconds)
+      zones.paint_railing(@pen, @camera, scene.survey, seconds)
+    }
     :crow(name) => birds.paint(@pen, @camera, evening.crow(name), seconds)
     :lying(id, spot) => nuts.paint_lying(@pen, @camera, id, spot)
     :flying => if evening.flight is some(flight) { nuts.paint_flying(@pen, @camera, flight) }
