@@ -17,10 +17,10 @@ body {
 /* The canvas is three wide by two high, and as large as the window's height allows. */
 main {
   display: grid;
-  grid-template: "header notebook" auto "yard notebook" 1fr
+  grid-template: "header notebook" auto "yard notebook" auto
     / minmax(0, max(600px, (100dvh - 168px) * 1.5)) var(--notebook-width);
   gap: 10px 20px;
-  justify-content: center;
+  place-content: center;
   min-height: 100dvh;
   padding: 14px 20px;
   color: var(--cream);

@@ -1,3 +1,4 @@
+import ./pages { Pages }
 import ./session
 import ./stage { Stage }
 
@@ -8,6 +9,7 @@ view Page() {
       <Stage/>
       <div class="below"><Advice/><Tally/></div>
     </section>
+    <Pages/>
   </main>
 }
 

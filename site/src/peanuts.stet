@@ -60,6 +60,8 @@ pub fn Peanuts.tally(self) -> Tally {
 
 pub fn Peanuts.left(self) -> Int { @fates.count(fate => fate is :in_bag) }
 
+pub fn Peanuts.tossed(self) -> Int { bag_size - @left() }
+
 pub fn Peanuts.are_all_settled(self) -> Bool { @fates.all(fate => fate.is_settled()) }
 
 // Takes the next peanut out of the bag.

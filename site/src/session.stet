@@ -1,6 +1,8 @@
 // The game that's being played, and the clock that drives it.
 import ./evening { Evening }
+import ./flock { Name }
 import ./forecast { Forecast }
+import ./notebook { Notebook }
 import ./peanuts { bag_size }
 import ./survey { Survey }
 import ./yard { Spot }
@@ -9,8 +11,12 @@ import ./yard { Spot }
 const longest_frame = 0.25
 
 pub var evening = Evening(Random.below(1_000_000))
+pub var notebook = Notebook(@evening)
 pub var survey = Survey()
 var aim: Spot? = none
+
+// While a crow is being followed, the lawn is shaded for it alone.
+pub var followed: Name? = none
 pub var seconds = 0.0
 
 // The sun sinks as the bag empties.
@@ -33,10 +39,15 @@ task keep_time {
 
 fn advance(elapsed: F64) {
   @seconds += elapsed
-  @dusk += (1.0 - F64(@evening.peanuts.left()) / F64(bag_size) - @dusk) * elapsed
-  _ = @evening.advance(elapsed)
-  minds = @evening.crows.map(crow => crow.mind)
+  @dusk += (F64(@evening.peanuts.tossed()) / F64(bag_size) - @dusk) * elapsed
+  for news in @evening.advance(elapsed) { @notebook.record(news, @evening) }
+  minds =
+    @evening.crows.map(crow => crow.mind).filter(mind => mind.name == (@followed else mind.name))
   if not @survey.is_of(minds) { @survey.update(minds) }
+}
+
+pub fn follow(name: Name) {
+  @followed = if @followed == name { none } else { name }
 }
 
 pub fn aim_at(spot: Spot?) { @aim = spot }

@@ -9,3 +9,5 @@ pub fn list(names: [Name], last_joint: Str = "and") -> Text {
 
 expect list([:mote]) == "Mote"
 expect list([:pepper, :soot, :mote], last_joint: "or") == "Pepper, Soot or Mote"
+
+pub fn meters(centimeters: Int) -> Text { "{(F64(centimeters) / 100.0).to_fixed(1)} m" }

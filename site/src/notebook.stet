@@ -1,0 +1,83 @@
+// What the thrower writes down about each crow.
+import ./crow { Event }
+import ./evening { Evening, News, Reaction }
+import ./flock { Name }
+import ./mind { Mind }
+import ./words
+import ./yard { Spot }
+
+// `peanut` is how many had been tossed by then.
+pub data Note { peanut: Int, text: Text }
+
+// `gaps[n]` is the crow's gap after n peanuts.
+pub type Entry {
+  pub readonly name: Name,
+  pub readonly gaps: List<Int>,
+  pub readonly notes: List<Note> = [],
+}
+
+pub fn Entry.gap(self) -> Int { @gaps[@gaps.size - 1] }
+
+// The measure of a crow's courage: how far short of the railing it would stop, at its hungriest, if
+// it came straight up the lawn.
+pub fn gap_of(thinker: Mind) -> Int {
+  for y in 0..yard.lawn_back by 10 {
+    for x in -yard.railing_reach..=yard.railing_reach by 23 {
+      if thinker.fear(Spot { x, y }) < mind.starving { return y }
+    }
+  }
+
+  yard.lawn_back
+}
+
+pub type Notebook { pub readonly entries: List<Entry> }
+
+pub fn Notebook.new(game: Evening) -> Notebook {
+  Notebook {
+    entries: game.crows.map(crow => Entry { name: crow.name(), gaps: [gap_of(crow.mind)] }),
+  }
+}
+
+pub fn Notebook.record(edit self, news: News, game: Evening) {
+  peanut = game.peanuts.tossed()
+  for edit entry in @entries {
+    if note_on(entry.name, news) is some(text) { entry.notes.push(Note { peanut, text }) }
+    if news is :happened(_, _) {
+      while entry.gaps.size <= peanut { entry.gaps.push(entry.gap()) }
+      entry.gaps[peanut] = gap_of(game.crow(entry.name).mind)
+    }
+  }
+}
+
+fn note_on(name: Name, news: News) -> Text? {
+  match news {
+    :happened(event, reactions) => note_on_event(name, event, reactions)
+    :beaten(loser, winner) if loser == name => "Lost the race to {winner.title}."
+    :buried(owner) if owner == name => "Buried a peanut for later."
+    :first_visit(visitor) if visitor == name => "Came to the railing!"
+    else => none
+  }
+}
+
+fn note_on_event(name: Name, event: Event, reactions: [Reaction]) -> Text? {
+  lesson = (try reactions.first_where(reaction => reaction.name == name)).lesson
+  place = if event.spot.is_on_railing() {
+    "on the railing"
+  } else {
+    "{words.meters(event.spot.y)} out"
+  }
+
+  startled = reactions.filter(reaction => reaction.lesson == mind.Lesson.own_startle)
+  match (event.what, lesson) {
+    (:meal(_), some(:own_meal)) => "Ate a peanut {place}."
+    (:meal(eater), some(_)) => "Watched {eater.title} eat in peace."
+    (:meal(eater), none) => "Couldn’t see {eater.title}’s meal."
+    (:snatch(_), some(:own_snatch)) => "Snatched a peanut {place}."
+    (:snatch(taker), some(_)) => "Watched {taker.title} snatch one."
+    (:snatch(taker), none) => "Couldn’t see {taker.title}’s snatch."
+    (_, some(:own_startle)) => "Startled by a close landing!"
+    (_, some(:others_startle)) => "Saw {words.list(startled.map(other => other.name))} take fright."
+    (_, some(_)) => "Saw one land at a polite distance."
+    (_, none) => "Couldn’t see where that one landed."
+  }
+}

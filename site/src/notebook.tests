@@ -1,0 +1,41 @@
+import ./crow { Happening }
+import ./players
+
+const spot = Spot { x: 100, y: 640 }
+
+fn note(what: Happening, lesson: mind.Lesson?) -> Text? {
+  reactions = [Reaction { name: :soot, lesson: :own_startle }, Reaction { name: :mote, lesson }]
+  note_on_event(:mote, Event { what, spot }, reactions)
+}
+
+test "a note says what the crow did, saw or missed" {
+  expect note(:meal(:mote), :own_meal) == "Ate a peanut 6.4 m out."
+  expect note(:meal(:parson), :others_meal) == "Watched Parson eat in peace."
+  expect note(:meal(:parson), none) == "Couldn’t see Parson’s meal."
+  expect note(:snatch(:mote), :own_snatch) == "Snatched a peanut 6.4 m out."
+  expect note(:alarming_landing, :others_startle) == "Saw Soot take fright."
+  expect note_on(:mote, :beaten(loser: :mote, winner: :soot)) == "Lost the race to Soot."
+  expect note_on(:soot, :beaten(loser: :mote, winner: :soot)) is none
+}
+
+test "the gap is how far short of the railing a starving crow would stop" {
+  // At (230, 780), Pepper's fear is 16 for the open ground, 40 for the scarecrow and 43 for the
+  // thrower, which is just under 100.
+  expect gap_of(Mind(:pepper, 0)) == 780
+  expect gap_of(Mind(:pepper, 0)) == gap_of(Mind(:pepper, 100))
+  expect gap_of(Mind(:pepper, 0)) < gap_of(Mind(:mote, 0))
+}
+
+test "the notebook has a gap for each peanut, and a visitor's has closed" {
+  var game = Evening(3)
+  var book = Notebook(game)
+  while game.visitors.is_empty() {
+    expect game.toss(players.careful_aim(game))
+    for news in game.advance(12.0) { book.record(news, game) }
+  }
+
+  entry = book.entries[Int(game.visitors[0])]
+  expect entry.gaps.size == game.peanuts.tossed() + 1
+  expect entry.gaps[0] > 0 and entry.gap() == 0
+  expect entry.notes.any(written => written.text == "Came to the railing!")
+}
