@@ -1,8 +1,9 @@
 // The game that's being played, and the clock that drives it.
-import ./evening { Evening }
+import ./evening { Evening, News }
 import ./flock { Name }
 import ./forecast { Forecast }
 import ./notebook { Notebook }
+import ./paint/effects { Effect }
 import ./peanuts { bag_size }
 import ./survey { Survey }
 import ./yard { Spot }
@@ -17,6 +18,7 @@ var aim: Spot? = none
 
 // While a crow is being followed, the lawn is shaded for it alone.
 pub var followed: Name? = none
+pub var recent: List<Effect> = []
 pub var seconds = 0.0
 
 // The sun sinks as the bag empties.
@@ -40,7 +42,18 @@ task keep_time {
 fn advance(elapsed: F64) {
   @seconds += elapsed
   @dusk += (F64(@evening.peanuts.tossed()) / F64(bag_size) - @dusk) * elapsed
-  for news in @evening.advance(elapsed) { @notebook.record(news, @evening) }
+  for edit effect in @recent { effect.age += elapsed }
+  @recent.retain(effect => effect.age < effects.lifetime)
+  for news in @evening.advance(elapsed) { report(news) }
+  update_survey()
+}
+
+fn report(news: News) {
+  @notebook.record(news, @evening)
+  @recent.push(Effect { news })
+}
+
+fn update_survey() {
   minds =
     @evening.crows.map(crow => crow.mind).filter(mind => mind.name == (@followed else mind.name))
   if not @survey.is_of(minds) { @survey.update(minds) }

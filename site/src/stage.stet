@@ -65,6 +65,7 @@ fn paint(edit easel: Easel) {
     evening: session.evening,
     survey: session.survey,
     forecast: session.forecast,
+    effects: session.recent,
     dusk: session.dusk,
     seconds: session.seconds,
   })

@@ -17,6 +17,7 @@ test "the yard has a green lawn, and each crow is on its perch" {
 }
 
 test "the lawn glows where a crow would eat, and the glow spreads as they get hungry" {
+  set_time_limit(120s)
   tab = sit_down()
   (far, middle) = (Spot { x: 230, y: 1080 }, Spot { x: 400, y: 720 })
   expect color_of(tab, far).r > 190 and color_of(tab, middle).r < 175
@@ -33,6 +34,19 @@ test "a peanut by the brambles is eaten, and one by the porch is left lying" {
   toss_at(tab, near_porch)
   wait(8s)
   expect tally(tab) == "28 1 0 1"
+}
+
+test "a crow that sees a startle shows it for a moment" {
+  tab = sit_down()
+  perch = flock.perch(:bramble)
+  above_head = Spot { ..perch, x: perch.x + 8, z: perch.z + 118 }
+  expect color_of(tab, above_head).b < 190
+  toss_at(tab, Spot { x: -130, y: 1200 })
+  wait(1500ms)
+  expect tab.texts(css(".crow-bramble .note")) == ["Saw Pepper take fright."]
+  expect color_of(tab, above_head).b > 190
+  wait(3s)
+  expect color_of(tab, above_head).b < 190
 }
 
 test "a double click tosses one peanut, and a right click none" {

@@ -1,6 +1,5 @@
 // The toss that the thrower has in mind.
 import browser
-import math { tau }
 import ../camera { Camera }
 import ../crow
 import ../forecast { Forecast, Outlook }
@@ -23,26 +22,15 @@ pub fn paint(pen: Pen, camera: Camera, forecast: Forecast, is_ready: Bool) {
   }
 
   landing = Point.at(forecast.toss.landing())
-  if not forecast.toss.landing().is_on_railing() { startle_ring(pen, camera, landing, color) }
+  if not forecast.toss.landing().is_on_railing() {
+    // Any crow inside this ring would be startled.
+    brush.ring(pen, camera, landing, F64(crow.startle_distance), color, 2.0)
+  }
+
   at(pen, camera.locate(forecast.toss.rest()), () => {
     line(pen, "rgb(30 30 20 / 0.35)", 7.0, "M-11 -6L11 6M11 -6L-11 6")
     line(pen, color, 4.0, "M-11 -6L11 6M11 -6L-11 6")
   })
 
   pen.global_alpha = 1
-}
-
-// Any crow inside this ring would be startled.
-fn startle_ring(pen: Pen, camera: Camera, landing: Point, color: Str) {
-  pen.begin_path()
-  for i in 0..40 {
-    offset = Point { x: F64(crow.startle_distance) }.turned(F64(i) * tau / 40.0)
-    pixel = camera.project(landing + offset)
-    pen.line_to(pixel.x, pixel.y)
-  }
-
-  pen.close_path()
-  pen.stroke_style = color
-  pen.line_width = 2
-  pen.stroke()
 }

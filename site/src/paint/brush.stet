@@ -1,7 +1,8 @@
 // The few strokes that everything is painted with. Outlines are written as SVG paths.
 import browser
 import math { tau }
-import ../camera { Pixel }
+import ../camera { Camera, Pixel }
+import ../point { Point }
 
 pub type Pen = CanvasRenderingContext2D
 
@@ -53,6 +54,20 @@ pub fn glow(pen: Pen, rgb: Str, strength: F64, x: F64, y: F64, radius: F64) {
 
 pub fn shadow(pen: Pen, x: F64, across: F64, down: F64) {
   oval(pen, "rgb(45 55 25 / 0.26)", x, 0.0, across, down)
+}
+
+// A circle that lies flat in the yard.
+pub fn ring(pen: Pen, camera: Camera, center: Point, radius: F64, color: Str, width: F64) {
+  pen.begin_path()
+  for i in 0..48 {
+    pixel = camera.project(center + Point { x: radius }.turned(F64(i) * tau / 48.0))
+    pen.line_to(pixel.x, pixel.y)
+  }
+
+  pen.close_path()
+  pen.stroke_style = color
+  pen.line_width = width
+  pen.stroke()
 }
 
 // Paints with the origin at a pixel, and with a centimeter there as the unit.

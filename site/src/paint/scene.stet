@@ -10,6 +10,7 @@ import ./aiming
 import ./backdrop
 import ./birds
 import ./brush { Pen }
+import ./effects { Effect }
 import ./nuts
 import ./porch
 import ./props { Prop }
@@ -49,6 +50,7 @@ pub data Scene {
   evening: read Evening,
   survey: read Survey,
   forecast: Forecast?,
+  effects: [Effect],
   dusk: F64,
   seconds: F64,
 }
@@ -68,11 +70,13 @@ pub fn Easel.paint(edit self, scene: Scene) {
   nuts.paint_hand(@pen, @camera, evening.flight, is_holding: evening.can_toss())
   sky.tint(@pen, @camera, dusk)
   porch.paint_lights(@pen, @camera, dusk, seconds)
+  effects.paint_air(@pen, @camera, dusk, seconds)
   if scene.forecast is some(forecast) {
     aiming.paint(@pen, @camera, forecast, is_ready: evening.can_toss())
   }
 
   for crow in evening.crows { birds.paint_name(@pen, @camera, crow, @text_size) }
+  for effect in scene.effects { effects.paint(@pen, @camera, evening, effect) }
 }
 
 fn Easel.paint_zones(edit self, survey: Survey) {
