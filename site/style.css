@@ -65,6 +65,7 @@ canvas {
 
 .advice p { margin: 0; }
 
+.coach { font-size: 0.95rem; font-style: italic; color: #cdbd9f; }
 .forecast { font-size: 1.2rem; }
 .outlook-good { color: #cfe89a; }
 .outlook-fair { color: #ffd878; }
@@ -81,4 +82,55 @@ canvas {
   div { display: flex; flex-direction: column-reverse; }
   dd { margin: 0; font-size: 1.6rem; line-height: 1.15; font-variant-numeric: lining-nums tabular-nums; }
   dt { font-size: 0.85rem; font-style: italic; color: #cdbd9f; }
+}
+
+dialog.paper {
+  width: min(31rem, 100vw - 24px);
+  color: #3a3026;
+  background: #f6eed8;
+  border: 0;
+
+  h2 { font-size: 1.7rem; font-style: italic; font-weight: 500; }
+  p { color: inherit; }
+}
+
+dialog::backdrop {
+  background: rgb(20 14 20 / 0.35);
+  backdrop-filter: none;
+}
+
+.visitors {
+  display: grid;
+  gap: 6px;
+  padding: 0;
+
+  li { display: flex; gap: 12px; align-items: center; margin: 0; }
+  svg { flex: none; width: 46px; }
+  p { margin: 0; }
+}
+
+.best { font-style: italic; }
+
+.toasts { --toasts-inset: 1rem 0 auto 0; margin-inline: auto; }
+
+/* In a narrow window, the notebook goes under the yard. */
+@media (width < 900px) {
+  main {
+    grid-template: "header" "yard" "notebook" / minmax(0, max(420px, (100dvh - 110px) * 1.5));
+    align-content: start;
+    padding: 8px 12px 24px;
+  }
+}
+
+@media (width < 600px) {
+  h1 { font-size: 1.3rem; }
+  canvas { aspect-ratio: 1; }
+  .below { flex-direction: column; align-items: stretch; gap: 4px; }
+  .advice { min-height: 5.6em; }
+  .forecast { font-size: 1.02rem; line-height: 1.3; }
+  .coach { line-height: 1.3; }
+  .tally { justify-content: space-around; margin: 0; }
+
+  /* The buttons keep their words for a screen reader. */
+  main > header button span { position: absolute; clip-path: inset(50%); width: 1px; overflow: hidden; }
 }

@@ -1,27 +1,55 @@
+import icons { Icon }
+import widgets/dialog
+import widgets/toasts
+import ./coach
+import ./ending { Ending }
 import ./pages { Pages }
 import ./session
 import ./stage { Stage }
 
 view Page() {
   <main class="dark">
-    <header><h1>"Peanuts for the Crows"</h1></header>
+    <header>
+      <h1>"Peanuts for the Crows"</h1>
+      <button class="ghost" on.click={start_over()}>
+        <Icon name={icons.rotate_ccw}/><span>"Start over"</span>
+      </button>
+    </header>
     <section class="yard" aria-label="The game">
       <Stage/>
       <div class="below"><Advice/><Tally/></div>
     </section>
     <Pages/>
+    if session.evening.is_over { <Ending/> }
+    <dialog.ConfirmDialog/>
+    <toasts.ToastList/>
   </main>
+}
+
+action start_over() {
+  skip if running
+
+  if session.evening.peanuts.tossed() > 0 and not session.evening.is_over {
+    is_sure = await dialog.confirm(
+      "Start a new evening?",
+      detail: "The crows will forget all that they’ve learned.",
+      accept: "Fill the bag",
+      decline: "Keep playing",
+    )
+    if not is_sure { return }
+  }
+
+  session.start_over()
 }
 
 view Advice() {
   <div class="advice">
     if session.forecast is some(forecast) {
-      <p class="forecast outlook-{forecast.verdict.outlook().name}">
-        {forecast.verdict.sentence()}
-      </p>
-    } else {
+      <p class="forecast outlook-{forecast.verdict.outlook().name}">{forecast.verdict.sentence()}</p>
+    } else if session.evening.peanuts.left() > 0 {
       <p class="forecast">"Point at the lawn to aim, and click to toss."</p>
     }
+    <p class="coach" role="status">{coach.advice(session.evening)}</p>
   </div>
 }
 

@@ -29,3 +29,12 @@ pub table larder(name: Name) -> Spot {
   :parson  => Spot { x: 270, y: 1160 }
   :mote    => Spot { x: -580, y: 1170 }
 }
+
+// What each crow leaves on the railing.
+pub table gift(name: Name) -> Str {
+  :pepper => "a brass button"
+  :bramble => "a piece of sea glass"
+  :soot => "a little iron key"
+  :parson => "a blue marble"
+  :mote => "a red bottle cap"
+}

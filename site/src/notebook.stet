@@ -14,6 +14,7 @@ pub type Entry {
   pub readonly name: Name,
   pub readonly gaps: List<Int>,
   pub readonly notes: List<Note> = [],
+  pub readonly came_at: Int? = none,  // How many peanuts had been tossed at its first visit.
 }
 
 pub fn Entry.gap(self) -> Int { @gaps[@gaps.size - 1] }
@@ -42,6 +43,7 @@ pub fn Notebook.record(edit self, news: News, game: Evening) {
   peanut = game.peanuts.tossed()
   for edit entry in @entries {
     if note_on(entry.name, news) is some(text) { entry.notes.push(Note { peanut, text }) }
+    if news == :first_visit(entry.name) { entry.came_at = peanut }
     if news is :happened(_, _) {
       while entry.gaps.size <= peanut { entry.gaps.push(entry.gap()) }
       entry.gaps[peanut] = gap_of(game.crow(entry.name).mind)

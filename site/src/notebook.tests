@@ -36,6 +36,7 @@ test "the notebook has a gap for each peanut, and a visitor's has closed" {
 
   entry = book.entries[Int(game.visitors[0])]
   expect entry.gaps.size == game.peanuts.tossed() + 1
+  expect entry.came_at == game.peanuts.tossed()
   expect entry.gaps[0] > 0 and entry.gap() == 0
   expect entry.notes.any(written => written.text == "Came to the railing!")
 }

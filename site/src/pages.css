@@ -51,6 +51,7 @@ ul { display: grid; flex: 1; }
 
 h3 { display: flex; gap: 8px; align-items: baseline; margin: 0; font-size: 1.1rem; white-space: nowrap; }
 h3 small { font-size: 0.82rem; font-style: italic; font-weight: 400; color: var(--faint-ink); }
+h3 .gift { padding: 0 7px; color: var(--ink); background: #ffd878; border-radius: 9px; }
 h3 button { font: inherit; font-weight: 700; color: inherit; }
 
 /* The whole entry is the button's target. */

@@ -37,7 +37,11 @@ view CrowEntry(entry: Entry) {
       <button class="plain" aria-pressed={@is_followed} on.click={session.follow(entry.name)}>
         {entry.name.title}
       </button>
-      <small>{character(entry.name)}</small>
+      if entry.came_at is none {
+        <small>{character(entry.name)}</small>
+      } else {
+        <small class="gift">"left {flock.gift(entry.name)}"</small>
+      }
     </h3>
     <dl>
       <dt>"hunger"</dt>

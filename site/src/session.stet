@@ -1,17 +1,22 @@
 // The game that's being played, and the clock that drives it.
+import storage
+import widgets/toasts
 import ./evening { Evening, News }
 import ./flock { Name }
 import ./forecast { Forecast }
 import ./notebook { Notebook }
 import ./paint/effects { Effect }
 import ./peanuts { bag_size }
+import ./record { Record }
 import ./survey { Survey }
 import ./yard { Spot }
 
 // A hidden tab gets no frames, so a long gap counts as a short one.
 const longest_frame = 0.25
 
-pub var evening = Evening(Random.below(1_000_000))
+pub live record = storage.slot("record", Record {})
+
+pub var evening = new_evening()
 pub var notebook = Notebook(@evening)
 pub var survey = Survey()
 var aim: Spot? = none
@@ -50,13 +55,29 @@ fn advance(elapsed: F64) {
 
 fn report(news: News) {
   @notebook.record(news, @evening)
+  if news is :first_visit(name) { celebrate(name) }
   @recent.push(Effect { news })
+}
+
+fn celebrate(name: Name) {
+  (visitors, tossed) = (@evening.visitors.size, @evening.peanuts.tossed())
+  @record.change(best => best.note_visit(visitors, tossed))
+  toasts.show("{name.title} came to the railing, and left you {flock.gift(name)}!", kind: :success, duration: 8s)
 }
 
 fn update_survey() {
   minds =
     @evening.crows.map(crow => crow.mind).filter(mind => mind.name == (@followed else mind.name))
   if not @survey.is_of(minds) { @survey.update(minds) }
+}
+
+fn new_evening() -> Evening { Evening(Random.below(1_000_000)) }
+
+pub fn start_over() {
+  @evening = new_evening()
+  @notebook = Notebook(@evening)
+  @recent = []
+  @followed = none
 }
 
 pub fn follow(name: Name) {

@@ -11,6 +11,7 @@ import ./backdrop
 import ./birds
 import ./brush { Pen }
 import ./effects { Effect }
+import ./gifts
 import ./nuts
 import ./porch
 import ./props { Prop }
@@ -125,6 +126,7 @@ fn Easel.paint_figure(self, scene: Scene, figure: Figure) {
     :porch => {
       porch.paint(@pen, @camera, seconds)
       zones.paint_railing(@pen, @camera, scene.survey, seconds)
+      gifts.paint(@pen, @camera, evening.visitors)
     }
     :crow(name) => birds.paint(@pen, @camera, evening.crow(name), seconds)
     :lying(id, spot) => nuts.paint_lying(@pen, @camera, id, spot)

@@ -1,0 +1,73 @@
+// How the evening went.
+import widgets/dialog
+import ./flock
+import ./pages { Portrait }
+import ./paint/plumage
+import ./session
+import ./words
+
+pub view Ending() {
+  var is_dismissed = false
+  live visitors = session.evening.visitors
+  live tally = session.evening.peanuts.tally()
+
+  if @is_dismissed { return }
+  <dialog.Dialog class="paper light ending" aria-label="Dusk" on.close={@is_dismissed = true}>
+    <h2>{headline(@visitors.size)}</h2>
+    if @visitors.is_empty() { <NearMiss/> } else { <Visitors/> }
+    <p class="totals">
+      "Of thirty peanuts: {@tally.eaten} eaten, {@tally.hidden} hidden and {@tally.lying} left lying."
+    </p>
+    <Best/>
+    <footer>
+      <button class="ghost" on.click={@is_dismissed = true}>"Sit a while"</button>
+      <button class="primary" autofocus on.click={session.start_over()}>
+        "Fill the bag again"
+      </button>
+    </footer>
+  </dialog.Dialog>
+}
+
+table headline(visitors: Int) -> Str {
+  0    => "Not tonight"
+  1    => "You made a friend"
+  2    => "Two crows came to you"
+  3    => "Three crows came to you"
+  4    => "Four crows came to you"
+  else => "The whole flock came to you"
+}
+
+view NearMiss() {
+  boldest = session.notebook.entries.min_by(entry => entry.gap()) else return
+
+  <p class="verdict">
+    if boldest.gap() == 0 {
+      "{boldest.name.title} had the courage for the railing, and needed only a peanut there and an appetite."
+    } else {
+      "{boldest.name.title} came nearest, with {words.meters(boldest.gap())} to go."
+    }
+  </p>
+}
+
+view Visitors() {
+  <ul class="visitors">
+    for name in session.evening.visitors {
+      peanut = session.notebook.entries[Int(name)].came_at else continue
+      <li style.color={plumage.look(name).color}>
+        <Portrait name={name}/>
+        <p>
+          <strong>{name.title}</strong>" came after {peanut} peanuts, and left {flock.gift(name)}."
+        </p>
+      </li>
+    }
+  </ul>
+}
+
+view Best() {
+  best = session.record.value
+  fewest = best.fewest_peanuts else return
+
+  <p class="best">
+    "Your best: a visit after {fewest} peanuts, and {best.most_visitors.with_noun("crow", "crows")} in one evening."
+  </p>
+}

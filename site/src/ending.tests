@@ -1,0 +1,95 @@
+import test_tabs { BrowserTab, css, role, wait }
+import ./porch { aim_at, by_brambles, sit_down, tally, toss_at }
+import ./yard
+
+with test_tabs
+
+// A small canvas is quicker to paint.
+fn sit_down_for_long() -> BrowserTab {
+  tab = sit_down()
+  tab.resize(400, 900)
+  wait(250ms)
+  tab
+}
+
+// Plays as a person might, by the page's own words, and returns how far out the peanut was aimed.
+fn follow_advice(tab: BrowserTab, last_y: Int) -> Int {
+  if tab.has_text(css(".coach"), "Put a peanut on it!") {
+    toss_at(tab, yard.railing_spot(0))
+    return last_y
+  }
+
+  for y in max(last_y - 120, 200)..1200 by 40 {
+    spot = yard.lawn_spot(min(y / 2, 280), y)
+    aim_at(tab, spot)
+    if tab.has_text(css(".forecast"), "stay and eat") {
+      toss_at(tab, spot)
+      return y
+    }
+  }
+
+  last_y
+}
+
+test "following the page's advice wins a visit, which is told at dusk and remembered" {
+  set_time_limit(300s)
+  tab = sit_down_for_long()
+  var y = 900
+  for _ in 0..40 {
+    if tab.count(css(".gift")) > 0 { break }
+    y = follow_advice(tab, y)
+    wait(10s)
+  }
+
+  expect tab.count(css(".gift")) == 1
+  tossed = 30 - (tab.texts(css(".tally dd"))[0].to_int() else 0)
+  name = tab.texts(css(".entry:has(.gift) button"))[0]
+  expect tab.has_text(css(".toast"), "{name} came to the railing")
+
+  // These land where no crow will go in a hurry, and none of them is on the railing.
+  for _ in tossed..30 {
+    toss_at(tab, yard.lawn_spot(-330, 200))
+    wait(2s)
+  }
+
+  expect test_tabs.becomes_true(200s, () => tab.is_visible("You made a friend"))
+  expect tab.has_text(css(".visitors"), "{name} came after {tossed} peanuts")
+  expect tab.texts(css(".best"))
+    == ["Your best: a visit after {tossed} peanuts, and 1 crow in one evening."]
+  expect tab.stored(:local, "record") == "\{\"fewest_peanuts\":{tossed},\"most_visitors\":1}"
+}
+
+test "an evening of offering only the railing ends with nobody, and the bag can be filled again" {
+  set_time_limit(180s)
+  tab = sit_down_for_long()
+  toss_at(tab, by_brambles)
+  wait(8s)
+  for _ in 0..29 {
+    toss_at(tab, yard.railing_spot(0))
+    wait(1500ms)
+  }
+
+  expect tab.texts(css(".coach")) == ["That was the last peanut."]
+  toss_at(tab, by_brambles)
+  wait(4s)
+  expect tab.is_visible("Not tonight") and tab.count(css(".best")) == 0
+  expect tab.texts(css(".totals")) == ["Of thirty peanuts: 1 eaten, 0 hidden and 29 left lying."]
+  expect tab.has_text(css(".verdict"), "came nearest")
+
+  tab.click("Fill the bag again")
+  expect tally(tab) == "30 0 0 0" and not tab.is_visible("Not tonight")
+  expect tab.texts(css(".crow-pepper .courage")) == ["7.8 m to go"]
+}
+
+test "starting over asks first, even with a peanut in the air" {
+  tab = sit_down()
+  toss_at(tab, by_brambles)
+  tab.click("Start over")
+  tab.click("Keep playing")
+  expect tally(tab) == "29 0 0 0"
+  tab.click("Start over")
+  tab.click("Fill the bag")
+  wait(5s)
+  expect tally(tab) == "30 0 0 0"
+  expect tab.texts(css(".crow-mote .note")) == ["Has an eye on your bag."]
+}
