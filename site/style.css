@@ -99,6 +99,14 @@ dialog::backdrop {
   backdrop-filter: none;
 }
 
+dialog.help {
+  width: min(40rem, 100vw - 24px);
+
+  h2 { outline: none; }
+  ul { padding-inline-start: 1.2em; }
+  li { margin-block: 0.3em; }
+}
+
 .visitors {
   display: grid;
   gap: 6px;

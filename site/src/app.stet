@@ -3,14 +3,21 @@ import widgets/dialog
 import widgets/toasts
 import ./coach
 import ./ending { Ending }
+import ./help { Help }
+import ./keys
 import ./pages { Pages }
 import ./session
 import ./stage { Stage }
 
 view Page() {
-  <main class="dark">
+  var shows_help = false
+
+  <main class="dark" on.keydown={keys.press(event, is_in_yard: false)}>
     <header>
       <h1>"Peanuts for the Crows"</h1>
+      <button class="ghost" on.click={@shows_help = true}>
+        <Icon name={icons.book_open}/><span>"How to play"</span>
+      </button>
       <button class="ghost" on.click={start_over()}>
         <Icon name={icons.rotate_ccw}/><span>"Start over"</span>
       </button>
@@ -21,6 +28,7 @@ view Page() {
     </section>
     <Pages/>
     if session.evening.is_over { <Ending/> }
+    if @shows_help { <Help on.close={@shows_help = false}/> }
     <dialog.ConfirmDialog/>
     <toasts.ToastList/>
   </main>
@@ -45,7 +53,9 @@ action start_over() {
 view Advice() {
   <div class="advice">
     if session.forecast is some(forecast) {
-      <p class="forecast outlook-{forecast.verdict.outlook().name}">{forecast.verdict.sentence()}</p>
+      <p class="forecast outlook-{forecast.verdict.outlook().name}">
+        {forecast.verdict.sentence()}
+      </p>
     } else if session.evening.peanuts.left() > 0 {
       <p class="forecast">"Point at the lawn to aim, and click to toss."</p>
     }

@@ -32,9 +32,9 @@ pub table larder(name: Name) -> Spot {
 
 // What each crow leaves on the railing.
 pub table gift(name: Name) -> Str {
-  :pepper => "a brass button"
+  :pepper  => "a brass button"
   :bramble => "a piece of sea glass"
-  :soot => "a little iron key"
-  :parson => "a blue marble"
-  :mote => "a red bottle cap"
+  :soot    => "a little iron key"
+  :parson  => "a blue marble"
+  :mote    => "a red bottle cap"
 }

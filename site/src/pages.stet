@@ -63,7 +63,12 @@ view CrowEntry(entry: Entry) {
 
 view Notes(entry: Entry, shows_all: Bool) {
   if shows_all and not entry.notes.is_empty() {
-    <ol class="notes" tabindex="0" aria-label="Notes on {entry.name.title}, newest first">
+    <ol
+      class="notes"
+      tabindex="0"
+      on.keydown={event.stop_propagation()}
+      aria-label="Notes on {entry.name.title}, newest first"
+    >
       for i, note in entry.notes.reversed() key i {
         <li><small>"{note.peanut}"</small>{note.text}</li>
       }

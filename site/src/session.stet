@@ -14,6 +14,9 @@ import ./yard { Spot }
 // A hidden tab gets no frames, so a long gap counts as a short one.
 const longest_frame = 0.25
 
+// Where the arrow keys start from.
+const first_aim = Spot { x: 200, y: 930 }
+
 pub live record = storage.slot("record", Record {})
 
 pub var evening = new_evening()
@@ -62,7 +65,11 @@ fn report(news: News) {
 fn celebrate(name: Name) {
   (visitors, tossed) = (@evening.visitors.size, @evening.peanuts.tossed())
   @record.change(best => best.note_visit(visitors, tossed))
-  toasts.show("{name.title} came to the railing, and left you {flock.gift(name)}!", kind: :success, duration: 8s)
+  toasts.show(
+    "{name.title} came to the railing, and left you {flock.gift(name)}!",
+    kind: :success,
+    duration: 8s,
+  )
 }
 
 fn update_survey() {
@@ -85,5 +92,7 @@ pub fn follow(name: Name) {
 }
 
 pub fn aim_at(spot: Spot?) { @aim = spot }
+
+pub fn nudge_aim(across: Int, along: Int) { @aim = (@aim else first_aim).nudged(across, along) }
 
 pub fn toss() { _ = @evening.toss(@aim else return) }

@@ -1,6 +1,7 @@
 // The canvas, and the pointer on it.
 import browser
 import ./camera { Camera }
+import ./keys
 import ./paint/scene { Easel, Scene }
 import ./session
 import ./yard { Spot }
@@ -29,8 +30,11 @@ pub view Stage() {
   }
 
   <canvas
-    role="img"
-    aria-label="The yard"
+    id="yard"
+    role="application"
+    tabindex="0"
+    aria-label="The yard. Aim with the arrow keys, and toss with Space."
+    on.keydown={keys.press(event, is_in_yard: true)}
     on.pointerdown={press(event)}
     on.pointermove={if (@pressed else event.id) == event.id { session.aim_at(spot_under(event)) }}
     on.pointerup={release(event)}

@@ -43,6 +43,16 @@ pub fn lawn_spot(x: Int, y: Int) -> Spot {
   Spot { x: x.clamp(-half_width, half_width), y: y.clamp(lawn_front, lawn_back) }
 }
 
+// Moves over the lawn, and between the front of it and the railing.
+pub fn Spot.nudged(self, across: Int, along: Int) -> Spot {
+  x = @x + across
+  if @is_on_railing() {
+    return if along > 0 { lawn_spot(x, lawn_front) } else { railing_spot(x) }
+  }
+
+  if @y == lawn_front and along < 0 { railing_spot(x) } else { lawn_spot(x, @y + along) }
+}
+
 pub fn Spot.is_on_railing(self) -> Bool { @y == 0 and @z == railing_height }
 
 pub fn Spot.is_on_lawn(self) -> Bool {

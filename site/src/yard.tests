@@ -13,3 +13,11 @@ test "a spot that's out of reach is brought in" {
   expect railing_spot(-900) == Spot { x: -230, y: 0, z: 50 }
   expect railing_spot(0).is_on_railing() and not railing_spot(0).is_on_lawn()
 }
+
+test "nudging stops at the front of the lawn before it steps onto the railing" {
+  front = lawn_spot(50, 210).nudged(0, -30)
+  expect front == Spot { x: 50, y: 200 }
+  expect front.nudged(0, -30) == railing_spot(50)
+  expect railing_spot(50).nudged(30, 0) == railing_spot(80)
+  expect railing_spot(50).nudged(0, 30) == front
+}
