@@ -7,6 +7,7 @@ import ./help { Help }
 import ./keys
 import ./pages { Pages }
 import ./session
+import ./sound
 import ./stage { Stage }
 
 view Page() {
@@ -17,6 +18,9 @@ view Page() {
       <h1>"Peanuts for the Crows"</h1>
       <button class="ghost" on.click={@shows_help = true}>
         <Icon name={icons.book_open}/><span>"How to play"</span>
+      </button>
+      <button class="ghost" aria-pressed={sound.is_on} on.click={sound.toggle()}>
+        <Icon name={if sound.is_on { icons.volume_2 } else { icons.volume_x }}/><span>"Sound"</span>
       </button>
       <button class="ghost" on.click={start_over()}>
         <Icon name={icons.rotate_ccw}/><span>"Start over"</span>

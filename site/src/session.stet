@@ -8,6 +8,7 @@ import ./notebook { Notebook }
 import ./paint/effects { Effect }
 import ./peanuts { bag_size }
 import ./record { Record }
+import ./sound
 import ./survey { Survey }
 import ./yard { Spot }
 
@@ -59,6 +60,7 @@ fn advance(elapsed: F64) {
 fn report(news: News) {
   @notebook.record(news, @evening)
   if news is :first_visit(name) { celebrate(name) }
+  sound.play(news)
   @recent.push(Effect { news })
 }
 
@@ -95,4 +97,6 @@ pub fn aim_at(spot: Spot?) { @aim = spot }
 
 pub fn nudge_aim(across: Int, along: Int) { @aim = (@aim else first_aim).nudged(across, along) }
 
-pub fn toss() { _ = @evening.toss(@aim else return) }
+pub fn toss() {
+  if @evening.toss(@aim else return) { sound.wake() }
+}
