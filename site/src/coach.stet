@@ -1,4 +1,5 @@
 // A line of advice for wherever the evening has got to.
+import ./crow { Crow }
 import ./evening { Evening }
 import ./words
 import ./yard
@@ -17,19 +18,39 @@ pub fn advice(game: Evening) -> Text {
     return "Coax a crow all the way to your railing. Begin with a peanut in the golden grass."
   }
 
-  waiting = game.crows.filter(crow => not game.visitors.has(crow.name()))
-  if waiting.is_empty() {
+  newcomers = game.crows.filter(crow => not game.visitors.has(crow.name()))
+  if newcomers.is_empty() {
     return "All five have come to you. The rest of the bag is a feast."
   }
 
-  ready = waiting.filter(crow => crow.mind.dares(yard.railing_spot(0))).map(crow => crow.name())
-  if not ready.is_empty() {
-    return "{words.list(ready)} would dare the railing now. Put a peanut on it!"
-  }
-
+  if railing_advice(game, newcomers) is some(text) { return text }
   if not game.visitors.is_empty() {
     return "You’ve won over {words.list(game.visitors)}. Who else can you coax?"
   }
 
-  "Each safe meal spreads the gold, and so does hunger. Keep to its near edge, and don’t rush."
+  "Meals and hunger both spread the gold. Keep to its near edge, and don’t rush."
+}
+
+table Stretch | title: Str  | x: Int {
+  middle      | "middle"    | 0
+  left        | "left end"  | -200
+  right       | "right end" | 200
+}
+
+fn railing_advice(game: Evening, newcomers: [Crow]) -> Text? {
+  for fate in game.peanuts.fates {
+    if fate is :lying(spot) and spot.is_on_railing() {
+      if newcomers.first_where(crow => crow.mind.dares(spot)) is some(crow) {
+        return "Sit still. {crow.name().title} would dare that peanut on the railing."
+      }
+    }
+  }
+
+  for stretch in Stretch.all {
+    if newcomers.first_where(crow => crow.mind.dares(yard.railing_spot(stretch.x))) is some(crow) {
+      return "{crow.name().title} would dare the {stretch.title} of the railing. Put a peanut on it!"
+    }
+  }
+
+  none
 }

@@ -12,6 +12,7 @@ pub const startle_distance = 115
 const eye_height = 25.0
 const beak_length = 20.0
 const seconds_to_eat = 2.2
+const seconds_to_stare = 2.5
 const seconds_to_bury = 2.5
 
 // A crow may approach a place just to stand there, and then its goal has no peanut.
@@ -133,12 +134,16 @@ pub fn Crow.approach(edit self, goal: Goal, halt: Spot) -> Bool {
 pub fn Crow.flee(edit self) {
   @body.stop()
   if @held() is some(id) {
-    @body.fly_to(Point.at(flock.larder(@name())))
-    @activity = :carrying(id)
+    @carry_off(id)
   } else {
     @body.fly_to(Point.at(flock.perch(@name())))
     @activity = :retreating
   }
+}
+
+fn Crow.carry_off(edit self, id: Id) {
+  @body.fly_to(Point.at(flock.larder(@name())))
+  @activity = :carrying(id)
 }
 
 pub fn Crow.rest(edit self, seconds: F64, facing: Spot) {
@@ -152,7 +157,11 @@ pub fn Crow.rest(edit self, seconds: F64, facing: Spot) {
 pub fn Crow.seize(edit self, id: Id, spot: Spot) {
   @activity = :eating(id)
   @body.stop()
-  if @mind.is_at_ease(spot) { @body.wait(seconds_to_eat) } else { @flee() }
+  if @mind.is_at_ease(spot) { return @body.wait(seconds_to_eat) }
+
+  // Having come all the way to the railing, even a nervous crow stops to look the thrower over.
+  if spot.is_on_railing() { @body.wait(seconds_to_stare) }
+  @carry_off(id)
 }
 
 pub fn Crow.swallow(edit self) {

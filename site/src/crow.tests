@@ -62,3 +62,11 @@ test "a crow with its head down misses a meal in plain view" {
   crow.start_burying(0)
   expect crow.witness(meal) is none
 }
+
+test "a nervous crow leaves the lawn at once, but stays a moment on the railing" {
+  var on_lawn = Crow(:mote, 1), on_railing = Crow(:mote, 1)
+  on_lawn.seize(0, before_washing)
+  on_railing.seize(0, yard.railing_spot(0))
+  expect on_lawn.activity == :carrying(0) and on_lawn.body.gait() == :flying
+  expect on_railing.activity == :carrying(0) and on_railing.body.gait() == :standing
+}

@@ -15,10 +15,20 @@ fn sit_down_for_long() -> BrowserTab {
 // Plays as a person might, by the page's own words, and returns how far out the peanut was aimed.
 fn follow_advice(tab: BrowserTab, last_y: Int) -> Int {
   if tab.has_text(css(".coach"), "Put a peanut on it!") {
-    toss_at(tab, yard.railing_spot(0))
+    advice = tab.texts(css(".coach"))[0]
+    x = if advice.contains("left end") {
+      -200
+    } else if advice.contains("right end") {
+      200
+    } else {
+      0
+    }
+
+    toss_at(tab, yard.railing_spot(x))
     return last_y
   }
 
+  if tab.has_text(css(".coach"), "Sit still") { return last_y }
   for y in max(last_y - 120, 200)..1200 by 40 {
     spot = yard.lawn_spot(min(y / 2, 280), y)
     aim_at(tab, spot)

@@ -65,7 +65,8 @@ fn referee(was: Evening, now: Evening) {
       }
     }
 
-    if crow.spot().is_on_railing() { expect now.visitors.has(crow.name()) }
+    has_alighted = crow.body.gait() != :flying
+    if has_alighted and crow.spot().is_on_railing() { expect now.visitors.has(crow.name()) }
   }
 }
 

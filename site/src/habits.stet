@@ -6,7 +6,7 @@ import ./peanuts { Peanuts }
 import ./sight
 import ./yard { Spot }
 
-const personal_space = 150
+const personal_space = 140
 const watching_distance = 330
 
 // The least frightening peanut that the crow can see and dares to fetch. Two crows will race for
@@ -42,14 +42,18 @@ pub fn halt_before(crow: Crow, flock: [Crow], goal: Goal, edit rng: Rng) -> Spot
 // Somewhere comfortable and uncrowded to watch from, a little way behind the latest landing.
 pub fn lookout(crow: Crow, flock: [Crow], interest: Spot, edit rng: Rng) -> Spot? {
   y = interest.y + watching_distance
-  var spots = List.filled_by(6, _ => {
-    yard.lawn_spot(interest.x + rng.between(-520, 520), y + rng.between(-60, 420))
+  var spots = List.filled_by(10, _ => {
+    yard.lawn_spot(interest.x + rng.between(-620, 620), y + rng.between(-60, 420))
   })
 
   spots.retain(spot => crow.mind.is_at_ease(spot) and has_room(spot, flock))
   try spots.min_by(spot => (not sight.is_clear(spot, interest), spot.distance(crow.spot())))
 }
 
+// A crow needs more room behind it than beside it, or they'd overlap as seen from the porch.
 fn has_room(spot: Spot, flock: [Crow]) -> Bool {
-  flock.all(other => other.body.destination().spot().distance(spot) > personal_space)
+  flock.all(other => {
+    taken = other.body.destination().spot()
+    (taken.x - spot.x).abs() > personal_space or (taken.y - spot.y).abs() > personal_space * 2
+  })
 }

@@ -58,7 +58,7 @@ fn follow(target: Spot, veers: [F64]) -> Toss {
     is_landing = motion.position.z <= floor and motion.velocity.z < 0.0
     if is_landing {
       motion.position.z = floor
-      motion.bounce(is_first: toss.bounces.is_empty(), veer: veers.get(toss.bounces.size) else 0.0)
+      motion.bounce(grip(target, toss.bounces.size), veer: veers.get(toss.bounces.size) else 0.0)
     }
 
     if is_landing or not toss.bounces.is_empty() { motion.keep_on_surface_of(target) }
@@ -111,10 +111,14 @@ fn Motion.move(edit self) {
   }
 }
 
-// The first impact takes most of the speed.
-fn Motion.bounce(edit self, is_first: Bool, veer: F64) {
-  grip = if is_first { 0.16 } else { 0.6 }
-  @velocity = Point { ..@velocity.turned(veer) * grip, z: -@velocity.z * springiness }
+// The share of its speed that a peanut keeps at a bounce. The first impact takes the most, and a
+// peanut for the railing is all but set down there.
+fn grip(target: Spot, bounces_made: Int) -> F64 {
+  if bounces_made > 0 { 0.6 } else if target.is_on_railing() { 0.06 } else { 0.16 }
+}
+
+fn Motion.bounce(edit self, kept: F64, veer: F64) {
+  @velocity = Point { ..@velocity.turned(veer) * kept, z: -@velocity.z * springiness }
 }
 
 // The lawn ends in long grass, and the railing has a lip, so a peanut stays where it was sent.

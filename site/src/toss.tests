@@ -29,4 +29,5 @@ test "a peanut that's tossed onto the railing stays there" (x: Across, seed: u16
   var rng = random.new(seed)
   toss = Toss.thrown(yard.railing_spot(x), edit rng)
   expect toss.landing().is_on_railing() and toss.rest().is_on_railing()
+  expect toss.rest().distance(yard.railing_spot(x)) < 50
 }
