@@ -11,17 +11,21 @@
 }
 
 body {
+  display: grid;
+  align-items: center;
+  min-height: 100dvh;
   background: radial-gradient(120% 90% at 30% 0%, #3b3029, #211b1b) fixed;
 }
 
 /* The canvas is three wide by two high, and as large as the window's height allows. */
 main {
   display: grid;
-  grid-template: "header notebook" auto "yard notebook" auto
-    / minmax(0, max(600px, (100dvh - 168px) * 1.5)) var(--notebook-width);
+  grid-template: "header notebook" auto "yard notebook" 1fr
+    / minmax(0, max(600px, (100dvh - 160px) * 1.5)) var(--notebook-width);
   gap: 10px 20px;
-  place-content: center;
-  min-height: 100dvh;
+  justify-content: center;
+  width: 100%;
+  min-height: min(100dvh, 640px);
   padding: 14px 20px;
   color: var(--cream);
   background: none;
@@ -35,11 +39,13 @@ main > header {
 }
 
 h1 {
-  margin-inline-end: auto;
+  margin: 0 auto 0 0;
   font-size: 1.6rem;
   font-style: italic;
   font-weight: 500;
 }
+
+main > header button[aria-pressed]:not(:hover) { background: none; }
 
 .yard {
   grid-area: yard;
@@ -60,13 +66,22 @@ canvas {
   display: flex;
   gap: 10px 28px;
   align-items: start;
-  padding: 12px 4px 0;
+  padding: 10px 4px 0;
 }
 
+/* Its height is fixed, so that the yard doesn't shift under the pointer as the words change. */
+.advice { height: 4em; line-height: 1.3; }
 .advice p { margin: 0; }
 
+.by-touch { display: none; }
+
+@media (hover: none) {
+  .by-touch { display: inline; }
+  .by-mouse { display: none; }
+}
+
 .coach { font-size: 0.95rem; font-style: italic; color: #cdbd9f; }
-.forecast { font-size: 1.2rem; }
+.forecast { font-size: 1.15rem; }
 .outlook-good { color: #cfe89a; }
 .outlook-fair { color: #ffd878; }
 .outlook-poor { color: #cdbd9f; }
@@ -119,13 +134,15 @@ dialog.help {
 
 .best { font-style: italic; }
 
-.toasts { --toasts-inset: 1rem 0 auto 0; margin-inline: auto; }
+.toasts { --toasts-inset: 14dvh 0 auto 0; margin-inline: auto; }
+.toast { color: #3a3026; background: #ffd878; border: 0; font-size: 1.15rem; }
+.toast button { color: inherit; }
 
 /* In a narrow window, the notebook goes under the yard. */
 @media (width < 900px) {
   main {
     grid-template: "header" "yard" "notebook" / minmax(0, max(420px, (100dvh - 110px) * 1.5));
-    align-content: start;
+    align-self: start;
     padding: 8px 12px 24px;
   }
 }
@@ -134,11 +151,12 @@ dialog.help {
   h1 { font-size: 1.3rem; }
   canvas { aspect-ratio: 1; }
   .below { flex-direction: column; align-items: stretch; gap: 4px; }
-  .advice { min-height: 5.6em; }
-  .forecast { font-size: 1.02rem; line-height: 1.3; }
-  .coach { line-height: 1.3; }
+  .advice { height: 5.2em; }
+  .forecast { font-size: 1.02rem; }
   .tally { justify-content: space-around; margin: 0; }
+}
 
-  /* The buttons keep their words for a screen reader. */
+/* Where the header is tight, the buttons keep their words only for a screen reader. */
+@media (width < 660px), (900px <= width < 1040px), (height < 560px) {
   main > header button span { position: absolute; clip-path: inset(50%); width: 1px; overflow: hidden; }
 }

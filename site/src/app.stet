@@ -61,7 +61,10 @@ view Advice() {
         {forecast.verdict.sentence()}
       </p>
     } else if session.evening.peanuts.left() > 0 {
-      <p class="forecast">"Point at the lawn to aim, and click to toss."</p>
+      <p class="forecast">
+        <span class="by-mouse">"Point at the lawn to aim, and click to toss."</span>
+        <span class="by-touch">"Drag on the lawn to aim, and lift to toss."</span>
+      </p>
     }
     <p class="coach" role="status">{coach.advice(session.evening)}</p>
   </div>

@@ -61,13 +61,17 @@ fn deciding_worry(thinker: Mind, place: Spot) -> Worry {
 pub fn Verdict.sentence(self) -> Text {
   match self {
     :startle(crows) => "Too close! That would startle {words.list(crows)}."
-    :visit(crows) => "{words.list(crows, last_joint: "or")} would come to the railing!"
-    :meal(crows) => "{words.list(crows, last_joint: "or")} would stay and eat it there."
-    :snatch(crows) => "{words.list(crows, last_joint: "or")} would only snatch it and fly."
+    :visit(crows) => "{any_of(crows)} would come to the railing!"
+    :meal(crows) => "{any_of(crows)} would stay and eat it there."
+    :snatch(crows) => "{any_of(crows)} would only snatch it and fly."
     :unseen(crows) => "{words.list(crows)} would dare, but can't see that spot just now."
     :refusal(worry, none) => worry.reason
     :refusal(worry, some(name)) => "{worry.reason} {name.title} might, once hungrier."
   }
+}
+
+fn any_of(crows: [Name]) -> Text {
+  if crows.size == Name.all.size { "Any of them" } else { words.list(crows, last_joint: "or") }
 }
 
 pub type Outlook = good | fair | poor | harmful

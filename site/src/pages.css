@@ -25,7 +25,7 @@ header {
 header p { margin: 0; font-size: 0.85rem; font-style: italic; color: var(--faint-ink); }
 h2 { margin: 0; font-size: 1.3rem; font-style: italic; font-weight: 500; }
 ul, ol { margin: 0; padding: 0; list-style: none; }
-ul { display: grid; flex: 1; }
+ul { display: grid; flex: 1; overflow-y: auto; scrollbar-width: thin; }
 
 .entry {
   position: relative;
@@ -80,5 +80,16 @@ polyline { fill: none; stroke: currentColor; stroke-width: 2; stroke-linejoin: r
 .railing { stroke: var(--faint-ink); stroke-dasharray: 2 3; stroke-width: 0.8; }
 
 .note, .notes { grid-column: 1 / -1; margin: 2px 0 0; font-size: 0.92rem; font-style: italic; line-height: 1.35; color: #2c3f66; }
-.notes { position: relative; max-height: 6.6em; overflow-y: auto; }
+.notes { position: relative; max-height: 5.4em; scrollbar-width: thin; overflow-y: auto; }
 .notes small { display: inline-block; width: 2em; color: var(--faint-ink); }
+
+/* Beside the yard, the notebook takes the yard's height and scrolls if it has to. */
+@media (width >= 900px) {
+  .notebook { contain: size; }
+}
+
+@media (width >= 900px) and (height < 720px), (900px <= width < 1200px) {
+  .entry { padding-block: 3px; }
+  .portrait { width: 52px; }
+  h3 { font-size: 1rem; line-height: 1.2; }
+}

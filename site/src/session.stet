@@ -75,8 +75,11 @@ fn celebrate(name: Name) {
 }
 
 fn update_survey() {
-  minds =
-    @evening.crows.map(crow => crow.mind).filter(mind => mind.name == (@followed else mind.name))
+  // There's nothing left to aim for once the evening is over.
+  surveyed = @evening.crows.filter(
+    crow => not @evening.is_over and crow.name() == (@followed else crow.name())
+  )
+  minds = surveyed.map(crow => crow.mind)
   if not @survey.is_of(minds) { @survey.update(minds) }
 }
 

@@ -67,7 +67,6 @@ pub fn Easel.paint(edit self, scene: Scene) {
 
   for crow in evening.crows { birds.paint_shadow(@pen, @camera, crow) }
   @paint_figures(scene)
-  nuts.paint_bag(@pen, @camera, evening.peanuts.left())
   nuts.paint_hand(@pen, @camera, evening.flight, is_holding: evening.can_toss())
   sky.tint(@pen, @camera, dusk)
   porch.paint_lights(@pen, @camera, dusk, seconds)
@@ -126,6 +125,7 @@ fn Easel.paint_figure(self, scene: Scene, figure: Figure) {
     :porch => {
       porch.paint(@pen, @camera, seconds)
       zones.paint_railing(@pen, @camera, scene.survey, seconds)
+      nuts.paint_bag(@pen, @camera, evening.peanuts.left())
       gifts.paint(@pen, @camera, evening.visitors)
     }
     :crow(name) => birds.paint(@pen, @camera, evening.crow(name), seconds)
