@@ -38,6 +38,10 @@ table Stretch | title: Str  | x: Int {
 }
 
 fn railing_advice(game: Evening, newcomers: [Crow]) -> Text? {
+  if game.crows.first_where(crow => crow.spot().is_on_railing()) is some(guest) {
+    return "Sit still while {guest.name().title} is on the railing."
+  }
+
   for fate in game.peanuts.fates {
     if fate is :lying(spot) and spot.is_on_railing() {
       if newcomers.first_where(crow => crow.mind.dares(spot)) is some(crow) {

@@ -13,6 +13,9 @@ test "the coach asks for a peanut on the railing when a crow is ready, and for j
   expect game.toss(yard.railing_spot(0))
   _ = game.advance(1.5)
   expect advice(game).starts_with("Sit still.")
-  _ = game.advance(10.0)
-  expect game.visitors.size == 1
+  for _ in 0..40 {
+    if game.visitors.is_empty() { _ = game.advance(0.25) }
+  }
+
+  expect advice(game) == "Sit still while {game.visitors[0].title} is on the railing."
 }
