@@ -50,11 +50,12 @@ pub fn Survey.update(edit self, minds: [Mind]) {
 }
 
 fn Survey.fears_of(self, thinker: Mind) -> List<Int> {
-  known = @readings.first_where(reading => {
-    reading.mind.name == thinker.name and reading.mind.memories == thinker.memories
-  })
+  for reading in @readings {
+    is_current = reading.mind.name == thinker.name and reading.mind.memories == thinker.memories
+    if is_current { return reading.fears }
+  }
 
-  known?.fears else stations.map(spot => thinker.fear(spot))
+  stations.map(spot => thinker.fear(spot))
 }
 
 fn zone_above(margins: [Int], level: Int) -> Zone {
