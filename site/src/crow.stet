@@ -84,10 +84,13 @@ pub fn Crow.witness(edit self, event: Event) -> Lesson? {
     (result == Lesson.own_startle) == (old self).would_startle_at(event.spot)
   }
 
+  claim if event.what is :meal(_) | :snatch(_) { result != Lesson.own_startle }
   claim if result == Lesson.own_startle { @activity is :retreating | :carrying(_) }
 
-  // A safe meal makes its spot less frightening to whoever watches.
-  claim if event.what is :meal(_) and (old self).can_see(event.spot) {
+  // A safe meal makes its spot less frightening to whoever watches, and so does a gentle landing.
+  claim if result is some(lesson)
+      and lesson != :own_startle
+      and event.what is not :alarming_landing {
     @mind.fear(event.spot) < old @mind.fear(event.spot) or @mind.fear(event.spot) == 0
   }
 

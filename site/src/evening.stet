@@ -122,6 +122,23 @@ fn Evening.land(edit self, spot: Spot) {
 }
 
 fn Evening.announce(edit self, event: Event) {
+  // Every crow that can see the event remembers it, and the rest are left as they were.
+  claim every i, was in old @crows {
+    if was.can_see(event.spot) {
+      @crows[i].mind.memories.size == was.mind.memories.size + 1
+    } else {
+      identical(@crows[i], was)
+    }
+  }
+
+  // A safe meal makes its spot less frightening to everyone watching.
+  claim every i, was in old @crows {
+    if event.what is :meal(_) and was.can_see(event.spot) {
+      @crows[i].mind.fear(event.spot) < was.mind.fear(event.spot)
+        or @crows[i].mind.fear(event.spot) == 0
+    }
+  }
+
   var reactions = List<Reaction>()
   for edit crow in @crows {
     reactions.push(Reaction { name: crow.name(), lesson: crow.witness(event) })
