@@ -36,9 +36,9 @@ pub proof fn nothing_shows_through(
   require is_steps_from(point, step, steps_on, target)
   claim not is_clear(eye, target)
 
+  // `blocks` works out where the line crosses the screen, and that turns out to be `point`.
   (near, far) = if eye.y < target.y { (eye, target) } else { (target, eye) }
   (part, whole) = (screen.y - near.y, far.y - near.y)
-  prove near.y < screen.y < far.y
   prove near.x * whole + (far.x - near.x) * part == point.x * whole
   prove near.z * whole + (far.z - near.z) * part == point.z * whole
   prove blocks(screen, eye, target)
