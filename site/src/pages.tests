@@ -34,6 +34,10 @@ test "a meal takes 30 from the eater's hunger, and the others note it" {
     }
   }
 
+  bar = tab.bounding_box(css(".crow-mote .bar"))
+  filled = tab.bounding_box(css(".crow-mote .bar span"))
+  expect (filled.width / bar.width * 100.0).is_near(F64(hungers(tab)[4]), 1.5)
+
   // The line has a second point, 4 further on and higher up.
   gap = tab.texts(css(".crow-parson .courage"))[0].replace(" m to go", "").to_float() else 0.0
   expect 6.0 < gap < 7.3

@@ -2,6 +2,7 @@ import test_tabs { css, open_blank_tab, wait }
 import ./flock
 import ./porch { aim_at, by_brambles, color_of, near_porch, on_canvas, sit_down, tally, toss_at }
 import ./toss
+import ./yard
 
 with test_tabs
 
@@ -47,6 +48,16 @@ test "a crow that sees a startle shows it for a moment" {
   expect color_of(tab, above_head).b > 190
   wait(3s)
   expect color_of(tab, above_head).b < 190
+}
+
+test "a peanut that's left lying is drawn where it stopped" {
+  tab = sit_down()
+  stretch = List.filled_by(8, i => Spot { x: -190 + i * 10, y: 0, z: 54 })
+  expect stretch.all(spot => color_of(tab, spot).b > 180)
+  toss_at(tab, yard.railing_spot(-140))
+  tab.hover(css("h1"))
+  wait(3s)
+  expect stretch.any(spot => color_of(tab, spot).b < 165)
 }
 
 test "a double click tosses one peanut, and a right click none" {
