@@ -21,6 +21,19 @@ test "aiming down goes as far as the railing" {
   expect tab.texts(css(".forecast")) == ["Too near you, for now."]
 }
 
+test "holding Space down tosses just one peanut" {
+  tab = sit_down()
+  tab.press("down")
+  tab.key_down("space")
+  for _ in 0..2 {
+    wait(3s)
+    tab.key_repeat("space")
+  }
+
+  tab.key_up("space")
+  expect tab.texts(css(".tally dd"))[0] == "29"
+}
+
 test "Space on a button presses it, and keys in the help toss nothing" {
   tab = sit_down()
   tab.press("up")

@@ -53,6 +53,17 @@ test "a close landing is noted for the crow that it startled, and for those who 
   expect tab.texts(css(".crow-parson .note")) == ["Saw Pepper take fright."]
 }
 
+test "a followed crow's notes are numbered by peanut, with the newest first" {
+  tab = sit_down()
+  toss_at(tab, Spot { x: -130, y: 1200 })
+  tab.click("Pepper")
+  wait(2500ms)
+  toss_at(tab, yard.railing_spot(0))
+  wait(1s)
+  expect tab.texts(css(".notes li small")) == ["2", "1"]
+  expect tab.has_text(css(".notes li:last-child"), "Startled by a close landing!")
+}
+
 test "following a crow shows all its notes, and shades the lawn for it alone" {
   set_time_limit(120s)
   tab = sit_down()
