@@ -26,8 +26,10 @@ pub type Activity =
   | carrying(Id)
   | burying(Id)
 
-// An alarming landing is one that's close enough to startle some crow.
-pub type Happening = gentle_landing | alarming_landing | meal(Name) | snatch(Name)
+// A crow that a landing startled, and where it was. A watcher may see the landing and miss this.
+pub data Fright { name: Name, spot: Spot }
+
+pub type Happening = landing(List<Fright>) | meal(Name) | snatch(Name)
 
 pub data Event { what: Happening, spot: Spot }
 
@@ -69,6 +71,13 @@ pub fn Crow.can_see(self, spot: Spot) -> Bool {
 
 pub fn Crow.would_startle_at(self, spot: Spot) -> Bool { @is_close_to(spot) and @can_see(spot) }
 
+// The crows that it can see take fright at the event.
+pub fn Crow.frights_seen(self, event: Event) -> List<Name> {
+  :landing(frights) = event.what else return []
+  if not @can_see(event.spot) { return [] }
+  frights.filter(fright => @can_see(fright.spot)).map(fright => fright.name)
+}
+
 // Returns what the crow learned, or none if it couldn't see.
 pub fn Crow.witness(edit self, event: Event) -> Lesson? {
   claim (result is none) == not (old self).can_see(event.spot)
@@ -80,17 +89,21 @@ pub fn Crow.witness(edit self, event: Event) -> Lesson? {
   }
 
   // A close landing startles it, and it gives up any approach.
-  claim if event.what is :gentle_landing | :alarming_landing {
+  claim if event.what is :landing(_) {
     (result == Lesson.own_startle) == (old self).would_startle_at(event.spot)
   }
 
   claim if event.what is :meal(_) | :snatch(_) { result != Lesson.own_startle }
   claim if result == Lesson.own_startle { @activity is :retreating | :carrying(_) }
 
+  // Any other landing worries it if it can see a crow take fright, and otherwise builds its trust.
+  claim if event.what is :landing(frights) and result is some(lesson) and lesson != :own_startle {
+    sees_fright = any fright in frights { (old self).can_see(fright.spot) }
+    lesson == (if sees_fright { Lesson.others_startle } else { Lesson.gentle_landing })
+  }
+
   // A safe meal makes its spot less frightening to whoever watches, and so does a gentle landing.
-  claim if result is some(lesson)
-      and lesson != :own_startle
-      and event.what is not :alarming_landing {
+  claim if result is some(lesson) and (event.what is not :landing(_) or lesson == :gentle_landing) {
     @mind.fear(event.spot) < old @mind.fear(event.spot) or @mind.fear(event.spot) == 0
   }
 
@@ -108,9 +121,9 @@ fn Crow.lesson_from(self, event: Event) -> Lesson {
   match event.what {
     :meal(eater) => if eater == @name() { :own_meal } else { :others_meal }
     :snatch(taker) => if taker == @name() { :own_snatch } else { :others_snatch }
-    :gentle_landing | :alarming_landing if @is_close_to(event.spot) => :own_startle
-    :gentle_landing => :gentle_landing
-    :alarming_landing => :others_startle
+    :landing(_) if @is_close_to(event.spot) => :own_startle
+    :landing(frights) if frights.any(fright => @can_see(fright.spot)) => :others_startle
+    :landing(_) => :gentle_landing
   }
 }
 

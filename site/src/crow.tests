@@ -1,17 +1,7 @@
+import ./staging { crow_at, finish_moving }
+
 const behind_washing = Spot { x: -420, y: 760 }
 const before_washing = Spot { x: -420, y: 520 }
-
-fn finish_moving(edit crow: Crow) {
-  while not crow.body.is_done() { crow.advance(0.05) }
-}
-
-fn crow_at(spot: Spot) -> Crow {
-  var crow = Crow(:pepper, 100)
-  expect crow.approach(Goal { spot }, spot)
-  finish_moving(edit crow)
-  crow.rest(0.0, spot)
-  crow
-}
 
 test "a crow stays put unless it's hungrier than it's afraid" {
   fear = Mind(:pepper, 0).fear(behind_washing)
@@ -21,7 +11,7 @@ test "a crow stays put unless it's hungrier than it's afraid" {
 }
 
 test "a crow learns nothing from a meal on the other side of the washing" {
-  var crow = crow_at(behind_washing)
+  var crow = crow_at(:pepper, behind_washing)
   expect crow.witness(Event { what: :meal(:soot), spot: before_washing }) is none
   expect crow.mind.memories.is_empty()
   expect crow.witness(Event { what: :meal(:soot), spot: Spot { x: 0, y: 900 } })
@@ -29,10 +19,10 @@ test "a crow learns nothing from a meal on the other side of the washing" {
 }
 
 test "a landing startles a crow within 115 cm, and builds the trust of one that's further off" {
-  var near = crow_at(behind_washing), far = crow_at(behind_washing)
-  expect near.witness(Event { what: :alarming_landing, spot: Spot { x: -306, y: 760 } })
+  var near = crow_at(:pepper, behind_washing), far = crow_at(:pepper, behind_washing)
+  expect near.witness(Event { what: :landing([]), spot: Spot { x: -306, y: 760 } })
     == Lesson.own_startle
-  expect far.witness(Event { what: :gentle_landing, spot: Spot { x: -305, y: 760 } })
+  expect far.witness(Event { what: :landing([]), spot: Spot { x: -305, y: 760 } })
     == Lesson.gentle_landing
   finish_moving(edit near)
   expect near.spot() == flock.perch(:pepper) and far.activity == :resting
@@ -41,22 +31,23 @@ test "a landing startles a crow within 115 cm, and builds the trust of one that'
 test "a crow turns back if it sees another startled where it was going" {
   var crow = Crow(:pepper, Mind(:pepper, 0).fear(behind_washing) + 1)
   expect crow.approach(Goal { spot: behind_washing, peanut: 0 }, behind_washing)
-  expect crow.witness(Event { what: :alarming_landing, spot: behind_washing })
+  fright = Fright { name: :soot, spot: behind_washing }
+  expect crow.witness(Event { what: :landing([fright]), spot: behind_washing })
     == Lesson.others_startle
   expect crow.activity == :retreating
 }
 
 test "a crow that's startled at its meal takes the peanut along" {
   spot = Spot { x: 100, y: 1100 }
-  var crow = crow_at(spot)
+  var crow = crow_at(:pepper, spot)
   crow.seize(7, spot)
   expect crow.activity == :eating(7)
-  _ = crow.witness(Event { what: :alarming_landing, spot })
+  _ = crow.witness(Event { what: :landing([]), spot })
   expect crow.activity == :carrying(7)
 }
 
 test "a crow with its head down misses a meal in plain view" {
-  var crow = crow_at(flock.larder(:pepper))
+  var crow = crow_at(:pepper, flock.larder(:pepper))
   meal = Event { what: :meal(:soot), spot: Spot { x: 0, y: 900 } }
   expect crow.can_see(meal.spot)
   crow.start_burying(0)

@@ -1,6 +1,6 @@
 // One game, from a full bag until dusk.
 import random { Rng }
-import ./crow { Crow, Event, Goal }
+import ./crow { Crow, Event, Fright, Goal }
 import ./flock { Name }
 import ./habits
 import ./mind { Lesson }
@@ -17,7 +17,7 @@ const seconds_with_hope = 60.0
 const seconds_without_hope = 3.0
 
 // A crow that couldn't see has no lesson.
-pub data Reaction { name: Name, lesson: Lesson? }
+pub data Reaction { name: Name, lesson: Lesson?, frights_seen: List<Name> = [] }
 
 pub type News =
   | bounced(Spot)
@@ -117,8 +117,10 @@ fn Evening.move_peanut(edit self, seconds: F64) {
 
 fn Evening.land(edit self, spot: Spot) {
   @interest = spot
-  is_alarming = @crows.any(crow => crow.would_startle_at(spot))
-  @announce(Event { what: if is_alarming { :alarming_landing } else { :gentle_landing }, spot })
+  frights = @crows
+    .filter(crow => crow.would_startle_at(spot))
+    .map(crow => Fright { name: crow.name(), spot: crow.spot() })
+  @announce(Event { what: :landing(frights), spot })
 }
 
 fn Evening.announce(edit self, event: Event) {
@@ -141,7 +143,8 @@ fn Evening.announce(edit self, event: Event) {
 
   var reactions = List<Reaction>()
   for edit crow in @crows {
-    reactions.push(Reaction { name: crow.name(), lesson: crow.witness(event) })
+    frights_seen = crow.frights_seen(event)
+    reactions.push(Reaction { name: crow.name(), lesson: crow.witness(event), frights_seen })
   }
 
   @news.push(:happened(event, reactions))

@@ -1,5 +1,6 @@
 import ./players
 import ./sight
+import ./staging { crow_at }
 
 const by_brambles = Spot { x: 120, y: 1000 }
 
@@ -25,6 +26,41 @@ test "when crows race for a peanut, one gets it and the rest are told" {
   losers =
     news.filter_map(item => if item is :beaten(loser, by) and by == winner { loser } else { none })
   expect not losers.is_empty() and not losers.has(winner)
+}
+
+// The crows that aren't named stay on their perches.
+fn evening_with(places: [(Name, Spot)]) -> Evening {
+  var game = Evening(1)
+  for (name, spot) in places { game.crows[Int(name)] = crow_at(name, spot) }
+  game
+}
+
+fn lessons(game: Evening, name: Name) -> List<Lesson> {
+  game.crow(name).mind.memories.map(memory => memory.lesson)
+}
+
+const behind_hedge = Spot { x: 400, y: 1000 }
+const before_hedge = Spot { x: 400, y: 790 }
+const beside_hedge = Spot { x: 300, y: 780 }
+
+test "a fright that the hedge hides teaches nothing, though the landing is in plain view" {
+  var alone = evening_with([(:soot, behind_hedge)])
+  var with_pepper = evening_with([(:soot, behind_hedge), (:pepper, before_hedge)])
+  alone.land(beside_hedge)
+  with_pepper.land(beside_hedge)
+  expect lessons(with_pepper, :pepper) == [:own_startle]
+  expect lessons(with_pepper, :bramble) == [:others_startle]
+  expect lessons(with_pepper, :soot) == [:gentle_landing]
+  expect with_pepper.crow(:soot) == alone.crow(:soot)
+}
+
+test "of two crows that take fright, a watcher is only said to see the one in view" {
+  var game = evening_with([(:soot, behind_hedge), (:pepper, before_hedge), (:parson, beside_hedge)])
+  game.land(beside_hedge)
+  [:happened(_, reactions)] = game.news else panic("there was no landing")
+  expect reactions[Int(Name.soot)]
+    == Reaction { name: :soot, lesson: :others_startle, frights_seen: [:parson] }
+  expect reactions[Int(Name.bramble)].frights_seen == [:pepper, :parson]
 }
 
 test "a careful player gets a crow onto the railing with peanuts to spare" {

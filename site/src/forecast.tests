@@ -17,7 +17,7 @@ test "a refusal names what stands in the way" {
   expect verdict_at([Crow(:mote, 100)], 0, 200) == "Too near you, for now."
 
   var scarred = Crow(:pepper, 30)
-  _ = scarred.witness(crow.Event { what: :alarming_landing, spot: Spot { x: -130, y: 1190 } })
+  _ = scarred.witness(crow.Event { what: :landing([]), spot: Spot { x: -130, y: 1190 } })
   expect verdict_at([scarred], -130, 1100)
     == "They remember a fright there. Pepper might, once hungrier."
 }

@@ -62,15 +62,14 @@ fn note_on(name: Name, news: News) -> Text? {
 }
 
 fn note_on_event(name: Name, event: Event, reactions: [Reaction]) -> Text? {
-  lesson = (try reactions.first_where(reaction => reaction.name == name)).lesson
+  reaction = try reactions.first_where(other => other.name == name)
   place = if event.spot.is_on_railing() {
     "on the railing"
   } else {
     "{words.meters(event.spot.y)} out"
   }
 
-  startled = reactions.filter(reaction => reaction.lesson == mind.Lesson.own_startle)
-  match (event.what, lesson) {
+  match (event.what, reaction.lesson) {
     (:meal(_), some(:own_meal)) => "Ate a peanut {place}."
     (:meal(eater), some(_)) => "Watched {eater.title} eat in peace."
     (:meal(eater), none) => "Couldn’t see {eater.title}’s meal."
@@ -78,7 +77,7 @@ fn note_on_event(name: Name, event: Event, reactions: [Reaction]) -> Text? {
     (:snatch(taker), some(_)) => "Watched {taker.title} snatch one."
     (:snatch(taker), none) => "Couldn’t see {taker.title}’s snatch."
     (_, some(:own_startle)) => "Startled by a close landing!"
-    (_, some(:others_startle)) => "Saw {words.list(startled.map(other => other.name))} take fright."
+    (_, some(:others_startle)) => "Saw {words.list(reaction.frights_seen)} take fright."
     (_, some(_)) => "Saw one land at a polite distance."
     (_, none) => "Couldn’t see where that one landed."
   }

@@ -1,10 +1,14 @@
-import ./crow { Happening }
+import ./crow { Fright, Happening }
 import ./players
 
 const spot = Spot { x: 100, y: 640 }
 
 fn note(what: Happening, lesson: mind.Lesson?) -> Text? {
-  reactions = [Reaction { name: :soot, lesson: :own_startle }, Reaction { name: :mote, lesson }]
+  reactions = [
+    Reaction { name: :pepper, lesson: :own_startle },
+    Reaction { name: :soot, lesson: :own_startle },
+    Reaction { name: :mote, lesson, frights_seen: [:soot] },
+  ]
   note_on_event(:mote, Event { what, spot }, reactions)
 }
 
@@ -13,7 +17,8 @@ test "a note says what the crow did, saw or missed" {
   expect note(:meal(:parson), :others_meal) == "Watched Parson eat in peace."
   expect note(:meal(:parson), none) == "Couldn’t see Parson’s meal."
   expect note(:snatch(:mote), :own_snatch) == "Snatched a peanut 6.4 m out."
-  expect note(:alarming_landing, :others_startle) == "Saw Soot take fright."
+  frights = [Fright { name: :pepper, spot }, Fright { name: :soot, spot }]
+  expect note(:landing(frights), :others_startle) == "Saw Soot take fright."
   expect note_on(:mote, :beaten(loser: :mote, winner: :soot)) == "Lost the race to Soot."
   expect note_on(:soot, :beaten(loser: :mote, winner: :soot)) is none
 }

@@ -1,11 +1,12 @@
 import test_tabs
-import ./crow { Event }
+import ./crow { Event, Fright }
 import ./evening { Reaction }
 import ./porch { sit_down }
 import ./yard { Spot }
 
 test "only a startled crow caws at a landing" {
-  event = Event { what: :alarming_landing, spot: Spot { x: 0, y: 900 } }
+  spot = Spot { x: 0, y: 900 }
+  event = Event { what: :landing([Fright { name: :soot, spot }]), spot }
   reactions = [
     Reaction { name: :soot, lesson: :own_startle },
     Reaction { name: :mote, lesson: :others_startle },
