@@ -162,10 +162,10 @@ fn Crow.carry_off(edit self, id: Id) {
   @activity = :carrying(id)
 }
 
-pub fn Crow.rest(edit self, seconds: F64, facing: Spot) {
+pub fn Crow.rest(edit self, seconds: F64) {
   @activity = :resting
   @body.stop()
-  @body.face(F64(facing.x))
+  @body.face(F64(@mind.interest().x))
   @body.wait(seconds)
 }
 

@@ -54,6 +54,17 @@ test "a crow with its head down misses a meal in plain view" {
   expect crow.witness(meal) is none
 }
 
+test "a resting crow faces the latest landing that it saw" {
+  var crow = crow_at(:pepper, behind_washing)
+  for (x, faces_right) in [(-700, false), (0, true), (-700, false)] {
+    _ = crow.witness(Event { what: :landing([]), spot: Spot { x, y: 900 } })
+    _ = crow.witness(Event { what: :meal(:soot), spot: Spot { x: 0, y: 1000 } })
+    _ = crow.witness(Event { what: :landing([]), spot: Spot { ..before_washing, x: -400 } })
+    crow.rest(1.0)
+    expect crow.body.faces_right == faces_right
+  }
+}
+
 test "a nervous crow leaves the lawn at once, but stays a moment on the railing" {
   var on_lawn = Crow(:mote, 1), on_railing = Crow(:mote, 1)
   on_lawn.seize(0, before_washing)

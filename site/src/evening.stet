@@ -35,7 +35,6 @@ pub type Evening {
   pub readonly flight: Flight? = none,
   pub readonly visitors: List<Name> = [],  // The crows that have come to the railing, in order.
   pub readonly is_over: Bool = false,
-  interest: Spot = Spot { x: 0, y: 780 },
   seconds_since_hunger: F64 = 0.0,
   quiet_seconds: F64 = 0.0,
   news: List<News> = [],
@@ -54,7 +53,7 @@ pub type Evening {
 pub fn Evening.new(seed: Int) -> Evening {
   var rng = random.new(seed)
   var crows = Name.all.map(name => Crow(name, rng.between(35, 50)))
-  for edit crow in crows { crow.rest(1.5 + rng.float(), facing: yard.scarecrow) }
+  for edit crow in crows { crow.rest(1.5 + rng.float()) }
   Evening { crows, rng }
 }
 
@@ -116,7 +115,10 @@ fn Evening.move_peanut(edit self, seconds: F64) {
 }
 
 fn Evening.land(edit self, spot: Spot) {
-  @interest = spot
+  // The crows and the news are all that a landing changes, so it can't steer a crow that missed it.
+  claim identical(self, Evening { ..old self, crows: @crows, news: @news })
+  claim every i, was in old @crows { was.can_see(spot) or identical(@crows[i], was) }
+
   frights = @crows
     .filter(crow => crow.would_startle_at(spot))
     .map(crow => Fright { name: crow.name(), spot: crow.spot() })
@@ -174,7 +176,7 @@ fn Evening.carry_on(edit self, i: Int) {
   }
 }
 
-fn Evening.rest(edit self, i: Int) { @crows[i].rest(0.4 + @rng.float(), facing: @interest) }
+fn Evening.rest(edit self, i: Int) { @crows[i].rest(0.4 + @rng.float()) }
 
 fn Evening.reach_peanut(edit self, i: Int, id: Id, spot: Spot) {
   proved require not @is_over
@@ -215,13 +217,13 @@ fn Evening.gives_way(self, i: Int, goal: Goal) -> Bool {
 fn Evening.is_restless(edit self, i: Int) -> Bool {
   here = @crows[i].spot()
   if here == flock.perch(@crows[i].name()) { return @rng.chance(0.2) }
-  is_out_in_front = here.y < @interest.y + 200
+  is_out_in_front = here.y < @crows[i].mind.interest().y + 200
   not @crows[i].mind.dares(here) or @rng.chance(if is_out_in_front { 0.45 } else { 0.15 })
 }
 
 // Finds somewhere to watch from, or else goes back to its perch.
 fn Evening.move_along(edit self, i: Int) {
-  if habits.lookout(@crows[i], @crows, @interest, edit @rng) is some(spot) {
+  if habits.lookout(@crows[i], @crows, edit @rng) is some(spot) {
     if @crows[i].approach(Goal { spot }, halt: spot) { return }
   }
 

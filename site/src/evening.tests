@@ -63,6 +63,24 @@ test "of two crows that take fright, a watcher is only said to see the one in vi
   expect reactions[Int(Name.bramble)].frights_seen == [:pepper, :parson]
 }
 
+test "a landing that a crow can't see doesn't turn its head, or draw it anywhere" {
+  hidden = [(Name.soot, Spot { x: 520, y: 900 })]
+  var left = evening_with(hidden), right = evening_with(hidden)
+  left.land(Spot { x: 300, y: 500 })
+  right.land(Spot { x: 580, y: 500 })
+  expect lessons(left, :soot).is_empty() and lessons(right, :soot).is_empty()
+
+  left.rest(Int(Name.soot))
+  right.rest(Int(Name.soot))
+  expect left.crow(:soot) == right.crow(:soot)
+  for _ in 0..20 {
+    expect left.is_restless(Int(Name.soot)) == right.is_restless(Int(Name.soot))
+    left.move_along(Int(Name.soot))
+    right.move_along(Int(Name.soot))
+    expect left.crow(:soot) == right.crow(:soot)
+  }
+}
+
 test "a careful player gets a crow onto the railing with peanuts to spare" {
   tossed = players.play(each(0..3), 3.0, game => players.careful_aim(game))
   expect tossed.first() is some(first) and 12 <= first <= 24

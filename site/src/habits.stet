@@ -39,8 +39,10 @@ pub fn halt_before(crow: Crow, flock: [Crow], goal: Goal, edit rng: Rng) -> Spot
   if sight.is_clear(halt, peanut) { halt } else { yard.lawn_spot(x, peanut.y) }
 }
 
-// Somewhere comfortable and uncrowded to watch from, a little way behind the latest landing.
-pub fn lookout(crow: Crow, flock: [Crow], interest: Spot, edit rng: Rng) -> Spot? {
+// Somewhere comfortable and uncrowded to watch from, a little way behind the latest landing that
+// the crow saw.
+pub fn lookout(crow: Crow, flock: [Crow], edit rng: Rng) -> Spot? {
+  interest = crow.mind.interest()
   y = interest.y + watching_distance
   var spots = List.filled_by(10, _ => {
     yard.lawn_spot(interest.x + rng.between(-620, 620), y + rng.between(-60, 420))

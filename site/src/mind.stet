@@ -8,6 +8,7 @@ pub const starving = 100
 pub type Hunger = Int where 0 <= it <= starving
 
 const meal_size = 30
+const first_interest = Spot { x: 0, y: 780 }
 
 // A crow has to be hungrier than it's afraid by this much to eat in the open.
 pub const ease_margin = 12
@@ -25,6 +26,10 @@ pub table Lesson | at_spot: Int | reach: Int | everywhere: Int {
 }
 
 pub data Memory { lesson: Lesson, spot: Spot }
+
+fn Memory.is_of_landing(self) -> Bool {
+  @lesson is :gentle_landing | :own_startle | :others_startle
+}
 
 fn Memory.fear_at(self, place: Spot) -> Int {
   whole = @lesson.reach * @lesson.reach
@@ -83,6 +88,11 @@ pub fn Mind.fear(self, place: Spot) -> Int {
 pub fn Mind.dares(self, place: Spot) -> Bool { @hunger > @fear(place) }
 
 pub fn Mind.is_at_ease(self, place: Spot) -> Bool { @hunger > @fear(place) + ease_margin }
+
+// Where it expects a peanut, which is at the latest landing that it saw.
+pub fn Mind.interest(self) -> Spot {
+  @memories.last_where(memory => memory.is_of_landing())?.spot else first_interest
+}
 
 pub fn Mind.learn(edit self, lesson: Lesson, spot: Spot) {
   claim @memories == old @memories + [Memory { lesson, spot }]

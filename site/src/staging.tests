@@ -12,6 +12,6 @@ pub fn crow_at(name: Name, spot: Spot) -> Crow {
   var crow = Crow(name, 100)
   expect crow.approach(Goal { spot }, spot)
   finish_moving(edit crow)
-  crow.rest(0.0, spot)
+  crow.rest(0.0)
   crow
 }
