@@ -181,6 +181,11 @@ fn Evening.rest(edit self, i: Int) { @crows[i].rest(0.4 + @rng.float()) }
 fn Evening.reach_peanut(edit self, i: Int, id: Id, spot: Spot) {
   proved require not @is_over
 
+  // A crow that can't see the peanut is left as it was.
+  claim every other, was in old @crows {
+    other == i or was.can_see(spot) or identical(@crows[other], was)
+  }
+
   name = @crows[i].name()
   if not @peanuts.pick_up(id, name) { return @move_along(i) }
   @crows[i].seize(id, spot)
@@ -190,9 +195,21 @@ fn Evening.reach_peanut(edit self, i: Int, id: Id, spot: Spot) {
   }
 
   if @crows[i].activity is :carrying(_) { @announce(Event { what: :snatch(name), spot }) }
+  @turn_back_rivals(name, id, spot)
+}
+
+// A rival that couldn't see the peanut go keeps coming, and finds out when it gets there.
+fn Evening.turn_back_rivals(edit self, winner: Name, id: Id, spot: Spot) {
+  claim every i, was in old @crows { was.can_see(spot) or identical(@crows[i], was) }
+  claim every news in @news {
+    if news is :beaten(loser, _) {
+      (old @news).has(news) or (old @crows)[Int(loser)].can_see(spot)
+    }
+  }
+
   for rival in 0..@crows.size {
-    if @crows[rival].wanted() != id { continue }
-    @news.push(:beaten(loser: @crows[rival].name(), winner: name))
+    if @crows[rival].wanted() != id or not @crows[rival].can_see(spot) { continue }
+    @news.push(:beaten(loser: @crows[rival].name(), winner))
     @move_along(rival)
   }
 }

@@ -1,6 +1,6 @@
 import ./players
 import ./sight
-import ./staging { crow_at }
+import ./staging { crow_at, finish_moving }
 
 const by_brambles = Spot { x: 120, y: 1000 }
 
@@ -79,6 +79,38 @@ test "a landing that a crow can't see doesn't turn its head, or draw it anywhere
     right.move_along(Int(Name.soot))
     expect left.crow(:soot) == right.crow(:soot)
   }
+}
+
+// Pepper has just taken a peanut from in front of the hedge, as Soot was setting off for it.
+fn race_lost_from(start: Spot) -> Evening {
+  var game = evening_with([(:soot, start), (:pepper, beside_hedge)])
+  id = game.peanuts.toss() else panic("the bag is empty")
+  game.peanuts.come_to_rest(id, before_hedge)
+  for name in [Name.pepper, :soot] {
+    expect game.crows[Int(name)].approach(Goal { spot: before_hedge, peanut: id }, beside_hedge)
+  }
+
+  finish_moving(edit game.crows[Int(Name.pepper)])
+  game.carry_on(Int(Name.pepper))
+  expect game.peanuts.fates[id] == :carried(:pepper)
+  game
+}
+
+test "a crow that sees a rival take its peanut gives up at once" {
+  game = race_lost_from(Spot { x: 250, y: 950 })
+  expect game.news.has(:beaten(loser: :soot, winner: :pepper))
+  expect game.crow(:soot).wanted() is none
+}
+
+test "a crow that loses a race out of sight isn't told, and comes all the way for nothing" {
+  var game = race_lost_from(behind_hedge)
+  expect game.crow(:soot).wanted() == 0
+  while game.crow(:soot).wanted() is not none {
+    expect not game.advance(longest_step).any(news => news is :beaten(_, _))
+  }
+
+  expect game.crow(:soot).spot().distance(before_hedge) == 20
+  expect game.crow(:soot).held() is none and game.peanuts.fates[0].owner() == Name.pepper
 }
 
 test "a careful player gets a crow onto the railing with peanuts to spare" {
