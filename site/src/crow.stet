@@ -190,6 +190,8 @@ pub fn Crow.start_burying(edit self, id: Id) {
   @body.wait(seconds_to_bury)
 }
 
+pub fn Crow.finish_burying(edit self) { @activity = :resting }
+
 pub fn Crow.grow_hungrier(edit self) { @mind.grow_hungrier() }
 
 pub fn Crow.advance(edit self, seconds: F64) { @body.advance(seconds) }

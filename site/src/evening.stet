@@ -29,6 +29,18 @@ pub type News =
 
 pub data Flight { id: Id, toss: Toss, seconds: F64 = 0.0, bounces_made: Int = 0 }
 
+// Lets time pass, and returns where the peanut bounced.
+fn Flight.advance(edit self, seconds: F64) -> List<Spot> {
+  @seconds += seconds
+  var spots = List<Spot>()
+  while @toss.bounces.get(@bounces_made) is some(bounce) and bounce.seconds <= @seconds {
+    spots.push(bounce.spot)
+    @bounces_made += 1
+  }
+
+  spots
+}
+
 pub type Evening {
   pub readonly crows: List<Crow>,
   pub readonly peanuts: Peanuts = Peanuts(),
@@ -45,12 +57,29 @@ pub type Evening {
   claim every crow in @crows {
     if crow.held() is some(id) { @peanuts.fates[id] == :carried(crow.name()) }
   }
+  // No peanut goes astray. One that's carried is in that crow's beak, and one that's in the air is
+  // the one that's being followed to the ground.
+  claim every id, fate in @peanuts.fates {
+    if fate is :carried(name) { @crows[Int(name)].held() == id }
+  }
+  claim every id, fate in @peanuts.fates { (fate is :in_air) == (@flight?.id == id) }
+  // All evening, a peanut only goes forward, and none leaves the bag unless it's tossed.
+  claim every method {
+    every id, was in old @peanuts.fates { peanuts.can_lead_to(was, @peanuts.fates[id]) }
+  }
+  claim every method except [toss] {
+    every id, was in old @peanuts.fates {
+      if was is :in_bag { @peanuts.fates[id] is :in_bag }
+    }
+  }
   // When the evening ends, each peanut is eaten, hidden or left lying.
   claim if @is_over {
     every fate in @peanuts.fates { fate is :eaten(_) | :hidden(_, _) | :lying(_) }
   }
 
 pub fn Evening.new(seed: Int) -> Evening {
+  claim result.peanuts.left() == 30
+
   var rng = random.new(seed)
   var crows = Name.all.map(name => Crow(name, rng.between(35, 50)))
   for edit crow in crows { crow.rest(1.5 + rng.float()) }
@@ -63,6 +92,9 @@ pub fn Evening.can_toss(self) -> Bool { @flight is none and @peanuts.left() > 0 
 
 // Returns false if the bag is empty, or the last peanut is still moving.
 pub fn Evening.toss(edit self, aim: Spot) -> Bool {
+  claim result == (old @flight is none and old @peanuts.left() > 0)
+  claim if result { @peanuts.left() == old @peanuts.left() - 1 } else { identical(self, old self) }
+
   if not @can_toss() { return false }
   id = @peanuts.toss() else return false
   @flight = Flight { id, toss: Toss.thrown(aim, edit @rng) }
@@ -98,20 +130,16 @@ fn Evening.grow_hungrier(edit self, seconds: F64) {
 fn Evening.move_peanut(edit self, seconds: F64) {
   proved require not @is_over
 
-  var flight = @flight.take() else return
-  flight.seconds += seconds
-  while flight.toss.bounces.get(flight.bounces_made) is some(bounce)
-      and bounce.seconds <= flight.seconds {
-    if flight.bounces_made == 0 { @land(bounce.spot) }
-    @news.push(:bounced(bounce.spot))
-    flight.bounces_made += 1
+  edit flight = @flight else return
+  is_yet_to_land = flight.bounces_made == 0
+  bounces = flight.advance(seconds)
+  if flight.seconds >= flight.toss.seconds() {
+    @peanuts.come_to_rest(flight.id, flight.toss.rest())
+    @flight = none
   }
 
-  if flight.seconds < flight.toss.seconds() {
-    @flight = flight
-  } else {
-    @peanuts.come_to_rest(flight.id, flight.toss.rest())
-  }
+  if is_yet_to_land and bounces.first() is some(spot) { @land(spot) }
+  for spot in bounces { @news.push(:bounced(spot)) }
 }
 
 fn Evening.land(edit self, spot: Spot) {
@@ -169,17 +197,22 @@ fn Evening.carry_on(edit self, i: Int) {
       @rest(i)
     }
     :burying(id) => {
-      @rest(i)
       @peanuts.hide(id, name, @crows[i].spot())
+      @crows[i].finish_burying()
       @news.push(:buried(name))
+      @rest(i)
     }
   }
 }
 
-fn Evening.rest(edit self, i: Int) { @crows[i].rest(0.4 + @rng.float()) }
+fn Evening.rest(edit self, i: Int) {
+  proved require @crows[i].held() is none
+
+  @crows[i].rest(0.4 + @rng.float())
+}
 
 fn Evening.reach_peanut(edit self, i: Int, id: Id, spot: Spot) {
-  proved require not @is_over
+  proved require not @is_over and @crows[i].held() is none
 
   // A crow that can't see the peanut is left as it was.
   claim every other, was in old @crows {
@@ -215,6 +248,8 @@ fn Evening.turn_back_rivals(edit self, winner: Name, id: Id, spot: Spot) {
 }
 
 fn Evening.decide(edit self, i: Int) {
+  proved require @crows[i].held() is none
+
   if habits.best_peanut(@crows[i], @crows, @peanuts) is some(goal) and not @gives_way(i, goal) {
     halt = habits.halt_before(@crows[i], @crows, goal, edit @rng)
     if @crows[i].approach(goal, halt) { return }
@@ -240,6 +275,8 @@ fn Evening.is_restless(edit self, i: Int) -> Bool {
 
 // Finds somewhere to watch from, or else goes back to its perch.
 fn Evening.move_along(edit self, i: Int) {
+  proved require @crows[i].held() is none
+
   if habits.lookout(@crows[i], @crows, edit @rng) is some(spot) {
     if @crows[i].approach(Goal { spot }, halt: spot) { return }
   }

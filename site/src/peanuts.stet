@@ -28,6 +28,18 @@ spec fn can_become(was: Fate, now: Fate) -> Bool {
   }
 }
 
+// The same, over any length of time. A peanut stays where it lies until a crow takes it, and is
+// that crow's from then on.
+pub spec fn can_lead_to(was: Fate, now: Fate) -> Bool {
+  was == now or match was {
+    :in_bag => true
+    :in_air => now is not :in_bag
+    :lying(_) => now is :carried(_) | :eaten(_) | :hidden(_, _)
+    :carried(name) => now is :eaten(_) | :hidden(_, _) and now.owner() == name
+    :eaten(_) | :hidden(_, _) => false
+  }
+}
+
 pub type Peanuts { pub readonly fates: List<Fate> }
   claim @fates.size == bag_size
   claim every method {
@@ -75,7 +87,7 @@ pub fn Peanuts.toss(edit self) -> Id? {
 }
 
 pub fn Peanuts.come_to_rest(edit self, id: Id, spot: Spot) {
-  require @fates[id] is :in_air
+  proved require @fates[id] is :in_air
 
   @fates[id] = :lying(spot)
 }
@@ -91,13 +103,13 @@ pub fn Peanuts.pick_up(edit self, id: Id, name: Name) -> Bool {
 }
 
 pub fn Peanuts.eat(edit self, id: Id, name: Name) {
-  require @fates[id] == :carried(name)
+  proved require @fates[id] == :carried(name)
 
   @fates[id] = :eaten(name)
 }
 
 pub fn Peanuts.hide(edit self, id: Id, name: Name, spot: Spot) {
-  require @fates[id] == :carried(name)
+  proved require @fates[id] == :carried(name)
 
   @fates[id] = :hidden(name, spot)
 }
