@@ -80,6 +80,7 @@ pub fn Crow.frights_seen(self, event: Event) -> List<Name> {
 
 // Returns what the crow learned, or none if it couldn't see.
 pub fn Crow.witness(edit self, event: Event) -> Lesson? {
+  claim @name() == old @name() and @held() == old @held()
   claim (result is none) == not (old self).can_see(event.spot)
   claim if not sight.is_clear(old @eye(), event.spot) { identical(self, old self) }
   claim if result is some(lesson) {
@@ -93,7 +94,14 @@ pub fn Crow.witness(edit self, event: Event) -> Lesson? {
     (result == Lesson.own_startle) == (old self).would_startle_at(event.spot)
   }
 
-  claim if event.what is :meal(_) | :snatch(_) { result != Lesson.own_startle }
+  claim if event.what is :meal(eater) and result is some(lesson) {
+    lesson == (if eater == @name() { Lesson.own_meal } else { Lesson.others_meal })
+  }
+
+  claim if event.what is :snatch(taker) and result is some(lesson) {
+    lesson == (if taker == @name() { Lesson.own_snatch } else { Lesson.others_snatch })
+  }
+
   claim if result == Lesson.own_startle { @activity is :retreating | :carrying(_) }
 
   // Any other landing worries it if it can see a crow take fright, and otherwise builds its trust.

@@ -3,6 +3,7 @@ import random { Rng }
 import ./crow { Crow, Event, Fright, Goal }
 import ./flock { Name }
 import ./habits
+import ./history { Scene }
 import ./mind { Lesson }
 import ./peanuts { Id, Peanuts }
 import ./toss { Toss }
@@ -51,6 +52,7 @@ pub type Evening {
   quiet_seconds: F64 = 0.0,
   news: List<News> = [],
   rng: Rng,
+  history: ProofOnly<List<Scene>> = proof_only([]),
 }
   claim @crows.size == Name.all.size and every i, crow in @crows { Int(crow.name()) == i }
   // A peanut in a crow's beak is that crow's, so it's in no other beak and not on the ground.
@@ -72,13 +74,27 @@ pub type Evening {
       if was is :in_bag { @peanuts.fates[id] is :in_bag }
     }
   }
+  // A crow remembers just what it could see of the evening's events, and those can't be rewritten.
+  claim every i, crow in @crows {
+    crow.mind.memories == @history.flat_map(scene => scene.memories_for(i))
+  }
+  claim every method {
+    old @history.size <= @history.size and identical(@history[..old @history.size], old @history)
+  }
+  // No peanut is eaten without a meal for the flock to see, and there's no meal without a peanut.
+  claim every method except [announce] {
+    @peanuts.tally().eaten - meals_in(@history)
+      == old @peanuts.tally().eaten - meals_in(old @history)
+  }
   // When the evening ends, each peanut is eaten, hidden or left lying.
   claim if @is_over {
     every fate in @peanuts.fates { fate is :eaten(_) | :hidden(_, _) | :lying(_) }
   }
 
+spec fn meals_in(scenes: [Scene]) -> Int { scenes.count(scene => scene.event.what is :meal(_)) }
+
 pub fn Evening.new(seed: Int) -> Evening {
-  claim result.peanuts.left() == 30
+  claim result.peanuts.left() == 30 and result.history.is_empty()
 
   var rng = random.new(seed)
   var crows = Name.all.map(name => Crow(name, rng.between(35, 50)))
@@ -144,7 +160,7 @@ fn Evening.move_peanut(edit self, seconds: F64) {
 
 fn Evening.land(edit self, spot: Spot) {
   // The crows and the news are all that a landing changes, so it can't steer a crow that missed it.
-  claim identical(self, Evening { ..old self, crows: @crows, news: @news })
+  claim identical(self, Evening { ..old self, crows: @crows, news: @news, history: @history })
   claim every i, was in old @crows { was.can_see(spot) or identical(@crows[i], was) }
 
   frights = @crows
@@ -154,6 +170,9 @@ fn Evening.land(edit self, spot: Spot) {
 }
 
 fn Evening.announce(edit self, event: Event) {
+  proved require history.is_faithful(event, @crows)
+  claim identical(@history, old @history + [Scene { event, crows: old @crows }])
+
   // Every crow that can see the event remembers it, and the rest are left as they were.
   claim every i, was in old @crows {
     if was.can_see(event.spot) {
@@ -171,8 +190,15 @@ fn Evening.announce(edit self, event: Event) {
     }
   }
 
+  spec scene = Scene { event, crows: @crows }
+  @history = proof_only(@history + [scene])
   var reactions = List<Reaction>()
-  for edit crow in @crows {
+  spec before = @crows
+  for at, edit crow in @crows {
+    invariant every i in 0..at {
+      @crows[i].mind.memories == before[i].mind.memories + scene.memories_for(i)
+    }
+
     frights_seen = crow.frights_seen(event)
     reactions.push(Reaction { name: crow.name(), lesson: crow.witness(event), frights_seen })
   }

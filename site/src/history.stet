@@ -1,0 +1,45 @@
+// What an evening should have taught each crow. This is only for proofs, and is written apart from
+// the code that does the teaching, so that a slip in one isn't in both.
+import ./crow { Crow, Event }
+import ./mind { Lesson, Memory }
+
+// An event, and the flock as it stood at that moment.
+pub data Scene { event: Event, crows: List<Crow> }
+
+// What the scene leaves in the memory of the crow at place i of the flock.
+pub spec fn Scene.memories_for(self, i: Int) -> [Memory] {
+  watcher = @crows.get(i) else return []
+  if not watcher.can_see(@event.spot) { return [] }
+  [Memory { lesson: @lesson_for(watcher), spot: @event.spot }]
+}
+
+spec fn Scene.lesson_for(self, watcher: Crow) -> Lesson {
+  match @event.what {
+    :meal(eater) if eater == watcher.name() => :own_meal
+    :meal(_) => :others_meal
+    :snatch(taker) if taker == watcher.name() => :own_snatch
+    :snatch(_) => :others_snatch
+    :landing(_) => {
+      if watcher.would_startle_at(@event.spot) { return :own_startle }
+
+      // Only the crows that the watcher can see come into it.
+      sees_fright = any other in @crows {
+        watcher.can_see(other.spot()) and other.would_startle_at(@event.spot)
+      }
+
+      if sees_fright { :others_startle } else { :gentle_landing }
+    }
+  }
+}
+
+// Whether the event agrees with where the crows are.
+pub spec fn is_faithful(event: Event, crows: [Crow]) -> Bool {
+  match event.what {
+    :landing(frights) => frights
+      == crows
+        .filter(other => other.would_startle_at(event.spot))
+        .map(other => crow.Fright { name: other.name(), spot: other.spot() })
+    :meal(eater) => any other in crows { other.name() == eater and other.spot() == event.spot }
+    :snatch(taker) => any other in crows { other.name() == taker and other.held() is not none }
+  }
+}
