@@ -17,6 +17,13 @@ pub type Body {
   pub readonly elapsed: F64 = 0.0,  // The seconds since the current move began.
   moves: List<Move> = [],
 }
+  // It only moves as time passes.
+  claim every method except [advance] { identical(@position, old @position) }
+
+// Whether it has nothing lined up but to stand where it is.
+pub spec fn Body.stays_put(self) -> Bool {
+  every move in @moves { move.gait == :standing and identical(move.to, @position) }
+}
 
 pub fn Body.new(position: Point) -> Body { Body { position, faces_right: position.x < 0.0 } }
 
@@ -39,11 +46,15 @@ pub fn Body.face(edit self, x: F64) {
 pub fn Body.wait(edit self, seconds: F64) { @add(:standing, @destination(), seconds) }
 
 pub fn Body.fly_to(edit self, to: Point) {
+  claim identical(@destination(), to)
+
   @add(:flying, to, 0.5 + (to - @destination()).length() / flying_speed)
 }
 
 // Hops there if it's a short, clear way along the ground, and otherwise flies.
 pub fn Body.go_to(edit self, to: Point) {
+  claim identical(@destination(), to)
+
   from = @destination()
   distance = (to - from).length()
   is_level = from.z == 0.0 and to.z == 0.0
@@ -59,6 +70,10 @@ fn Body.add(edit self, gait: Gait, to: Point, seconds: F64) {
 }
 
 pub fn Body.advance(edit self, seconds: F64) {
+  claim identical(@destination(), old @destination())
+  claim if @is_done() { identical(@position, old @destination()) }
+  claim if (old self).stays_put() { @stays_put() and identical(@position, old @position) }
+
   move = copy (@moves.first() else return)
   @face(move.to.x)
   @elapsed += seconds
@@ -72,7 +87,8 @@ pub fn Body.advance(edit self, seconds: F64) {
 }
 
 fn Move.position(self, fraction: F64) -> Point {
-  if @gait != :flying { return @from.toward(@to, fraction) }
+  if @gait == :standing { return @to }
+  if @gait == :hopping { return @from.toward(@to, fraction) }
   lift = (35.0 + (@to - @from).length() * 0.16) * (fraction * pi).sin()
   @from.toward(@to, (1.0 - (fraction * pi).cos()) / 2.0).raised(lift)
 }

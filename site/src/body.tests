@@ -11,6 +11,20 @@ test "a crow hops a short way, and flies a long way or over the washing" {
   expect gait_between(start, Point { x: -400.0, y: 600.0 }) == :flying
 }
 
+test "a hop or a flight keeps to the straight way there, and never turns back" {
+  (start, goal) = (Point { x: -100.0, y: 900.0 }, Point { x: each(20.0, 500.0), y: 900.0 })
+  var body = Body(start)
+  body.go_to(goal)
+  for _ in 0..100 {
+    last_x = body.position.x
+    body.advance(0.05)
+    expect last_x <= body.position.x <= goal.x and body.position.x - last_x < 40.0
+    expect body.position.y == 900.0 and body.position.z >= 0.0
+  }
+
+  expect body.is_done() and body.position == goal
+}
+
 test "a flight leaves the ground, and ends just where it was meant to" {
   goal = Point { x: -500.0, y: 900.0 }
   var body = Body(Point { x: -10.0, y: 900.0 })

@@ -10,13 +10,19 @@ import ./yard { Spot }
 pub const startle_distance = 115
 
 const eye_height = 25.0
-const beak_length = 20.0
+const beak_length = 20
 const seconds_to_eat = 2.2
 const seconds_to_stare = 2.5
 const seconds_to_bury = 2.5
 
 // A crow may approach a place just to stand there, and then its goal has no peanut.
 pub data Goal { spot: Spot, peanut: Id? = none }
+
+// A crow stands right on a place that it has come to watch from, and within 20 cm of a peanut.
+pub spec fn Goal.is_reached_at(self, place: Spot) -> Bool {
+  if @peanut is none { return place == @spot }
+  (place.x - @spot.x).abs() <= 20 and place.y == @spot.y and place.z == @spot.z
+}
 
 pub type Activity =
   | resting
@@ -36,6 +42,15 @@ pub data Event { what: Happening, spot: Spot }
 pub type Crow { pub readonly mind: Mind, pub readonly body: Body, pub readonly activity: Activity }
   // For every moment of an approach, the crow's hunger outweighs its fear of that place.
   claim if @activity is :approaching(goal) { @mind.hunger > @mind.fear(goal.spot) }
+  // Its body is always bound for the place that it means to go to, and otherwise stays put. So the
+  // only places that it goes to without daring them are its perch and its larder.
+  claim match @activity {
+    :approaching(goal) => goal.is_reached_at(@body.destination().spot())
+    :retreating => @body.destination().spot() == flock.perch(@mind.name)
+    :carrying(_) => @body.destination().spot() == flock.larder(@mind.name)
+    :resting | :eating(_) | :burying(_) => @body.stays_put()
+  }
+  claim every pub method except [advance] { @spot() == old @spot() }
   // Witnessing is the only way to learn.
   claim every pub method except [witness] { @mind.memories == old @mind.memories }
 
@@ -147,7 +162,9 @@ pub fn Crow.approach(edit self, goal: Goal, halt: Spot) -> Bool {
   if goal.peanut is not none {
     @body.wait(if @mind.is_at_ease(goal.spot) { 0.25 } else { 1.1 })
     stand_off = if halt.x < goal.spot.x { -beak_length } else { beak_length }
-    @body.go_to(Point.at(goal.spot) + Point { x: stand_off })
+    @body.go_to(Point.at(Spot { ..goal.spot, x: goal.spot.x + stand_off }))
+  } else if halt != goal.spot {
+    @body.go_to(Point.at(goal.spot))
   }
 
   @activity = :approaching(goal)
@@ -156,18 +173,15 @@ pub fn Crow.approach(edit self, goal: Goal, halt: Spot) -> Bool {
 
 // Makes for cover, and takes along anything that's in its beak.
 pub fn Crow.flee(edit self) {
+  held = @held()
   @body.stop()
-  if @held() is some(id) {
-    @carry_off(id)
+  if held is some(id) {
+    @body.fly_to(Point.at(flock.larder(@mind.name)))
+    @activity = :carrying(id)
   } else {
-    @body.fly_to(Point.at(flock.perch(@name())))
+    @body.fly_to(Point.at(flock.perch(@mind.name)))
     @activity = :retreating
   }
-}
-
-fn Crow.carry_off(edit self, id: Id) {
-  @body.fly_to(Point.at(flock.larder(@name())))
-  @activity = :carrying(id)
 }
 
 pub fn Crow.rest(edit self, seconds: F64) {
@@ -185,21 +199,35 @@ pub fn Crow.seize(edit self, id: Id, spot: Spot) {
 
   // Having come all the way to the railing, even a nervous crow stops to look the thrower over.
   if spot.is_on_railing() { @body.wait(seconds_to_stare) }
-  @carry_off(id)
+  @body.fly_to(Point.at(flock.larder(@mind.name)))
+  @activity = :carrying(id)
 }
 
 pub fn Crow.swallow(edit self) {
+  proved require @activity is :eating(_)
+
   @activity = :resting
   @mind.eat()
 }
 
 pub fn Crow.start_burying(edit self, id: Id) {
+  proved require @activity == :carrying(id) and @body.is_done()
+  claim @spot() == flock.larder(@name())
+
   @activity = :burying(id)
   @body.wait(seconds_to_bury)
 }
 
-pub fn Crow.finish_burying(edit self) { @activity = :resting }
+pub fn Crow.finish_burying(edit self) {
+  proved require @activity is :burying(_)
+
+  @activity = :resting
+}
 
 pub fn Crow.grow_hungrier(edit self) { @mind.grow_hungrier() }
 
-pub fn Crow.advance(edit self, seconds: F64) { @body.advance(seconds) }
+pub fn Crow.advance(edit self, seconds: F64) {
+  claim if @activity is :resting | :eating(_) | :burying(_) { @spot() == old @spot() }
+
+  @body.advance(seconds)
+}

@@ -10,6 +10,13 @@ test "a crow stays put unless it's hungrier than it's afraid" {
   expect hungrier.approach(Goal { spot: behind_washing }, behind_washing)
 }
 
+test "a crow ends up at the place that it dared, and not where it halts on the way" {
+  var crow = Crow(:pepper, 100)
+  expect crow.approach(Goal { spot: behind_washing }, halt: Spot { x: 0, y: 900 })
+  finish_moving(edit crow)
+  expect crow.spot() == behind_washing
+}
+
 test "a crow learns nothing from a meal on the other side of the washing" {
   var crow = crow_at(:pepper, behind_washing)
   expect crow.witness(Event { what: :meal(:soot), spot: before_washing }) is none

@@ -208,7 +208,7 @@ fn Evening.announce(edit self, event: Event) {
 
 // The crow has made all its moves, so it goes on to whatever they were leading up to.
 fn Evening.carry_on(edit self, i: Int) {
-  proved require not @is_over
+  proved require not @is_over and @crows[i].body.is_done()
 
   name = @crows[i].name()
   match copy @crows[i].activity {

@@ -4,7 +4,11 @@ import ./yard { Spot }
 pub data Point { x: F64 = 0.0, y: F64 = 0.0, z: F64 = 0.0 }
 pub Point is vector
 
-pub fn Point.at(spot: Spot) -> Point { Point { x: F64(spot.x), y: F64(spot.y), z: F64(spot.z) } }
+pub fn Point.at(spot: Spot) -> Point {
+  claim result.spot() == spot
+
+  Point { x: F64(spot.x), y: F64(spot.y), z: F64(spot.z) }
+}
 
 pub fn Point.spot(self) -> Spot { Spot { x: whole(@x), y: whole(@y), z: whole(@z) } }
 
