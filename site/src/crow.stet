@@ -51,6 +51,11 @@ pub type Crow { pub readonly mind: Mind, pub readonly body: Body, pub readonly a
     :resting | :eating(_) | :burying(_) => @body.stays_put()
   }
   claim every pub method except [advance] { @spot() == old @spot() }
+  // Only `approach` sets it going toward a place, and only `seize` fills its beak.
+  claim every pub method except [approach] {
+    @activity is not :approaching(_) or @activity == old @activity
+  }
+  claim every pub method except [seize] { @held() is none or @held() == old @held() }
   // Witnessing is the only way to learn.
   claim every pub method except [witness] { @mind.memories == old @mind.memories }
 
@@ -193,6 +198,9 @@ pub fn Crow.rest(edit self, seconds: F64) {
 
 // A crow that's at ease eats where it stands, and a nervous one carries the peanut off.
 pub fn Crow.seize(edit self, id: Id, spot: Spot) {
+  proved require @activity == :approaching(Goal { spot, peanut: id }) and @body.is_done()
+  claim (@activity == :eating(id)) == (old self).mind.is_at_ease(spot) and @held() == id
+
   @activity = :eating(id)
   @body.stop()
   if @mind.is_at_ease(spot) { return @body.wait(seconds_to_eat) }

@@ -3,6 +3,21 @@ import ./staging { crow_at, finish_moving }
 const behind_washing = Spot { x: -420, y: 760 }
 const before_washing = Spot { x: -420, y: 520 }
 
+// The crow goes for peanut 7, and takes it.
+fn fetch(edit crow: Crow, spot: Spot) {
+  expect crow.approach(Goal { spot, peanut: 7 }, spot)
+  finish_moving(edit crow)
+  crow.seize(7, spot)
+}
+
+// A crow that has watched just enough snatches to dare the spot, and has fetched a peanut there.
+fn nervous_taker(spot: Spot) -> Crow {
+  var crow = Crow(:mote, 100)
+  while not crow.mind.dares(spot) { _ = crow.witness(Event { what: :snatch(:soot), spot }) }
+  fetch(edit crow, spot)
+  crow
+}
+
 test "a crow stays put unless it's hungrier than it's afraid" {
   fear = Mind(:pepper, 0).fear(behind_washing)
   var tied = Crow(:pepper, fear), hungrier = Crow(:pepper, fear + 1)
@@ -47,17 +62,18 @@ test "a crow turns back if it sees another startled where it was going" {
 test "a crow that's startled at its meal takes the peanut along" {
   spot = Spot { x: 100, y: 1100 }
   var crow = crow_at(:pepper, spot)
-  crow.seize(7, spot)
+  fetch(edit crow, spot)
   expect crow.activity == :eating(7)
   _ = crow.witness(Event { what: :landing([]), spot })
   expect crow.activity == :carrying(7)
 }
 
 test "a crow with its head down misses a meal in plain view" {
-  var crow = crow_at(:pepper, flock.larder(:pepper))
+  var crow = nervous_taker(Spot { x: 0, y: 300 })
+  finish_moving(edit crow)
   meal = Event { what: :meal(:soot), spot: Spot { x: 0, y: 900 } }
   expect crow.can_see(meal.spot)
-  crow.start_burying(0)
+  crow.start_burying(7)
   expect crow.witness(meal) is none
 }
 
@@ -73,9 +89,8 @@ test "a resting crow faces the latest landing that it saw" {
 }
 
 test "a nervous crow leaves the lawn at once, but stays a moment on the railing" {
-  var on_lawn = Crow(:mote, 1), on_railing = Crow(:mote, 1)
-  on_lawn.seize(0, before_washing)
-  on_railing.seize(0, yard.railing_spot(0))
-  expect on_lawn.activity == :carrying(0) and on_lawn.body.gait() == :flying
-  expect on_railing.activity == :carrying(0) and on_railing.body.gait() == :standing
+  on_lawn = nervous_taker(Spot { x: 0, y: 300 })
+  on_railing = nervous_taker(yard.railing_spot(0))
+  expect on_lawn.activity == :carrying(7) and on_lawn.body.gait() == :flying
+  expect on_railing.activity == :carrying(7) and on_railing.body.gait() == :standing
 }

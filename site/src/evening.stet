@@ -74,6 +74,22 @@ pub type Evening {
       if was is :in_bag { @peanuts.fates[id] is :in_bag }
     }
   }
+  // A crow that's after a peanut is making for where that lies, unless another has got there first.
+  claim every crow in @crows {
+    if crow.activity is :approaching(Goal { spot, peanut: some(id) }) {
+      @peanuts.fates[id] == :lying(spot) or @peanuts.fates[id].owner() is not none
+    }
+  }
+  // A peanut is only ever taken by a crow that has dared to come for it, and has got there.
+  // `advance` is left out, since it makes many steps, and a crow can set off and arrive in those.
+  claim every method except [advance] { takes_fairly(old self, self) }
+  // A crow only moves as time passes, and only sets off for a peanut by way of `decide`.
+  claim every method except [advance, step, carry_on, decide] {
+    every i, was in old @crows { keeps_to(was, @crows[i]) }
+  }
+  claim every method except [advance, step] {
+    every i, was in old @crows { @crows[i].spot() == was.spot() }
+  }
   // A crow remembers just what it could see of the evening's events, and those can't be rewritten.
   claim every i, crow in @crows {
     crow.mind.memories == @history.flat_map(scene => scene.memories_for(i))
@@ -90,6 +106,23 @@ pub type Evening {
   claim if @is_over {
     every fate in @peanuts.fates { fate is :eaten(_) | :hidden(_, _) | :lying(_) }
   }
+
+spec fn takes_fairly(was: Evening, now: Evening) -> Bool {
+  every id, fate in was.peanuts.fates {
+    if fate.owner() is none and now.peanuts.fates[id].owner() is some(name) {
+      taker = was.crows[Int(name)]
+      fate is :lying(spot)
+        and taker.activity == :approaching(Goal { spot, peanut: id })
+        and taker.mind.hunger > taker.mind.fear(spot)
+        and Goal { spot, peanut: id }.is_reached_at(now.crows[Int(name)].spot())
+    }
+  }
+}
+
+// Whether the crow is after the same peanut as it was, or none.
+spec fn keeps_to(was: Crow, now: Crow) -> Bool {
+  now.wanted() is none or now.activity == was.activity
+}
 
 spec fn meals_in(scenes: [Scene]) -> Int { scenes.count(scene => scene.event.what is :meal(_)) }
 
@@ -119,6 +152,8 @@ pub fn Evening.toss(edit self, aim: Spot) -> Bool {
 
 // Lets time pass, and returns what happened.
 pub fn Evening.advance(edit self, seconds: F64) -> List<News> {
+  claim never uses Peanuts.pick_up except [Evening.step]
+
   steps = (seconds / longest_step).ceil().to_int_clamped(1, 10_000)
   for _ in 0..steps { @step(seconds / F64(steps)) }
   replace(edit @news, [])
@@ -130,6 +165,11 @@ fn Evening.step(edit self, seconds: F64) {
   @grow_hungrier(seconds)
   @move_peanut(seconds)
   for i in 0..@crows.size {
+    invariant takes_fairly(old self, self)
+
+    // The crows that are yet to have their turn haven't set off for any new peanut.
+    invariant every later in i..@crows.size { keeps_to((old @crows)[later], @crows[later]) }
+
     if @crows[i].body.is_done() { @carry_on(i) }
   }
 
@@ -209,6 +249,10 @@ fn Evening.announce(edit self, event: Event) {
 // The crow has made all its moves, so it goes on to whatever they were leading up to.
 fn Evening.carry_on(edit self, i: Int) {
   proved require not @is_over and @crows[i].body.is_done()
+  claim every other, was in old @crows { other == i or keeps_to(was, @crows[other]) }
+  claim every id, was in old @peanuts.fates {
+    @peanuts.fates[id] == was or @peanuts.fates[id].owner() == (old @crows)[i].name()
+  }
 
   name = @crows[i].name()
   match copy @crows[i].activity {
@@ -238,7 +282,14 @@ fn Evening.rest(edit self, i: Int) {
 }
 
 fn Evening.reach_peanut(edit self, i: Int, id: Id, spot: Spot) {
-  proved require not @is_over and @crows[i].held() is none
+  proved require not @is_over and @crows[i].body.is_done()
+  proved require @crows[i].activity == :approaching(Goal { spot, peanut: id })
+
+  // It gets the peanut if that's still there, and touches no other.
+  claim (@crows[i].held() == id) == (old @peanuts.fates[id] is :lying(_))
+  claim every other, was in old @peanuts.fates {
+    @peanuts.fates[other] == was or (other == id and @crows[i].held() == id)
+  }
 
   // A crow that can't see the peanut is left as it was.
   claim every other, was in old @crows {
@@ -274,7 +325,13 @@ fn Evening.turn_back_rivals(edit self, winner: Name, id: Id, spot: Spot) {
 }
 
 fn Evening.decide(edit self, i: Int) {
-  proved require @crows[i].held() is none
+  proved require @crows[i].activity is :resting
+  claim every other, was in old @crows { other == i or identical(@crows[other], was) }
+
+  // It only sets off for a peanut that it can see.
+  claim if @crows[i].activity is :approaching(Goal { spot, peanut: some(_) }) {
+    (old @crows)[i].can_see(spot)
+  }
 
   if habits.best_peanut(@crows[i], @crows, @peanuts) is some(goal) and not @gives_way(i, goal) {
     halt = habits.halt_before(@crows[i], @crows, goal, edit @rng)

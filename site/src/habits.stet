@@ -12,6 +12,10 @@ const watching_distance = 330
 // The least frightening peanut that the crow can see and dares to fetch. Two crows will race for
 // one on the lawn, but they come to the railing one at a time.
 pub fn best_peanut(crow: Crow, flock: [Crow], peanuts: Peanuts) -> Goal? {
+  claim if result is some(goal) {
+    goal.peanut is some(id) and peanuts.fates[id] == :lying(goal.spot) and crow.can_see(goal.spot)
+  }
+
   var goals = List<Goal>()
   for id, fate in peanuts.fates {
     :lying(spot) = fate else continue
