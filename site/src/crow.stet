@@ -86,6 +86,13 @@ pub fn Crow.is_close_to(self, spot: Spot) -> Bool {
 
 // A crow that's burying has its head down, and sees only what's right beside it.
 pub fn Crow.can_see(self, spot: Spot) -> Bool {
+  claim if result { sight.is_clear(@eye(), spot) }
+  claim if @activity is :burying(_) {
+    if result { @spot().distance(spot) < 115 }
+  } else {
+    result == sight.is_clear(@eye(), spot)
+  }
+
   sight.is_clear(@eye(), spot) and (@activity is not :burying(_) or @is_close_to(spot))
 }
 

@@ -18,34 +18,42 @@ pub fn blocks(screen: Screen, one: Spot, other: Spot) -> Bool {
   screen.left * whole <= x <= screen.right * whole and z <= screen.top * whole
 }
 
-// Start at a point of a screen, and go some steps one way and some steps the opposite way. Neither
-// end can be seen from the other.
-pub proof fn nothing_shows_through(
-  screen: Screen,
-  point: Spot,
-  step: Spot,
-  steps_back: Int,
-  steps_on: Int,
-  eye: Spot,
-  target: Spot,
-) {
-  require yard.screens.has(screen)
-  require point.y == screen.y and screen.left <= point.x <= screen.right and point.z <= screen.top
-  require steps_back > 0 and steps_on > 0 and step.y != 0
-  require is_steps_from(point, step, -steps_back, eye)
-  require is_steps_from(point, step, steps_on, target)
-  claim not is_clear(eye, target)
+// A look meets a screen's plane `gone / length` of the way to its target, which may be any
+// fraction. It's blocked if that point is on the screen, and not if it's over the top or round
+// either end.
+pub proof fn only_a_screen_blocks(screen: Screen, eye: Spot, target: Spot, gone: Int, length: Int) {
+  spec x = eye.x * length + (target.x - eye.x) * gone
+  spec y = eye.y * length + (target.y - eye.y) * gone
+  spec z = eye.z * length + (target.z - eye.z) * gone
 
-  // `blocks` works out where the line crosses the screen, and that turns out to be `point`.
+  require 0 < gone < length and eye.y != target.y and y == screen.y * length
+
+  claim blocks(screen, eye, target)
+    == (screen.left * length <= x <= screen.right * length and z <= screen.top * length)
+
+  // `blocks` works out the same point, from the nearer end and in other units.
   (near, far) = if eye.y < target.y { (eye, target) } else { (target, eye) }
   (part, whole) = (screen.y - near.y, far.y - near.y)
-  prove near.x * whole + (far.x - near.x) * part == point.x * whole
-  prove near.z * whole + (far.z - near.z) * part == point.z * whole
-  prove blocks(screen, eye, target)
+  crossing_x = near.x * whole + (far.x - near.x) * part
+  crossing_z = near.z * whole + (far.z - near.z) * part
+  prove near.y < screen.y < far.y
+  prove crossing_x * length == x * whole
+  prove crossing_z * length == z * whole
+  compare_alike(crossing_x, whole, x, length, screen.left)
+  compare_alike(crossing_x, whole, x, length, screen.right)
+  compare_alike(crossing_z, whole, z, length, screen.top)
 }
 
-spec fn is_steps_from(start: Spot, step: Spot, count: Int, end: Spot) -> Bool {
-  end.x == start.x + step.x * count
-    and end.y == start.y + step.y * count
-    and end.z == start.z + step.z * count
+// Two equal fractions are on the same side of any limit.
+proof fn compare_alike(one: Int, one_unit: Int, other: Int, other_unit: Int, limit: Int) {
+  require one_unit > 0 and other_unit > 0 and one * other_unit == other * one_unit
+  claim (one <= limit * one_unit) == (other <= limit * other_unit)
+  claim (one >= limit * one_unit) == (other >= limit * other_unit)
+}
+
+// Nothing but the washing and the hedge hides anything, and then only what's on the other side.
+pub proof fn nothing_else_blocks(screen: Screen, eye: Spot, target: Spot) {
+  claim is_clear(eye, target)
+    == not (blocks(yard.washing, eye, target) or blocks(yard.hedge, eye, target))
+  claim if (eye.y - screen.y) * (target.y - screen.y) >= 0 { not blocks(screen, eye, target) }
 }
