@@ -102,6 +102,15 @@ pub type Evening {
     @peanuts.tally().eaten - meals_in(@history)
       == old @peanuts.tally().eaten - meals_in(old @history)
   }
+  // A crow counts as a visitor once, and only as it stands on the railing.
+  claim every later in 0..@visitors.size {
+    every earlier in 0..later { @visitors[earlier] != @visitors[later] }
+  }
+  claim every method except [advance] {
+    every name in @visitors {
+      (old @visitors).has(name) or @crows[Int(name)].spot().is_on_railing()
+    }
+  }
   // When the evening ends, each peanut is eaten, hidden or left lying.
   claim if @is_over {
     every fate in @peanuts.fates { fate is :eaten(_) | :hidden(_, _) | :lying(_) }
@@ -287,6 +296,7 @@ fn Evening.reach_peanut(edit self, i: Int, id: Id, spot: Spot) {
 
   // It gets the peanut if that's still there, and touches no other.
   claim (@crows[i].held() == id) == (old @peanuts.fates[id] is :lying(_))
+  claim if @crows[i].held() == id and spot.is_on_railing() { @visitors.has(@crows[i].name()) }
   claim every other, was in old @peanuts.fates {
     @peanuts.fates[other] == was or (other == id and @crows[i].held() == id)
   }

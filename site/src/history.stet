@@ -1,6 +1,6 @@
 // What an evening should have taught each crow. This is only for proofs, and is written apart from
 // the code that does the teaching, so that a slip in one isn't in both.
-import ./crow { Crow, Event }
+import ./crow { Crow, Event, Fright, Goal }
 import ./mind { Lesson, Memory }
 
 // An event, and the flock as it stood at that moment.
@@ -38,8 +38,12 @@ pub spec fn is_faithful(event: Event, crows: [Crow]) -> Bool {
     :landing(frights) => frights
       == crows
         .filter(other => other.would_startle_at(event.spot))
-        .map(other => crow.Fright { name: other.name(), spot: other.spot() })
+        .map(other => Fright { name: other.name(), spot: other.spot() })
     :meal(eater) => any other in crows { other.name() == eater and other.spot() == event.spot }
-    :snatch(taker) => any other in crows { other.name() == taker and other.held() is not none }
+    :snatch(taker) => any other in crows {
+      other.name() == taker
+        and other.activity is :carrying(id)
+        and Goal { spot: event.spot, peanut: id }.is_reached_at(other.spot())
+    }
   }
 }

@@ -62,6 +62,8 @@ pub data Tally { in_bag: Int, eaten: Int, hidden: Int, lying: Int }
 
 // A peanut that's in the air or in a beak isn't counted yet.
 pub fn Peanuts.tally(self) -> Tally {
+  claim if @are_all_settled() { result.eaten + result.hidden + result.lying == 30 }
+
   Tally {
     in_bag: @left(),
     eaten: @fates.count(fate => fate is :eaten(_)),
