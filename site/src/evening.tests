@@ -1,3 +1,4 @@
+import ./peanuts { Fate }
 import ./players
 import ./sight
 import ./staging { crow_at, finish_moving }
@@ -113,6 +114,16 @@ test "a crow that loses a race out of sight isn't told, and comes all the way fo
   expect game.crow(:soot).held() is none and game.peanuts.fates[0].owner() == Name.pepper
 }
 
+test "a second is a second, however it's cut into frames" {
+  var game = Evening(1)
+  hungers = game.crows.map(crow => crow.mind.hunger)
+  frames = each(1, 82, 500, 1200)
+  for _ in 0..frames { _ = game.advance(8.2 / F64(frames)) }
+
+  // Hunger grows by one every 0.8 seconds.
+  expect game.crows.map(crow => crow.mind.hunger) == hungers.map(hunger => hunger + 10)
+}
+
 test "a careful player gets a crow onto the railing with peanuts to spare" {
   tossed = players.play(each(0..3), 3.0, game => players.careful_aim(game))
   expect tossed.first() is some(first) and 12 <= first <= 24
@@ -156,11 +167,82 @@ fn referee(was: Evening, now: Evening) {
   }
 }
 
+// Where the peanut that was in the air should have bounced in one step, by its own timetable.
+fn bounces_due(was: Evening) -> List<toss.Bounce> {
+  flight = was.flight else return []
+  flight.toss.bounces.filter(
+    bounce => flight.seconds < bounce.seconds <= flight.seconds + longest_step
+  )
+}
+
+fn referee_flight(was: Evening, now: Evening, news: [News]) {
+  due = bounces_due(was)
+  expect news.filter(item => item is :bounced(_)) == due.map(bounce => News.bounced(bounce.spot))
+  landings = events_in(news).filter(event => event.what is :landing(_)).map(event => event.spot)
+  flight = was.flight else {
+    expect landings.is_empty()
+    return
+  }
+
+  expect landings == due.filter(bounce => bounce == flight.toss.bounces[0]).map(first => first.spot)
+  has_stopped = flight.seconds + longest_step >= flight.toss.seconds()
+  expect now.peanuts.fates[flight.id]
+    == (if has_stopped { Fate.lying(flight.toss.rest()) } else { Fate.in_air })
+}
+
+fn events_in(news: [News]) -> List<Event> {
+  news.filter_map(item => if item is :happened(event, _) { event } else { none })
+}
+
+// Each snatch, meal and burial is reported once, where it happened, and no other is.
+fn referee_news(was: Evening, now: Evening, news: [News]) {
+  var events = List<Event>(), burials = List<News>()
+  for crow in now.crows {
+    name = crow.name()
+    for id, fate in now.peanuts.fates {
+      if fate.owner() != name { continue }
+      match (was.peanuts.fates[id], fate) {
+        (:lying(spot), _) if crow.activity is not :eating(_) => {
+          events.push(Event { what: :snatch(name), spot })
+        }
+        (:carried(_), :eaten(_)) => events.push(Event { what: :meal(name), spot: crow.spot() })
+        (:carried(_), :hidden(_, spot)) => {
+          expect spot == flock.larder(name) and crow.spot() == spot
+          burials.push(:buried(name))
+        }
+        else => {}
+      }
+    }
+  }
+
+  expect events_in(news).filter(event => event.what is not :landing(_)) == events
+  expect news.filter(item => item is :buried(_)) == burials
+  expect news.count(item => item is :dusk) == (if now.is_over != was.is_over { 1 } else { 0 })
+}
+
+// What the player is told that each crow learned is just what it did learn.
+fn referee_reactions(was: Evening, now: Evening, news: [News]) {
+  for i, crow in now.crows {
+    var told = List<mind.Memory>()
+    for item in news {
+      :happened(event, reactions) = item else continue
+      expect reactions[i].name == crow.name()
+      expect reactions[i].frights_seen.is_empty() or reactions[i].lesson is not none
+      if reactions[i].lesson is some(lesson) { told.push(mind.Memory { lesson, spot: event.spot }) }
+    }
+
+    expect crow.mind.memories == was.crows[i].mind.memories + told
+  }
+}
+
 fn watch(edit game: Evening, steps: Int) {
   for _ in 0..steps {
     was = copy game
-    _ = game.advance(longest_step)
+    news = game.advance(longest_step)
     referee(was, game)
+    referee_flight(was, game, news)
+    referee_news(was, game, news)
+    referee_reactions(was, game, news)
   }
 }
 
