@@ -50,6 +50,44 @@ test "a landing startles a crow within 115 cm, and builds the trust of one that'
   expect near.spot() == flock.perch(:pepper) and far.activity == :resting
 }
 
+test "a landing just the other side of the washing startles nobody" {
+  var crow = crow_at(:pepper, Spot { x: -420, y: 690 })
+  landing = Event { what: :landing([]), spot: Spot { x: -420, y: 600 } }
+  expect not crow.would_startle_at(landing.spot)
+  expect crow.witness(landing) is none and crow.activity == :resting
+}
+
+test "a crow that's high in the oak isn't startled by a landing right below it" {
+  var soot = Crow(:soot, 50)
+  expect soot.witness(Event { what: :landing([]), spot: Spot { x: -470, y: 1200 } })
+    == Lesson.gentle_landing
+}
+
+test "a crow looks from 25 cm above its feet" {
+  // The hedge is 85 cm high, and halfway between the two.
+  crow = crow_at(:pepper, Spot { x: 500, y: 900 })
+  expect not crow.can_see(Spot { x: 500, y: 820, z: 145 })
+  expect crow.can_see(Spot { x: 500, y: 820, z: 146 })
+}
+
+test "a crow that sees a fright but not the landing makes nothing of it" {
+  var crow = crow_at(:pepper, behind_washing)
+  fright = Fright { name: :soot, spot: Spot { x: -270, y: 660 } }
+  landing = Event { what: :landing([fright]), spot: Spot { x: -280, y: 630 } }
+  expect crow.can_see(fright.spot) and crow.frights_seen(landing).is_empty()
+  expect crow.witness(landing) is none
+}
+
+test "a crow that's hungry enough keeps coming, though it sees another startled" {
+  var crow = Crow(:pepper, 100)
+  goal = Goal { spot: behind_washing, peanut: 0 }
+  expect crow.approach(goal, behind_washing)
+  fright = Fright { name: :soot, spot: behind_washing }
+  expect crow.witness(Event { what: :landing([fright]), spot: behind_washing })
+    == Lesson.others_startle
+  expect crow.activity == :approaching(goal)
+}
+
 test "a crow turns back if it sees another startled where it was going" {
   var crow = Crow(:pepper, Mind(:pepper, 0).fear(behind_washing) + 1)
   expect crow.approach(Goal { spot: behind_washing, peanut: 0 }, behind_washing)
@@ -75,6 +113,13 @@ test "a crow with its head down misses a meal in plain view" {
   expect crow.can_see(meal.spot)
   crow.start_burying(7)
   expect crow.witness(meal) is none
+
+  // It still sees what lands right beside it.
+  larder = flock.larder(:mote)
+  expect crow.witness(Event { what: :landing([]), spot: Spot { ..larder, x: larder.x + 115 } })
+    is none
+  expect crow.witness(Event { what: :landing([]), spot: Spot { ..larder, x: larder.x + 114 } })
+    == Lesson.own_startle
 }
 
 test "a resting crow faces the latest landing that it saw" {

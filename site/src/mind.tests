@@ -35,6 +35,43 @@ test "a startle is held against the thrower everywhere, and a gentle landing mak
   expect mind.fear(by_brambles) == 5 + 2
 }
 
+// How the lesson changes a crow's fear at its spot, and at 1.5 m, 3 m and 4.2 m from there.
+fn effect_of(lesson: Lesson) -> List<Int> {
+  fresh = Mind(:mote, 50)
+  var wiser = copy fresh
+  wiser.learn(lesson, mid_lawn)
+  places = [0, 150, 300, 420].map(across => yard.lawn_spot(20 + across, 400))
+  places.map(place => wiser.fear(place) - fresh.fear(place))
+}
+
+test effect_of {
+  :gentle_landing => [-1, -1, -1, -1]
+  :own_startle    => [33, 25, 3, 3]
+  :others_startle => [11, 8, 1, 1]
+  :own_meal       => [-36, -31, -17, 0]
+  :others_meal    => [-22, -19, -10, 0]
+  :own_snatch     => [-18, -15, -8, 0]
+  :others_snatch  => [-12, -10, -5, 0]
+}
+
+test "the first memory of an evening still counts after the last" {
+  var mind = Mind(:parson, 50)
+  mind.learn(:own_startle, mid_lawn)
+
+  // Each of thirty peanuts lands, and may be eaten.
+  for _ in 0..29 { mind.learn(:gentle_landing, by_brambles) }
+  for _ in 0..30 { mind.learn(:others_meal, by_brambles) }
+  expect mind.fear(mid_lawn) == 174 + 33 - 29
+}
+
+test "a crow expects a peanut where it last saw one land, however that went" {
+  var mind = Mind(:mote, 50)
+  mind.learn(:gentle_landing, by_brambles)
+  mind.learn(each(Lesson.gentle_landing, Lesson.own_startle, Lesson.others_startle), mid_lawn)
+  mind.learn(each(Lesson.own_meal, Lesson.others_snatch), by_brambles)
+  expect mind.interest() == mid_lawn
+}
+
 test "hunger stays between full and starving" {
   var mind = Mind(:pepper, 99)
   for _ in 0..3 { mind.grow_hungrier() }

@@ -11,6 +11,10 @@ test "a low toss is stopped by the washing, and a long one clears it" {
   expect Toss.intended(Spot { x: -600, y: 1000 }).rest().y > 1000
 }
 
+test "a low toss is stopped by the hedge" {
+  expect Toss.intended(Spot { x: 520, y: 880 }).rest().y < 860
+}
+
 test "a peanut bounces back off the scarecrow" {
   expect Toss.intended(Spot { x: 15, y: 680 }).rest().y < 640
 }

@@ -5,6 +5,9 @@ test "distances are measured along the ground" {
 test "the nearest cover is the one that counts" {
   expect Spot { x: -460, y: 340 }.distance_to_cover() == 100
   expect Spot { x: 130, y: 1165 }.distance_to_cover() == 60
+  expect Spot { x: -690, y: 1140 }.distance_to_cover() == 70
+  expect Spot { x: 520, y: 940 }.distance_to_cover() == 80
+  expect Spot { x: 455, y: 400 }.distance_to_cover() == 90
 }
 
 test "a spot that's out of reach is brought in" {
