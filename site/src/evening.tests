@@ -1,7 +1,7 @@
 import ./peanuts { Fate }
 import ./players
 import ./sight
-import ./staging { crow_at, finish_moving }
+import ./staging { crow_at, finish_moving, lay_peanut, tame_crow }
 
 const by_brambles = Spot { x: 120, y: 1000 }
 
@@ -85,8 +85,7 @@ test "a landing that a crow can't see doesn't turn its head, or draw it anywhere
 // Pepper has just taken a peanut from in front of the hedge, as Soot was setting off for it.
 fn race_lost_from(start: Spot) -> Evening {
   var game = evening_with([(:soot, start), (:pepper, beside_hedge)])
-  id = game.peanuts.toss() else panic("the bag is empty")
-  game.peanuts.come_to_rest(id, before_hedge)
+  id = lay_peanut(edit game.peanuts, before_hedge)
   for name in [Name.pepper, :soot] {
     expect game.crows[Int(name)].approach(Goal { spot: before_hedge, peanut: id }, beside_hedge)
   }
@@ -122,6 +121,77 @@ test "a second is a second, however it's cut into frames" {
 
   // Hunger grows by one every 0.8 seconds.
   expect game.crows.map(crow => crow.mind.hunger) == hungers.map(hunger => hunger + 10)
+}
+
+test "a crow that has been to the railing leaves the next peanut there to a newcomer" {
+  var game = Evening(1)
+  for name in [Name.pepper, :mote] { game.crows[Int(name)] = tame_crow(name) }
+  game.visitors = [:pepper]
+  id = lay_peanut(edit game.peanuts, yard.railing_spot(0))
+  _ = game.advance(15.0)
+  expect game.peanuts.fates[id].owner() == Name.mote and game.visitors == [:pepper, :mote]
+}
+
+test "nobody sets off on a stroll while a peanut is moving" {
+  var game = Evening(each(0..10))
+  _ = game.advance(30.0)
+  expect game.toss(Spot { x: 0, y: 300 })
+  while game.flight is not none {
+    was = copy game
+    _ = game.advance(longest_step)
+    for i, crow in game.crows {
+      if game.flight is not none and was.crows[i].activity is :resting {
+        expect crow.activity is not :approaching(_)
+      }
+    }
+  }
+}
+
+test "a crow doesn't linger where it no longer dares to be" {
+  var game = evening_with([(:pepper, beside_hedge)])
+  edit pepper = game.crows[Int(Name.pepper)]
+  while pepper.mind.dares(beside_hedge) {
+    fright = Fright { name: :soot, spot: Spot { x: 170, y: 780 } }
+    _ = pepper.witness(Event { what: :landing([fright]), spot: fright.spot })
+  }
+
+  expect pepper.activity == :resting
+  for _ in 0..20 { expect game.is_restless(Int(Name.pepper)) }
+}
+
+// The bag is empty, and all of it is lying out of every crow's reach but for one peanut.
+fn last_peanut_at(spot: Spot) -> Evening {
+  var game = Evening(1)
+  _ = lay_peanut(edit game.peanuts, spot)
+  for _ in 0..29 { _ = lay_peanut(edit game.peanuts, yard.railing_spot(0)) }
+  game
+}
+
+test "with no hope of another meal, the evening ends in three seconds, and the crows go to roost" {
+  var game = last_peanut_at(yard.railing_spot(0))
+  game.crows[Int(Name.pepper)] = crow_at(:pepper, beside_hedge)
+  _ = game.advance(2.9)
+  expect not game.is_over
+  expect game.advance(0.2) == [:dusk] and game.is_over
+  _ = game.advance(5.0)
+  expect game.crows.all(crow => crow.spot() == flock.perch(crow.name()))
+  expect not game.toss(by_brambles)
+}
+
+test "the evening waits for a crow to get hungry enough for the last peanut" {
+  var game = last_peanut_at(Spot { x: 200, y: 790 })
+  _ = game.advance(10.0)
+  expect not game.is_over and game.peanuts.tally().lying == 30
+  _ = game.advance(60.0)
+  expect game.is_over and game.peanuts.tally().lying == 29
+}
+
+test "dusk doesn't fall on a crow that's on its way to a peanut" {
+  var game = last_peanut_at(by_brambles)
+  while game.crows.all(crow => crow.wanted() is none) { _ = game.advance(longest_step) }
+  game.quiet_seconds = seconds_with_hope
+  _ = game.advance(longest_step)
+  expect not game.is_over
 }
 
 test "a careful player gets a crow onto the railing with peanuts to spare" {

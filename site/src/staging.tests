@@ -1,6 +1,7 @@
-// Puts crows where the tests of other files need them.
-import ./crow { Crow, Goal }
+// Puts crows and peanuts where the tests of other files need them.
+import ./crow { Crow, Event, Goal }
 import ./flock { Name }
+import ./peanuts { Id, Peanuts }
 import ./yard { Spot }
 
 pub fn finish_moving(edit crow: Crow) {
@@ -14,4 +15,19 @@ pub fn crow_at(name: Name, spot: Spot) -> Crow {
   finish_moving(edit crow)
   crow.rest(0.0)
   crow
+}
+
+// A starving crow on its perch, that has seen enough meals to dare the middle of the railing.
+pub fn tame_crow(name: Name) -> Crow {
+  var crow = Crow(name, 100)
+  spot = yard.railing_spot(0)
+  while not crow.mind.dares(spot) { _ = crow.witness(Event { what: :meal(name), spot }) }
+  crow
+}
+
+// Takes a peanut from the bag and lays it down, with no landing for the crows to see.
+pub fn lay_peanut(edit peanuts: Peanuts, spot: Spot) -> Id {
+  id = peanuts.toss() else panic("the bag is empty")
+  peanuts.come_to_rest(id, spot)
+  id
 }

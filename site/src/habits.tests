@@ -1,0 +1,53 @@
+import ./crow { Event }
+import ./flock { Name }
+import ./staging { crow_at, lay_peanut, tame_crow }
+
+const by_brambles = Spot { x: 130, y: 1150 }
+const in_the_open = Spot { x: -100, y: 900 }
+
+test "a crow picks the least frightening peanut that it can see and dares" {
+  crow = crow_at(:pepper, Spot { x: 380, y: 780 })
+  var peanuts = Peanuts()
+  _ = lay_peanut(edit peanuts, yard.railing_spot(0))
+  _ = lay_peanut(edit peanuts, Spot { x: 520, y: 1000 })  // This is behind the hedge.
+  expect best_peanut(crow, [crow], peanuts) is none
+
+  _ = lay_peanut(edit peanuts, in_the_open)
+  safest = lay_peanut(edit peanuts, by_brambles)
+  _ = lay_peanut(edit peanuts, in_the_open)
+  expect best_peanut(crow, [crow], peanuts) == Goal { spot: by_brambles, peanut: safest }
+}
+
+// How many crows set off for one peanut, when all five would dare it.
+fn racers_for(spot: Spot) -> Int {
+  var peanuts = Peanuts(), crows = Name.all.map(name => tame_crow(name))
+  _ = lay_peanut(edit peanuts, spot)
+  for i in 0..crows.size {
+    if best_peanut(crows[i], crows, peanuts) is some(goal) { expect crows[i].approach(goal, spot) }
+  }
+
+  crows.count(crow => crow.wanted() is not none)
+}
+
+test "two crows race for a peanut on the lawn, and only one comes for one on the railing" {
+  expect racers_for(by_brambles) == 2
+  expect racers_for(yard.railing_spot(0)) == 1
+}
+
+test "a crow watches from behind the latest landing that it saw, at ease and with room" {
+  var rng = random.new(each(0..20)), crow = Crow(:parson, 100)
+  landing = Spot { x: 200, y: 400 }
+  _ = crow.witness(Event { what: :landing([]), spot: landing })
+  neighbor = crow_at(:pepper, Spot { x: 370, y: 1000 })
+  spots = List.filled_by(5, _ => lookout(crow, [neighbor], edit rng)).filter_map(spot => spot)
+  expect not spots.is_empty()
+  for spot in spots {
+    expect 670 <= spot.y <= 1150 and crow.mind.is_at_ease(spot)
+    expect (spot.x - 370).abs() > 140 or (spot.y - 1000).abs() > 280
+  }
+}
+
+test "a crow that's at ease nowhere has nowhere to watch from" (seed: u16) {
+  var rng = random.new(seed)
+  expect lookout(Crow(:mote, 0), [], edit rng) is none
+}
