@@ -1,3 +1,5 @@
+import ./staging
+
 fn verdict_at(crows: [Crow], x: Int, y: Int) -> Text {
   spot = yard.lawn_spot(x, y)
   judge(crows, spot, spot).sentence()
@@ -31,4 +33,16 @@ test "a startle is warned of, even if another crow would eat" {
 test "a spot that the hedge hides is no use" {
   expect verdict_at([Crow(:parson, 90)], 520, 820)
     == "Parson would dare, but can't see that spot just now."
+}
+
+test "a startle is judged where the peanut lands, and a meal where it stops" {
+  // This lands 1.7 m short of Pepper, and rolls on to within a meter.
+  rolled_near =
+    Forecast([staging.crow_at(:pepper, Spot { x: -130, y: 1170 })], Spot { x: -100, y: 1000 })
+  expect rolled_near.toss.rest().distance(Spot { x: -130, y: 1170 }) < 100
+  expect rolled_near.verdict == :meal([:pepper])
+
+  // Pepper would only snatch a peanut that stayed where this one lands.
+  expect verdict_at([Crow(:pepper, 67)], -300, 890) == "Pepper would only snatch it and fly."
+  expect Forecast([Crow(:pepper, 67)], Spot { x: -300, y: 890 }).verdict == :meal([:pepper])
 }

@@ -21,6 +21,8 @@ test "a note says what the crow did, saw or missed" {
   expect note(:landing(frights), :others_startle) == "Saw Soot take fright."
   expect note_on(:mote, :beaten(loser: :mote, winner: :soot)) == "Lost the race to Soot."
   expect note_on(:soot, :beaten(loser: :mote, winner: :soot)) is none
+  expect note_on(:mote, :buried(:mote)) == "Buried a peanut for later."
+  expect note_on(:soot, :buried(:mote)) is none
 }
 
 test "the gap is how far short of the railing a starving crow would stop" {
@@ -39,6 +41,7 @@ test "the notebook has a gap for each peanut, and a visitor's has closed" {
     for news in game.advance(12.0) { book.record(news, game) }
   }
 
+  expect book.entries.map(page => page.gap()) == game.crows.map(crow => gap_of(crow.mind))
   entry = book.entries[Int(game.visitors[0])]
   expect entry.gaps.size == game.peanuts.tossed() + 1
   expect entry.came_at == game.peanuts.tossed()

@@ -32,3 +32,12 @@ test "the railing is marked only once a crow dares it" {
   survey.update([pepper])
   expect survey.railing.has(yard.railing_spot(0))
 }
+
+test "a crow's fears aren't reused for one of the same name that has learned something else" {
+  var fed = Mind(:soot, 60), startled = Mind(:soot, 60), survey = Survey()
+  fed.learn(:own_meal, Spot { x: -300, y: 900 })
+  startled.learn(:own_startle, Spot { x: -300, y: 900 })
+  survey.update([fed])
+  survey.update([startled])
+  expect_true_to(survey, [startled])
+}
