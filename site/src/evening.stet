@@ -52,7 +52,7 @@ pub type Evening {
   quiet_seconds: F64 = 0.0,
   news: List<News> = [],
   rng: Rng,
-  history: ProofOnly<List<Scene>> = proof_only([]),
+  history: ProofOnly<List<Scene>> = proof_only([]),  // Only `announce` adds to this.
 }
   claim @crows.size == Name.all.size and every i, crow in @crows { Int(crow.name()) == i }
   // A peanut in a crow's beak is that crow's, so it's in no other beak and not on the ground.
@@ -83,10 +83,11 @@ pub type Evening {
   // A peanut is only ever taken by a crow that has dared to come for it, and has got there.
   // `advance` is left out, since it makes many steps, and a crow can set off and arrive in those.
   claim every method except [advance] { takes_fairly(old self, self) }
-  // A crow only moves as time passes, and only sets off for a peanut by way of `decide`.
+  // A crow only sets off for a peanut by way of `decide`.
   claim every method except [advance, step, carry_on, decide] {
     every i, was in old @crows { keeps_to(was, @crows[i]) }
   }
+  // A crow only moves as time passes.
   claim every method except [advance, step] {
     every i, was in old @crows { @crows[i].spot() == was.spot() }
   }
@@ -328,6 +329,10 @@ fn Evening.turn_back_rivals(edit self, winner: Name, id: Id, spot: Spot) {
   }
 
   for rival in 0..@crows.size {
+    invariant every i, was in old @crows {
+      (i < rival and was.can_see(spot)) or identical(@crows[i], was)
+    }
+
     if @crows[rival].wanted() != id or not @crows[rival].can_see(spot) { continue }
     @news.push(:beaten(loser: @crows[rival].name(), winner))
     @move_along(rival)
@@ -369,6 +374,7 @@ fn Evening.is_restless(edit self, i: Int) -> Bool {
 // Finds somewhere to watch from, or else goes back to its perch.
 fn Evening.move_along(edit self, i: Int) {
   proved require @crows[i].held() is none
+  claim every other, was in old @crows { other == i or identical(@crows[other], was) }
 
   if habits.lookout(@crows[i], @crows, edit @rng) is some(spot) {
     if @crows[i].approach(Goal { spot }, halt: spot) { return }

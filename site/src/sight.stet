@@ -36,9 +36,6 @@ pub proof fn only_a_screen_blocks(screen: Screen, eye: Spot, target: Spot, gone:
   (part, whole) = (screen.y - near.y, far.y - near.y)
   crossing_x = near.x * whole + (far.x - near.x) * part
   crossing_z = near.z * whole + (far.z - near.z) * part
-  prove near.y < screen.y < far.y
-  prove crossing_x * length == x * whole
-  prove crossing_z * length == z * whole
   compare_alike(crossing_x, whole, x, length, screen.left)
   compare_alike(crossing_x, whole, x, length, screen.right)
   compare_alike(crossing_z, whole, z, length, screen.top)
