@@ -13,7 +13,7 @@ Point and click to toss, or drag a finger and lift it, or use the arrow keys and
 
 - In the **golden grass**, some crow would stay and eat. Out to the **dotted line**, one would only snatch the peanut and hide it, which teaches the flock about half as much.
 - Safe meals spread the gold, and so does hunger, so it pays to wait.
-- A landing within 1.15 m startles a crow, and worries those who see it. Any other landing builds a little trust.
+- A landing within 1.15 m startles a crow, and worries those who see both the landing and the fright. Any other landing that a crow sees builds a little trust.
 - The washing and the hedge block a crow's view, and a crow that's burying a peanut sees only what's beside it.
 - The **notebook** charts each crow's courage, as how far short of the railing it would stop at its hungriest. Pick a crow to read all its notes, and to shade the lawn for it alone.
 
@@ -22,27 +22,36 @@ The line under the yard says what a toss would do if it went just as intended an
 ## The rules, and how they're kept
 
 **Each peanut is eaten, hidden or left lying, and only one crow gets it.**
-- Proved: a peanut only goes forward, from the bag to the air, the ground and a beak, and is then eaten or hidden. Once a crow has it, no other ever does. No two crows hold the same one. When the evening is over, all thirty are eaten, hidden or lying.
-- Only tested: that the evening does end.
+- Proved, for a whole evening: a peanut only goes forward, from the bag to the air, the ground and a beak, and is then eaten or hidden. None leaves the bag without a toss, or moves while it's lying. Once a crow has it, no other ever does. One that's counted as carried is in that crow's beak and no other. When the evening is over, all thirty are eaten, hidden or lying, and the tally adds up to thirty.
+- Only tested: that a peanut lies where it stopped rolling and is hidden where it was buried, and that the evening does end, and when.
 
 **A crow approaches only when its hunger outweighs its remembered fear of that place.**
 - Proved: a crow with an empty beak sets off for a place it's offered just when its hunger is above its fear there, and that stays so for the whole approach. If something it sees tips the balance, it gives up.
-- Only tested: which places it picks, that its body goes where it means to, and that it takes a peanut only at the end of such an approach.
-- The place is the one that it's making for, and not those on the way. Going back to its perch, or to where it buries peanuts, is a retreat and needs no courage.
+- Proved: its moves end at that place, or within 20 cm if it has come for a peanut. A crow that isn't approaching is bound for its perch or for where it buries peanuts, or else stays put.
+- Proved: a crow takes a peanut only at the end of such an approach, to the very spot where the peanut lies. If the peanut is still there, it gets it. It counts as a visitor once, and only as it stands on the railing.
+- Only tested: how its memories add up to a fear, which places it picks, the path that it takes, and that it does arrive.
+- The place is the one that it's making for, and not those on the way, such as where it halts to look a peanut over. Going back to its perch, or to where it buries peanuts, is a retreat and needs no courage.
 
 **Birds learn only from events they could see.**
-- Proved: witnessing is the only thing that changes a crow's memories. Every crow that can see an event remembers it, and the others are left as they were. A crow sees nothing along a line that passes through the washing or the hedge.
-- Only tested: that it does see over and round them, that burying blinds it, and that events are reported where and when they happen.
+- Proved, for a whole evening: a crow remembers exactly the landings, snatches and meals that it could see, in order, and forgets none. What it makes of a landing depends only on itself and the crows that it can see.
+- Proved: an event leaves a crow that can't see it just as it was, and a landing is kept nowhere but in the memories of those that saw it and in the news for the player. A crow only sets off for a peanut that it can see, and is only told that it lost a race if it can see the peanut go. Otherwise it keeps coming, and finds nothing.
+- Proved: a look is blocked just when it passes through the washing or the hedge. A crow sees along any other, unless it's burying a peanut, and then it sees nothing 1.15 m or more away.
+- Proved: as many meals are reported as peanuts are eaten, each where its eater stands, and a snatch is reported within 20 cm of its taker.
+- Only tested: that each landing and snatch is reported, once, and a landing where and when it happens; the height of a crow's eye; and that a crow turns toward the latest landing that it saw, and watches from behind it.
+- An event is seen or missed at a single spot, and another crow at its feet.
+- Good manners don't go by sight. A crow keeps clear of where the others are heading, doesn't make a third in a race, lets a newcomer have the railing, and doesn't start a stroll while a peanut is moving, whether or not it can see them. It remembers none of that, and it's only tested.
 
 **A close landing startles them, and a safe meal makes that spot less frightening to everyone watching.**
-- Proved: a landing startles just the crows that are close and can see it, and they flee. A startle makes its spot more frightening, unless the crow is so used to the spot that it still has no fear there. A meal or a gentle landing lowers each watcher's fear of that spot, unless it was nil already, and raises it nowhere.
-- Only tested: the distance that counts as close, the size of each lesson, and telling a gentle landing from an alarming one.
+- Proved: a landing startles just the crows that are close and can see it, and they flee. It worries any other watcher that can see one of those crows, and is a gentle landing to the rest. A startle or a worry makes its spot more frightening, unless the crow is so used to the spot that it still has no fear there. A meal or a gentle landing lowers each watcher's fear of that spot, unless it was nil already, and raises it nowhere.
+- Only tested: the distance that counts as close, and the size of each lesson.
 
 **The birds weigh a place's distance from cover, the scarecrow and the thrower.**
 - Proved: being farther from cover, or nearer to either of the others, never lessens a crow's inborn worry.
 - Only tested: measuring those distances, and how much each counts.
 
-The bouncing, the forecast, the shading, the notebook and the controls are only tested. A simulated player checks that the game can be won, and another wins it through the page by following its advice. The tests read back a few pixels of the picture, and the rest was checked by eye. Nobody has listened to the sounds.
+The proofs are about one evening, and about calls that return, so they don't rule out a panic. Starting over replaces the evening, and no claim says when the page may do that.
+
+The bouncing, the forecast, the shading, the notebook and the controls are only tested. A simulated player checks that the game can be won, and another wins it through the page by following its advice. A referee watches every step of eight erratic evenings, and checks the news against what the peanuts and the crows did. The tests read back a few pixels of the picture, and the rest was checked by eye. Nobody has listened to the sounds.
 
 ## The code
 
@@ -51,6 +60,7 @@ It's all in site/src.
 | Files | What they hold |
 |-|-|
 | yard, sight, flock, peanuts, mind, crow, evening | The rules, and their claims |
+| history | What an evening should have taught each crow, for the proofs alone |
 | point, toss, body, habits | Movement, and what a crow does when it's idle |
 | forecast, survey, notebook, coach, record, words | What the player is told |
 | session, keys, sound | The state, the clock, the keyboard and the sounds |
