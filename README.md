@@ -34,10 +34,10 @@ The line under the yard says what a toss would do if it went just as intended an
 
 **Birds learn only from events they could see.**
 - Proved, for a whole evening: a crow remembers exactly the landings, snatches and meals that it could see, in order, and forgets none. What it makes of a landing depends only on itself and the crows that it can see.
-- Proved: an event leaves a crow that can't see it just as it was, and a landing is kept nowhere but in the memories of those that saw it and in the news for the player. A crow only sets off for a peanut that it can see, and is only told that it lost a race if it can see the peanut go. Otherwise it keeps coming, and finds nothing.
+- Proved: an event leaves a crow that can't see it just as it was, and a peanut's flight changes nothing but that peanut, the crows and the news for the player. A crow only sets off for a peanut that it can see, and a rival that can't see the peanut go keeps coming.
 - Proved: a look is blocked just when it passes through the washing or the hedge. A crow sees along any other, unless it's burying a peanut, and then it sees nothing 1.15 m or more away.
 - Proved: as many meals are reported as peanuts are eaten, each where its eater stands, and a snatch is reported within 20 cm of its taker.
-- Only tested: that each landing and snatch is reported, once, and a landing where and when it happens; the height of a crow's eye; and that a crow turns toward the latest landing that it saw, and watches from behind it.
+- Only tested: that each landing and snatch is reported, once, and a landing where and when it happens; the height of a crow's eye; that a rival is noted as losing a race just when it saw that; and that a crow turns toward the latest landing that it saw, and watches from behind it.
 - An event is seen or missed at a single spot, and another crow at its feet.
 - Good manners don't go by sight. A crow keeps clear of where the others are heading, doesn't make a third in a race, lets a newcomer have the railing, and doesn't start a stroll while a peanut is moving, whether or not it can see them. It remembers none of that, and it's only tested.
 
@@ -49,7 +49,7 @@ The line under the yard says what a toss would do if it went just as intended an
 - Proved: being farther from cover, or nearer to either of the others, never lessens a crow's inborn worry.
 - Only tested: measuring those distances, and how much each counts.
 
-The proofs are about one evening, and about calls that return, so they don't rule out a panic. Starting over replaces the evening, and no claim says when the page may do that.
+The proofs are about one evening, and about calls that return, so they don't rule out a panic. Those about taking a peanut and visiting the railing are proved of each step of time, and the loop that makes the steps is only tested. Starting over replaces the evening, and no claim says when the page may do that.
 
 The bouncing, the forecast, the shading, the notebook and the controls are only tested. A simulated player checks that the game can be won, and another wins it through the page by following its advice. A referee watches every step of eight erratic evenings, and checks the news against what the peanuts and the crows did. The tests read back a few pixels of the picture, and the rest was checked by eye. Nobody has listened to the sounds.
 

@@ -162,7 +162,9 @@ pub fn Evening.toss(edit self, aim: Spot) -> Bool {
 
 // Lets time pass, and returns what happened.
 pub fn Evening.advance(edit self, seconds: F64) -> List<News> {
+  // Nothing here goes round the methods whose claims cover taking a peanut and setting off for one.
   claim never uses Peanuts.pick_up except [Evening.step]
+  claim never uses Crow.approach except [Evening.decide, Evening.move_along]
 
   steps = (seconds / longest_step).ceil().to_int_clamped(1, 10_000)
   for _ in 0..steps { @step(seconds / F64(steps)) }
@@ -195,6 +197,16 @@ fn Evening.grow_hungrier(edit self, seconds: F64) {
 
 fn Evening.move_peanut(edit self, seconds: F64) {
   proved require not @is_over
+
+  // It leaves no word of the landing anywhere else, for the whole flock to go by.
+  claim identical(self, Evening {
+    ..old self,
+    flight: @flight,
+    peanuts: @peanuts,
+    crows: @crows,
+    news: @news,
+    history: @history,
+  })
 
   edit flight = @flight else return
   is_yet_to_land = flight.bounces_made == 0

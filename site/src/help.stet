@@ -22,7 +22,7 @@ pub view Help(on.close) {
       </li>
       <li>
         <strong>"Mind the ring. "</strong>
-        "A landing that close startles a crow, and worries the rest. Any other builds a little trust."
+        "A landing that close startles a crow, and worries those who see it. Any other builds a little trust."
       </li>
       <li>
         <strong>"Out of sight, out of mind. "</strong>
