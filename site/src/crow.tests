@@ -32,6 +32,41 @@ test "a crow ends up at the place that it dared, and not where it halts on the w
   expect crow.spot() == behind_washing
 }
 
+// The halt is a meter nearer to the scarecrow than the peanut is.
+const past_scarecrow = Goal { spot: Spot { x: 330, y: 640 }, peanut: 7 }
+const by_scarecrow = Spot { x: 230, y: 640 }
+
+test "a crow that dares a peanut but not the halt on the way comes without halting there" {
+  var crow = Crow(:soot, 100)
+  while not crow.mind.dares(past_scarecrow.spot) {
+    _ = crow.witness(Event { what: :snatch(:mote), spot: past_scarecrow.spot })
+  }
+
+  expect not crow.mind.dares(by_scarecrow) and crow.approach(past_scarecrow, by_scarecrow)
+  while not crow.body.is_done() {
+    crow.advance(0.05)
+    expect crow.spot() != by_scarecrow
+  }
+
+  expect crow.spot() == Spot { x: 310, y: 640 }
+}
+
+test "a crow turns back if it sees another startled where it was going to halt" {
+  var crow = Crow(:pepper, 100)
+  while not crow.mind.dares(by_scarecrow) {
+    _ = crow.witness(Event { what: :snatch(:mote), spot: by_scarecrow })
+  }
+
+  expect crow.approach(past_scarecrow, by_scarecrow)
+  fright = Fright { name: :soot, spot: Spot { x: 130, y: 640 } }
+  while crow.mind.dares(by_scarecrow) {
+    _ = crow.witness(Event { what: :landing([fright]), spot: fright.spot })
+  }
+
+  expect crow.mind.dares(past_scarecrow.spot)
+  expect crow.activity == :retreating
+}
+
 test "a crow learns nothing from a meal on the other side of the washing" {
   var crow = crow_at(:pepper, behind_washing)
   expect crow.witness(Event { what: :meal(:soot), spot: before_washing }) is none
