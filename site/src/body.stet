@@ -9,16 +9,22 @@ const longest_hop = 220.0
 
 pub type Gait = standing | hopping | flying
 
-data Move { gait: Gait, from: Point, to: Point, seconds: F64 }
+pub data Move { gait: Gait, from: Point, to: Point, seconds: F64 }
 
 pub type Body {
   pub readonly position: Point,
   pub readonly faces_right: Bool,
   pub readonly elapsed: F64 = 0.0,  // The seconds since the current move began.
-  moves: List<Move> = [],
+  pub readonly moves: List<Move> = [],
 }
   // It only moves as time passes.
   claim every method except [advance] { identical(@position, old @position) }
+  // Standing takes it nowhere.
+  claim every i, move in @moves {
+    if move.gait == :standing {
+      identical(move.to, if i == 0 { @position } else { @moves[i - 1].to })
+    }
+  }
 
 // Whether it has nothing lined up but to stand where it is.
 pub spec fn Body.stays_put(self) -> Bool {
@@ -66,6 +72,8 @@ pub fn Body.go_to(edit self, to: Point) {
 }
 
 fn Body.add(edit self, gait: Gait, to: Point, seconds: F64) {
+  proved require gait != :standing or identical(to, @destination())
+
   @moves.push(Move { gait, from: @destination(), to, seconds })
 }
 

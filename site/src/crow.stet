@@ -42,8 +42,18 @@ pub data Event { what: Happening, spot: Spot }
 pub type Crow { pub readonly mind: Mind, pub readonly body: Body, pub readonly activity: Activity }
   // For every moment of an approach, the crow's hunger outweighs its fear of that place.
   claim if @activity is :approaching(goal) { @mind.hunger > @mind.fear(goal.spot) }
-  // Its body is always bound for the place that it means to go to, and otherwise stays put. So the
-  // only places that it goes to without daring them are its perch and its larder.
+  // Nor does it come down anywhere on the way that it doesn't dare. So the only places that it goes
+  // to without daring them are its perch and its larder.
+  claim every move in @body.moves {
+    spec stop = move.to.spot()
+    move.gait == :standing or match @activity {
+      :approaching(goal) => goal.is_reached_at(stop) or @mind.hunger > @mind.fear(stop)
+      :retreating => stop == flock.perch(@mind.name)
+      :carrying(_) => stop == flock.larder(@mind.name)
+      :resting | :eating(_) | :burying(_) => false
+    }
+  }
+  // Its body is always bound for the place that it means to go to, and otherwise stays put.
   claim match @activity {
     :approaching(goal) => goal.is_reached_at(@body.destination().spot())
     :retreating => @body.destination().spot() == flock.perch(@mind.name)

@@ -237,6 +237,20 @@ fn referee(was: Evening, now: Evening) {
   }
 }
 
+// A crow that ends a hop or a flight is at a place that it dares, unless it's at home or within a
+// beak's length of the peanut that it came for.
+fn referee_arrivals(was: Evening, now: Evening) {
+  for i, crow in now.crows {
+    before = was.crows[i]
+    if before.body.gait() == :standing or crow.body.gait() != :standing { continue }
+    here = crow.spot()
+    is_home = here == flock.perch(crow.name()) or here == flock.larder(crow.name())
+    is_at_peanut =
+      before.activity is :approaching(Goal { spot, peanut: some(_) }) and here.distance(spot) <= 20
+    expect is_home or is_at_peanut or before.mind.dares(here)
+  }
+}
+
 // Where the peanut that was in the air should have bounced in one step, by its own timetable.
 fn bounces_due(was: Evening) -> List<toss.Bounce> {
   flight = was.flight else return []
@@ -310,6 +324,7 @@ fn watch(edit game: Evening, steps: Int) {
     was = copy game
     news = game.advance(longest_step)
     referee(was, game)
+    referee_arrivals(was, game)
     referee_flight(was, game, news)
     referee_news(was, game, news)
     referee_reactions(was, game, news)
