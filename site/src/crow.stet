@@ -156,10 +156,18 @@ pub fn Crow.witness(edit self, event: Event) -> Lesson? {
   lesson = @lesson_from(event)
   var wiser = copy @mind
   wiser.learn(lesson, event.spot)
-  loses_nerve = @activity is :approaching(goal) and not wiser.dares(goal.spot)
+  loses_nerve = @activity is :approaching(goal) and not @has_nerve_for(goal, wiser)
   if lesson == :own_startle or loses_nerve { @flee() }
   @mind = wiser
   lesson
+}
+
+// Whether, in that frame of mind, it dares the goal and any halt that it has yet to reach.
+fn Crow.has_nerve_for(self, goal: Goal, thinker: Mind) -> Bool {
+  end = @body.destination().spot()
+  thinker.dares(goal.spot) and @body.moves.all(move => {
+    move.gait == :standing or move.to.spot() == end or thinker.dares(move.to.spot())
+  })
 }
 
 fn Crow.lesson_from(self, event: Event) -> Lesson {
@@ -172,15 +180,16 @@ fn Crow.lesson_from(self, event: Event) -> Lesson {
   }
 }
 
-// Sets off for the goal by way of `halt`, where it stops to look things over. Returns false if it
-// doesn't dare, or has its beak full.
+// Sets off for the goal by way of `halt`, where it stops to look things over. If it doesn't dare
+// the halt, it looks from where it is. Returns false if it doesn't dare the goal, or has its beak
+// full.
 pub fn Crow.approach(edit self, goal: Goal, halt: Spot) -> Bool {
   claim result == (old @mind.hunger > old @mind.fear(goal.spot) and old @held() is none)
   claim if result { @activity == :approaching(goal) } else { identical(self, old self) }
 
   if @held() is not none or not @mind.dares(goal.spot) { return false }
   @body.stop()
-  @body.go_to(Point.at(halt))
+  if @mind.dares(halt) { @body.go_to(Point.at(halt)) }
   if goal.peanut is not none {
     @body.wait(if @mind.is_at_ease(goal.spot) { 0.25 } else { 1.1 })
     stand_off = if halt.x < goal.spot.x { -beak_length } else { beak_length }

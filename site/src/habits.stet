@@ -29,8 +29,8 @@ pub fn best_peanut(crow: Crow, flock: [Crow], peanuts: Peanuts) -> Goal? {
   try goals.min_by(goal => crow.mind.fear(goal.spot))
 }
 
-// A crow never lands right on a peanut. It comes down to one side, across from any rival, and
-// sidles up.
+// A crow would rather not land right by a peanut. It comes down to one side, across from any rival,
+// and sidles up.
 pub fn halt_before(crow: Crow, flock: [Crow], goal: Goal, edit rng: Rng) -> Spot {
   peanut = goal.spot
   is_from_left = match flock.first_where(other => other.wanted() == goal.peanut) {
