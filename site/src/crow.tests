@@ -75,6 +75,13 @@ test "a crow learns nothing from a meal on the other side of the washing" {
     == Lesson.others_meal
 }
 
+test "a crow that stands right up against the washing doesn't see through it" {
+  // It's level with the sheets, and so is drawn in front of them.
+  var crow = crow_at(:pepper, Spot { x: -480, y: yard.washing.y })
+  expect crow.witness(Event { what: :meal(:soot), spot: behind_washing }) is none
+  expect crow.witness(Event { what: :meal(:soot), spot: before_washing }) == Lesson.others_meal
+}
+
 test "a landing startles a crow within 115 cm, and builds the trust of one that's further off" {
   var near = crow_at(:pepper, behind_washing), far = crow_at(:pepper, behind_washing)
   expect near.witness(Event { what: :landing([]), spot: Spot { x: -306, y: 760 } })
