@@ -54,3 +54,13 @@ pub proof fn nothing_else_blocks(screen: Screen, eye: Spot, target: Spot) {
     == not (blocks(yard.washing, eye, target) or blocks(yard.hedge, eye, target))
   claim if (eye.y - screen.y) * (target.y - screen.y) >= 0 { not blocks(screen, eye, target) }
 }
+
+// Wherever a crow stands, short of the screen's ends and under its top, one side is hidden from it.
+pub proof fn nobody_sees_both_sides(screen: Screen, eye: Spot, front: Spot, back: Spot) {
+  require front.y < screen.y < back.y
+  require every spot in [eye, front, back] {
+    screen.left <= spot.x <= screen.right and spot.z <= screen.top
+  }
+
+  claim blocks(screen, eye, front) or blocks(screen, eye, back)
+}
