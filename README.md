@@ -35,7 +35,7 @@ The line under the yard says what a toss would do if it went just as intended an
 **Birds learn only from events they could see.**
 - Proved, for a whole evening: a crow remembers exactly the landings, snatches and meals that it could see, in order, and forgets none. What it makes of a landing depends only on itself and the crows that it can see.
 - Proved: an event leaves a crow that can't see it just as it was, and a peanut's flight changes nothing but that peanut, the crows and the news for the player. A crow only sets off for a peanut that it can see, and a rival that can't see the peanut go keeps coming.
-- Proved: a look is blocked just when it passes through the washing or the hedge. A crow sees along any other, unless it's burying a peanut, and then it sees nothing 1.15 m or more away.
+- Proved: a look is blocked just when it passes through the washing or the hedge, and a crow that's right up against one sees only one side. A crow sees along any other look, unless it's burying a peanut, and then it sees nothing 1.15 m or more away.
 - Proved: as many meals are reported as peanuts are eaten, each where its eater stands, and a snatch is reported within 20 cm of its taker.
 - Only tested: that each landing and snatch is reported, once, and a landing where and when it happens; the height of a crow's eye; that a rival is noted as losing a race just when it saw that; and that a crow turns toward the latest landing that it saw, and watches from behind it.
 - An event is seen or missed at a single spot, and another crow at its feet.

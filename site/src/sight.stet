@@ -5,10 +5,11 @@ pub fn is_clear(eye: Spot, target: Spot) -> Bool {
   not yard.screens.any(screen => blocks(screen, eye, target))
 }
 
-// Whether the straight line between two spots passes through the screen.
+// Whether the straight line between two spots passes through the screen. A spot that's level with
+// the screen is in front of it, which is how it's drawn.
 pub fn blocks(screen: Screen, one: Spot, other: Spot) -> Bool {
   (near, far) = if one.y < other.y { (one, other) } else { (other, one) }
-  if not (near.y < screen.y < far.y) { return false }
+  if not (near.y <= screen.y < far.y) { return false }
 
   // The line meets the screen's plane `part / whole` of the way along. Everything is multiplied by
   // `whole`, so that nothing is rounded.
@@ -52,7 +53,7 @@ proof fn compare_alike(one: Int, one_unit: Int, other: Int, other_unit: Int, lim
 pub proof fn nothing_else_blocks(screen: Screen, eye: Spot, target: Spot) {
   claim is_clear(eye, target)
     == not (blocks(yard.washing, eye, target) or blocks(yard.hedge, eye, target))
-  claim if (eye.y - screen.y) * (target.y - screen.y) >= 0 { not blocks(screen, eye, target) }
+  claim if (eye.y > screen.y) == (target.y > screen.y) { not blocks(screen, eye, target) }
 }
 
 // Wherever a crow stands, short of the screen's ends and under its top, one side is hidden from it.

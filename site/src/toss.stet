@@ -100,10 +100,7 @@ fn Motion.roll(edit self) {
 
 fn Motion.move(edit self) {
   next = @position + @velocity / steps_per_second
-
-  // Looking a little behind and ahead catches a peanut that would end this step right on a screen.
-  margin = Point { y: @velocity.y.sign() }
-  (from, to) = ((@position - margin).spot(), (next + margin).spot())
+  (from, to) = (@position.spot(), next.spot())
   if @velocity.y > 0.0 and obstacles.any(obstacle => sight.blocks(obstacle, from, to)) {
     @velocity = Point { x: @velocity.x * 0.15, y: @velocity.y * -0.07, z: @velocity.z * 0.3 }
   } else {
