@@ -11,6 +11,13 @@ test "a crow hops a short way, and flies a long way or over the washing" {
   expect gait_between(start, Point { x: -400.0, y: 600.0 }) == :flying
 }
 
+test "a crow that takes off right by the washing gets over it" {
+  var body = Body(Point { x: -400.0, y: 620.0 })
+  body.go_to(Point { x: -400.0, y: 900.0 })
+  while body.position.spot().y <= 640 { body.advance(0.001) }
+  expect body.position.z > 125.0
+}
+
 test "a hop or a flight keeps to the straight way there, and never turns back" {
   (start, goal) = (Point { x: -100.0, y: 900.0 }, Point { x: each(20.0, 500.0), y: 900.0 })
   var body = Body(start)
