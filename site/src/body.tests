@@ -1,3 +1,5 @@
+import ./yard
+
 fn gait_between(from: Point, to: Point) -> Gait {
   var body = Body(from)
   body.go_to(to)
@@ -16,6 +18,36 @@ test "a crow that takes off right by the washing gets over it" {
   body.go_to(Point { x: -400.0, y: 900.0 })
   while body.position.spot().y <= 640 { body.advance(0.001) }
   expect body.position.z > 125.0
+}
+
+type Across = Int where -800 <= it <= 800
+type Depth = Int where 0 <= it <= 600
+type Height = Int where 0 <= it <= 150
+
+test "wherever a crow starts and ends, it gets there without going through a screen" (
+  front: (Across, Depth),
+  back: (Across, Depth),
+  height: Height,
+) {
+  screen = each(yard.washing, yard.hedge)
+  middle = (screen.left + screen.right) / 2
+  ends = [
+    Point.at(yard.lawn_spot(middle + front.0, screen.y - front.1)),
+    Point.at(yard.lawn_spot(middle + back.0, screen.y + 1 + back.1)),
+  ]
+
+  // A crow may change its mind in the air.
+  for (start, goal) in [(ends[0], ends[1]), (ends[1], ends[0])] {
+    var body = Body(start.raised(F64(height)))
+    body.go_to(goal)
+    while not body.is_done() {
+      was = body.position.spot()
+      body.advance(0.001)
+      expect sight.is_clear(was, body.position.spot())
+    }
+
+    expect body.position == goal
+  }
 }
 
 test "a hop or a flight keeps to the straight way there, and never turns back" {
