@@ -1,11 +1,12 @@
 // Where a crow is, and the moves that it has lined up. A body decides nothing for itself.
 import math { pi }
 import ./point { Point }
-import ./sight
+import ./yard { Screen }
 
 const flying_speed = 560.0
 const hopping_speed = 125.0
 const longest_hop = 220.0
+const wing_room = 20.0  // How wide a berth it gives the top and the ends of a screen.
 
 pub type Gait = standing | hopping | flying
 
@@ -64,7 +65,8 @@ pub fn Body.go_to(edit self, to: Point) {
   from = @destination()
   distance = (to - from).length()
   is_level = from.z == 0.0 and to.z == 0.0
-  if is_level and distance <= longest_hop and sight.is_clear(from.spot(), to.spot()) {
+  is_clear = yard.screens.all(screen => crossing(screen, from, to) is none)
+  if is_level and distance <= longest_hop and is_clear {
     @add(:hopping, to, 0.1 + distance / hopping_speed)
   } else {
     @fly_to(to)
@@ -98,5 +100,25 @@ fn Move.position(self, fraction: F64) -> Point {
   if @gait == :standing { return @to }
   if @gait == :hopping { return @from.toward(@to, fraction) }
   lift = (35.0 + (@to - @from).length() * 0.16) * (fraction * pi).sin()
-  @from.toward(@to, (1.0 - (fraction * pi).cos()) / 2.0).raised(lift)
+  var point = @from.toward(@to, (1.0 - (fraction * pi).cos()) / 2.0).raised(lift)
+  for screen in yard.screens { point.z = max(point.z, @height_to_clear(screen, fraction)) }
+  point
+}
+
+// A flight with a screen in its way keeps above a second arc, which peaks over that screen.
+fn Move.height_to_clear(self, screen: Screen, fraction: F64) -> F64 {
+  along = crossing(screen, @from, @to) else return 0.0
+  peak = (1.0 - 2.0 * along).acos() / pi
+  climb = min(fraction / peak, (1.0 - fraction) / (1.0 - peak))
+  (F64(screen.top) + wing_room) * (climb * pi / 2.0).sin()
+}
+
+// What share of the way between two points the screen is, if it's in the way. A point is behind it
+// once it rounds to the next centimeter.
+fn crossing(screen: Screen, from: Point, to: Point) -> F64? {
+  if from.y == to.y { return none }
+  along = (F64(screen.y) + 0.5 - from.y) / (to.y - from.y)
+  x = from.toward(to, along).x
+  is_between_ends = F64(screen.left) - wing_room <= x <= F64(screen.right) + wing_room
+  if 0.0 < along < 1.0 and is_between_ends { along } else { none }
 }

@@ -1,4 +1,4 @@
-import ./yard
+import ./sight
 
 fn gait_between(from: Point, to: Point) -> Gait {
   var body = Body(from)
