@@ -91,6 +91,19 @@ test "an evening of offering only the railing ends with nobody, and the bag can 
   expect tab.texts(css(".crow-pepper .courage")) == ["7.8 m to go"]
 }
 
+test "a player who's still tossing when dusk falls doesn't lose the results" {
+  set_time_limit(180s)
+  tab = sit_down_for_long()
+  for _ in 0..30 { tab.press("down") }
+  while not tab.is_visible("Not tonight") {
+    tab.press("space")
+    wait(1500ms)
+  }
+
+  tab.press("space")
+  expect tab.is_visible("Not tonight") and tally(tab) == "0 0 0 30"
+}
+
 test "starting over asks first, even with a peanut in the air" {
   tab = sit_down()
   toss_at(tab, by_brambles)
