@@ -1,4 +1,5 @@
 import test_tabs { BrowserTab, css, role, wait }
+import ./keys
 import ./porch { aim_at, by_brambles, sit_down, tally, toss_at }
 import ./yard
 
@@ -95,13 +96,27 @@ test "a player who's still tossing when dusk falls doesn't lose the results" {
   set_time_limit(180s)
   tab = sit_down_for_long()
   for _ in 0..30 { tab.press("down") }
-  while not tab.is_visible("Not tonight") {
+  for _ in 0..30 {
     tab.press("space")
     wait(1500ms)
   }
 
-  tab.press("space")
-  expect tab.is_visible("Not tonight") and tally(tab) == "0 0 0 30"
+  aim_at(tab, by_brambles)
+  expect test_tabs.becomes_true(10s, () => tab.is_visible("Not tonight"))
+  results = tab.texts(css(".ending"))
+
+  // Nothing that plays the game answers the dialog: not a click on the yard, nor any of its keys.
+  tab.pointer_down()
+  tab.pointer_up()
+  expect tab.texts(css(".ending")) == results
+  for command in keys.commands {
+    tab.press(command.keys)
+    expect tab.texts(css(".ending")) == results and tally(tab) == "0 0 0 30"
+  }
+
+  // The keyboard still reaches the buttons.
+  for key in ["tab", "tab", "space"] { tab.press(key) }
+  expect tally(tab) == "30 0 0 0"
 }
 
 test "starting over asks first, even with a peanut in the air" {
