@@ -105,7 +105,7 @@ dialog.paper {
   background: #f6eed8;
   border: 0;
 
-  h2 { font-size: 1.7rem; font-style: italic; font-weight: 500; }
+  h2 { font-size: 1.7rem; font-style: italic; font-weight: 500; outline: none; }
   p { color: inherit; }
 }
 
@@ -117,7 +117,6 @@ dialog::backdrop {
 dialog.help {
   width: min(40rem, 100vw - 24px);
 
-  h2 { outline: none; }
   ul { padding-inline-start: 1.2em; }
   li { margin-block: 0.3em; }
 }

@@ -12,8 +12,10 @@ pub view Ending() {
   live tally = session.evening.peanuts.tally()
 
   if @is_dismissed { return }
-  <dialog.Dialog class="paper light ending" aria-label="Dusk" on.close={@is_dismissed = true}>
-    <h2>{headline(@visitors.size)}</h2>
+
+  // This comes up by itself, so a click or a Space that was meant as a toss mustn't answer it.
+  <dialog.AlertDialog class="paper light ending" aria-label="Dusk" on.close={@is_dismissed = true}>
+    <h2 tabindex="-1" autofocus>{headline(@visitors.size)}</h2>
     if @visitors.is_empty() { <NearMiss/> } else { <Visitors/> }
     <p class="totals">
       "Of thirty peanuts: {@tally.eaten} eaten, {@tally.hidden} hidden and {@tally.lying} left lying."
@@ -21,11 +23,9 @@ pub view Ending() {
     <Best/>
     <footer>
       <button class="ghost" on.click={@is_dismissed = true}>"Sit a while"</button>
-      <button class="primary" autofocus on.click={session.start_over()}>
-        "Fill the bag again"
-      </button>
+      <button class="primary" on.click={session.start_over()}>"Fill the bag again"</button>
     </footer>
-  </dialog.Dialog>
+  </dialog.AlertDialog>
 }
 
 table headline(visitors: Int) -> Str {
