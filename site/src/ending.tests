@@ -85,7 +85,13 @@ test "an evening of offering only the railing ends with nobody, and the bag can 
   wait(4s)
   expect tab.is_visible("Not tonight") and tab.count(css(".best")) == 0
   expect tab.texts(css(".totals")) == ["Of thirty peanuts: 1 eaten, 0 hidden and 29 left lying."]
-  expect tab.has_text(css(".verdict"), "came nearest")
+
+  // The only peanut that was fetched lay 10 m out, so this is a measure of courage and no more.
+  gaps = tab.texts(css(".courage")).map(text => text.replace(" to go", ""))
+  least = gaps.min() else panic("there are no crows")
+  boldest = tab.texts(css(".entry h3 button"))[gaps.find(least) else panic("it's in the list")]
+  expect tab.texts(css(".verdict"))
+    == ["{boldest} was the boldest, and would have come within {least} of the railing if hungry."]
 
   tab.click("Fill the bag again")
   expect tally(tab) == "30 0 0 0" and not tab.is_visible("Not tonight")
