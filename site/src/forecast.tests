@@ -24,6 +24,17 @@ test "a refusal names what stands in the way" {
     == "They remember a fright there. Pepper might, once hungrier."
 }
 
+test "a fright isn't blamed for a spot that's far from it" {
+  var scarred = Crow(:pepper, 100)
+  _ = scarred.witness(crow.Event { what: :landing([]), spot: Spot { x: -130, y: 1190 } })
+  expect verdict_at([scarred], 40, 880) == "Too near the scarecrow."
+}
+
+test "the thrower isn't blamed for a spot that's too far off to be a worry" {
+  expect verdict_at([Crow(:pepper, 0)], 400, 1200)
+    == "They have no appetite for it. Pepper might, once hungrier."
+}
+
 test "a startle is warned of, even if another crow would eat" {
   crows = [Crow(:pepper, 90), Crow(:parson, 90)]
   expect verdict_at(crows, -130, 1180) == "Too close! That would startle Pepper."
