@@ -51,6 +51,19 @@ fn names(crows: [Crow], applies: fn(Crow) -> Bool) -> List<Name> {
 // The thrower is nearly always the largest worry, so another gets the blame if the crow would come
 // without it. The scarecrow is easy to steer round, so it's blamed sooner than that.
 fn deciding_worry(thinker: Mind, place: Spot) -> Worry {
+  proved require not thinker.dares(place)
+
+  // It only blames something that's near enough to that place to trouble the crow.
+  claim if result == :bad_memory {
+    any memory in thinker.memories {
+      memory.lesson is :own_startle | :others_startle and memory.spot.distance(place) < 300
+    }
+  }
+
+  claim if result == :scarecrow { place.distance(yard.scarecrow) < 400 }
+  claim if result == :open_ground { place.distance_to_cover() > 0 }
+  claim if result == :thrower { place.distance(yard.thrower) < 1250 }
+
   worries = mind.worries_at(thinker.name, place)
   excess = thinker.fear(place) - thinker.hunger
   if thinker.fear(place) - worries.total() > excess { return :bad_memory }
