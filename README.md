@@ -51,7 +51,7 @@ The line under the yard says what a toss would do if it went just as intended an
 
 The proofs are about one evening, and about calls that return, so they don't rule out a panic. Those about taking a peanut and visiting the railing are proved of each step of time, and the loop that makes the steps is only tested. Starting over replaces the evening, and no claim says when the page may do that.
 
-The bouncing, the forecast, the shading, the notebook and the controls are only tested. A simulated player checks that the game can be won, and another wins it through the page by following its advice. A referee watches every step of eight erratic evenings, and checks the news against what the peanuts and the crows did. The tests read back a few pixels of the picture, and the rest was checked by eye. Nobody has listened to the sounds.
+When the forecast blames a fright, the scarecrow or you for a refusal, it's proved that this is near enough to the spot to be a worry. The rest of the forecast, the bouncing, the shading, the notebook and the controls are only tested. A simulated player checks that the game can be won, and another wins it through the page by following its advice. A referee watches every step of eight erratic evenings, and checks the news against what the peanuts and the crows did. The tests read back a few pixels of the picture, and the rest was checked by eye. Nobody has listened to the sounds.
 
 ## The code
 

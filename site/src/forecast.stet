@@ -11,6 +11,7 @@ pub table Worry | reason: Str {
   scarecrow     | "Too near the scarecrow."
   open_ground   | "Too far from cover."
   thrower       | "Too near you, for now."
+  no_appetite   | "They have no appetite for it."
 }
 
 pub type Verdict =
@@ -66,9 +67,11 @@ fn deciding_worry(thinker: Mind, place: Spot) -> Worry {
 
   worries = mind.worries_at(thinker.name, place)
   excess = thinker.fear(place) - thinker.hunger
-  if thinker.fear(place) - worries.total() > excess { return :bad_memory }
+  learned = thinker.fear(place) - worries.total()
+  if learned > excess and thinker.recalls_fright_near(place) { return :bad_memory }
   if worries.scarecrow > excess / 2 { return :scarecrow }
-  if worries.open_ground > excess { :open_ground } else { :thrower }
+  if worries.open_ground > excess { return :open_ground }
+  if worries.thrower > 0 { :thrower } else { :no_appetite }
 }
 
 pub fn Verdict.sentence(self) -> Text {

@@ -89,6 +89,12 @@ pub fn Mind.dares(self, place: Spot) -> Bool { @hunger > @fear(place) }
 
 pub fn Mind.is_at_ease(self, place: Spot) -> Bool { @hunger > @fear(place) + ease_margin }
 
+pub fn Mind.recalls_fright_near(self, place: Spot) -> Bool {
+  @memories.any(memory => {
+    memory.lesson.at_spot > 0 and memory.spot.distance(place) < memory.lesson.reach
+  })
+}
+
 // Where it expects a peanut, which is at the latest landing that it saw.
 pub fn Mind.interest(self) -> Spot {
   @memories.last_where(memory => memory.is_of_landing())?.spot else first_interest
