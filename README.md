@@ -29,7 +29,8 @@ The line under the yard says what a toss would do if it went just as intended an
 - Proved: a crow with an empty beak sets off for a place it's offered just when its hunger is above its fear there, and that stays so for the whole approach. If something it sees tips the balance, it gives up.
 - Proved: its moves end at that place, or within 20 cm if it has come for a peanut, and it only makes for a halt on the way while it dares that too. A crow that isn't approaching is bound for its perch or for where it buries peanuts, with no stop on the way, or else stays put.
 - Proved: a crow takes a peanut only at the end of such an approach, to the very spot where the peanut lies. If the peanut is still there, it gets it. It counts as a visitor once, and only as it stands on the railing.
-- Only tested: how its memories add up to a fear, which places it picks, that its path clears the washing and the hedge, and that it does arrive.
+- Proved: nothing that a crow does or sees makes it hungrier.
+- Only tested: how fast hunger grows, how its memories add up to a fear, which places it picks, that its path clears the washing and the hedge, and that it does arrive.
 - It weighs the places that it comes down at, and not the ground that it hops or flies over. For a peanut, it weighs the spot where that lies. Going back to its perch, or to where it buries peanuts, is a retreat and needs no courage.
 
 **Birds learn only from events they could see.**

@@ -66,6 +66,8 @@ pub type Crow { pub readonly mind: Mind, pub readonly body: Body, pub readonly a
     @activity is not :approaching(_) or @activity == old @activity
   }
   claim every pub method except [seize] { @held() is none or @held() == old @held() }
+  // Nothing that it does or sees makes it hungrier.
+  claim every pub method except [grow_hungrier] { @mind.hunger <= old @mind.hunger }
   // Witnessing is the only way to learn.
   claim every pub method except [witness] { @mind.memories == old @mind.memories }
 

@@ -91,6 +91,10 @@ pub type Evening {
   claim every method except [advance, step] {
     every i, was in old @crows { @crows[i].spot() == was.spot() }
   }
+  // Only time makes a crow hungrier, so nothing else can tip the balance against its fear that way.
+  claim every method except [advance, step, grow_hungrier] {
+    every i, was in old @crows { @crows[i].mind.hunger <= was.mind.hunger }
+  }
   // A crow remembers just what it could see of the evening's events, and those can't be rewritten.
   claim every i, crow in @crows {
     crow.mind.memories == @history.flat_map(scene => scene.memories_for(i))
