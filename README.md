@@ -7,6 +7,17 @@ You're on a porch on an autumn evening, with thirty peanuts and five wary crows.
 
 It's written in Stet, whose pages are experimental, and it has only been tried in Chromium. It needs Node 22.15 or later to build, and Chromium to test.
 
+## Open questions for the owner
+
+The spec doesn't settle these. Each says what the game does now, and what it could do instead.
+
+1. **Should manners go by sight?** A crow makes room for crows that it can't see, and knows who has been to the railing even if it missed the visit. Going by sight would be truer to "birds learn only from events they could see". But crows would sometimes crowd one peanut, and two past visitors could each wait for the other.
+2. **Should a retreat take courage?** A crow goes back to its own perch or burying place however much it fears that. One that's startled there just flutters up and comes down again. It could pick the least frightening cover instead.
+3. **Should the way there count?** A crow will hop or fly across ground that it fears, and may stand 20 cm over the dotted line to reach a peanut. It could go round, or give up.
+4. **Should the notebook measure courage over the whole lawn?** It only measures straight out from the railing. So a crow can eat by the pumpkins, 3.4 m out, while its line stays flat at "7.8 m to go". The share of the lawn that it dares would show that, but wouldn't say how near the goal is.
+5. **Should dusk wait longer?** It waits a minute at most, and a full crow takes 80 seconds to starve, so it can fall on a peanut that a crow would have come for. Waiting longer would more often mean waiting for nothing.
+6. **Should an evening survive a reload?** It's lost without a warning, and only the best results are kept. It could be saved after each peanut.
+
 ## How to play
 
 Point and click to toss, or drag a finger and lift it, or use the arrow keys and Space. A peanut lands in the ring, and bounces and rolls on to about the cross.
@@ -15,7 +26,7 @@ Point and click to toss, or drag a finger and lift it, or use the arrow keys and
 - Safe meals spread the gold, and so does hunger, so it pays to wait.
 - A landing within 1.15 m startles a crow, and worries those who see both the landing and the fright. Any other landing that a crow sees builds a little trust.
 - The washing and the hedge block a crow's view, and a crow that's burying a peanut sees only what's beside it.
-- The **notebook** charts each crow's courage, as how far short of the railing it would stop at its hungriest. Pick a crow to read all its notes, and to shade the lawn for it alone.
+- The **notebook** charts each crow's courage, as how far short of the railing it would stop at its hungriest, if it came straight up the middle of the lawn. Pick a crow to read all its notes, and to shade the lawn for it alone.
 
 The line under the yard says what a toss would do if it went just as intended and the crows stayed put, so it can turn out wrong. One peanut moves at a time. The evening ends a few seconds after the last peanut is dealt with, or up to a minute later if a crow might still get hungry enough for one that's lying out. Your best results and the sound setting are kept in the browser, but an evening in progress isn't.
 
@@ -40,10 +51,10 @@ The line under the yard says what a toss would do if it went just as intended an
 - Proved: as many meals are reported as peanuts are eaten, each where its eater stands, and a snatch is reported within 20 cm of its taker.
 - Only tested: that each landing and snatch is reported, once, and a landing where and when it happens; the height of a crow's eye; that a rival is noted as losing a race just when it saw that; and that a crow turns toward the latest landing that it saw, and watches from behind it.
 - An event is seen or missed at a single spot, and another crow at its feet.
-- Good manners don't go by sight. A crow keeps clear of where the others are heading, doesn't make a third in a race, lets a newcomer have the railing, and doesn't start a stroll while a peanut is moving, whether or not it can see them. It remembers none of that, and it's only tested.
+- Good manners don't go by sight. A crow keeps clear of where the others are heading, doesn't make a third in a race, lets a newcomer have the railing, and doesn't start a stroll while a peanut is moving, whether or not it can see them. It knows a newcomer from a past visitor even if it missed the visit. None of that changes its fears, and it's only tested.
 
 **A close landing startles them, and a safe meal makes that spot less frightening to everyone watching.**
-- Proved: a landing startles just the crows that are close and can see it, and they flee. It worries any other watcher that can see one of those crows, and is a gentle landing to the rest. A startle or a worry makes its spot more frightening, unless the crow is so used to the spot that it still has no fear there. A meal or a gentle landing lowers each watcher's fear of that spot, unless it was nil already, and raises it nowhere.
+- Proved: a landing startles just the crows that are close and can see it. Each makes for its perch, or for its burying place if it has a peanut, even if it's there already. It worries any other watcher that can see one of those crows, and is a gentle landing to the rest. A startle or a worry makes its spot more frightening, unless the crow is so used to the spot that it still has no fear there. A meal or a gentle landing lowers each watcher's fear of that spot, unless it was nil already, and raises it nowhere.
 - Only tested: the distance that counts as close, and the size of each lesson.
 
 **The birds weigh a place's distance from cover, the scarecrow and the thrower.**
