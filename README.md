@@ -47,14 +47,14 @@ The line under the yard says what a toss would do if it went just as intended an
 **Birds learn only from events they could see.**
 - Proved, for a whole evening: a crow remembers exactly the landings, snatches and meals that it could see, in order, and forgets none. What it makes of a landing depends only on itself and the crows that it can see.
 - Proved: an event leaves a crow that can't see it just as it was, and a peanut's flight changes nothing but that peanut, the crows and the news for the player. A crow only sets off for a peanut that it can see, and a rival that can't see the peanut go keeps coming.
-- Proved: a look is blocked just when it passes through the washing or the hedge, and a crow that's right up against one sees only one side. A crow sees along any other look, unless it's burying a peanut, and then it sees nothing 1.15 m or more away.
+- Proved: a look is blocked just when it passes through the washing or the hedge, and a crow that stands against one can't see the ground both straight in front of it and straight behind it. A crow sees along any look that isn't blocked, unless it's burying a peanut, and then it sees nothing 1.15 m or more away.
 - Proved: as many meals are reported as peanuts are eaten, each where its eater stands, and a snatch is reported within 20 cm of its taker.
 - Only tested: that each landing and snatch is reported, once, and a landing where and when it happens; the height of a crow's eye; that a rival is noted as losing a race just when it saw that; and that a crow turns toward the latest landing that it saw, and watches from behind it.
 - An event is seen or missed at a single spot, and another crow at its feet.
 - Good manners don't go by sight. A crow keeps clear of where the others are heading, doesn't make a third in a race, lets a newcomer have the railing, and doesn't start a stroll while a peanut is moving, whether or not it can see them. It knows a newcomer from a past visitor even if it missed the visit. None of that changes its fears, and it's only tested.
 
 **A close landing startles them, and a safe meal makes that spot less frightening to everyone watching.**
-- Proved: a landing startles just the crows that are close and can see it. Each makes for its perch, or for its burying place if it has a peanut, even if it's there already. It worries any other watcher that can see one of those crows, and is a gentle landing to the rest. A startle or a worry makes its spot more frightening, unless the crow is so used to the spot that it still has no fear there. A meal or a gentle landing lowers each watcher's fear of that spot, unless it was nil already, and raises it nowhere.
+- Proved: a landing startles just the crows that are close and can see it. Each makes for its perch, or for its burying place if it has a peanut, even if it's there already. The landing worries any other watcher that can see one of those crows, and is a gentle landing to the rest. A startle or a worry makes its spot more frightening, unless the crow is so used to the spot that it still has no fear there. A meal or a gentle landing lowers each watcher's fear of that spot, unless it was nil already, and raises it nowhere.
 - Only tested: the distance that counts as close, and the size of each lesson.
 
 **The birds weigh a place's distance from cover, the scarecrow and the thrower.**
