@@ -44,7 +44,7 @@ view NearMiss() {
     if boldest.gap() == 0 {
       "{boldest.name.title} had the courage for the railing, and needed only a peanut there and an appetite."
     } else {
-      "{boldest.name.title} was the boldest, and would have come within {words.meters(boldest.gap())} of the railing if hungry."
+      "{boldest.name.title} was the boldest, with the courage to come within {words.meters(boldest.gap())} of the railing."
     }
   </p>
 }

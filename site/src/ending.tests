@@ -91,7 +91,7 @@ test "an evening of offering only the railing ends with nobody, and the bag can 
   least = gaps.min() else panic("there are no crows")
   boldest = tab.texts(css(".entry h3 button"))[gaps.find(least) else panic("it's in the list")]
   expect tab.texts(css(".verdict"))
-    == ["{boldest} was the boldest, and would have come within {least} of the railing if hungry."]
+    == ["{boldest} was the boldest, with the courage to come within {least} of the railing."]
 
   tab.click("Fill the bag again")
   expect tally(tab) == "30 0 0 0" and not tab.is_visible("Not tonight")
