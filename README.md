@@ -7,17 +7,6 @@ You're on a porch on an autumn evening, with thirty peanuts and five wary crows.
 
 It's written in Stet, whose pages are experimental, and it has only been tried in Chromium. It needs Node 22.15 or later to build, and Chromium to test.
 
-## Open questions for the owner
-
-The spec doesn't settle these. Each says what the game does now, and what it could do instead.
-
-1. **Should manners go by sight?** A crow makes room for crows that it can't see, and knows who has been to the railing even if it missed the visit. Going by sight would be truer to "birds learn only from events they could see". But crows would sometimes crowd one peanut, and two past visitors could each wait for the other.
-2. **Should a retreat take courage?** A crow goes back to its own perch or burying place however much it fears that. One that's startled there just flutters up and comes down again. It could pick the least frightening cover instead.
-3. **Should the way there count?** A crow will hop or fly across ground that it fears, and may stand 20 cm over the dotted line to reach a peanut. It could go round, or give up.
-4. **Should the notebook measure courage over the whole lawn?** It only measures straight out from the railing. So a crow can eat by the pumpkins, 3.4 m out, while its line stays flat at "7.8 m to go". The share of the lawn that it dares would show that, but wouldn't say how near the goal is.
-5. **Should dusk wait longer?** It waits a minute at most, and a full crow takes 80 seconds to starve, so it can fall on a peanut that a crow would have come for. Waiting longer would more often mean waiting for nothing.
-6. **Should an evening survive a reload?** It's lost without a warning, and only the best results are kept. It could be saved after each peanut.
-
 ## How to play
 
 Point and click to toss, or drag a finger and lift it, or use the arrow keys and Space. A peanut lands in the ring, and bounces and rolls on to about the cross.
@@ -28,7 +17,19 @@ Point and click to toss, or drag a finger and lift it, or use the arrow keys and
 - The washing and the hedge block a crow's view, and a crow that's burying a peanut sees only what's beside it.
 - The **notebook** charts each crow's courage, as how far short of the railing it would stop at its hungriest, if it came straight up the middle of the lawn. Pick a crow to read all its notes, and to shade the lawn for it alone.
 
-The line under the yard says what a toss would do if it went just as intended and the crows stayed put, so it can turn out wrong. One peanut moves at a time. The evening ends a few seconds after the last peanut is dealt with, or up to a minute later if a crow might still get hungry enough for one that's lying out. Your best results and the sound setting are kept in the browser, but an evening in progress isn't.
+The line under the yard says what a toss would do if it went just as intended and the crows stayed put, so it can turn out wrong. One peanut moves at a time. If you leave the aim where you tossed, the line says calmly that another toss there would startle the crow, and the red warning only comes back once the aim moves.
+
+The evening ends a few seconds after the last peanut is dealt with. If a crow might still get hungry enough for one that's lying out, dusk waits, but for a minute at most.
+
+## Coming back
+
+The browser keeps your best results, the sound setting and the evening. Opening the page again resumes the evening, with its peanuts, crows, notebook and gifts, or with its results if it's over.
+
+- No time passes while the page is closed. It may resume up to five seconds back, but never from before a toss, a landing, a meal, a snatch or a visit. A peanut that was moving lands and stops where it would have.
+- Starting over replaces the kept evening at once.
+- If the kept evening can't be read, or breaks the game's rules, a new one begins and the page says so. Your best results stay.
+- If the browser won't keep anything, the game plays on.
+- **Only one evening is kept.** With two tabs open, it's the one that was last tossed in or started. The other plays on, but reloading it brings up the kept one.
 
 ## The rules, and how they're kept
 
@@ -42,7 +43,8 @@ The line under the yard says what a toss would do if it went just as intended an
 - Proved: a crow takes a peanut only at the end of such an approach, to the very spot where the peanut lies. If the peanut is still there, it gets it. It counts as a visitor once, and only as it stands on the railing.
 - Proved: nothing that a crow does or sees makes it hungrier.
 - Only tested: how fast hunger grows, how its memories add up to a fear, which places it picks, that its path clears the washing and the hedge, and that it does arrive.
-- It weighs the places that it comes down at, and not the ground that it hops or flies over. For a peanut, it weighs the spot where that lies. Going back to its perch, or to where it buries peanuts, is a retreat and needs no courage.
+- The ground that a crow hops or flies over doesn't count, and nor do the last 20 cm. It weighs the places that it comes down at, and for a peanut, the spot where that lies.
+- A retreat needs no courage. A crow goes back to its perch, or to where it buries peanuts, however much it fears that place.
 
 **Birds learn only from events they could see.**
 - Proved, for a whole evening: a crow remembers exactly the landings, snatches and meals that it could see, in order, and forgets none. What it makes of a landing depends only on itself and the crows that it can see.
@@ -51,7 +53,7 @@ The line under the yard says what a toss would do if it went just as intended an
 - Proved: as many meals are reported as peanuts are eaten, each where its eater stands, and a snatch is reported within 20 cm of its taker.
 - Only tested: that each landing and snatch is reported, once, and a landing where and when it happens; the height of a crow's eye; that a rival is noted as losing a race just when it saw that; and that a crow turns toward the latest landing that it saw, and watches from behind it.
 - An event is seen or missed at a single spot, and another crow at its feet.
-- Good manners don't go by sight. A crow keeps clear of where the others are heading, doesn't make a third in a race, lets a newcomer have the railing, and doesn't start a stroll while a peanut is moving, whether or not it can see them. It knows a newcomer from a past visitor even if it missed the visit. None of that changes its fears, and it's only tested.
+- Manners, including whose turn it is at the railing, don't go by sight. A crow keeps clear of where the others are heading, doesn't make a third in a race, lets a newcomer have the railing, and doesn't start a stroll while a peanut is moving, whether or not it can see them. It knows a newcomer from a past visitor even if it missed the visit. Manners never change a fear, and are only tested.
 
 **A close landing startles them, and a safe meal makes that spot less frightening to everyone watching.**
 - Proved: a landing startles just the crows that are close and can see it. Each makes for its perch, or for its burying place if it has a peanut, even if it's there already. The landing worries any other watcher that can see one of those crows, and is a gentle landing to the rest. A startle or a worry makes its spot more frightening, unless the crow is so used to the spot that it still has no fear there. A meal or a gentle landing lowers each watcher's fear of that spot, unless it was nil already, and raises it nowhere.
