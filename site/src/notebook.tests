@@ -48,3 +48,13 @@ test "the notebook has a gap for each peanut, and a visitor's has closed" {
   expect entry.gaps[0] > 0 and entry.gap() == 0
   expect entry.notes.any(written => written.text == "Came to the railing!")
 }
+
+test "a crow that has eaten by the pumpkins has no further to go than it came" {
+  var bramble = Mind(:bramble, 100)
+  bramble.learn(:gentle_landing, Spot { x: 480, y: 330 })
+  bramble.learn(:own_meal, Spot { x: 490, y: 380 })
+
+  // The meal was 4.6 m from the end of the railing.
+  expect gap_of(bramble) <= 460
+  expect gap_of(bramble) < gap_of(Mind(:bramble, 100))
+}
