@@ -22,6 +22,13 @@ pub fn Entry.gap(self) -> Int { @gaps[@gaps.size - 1] }
 // The measure of a crow's courage: how far short of the railing it would stop, at its hungriest, if
 // it came straight up the lawn.
 pub fn gap_of(thinker: Mind) -> Int {
+  // It never has further to go than a spot that it dares, give or take 10 cm.
+  claim every spot: Spot {
+    if (spot.is_on_lawn() or spot.is_before_railing()) and thinker.fear(spot) < 100 {
+      result <= spot.distance_to_railing() + 10
+    }
+  }
+
   for y in 0..yard.lawn_back by 10 {
     for x in -yard.railing_reach..=yard.railing_reach by 23 {
       if thinker.fear(Spot { x, y }) < mind.starving { return y }

@@ -59,6 +59,11 @@ pub fn Spot.is_on_lawn(self) -> Bool {
   @z == 0 and lawn_front <= @y <= lawn_back and @x.abs() <= lawn_half_width(@y)
 }
 
+// The ground straight out from the stretch of railing that the thrower can reach, up to the lawn.
+pub fn Spot.is_before_railing(self) -> Bool {
+  @z == 0 and 0 <= @y < lawn_front and @x.abs() <= railing_reach
+}
+
 // Distances are measured along the ground.
 pub fn Spot.squared_distance(self, other: Spot) -> Int {
   (across, along) = (@x - other.x, @y - other.y)
@@ -69,4 +74,12 @@ pub fn Spot.distance(self, other: Spot) -> Int { @squared_distance(other).isqrt(
 
 pub fn Spot.distance_to_cover(self) -> Int {
   cover.map(shelter => @distance(shelter)).min() else panic("the yard has no cover")
+}
+
+// To the nearest part of the stretch that the thrower can reach.
+pub fn Spot.distance_to_railing(self) -> Int {
+  claim every x in -230..=230 { result <= @distance(Spot { x, y: 0 }) }
+  claim any x in -230..=230 { result == @distance(Spot { x, y: 0 }) }
+
+  @distance(railing_spot(@x))
 }
