@@ -38,13 +38,17 @@ table headline(visitors: Int) -> Str {
 }
 
 view NearMiss() {
-  boldest = session.notebook.entries.min_by(entry => entry.gap()) else return
+  boldest = session.notebook.boldest()
 
   <p class="verdict">
-    if boldest.gap() == 0 {
-      "{boldest.name.title} had the courage for the railing, and needed only a peanut there and an appetite."
-    } else {
-      "{boldest.name.title} was the boldest, with the courage to come within {words.meters(boldest.gap())} of the railing."
+    match boldest.gap() {
+      some(
+        0
+      ) => "{boldest.name.title} had the courage for the railing, and needed only a peanut there and an appetite."
+      some(
+        gap
+      ) => "{boldest.name.title} was the boldest, with the courage to come within {words.meters(gap)} of the railing."
+      none => "None of them had the courage for any part of the lawn."
     }
   </p>
 }

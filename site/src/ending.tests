@@ -95,7 +95,7 @@ test "an evening of offering only the railing ends with nobody, and the bag can 
 
   tab.click("Fill the bag again")
   expect tally(tab) == "30 0 0 0" and not tab.is_visible("Not tonight")
-  expect tab.texts(css(".crow-pepper .courage")) == ["7.8 m to go"]
+  expect tab.texts(css(".crow-pepper .courage")) == ["3.0 m to go"]
 }
 
 test "a player who's still tossing when dusk falls doesn't lose the results" {

@@ -1,6 +1,7 @@
 // Hunger, fear and memory. Hunger and fear are on one scale, so that they can be weighed against
 // each other.
 import ./flock { Name }
+import ./plot { Plot }
 import ./yard { Spot }
 
 pub const starving = 100
@@ -32,9 +33,16 @@ fn Memory.is_of_landing(self) -> Bool {
 }
 
 fn Memory.fear_at(self, place: Spot) -> Int {
+  claim -starving <= result <= starving
+
   whole = @lesson.reach * @lesson.reach
   nearness = max(0, whole - @spot.squared_distance(place))
   @lesson.everywhere + @lesson.at_spot * nearness / whole
+}
+
+// A fright counts least where it's farthest off, and a comfort counts most where it's nearest.
+fn Memory.least_fear(self, area: Plot) -> Int {
+  @fear_at(if @lesson.at_spot > 0 { area.farthest_from(@spot) } else { area.nearest_to(@spot) })
 }
 
 // What a crow has against a place before it has learned anything.
@@ -49,6 +57,26 @@ pub fn worries_at(name: Name, place: Spot) -> Worries {
     place.distance(yard.scarecrow),
     place.distance(yard.thrower),
   )
+}
+
+fn least_worries(name: Name, area: Plot) -> Worries {
+  weigh(
+    name,
+    area.distance_to_cover(),
+    area.farthest_from(yard.scarecrow).distance(yard.scarecrow),
+    area.farthest_from(yard.thrower).distance(yard.thrower),
+  )
+}
+
+proof fn worries_no_less(name: Name, area: Plot, place: Spot) {
+  require area.has(place)
+  claim least_worries(name, area).open_ground <= worries_at(name, place).open_ground
+  claim least_worries(name, area).scarecrow <= worries_at(name, place).scarecrow
+  claim least_worries(name, area).thrower <= worries_at(name, place).thrower
+
+  plot.is_as_near_cover(area, place)
+  plot.lies_between(area, place, yard.scarecrow)
+  plot.lies_between(area, place, yard.thrower)
 }
 
 fn weigh(name: Name, to_cover: Int, to_scarecrow: Int, to_thrower: Int) -> Worries {
@@ -82,7 +110,25 @@ pub type Mind {
 pub fn Mind.new(name: Name, hunger: Hunger) -> Mind { Mind { name, hunger } }
 
 pub fn Mind.fear(self, place: Spot) -> Int {
+  claim never panics
+
   max(0, worries_at(@name, place).total() + @memories.sum(memory => memory.fear_at(place)))
+}
+
+// The crow fears every spot in the plot at least this much.
+pub fn Mind.least_fear(self, area: Plot) -> Int {
+  claim every place: Spot {
+    if area.has(place) { result <= @fear(place) }
+  } by {
+    prove every memory in @memories { memory.least_fear(area) <= memory.fear_at(place) } by {
+      plot.lies_between(area, place, memory.spot)
+    }
+
+    sum_le(@memories, memory => memory.least_fear(area), memory => memory.fear_at(place))
+    worries_no_less(@name, area, place)
+  }
+
+  least_worries(@name, area).total() + @memories.sum(memory => memory.least_fear(area))
 }
 
 pub fn Mind.dares(self, place: Spot) -> Bool { @hunger > @fear(place) }

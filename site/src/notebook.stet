@@ -1,8 +1,8 @@
 // What the thrower writes down about each crow.
+import ./courage { gap_of }
 import ./crow { Event }
 import ./evening { Evening, News, Reaction }
 import ./flock { Name }
-import ./mind { Mind }
 import ./words
 import ./yard { Spot }
 
@@ -12,31 +12,12 @@ pub data Note { peanut: Int, text: Text }
 // `gaps[n]` is the crow's gap after n peanuts.
 pub type Entry {
   pub readonly name: Name,
-  pub readonly gaps: List<Int>,
+  pub readonly gaps: List<Int?>,
   pub readonly notes: List<Note> = [],
   pub readonly came_at: Int? = none,  // How many peanuts had been tossed at its first visit.
 }
 
-pub fn Entry.gap(self) -> Int { @gaps[@gaps.size - 1] }
-
-// The measure of a crow's courage: how far short of the railing it would stop, at its hungriest, if
-// it came straight up the lawn.
-pub fn gap_of(thinker: Mind) -> Int {
-  // It never has further to go than a spot that it dares, give or take 10 cm.
-  claim every spot: Spot {
-    if (spot.is_on_lawn() or spot.is_before_railing()) and thinker.fear(spot) < 100 {
-      result <= spot.distance_to_railing() + 10
-    }
-  }
-
-  for y in 0..yard.lawn_back by 10 {
-    for x in -yard.railing_reach..=yard.railing_reach by 23 {
-      if thinker.fear(Spot { x, y }) < mind.starving { return y }
-    }
-  }
-
-  yard.lawn_back
-}
+pub fn Entry.gap(self) -> Int? { @gaps[@gaps.size - 1] }
 
 pub type Notebook { pub readonly entries: List<Entry> }
 
@@ -44,6 +25,11 @@ pub fn Notebook.new(game: Evening) -> Notebook {
   Notebook {
     entries: game.crows.map(crow => Entry { name: crow.name(), gaps: [gap_of(crow.mind)] }),
   }
+}
+
+// The entry of the crow that has the least way to go.
+pub fn Notebook.boldest(self) -> Entry {
+  @entries.min_by(entry => entry.gap() else Int.max_value()) else panic("there are no crows")
 }
 
 pub fn Notebook.record(edit self, news: News, game: Evening) {
@@ -73,7 +59,7 @@ fn note_on_event(name: Name, event: Event, reactions: [Reaction]) -> Text? {
   place = if event.spot.is_on_railing() {
     "on the railing"
   } else {
-    "{words.meters(event.spot.y)} out"
+    "{words.meters(event.spot.distance_to_railing())} from the railing"
   }
 
   match (event.what, reaction.lesson) {

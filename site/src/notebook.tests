@@ -1,7 +1,8 @@
 import ./crow { Fright, Happening }
+import ./mind { Mind }
 import ./players
 
-const spot = Spot { x: 100, y: 640 }
+const spot = Spot { x: 490, y: 380 }
 
 fn note(what: Happening, lesson: mind.Lesson?) -> Text? {
   reactions = [
@@ -13,24 +14,16 @@ fn note(what: Happening, lesson: mind.Lesson?) -> Text? {
 }
 
 test "a note says what the crow did, saw or missed" {
-  expect note(:meal(:mote), :own_meal) == "Ate a peanut 6.4 m out."
+  expect note(:meal(:mote), :own_meal) == "Ate a peanut 4.6 m from the railing."
   expect note(:meal(:parson), :others_meal) == "Watched Parson eat in peace."
   expect note(:meal(:parson), none) == "Couldn’t see Parson’s meal."
-  expect note(:snatch(:mote), :own_snatch) == "Snatched a peanut 6.4 m out."
+  expect note(:snatch(:mote), :own_snatch) == "Snatched a peanut 4.6 m from the railing."
   frights = [Fright { name: :pepper, spot }, Fright { name: :soot, spot }]
   expect note(:landing(frights), :others_startle) == "Saw Soot take fright."
   expect note_on(:mote, :beaten(loser: :mote, winner: :soot)) == "Lost the race to Soot."
   expect note_on(:soot, :beaten(loser: :mote, winner: :soot)) is none
   expect note_on(:mote, :buried(:mote)) == "Buried a peanut for later."
   expect note_on(:soot, :buried(:mote)) is none
-}
-
-test "the gap is how far short of the railing a starving crow would stop" {
-  // At (230, 780), Pepper's fear is 16 for the open ground, 40 for the scarecrow and 43 for the
-  // thrower, which is just under 100.
-  expect gap_of(Mind(:pepper, 0)) == 780
-  expect gap_of(Mind(:pepper, 0)) == gap_of(Mind(:pepper, 100))
-  expect gap_of(Mind(:pepper, 0)) < gap_of(Mind(:mote, 0))
 }
 
 test "the notebook has a gap for each peanut, and a visitor's has closed" {
@@ -45,7 +38,7 @@ test "the notebook has a gap for each peanut, and a visitor's has closed" {
   entry = book.entries[Int(game.visitors[0])]
   expect entry.gaps.size == game.peanuts.tossed() + 1
   expect entry.came_at == game.peanuts.tossed()
-  expect entry.gaps[0] > 0 and entry.gap() == 0
+  expect entry.gaps[0] is some(1..=1200) and entry.gap() == 0
   expect entry.notes.any(written => written.text == "Came to the railing!")
 }
 
@@ -55,6 +48,7 @@ test "a crow that has eaten by the pumpkins has no further to go than it came" {
   bramble.learn(:own_meal, Spot { x: 490, y: 380 })
 
   // The meal was 4.6 m from the end of the railing.
-  expect gap_of(bramble) <= 460
-  expect gap_of(bramble) < gap_of(Mind(:bramble, 100))
+  gap = gap_of(bramble) else panic("it dares nowhere")
+  expect gap <= 460
+  expect gap_of(Mind(:bramble, 100)) is some(first) and gap < first
 }

@@ -53,7 +53,11 @@ view CrowEntry(entry: Entry) {
       <dd class="courage">
         <Courage gaps={entry.gaps}/>
         <span class="figure">
-          if entry.gap() == 0 { "all the way" } else { "{words.meters(entry.gap())} to go" }
+          match entry.gap() {
+            some(0) => "all the way"
+            some(gap) => "{words.meters(gap)} to go"
+            none => "won’t come"
+          }
         </span>
       </dd>
     </dl>
@@ -79,9 +83,9 @@ view Notes(entry: Entry, shows_all: Bool) {
 }
 
 // The line climbs as the gap closes, and the dashes along the top are the railing.
-view Courage(gaps: List<Int>) {
-  widest = max(900, gaps.max() else 0)
-  points = List.filled_by(gaps.size, i => (i * 120 / bag_size, gaps[i] * 36 / widest))
+view Courage(gaps: List<Int?>) {
+  widest = max(900, gaps.filter_map(gap => gap).max() else 0)
+  points = List.filled_by(gaps.size, i => (i * 120 / bag_size, (gaps[i] else widest) * 36 / widest))
   (x, y) = points.last() else return
 
   <svg viewBox="-3 -3 126 42" aria-hidden="true">

@@ -12,10 +12,10 @@ test "each crow starts out as far from the railing as its nature keeps it" {
   tab = sit_down()
   expect tab.texts(css(".entry h3 button")) == ["Pepper", "Bramble", "Soot", "Parson", "Mote"]
   expect tab.texts(css(".courage"))
-    == ["7.8 m to go", "8.1 m to go", "8.6 m to go", "7.3 m to go", "8.6 m to go"]
+    == ["3.0 m to go", "3.6 m to go", "3.9 m to go", "4.6 m to go", "5.2 m to go"]
 
   // The chart is 36 high for 9 m, and the railing is at its top.
-  expect tab.attribute(css(".crow-parson polyline"), "points") == "0,29"
+  expect tab.attribute(css(".crow-parson polyline"), "points") == "0,18"
 }
 
 test "a meal takes 30 from the eater's hunger, and the others note it" {
@@ -40,9 +40,9 @@ test "a meal takes 30 from the eater's hunger, and the others note it" {
 
   // The line has a second point, 4 further on and higher up.
   gap = tab.texts(css(".crow-parson .courage"))[0].replace(" m to go", "").to_float() else 0.0
-  expect 6.0 < gap < 7.3
+  expect 4.4 < gap <= 4.6
   expect tab.attribute(css(".crow-parson polyline"), "points")
-    == "0,29 4,{(gap * 4.0).floor().to_fixed(0)}"
+    == "0,18 4,{(gap * 4.0).floor().to_fixed(0)}"
 }
 
 test "a close landing is noted for the crow that it startled, and for those who saw" {

@@ -83,3 +83,19 @@ pub fn Spot.distance_to_railing(self) -> Int {
 
   @distance(railing_spot(@x))
 }
+
+// Two spots are no farther apart than two others, if that's so both across the yard and along it.
+pub proof fn no_farther(from: Spot, to: Spot, other_from: Spot, other_to: Spot) {
+  require (from.x - to.x).abs() <= (other_from.x - other_to.x).abs()
+  require (from.y - to.y).abs() <= (other_from.y - other_to.y).abs()
+  claim from.squared_distance(to) <= other_from.squared_distance(other_to)
+  claim from.distance(to) <= other_from.distance(other_to)
+
+  squares_in_order(from.x - to.x, other_from.x - other_to.x)
+  squares_in_order(from.y - to.y, other_from.y - other_to.y)
+}
+
+proof fn squares_in_order(small: Int, large: Int) {
+  require small.abs() <= large.abs()
+  claim small * small <= large * large
+}
