@@ -15,7 +15,9 @@ Point and click to toss, or drag a finger and lift it, or use the arrow keys and
 - Safe meals spread the gold, and so does hunger, so it pays to wait.
 - A landing within 1.15 m startles a crow, and worries those who see both the landing and the fright. Any other landing that a crow sees builds a little trust.
 - The washing and the hedge block a crow's view, and a crow that's burying a peanut sees only what's beside it.
-- The **notebook** charts each crow's courage, as how far short of the railing it would stop at its hungriest, if it came straight up the middle of the lawn. Pick a crow to read all its notes, and to shade the lawn for it alone.
+- The **notebook** measures each crow's courage at its hungriest. Pick a crow to read all its notes, and to shade the lawn for it alone.
+  - "To go" is the distance along the ground, from the stretch of railing that you can reach to the nearest spot that the crow dares. The whole lawn counts, and so does the ground straight out from that stretch. It's "all the way" once the crow dares the railing, and "won't come" if it dares no spot at all. The notes and the results measure from the same stretch.
+  - The chart follows the share of the lawn that the crow dares. Each chart is scaled to its own line, so compare crows by their figures.
 
 The line under the yard says what a toss would do if it went just as intended and the crows stayed put, so it can turn out wrong. One peanut moves at a time. If you leave the aim where you tossed, the line says calmly that another toss there would startle the crow, and the red warning only comes back once the aim moves.
 

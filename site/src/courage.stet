@@ -9,6 +9,27 @@ const whole_yard = Plot { left: -widest, right: widest, front: 0, back: yard.law
 // Any less would be shown as no distance at all.
 const least_gap = 10
 
+// The middles of squares that cover the lawn, so each stands for as much of it as any other.
+const square_side = 20
+const samples = lawn_samples()
+
+fn lawn_samples() -> List<Spot> {
+  var spots = List<Spot>()
+  for y in yard.lawn_front + square_side / 2..yard.lawn_back by square_side {
+    for x in -widest + square_side / 2..widest by square_side { spots.push(Spot { x, y }) }
+  }
+
+  spots.filter(spot => spot.is_on_lawn())
+}
+
+// A whole percentage of the lawn.
+pub type Share = Int where 0 <= it <= 100
+
+pub fn share_of(thinker: Mind) -> Share {
+  dared = samples.count(spot => would_dare(thinker, spot))
+  (dared * 100 + samples.size / 2) / samples.size
+}
+
 fn would_dare(thinker: Mind, spot: Spot) -> Bool { thinker.fear(spot) < mind.starving }
 
 spec fn is_dared_ground(thinker: Mind, spot: Spot) -> Bool {

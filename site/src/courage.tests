@@ -1,5 +1,8 @@
+import random
+import ./evening { Evening }
 import ./flock { Name }
 import ./mind { Lesson }
+import ./players
 
 fn is_about(gap: Int?, centimeters: Int) -> Bool {
   gap is some(found) and (found - centimeters).abs() <= 5
@@ -23,5 +26,44 @@ test "the ground between the lawn and the railing counts, and then the crow come
 test "a crow that has been startled everywhere has no spot to measure to" {
   var mote = Mind(:mote, 100)
   for i in 0..30 { mote.learn(:own_startle, yard.cover[i % 3]) }
-  expect gap_of(mote) is none
+  expect gap_of(mote) is none and share_of(mote) == 0
+}
+
+// This goes by the ticket's words, and tries a spot every 5 cm.
+fn expect_true_measures(thinker: Mind) {
+  var dared = 0, lawn = 0, nearest = 9999.0
+  for y in 2..1200 by 5 {
+    for x in -818..820 by 5 {
+      is_lawn = y >= 200 and x.abs() <= 420 + y / 3
+      if is_lawn { lawn += 1 }
+      if not (is_lawn or x.abs() <= 230) or thinker.fear(Spot { x, y }) >= 100 { continue }
+      if is_lawn { dared += 1 }
+      nearest = min(nearest, F64(max(0, x.abs() - 230)).hypot(F64(y)))
+    }
+  }
+
+  expect F64(share_of(thinker)).is_near(F64(dared) * 100.0 / F64(lawn), 1.0)
+  expect F64(gap_of(thinker) else 9999).is_near(nearest, 15.0)
+}
+
+test "both measures agree with a fine grid, as a crow is won over" {
+  set_time_limit(120s)
+  name = Name.all[each(0..5)]
+  var game = Evening(Int(name))
+  while game.toss(players.careful_aim(game)) {
+    players.let_settle(edit game, 3.0)
+    if game.peanuts.left() % 8 == 4 { expect_true_measures(game.crow(name).mind) }
+  }
+}
+
+test "both measures agree with a fine grid, after frights and meals all over the lawn" {
+  set_time_limit(120s)
+  var rng = random.new(each(0..10))
+  var thinker = Mind(Name.all[rng.below(5)], 0)
+  for _ in 0..rng.between(1, 40) {
+    spot = yard.lawn_spot(rng.between(-820, 820), rng.between(200, 1200))
+    thinker.learn(Lesson.all[rng.below(Lesson.all.size)], spot)
+  }
+
+  expect_true_measures(thinker)
 }

@@ -41,7 +41,7 @@ view NearMiss() {
   boldest = session.notebook.boldest()
 
   <p class="verdict">
-    match boldest.gap() {
+    match boldest.gap {
       some(
         0
       ) => "{boldest.name.title} had the courage for the railing, and needed only a peanut there and an appetite."

@@ -87,7 +87,7 @@ test "an evening of offering only the railing ends with nobody, and the bag can 
   expect tab.texts(css(".totals")) == ["Of thirty peanuts: 1 eaten, 0 hidden and 29 left lying."]
 
   // The only peanut that was fetched lay 10 m out, so this is a measure of courage and no more.
-  gaps = tab.texts(css(".courage")).map(text => text.replace(" to go", ""))
+  gaps = tab.texts(css(".gap")).map(text => text.replace(" to go", ""))
   least = gaps.min() else panic("there are no crows")
   boldest = tab.texts(css(".entry h3 button"))[gaps.find(least) else panic("it's in the list")]
   expect tab.texts(css(".verdict"))
@@ -95,7 +95,7 @@ test "an evening of offering only the railing ends with nobody, and the bag can 
 
   tab.click("Fill the bag again")
   expect tally(tab) == "30 0 0 0" and not tab.is_visible("Not tonight")
-  expect tab.texts(css(".crow-pepper .courage")) == ["3.0 m to go"]
+  expect tab.texts(css(".crow-pepper .gap")) == ["3.0 m to go"]
 }
 
 test "a player who's still tossing when dusk falls doesn't lose the results" {

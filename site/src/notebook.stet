@@ -1,5 +1,5 @@
 // What the thrower writes down about each crow.
-import ./courage { gap_of }
+import ./courage { Share, gap_of, share_of }
 import ./crow { Event }
 import ./evening { Evening, News, Reaction }
 import ./flock { Name }
@@ -9,27 +9,31 @@ import ./yard { Spot }
 // `peanut` is how many had been tossed by then.
 pub data Note { peanut: Int, text: Text }
 
-// `gaps[n]` is the crow's gap after n peanuts.
 pub type Entry {
   pub readonly name: Name,
-  pub readonly gaps: List<Int?>,
+  pub readonly gap: Int?,
+  pub readonly shares: List<Share>,  // `shares[n]` is what the crow dared after n peanuts.
   pub readonly notes: List<Note> = [],
   pub readonly came_at: Int? = none,  // How many peanuts had been tossed at its first visit.
 }
 
-pub fn Entry.gap(self) -> Int? { @gaps[@gaps.size - 1] }
+pub fn Entry.share(self) -> Share { @shares[@shares.size - 1] }
 
 pub type Notebook { pub readonly entries: List<Entry> }
 
 pub fn Notebook.new(game: Evening) -> Notebook {
   Notebook {
-    entries: game.crows.map(crow => Entry { name: crow.name(), gaps: [gap_of(crow.mind)] }),
+    entries: game.crows.map(crow => Entry {
+      name: crow.name(),
+      gap: gap_of(crow.mind),
+      shares: [share_of(crow.mind)],
+    }),
   }
 }
 
 // The entry of the crow that has the least way to go.
 pub fn Notebook.boldest(self) -> Entry {
-  @entries.min_by(entry => entry.gap() else Int.max_value()) else panic("there are no crows")
+  @entries.min_by(entry => entry.gap else Int.max_value()) else panic("there are no crows")
 }
 
 pub fn Notebook.record(edit self, news: News, game: Evening) {
@@ -38,8 +42,10 @@ pub fn Notebook.record(edit self, news: News, game: Evening) {
     if note_on(entry.name, news) is some(text) { entry.notes.push(Note { peanut, text }) }
     if news == :first_visit(entry.name) { entry.came_at = peanut }
     if news is :happened(_, _) {
-      while entry.gaps.size <= peanut { entry.gaps.push(entry.gap()) }
-      entry.gaps[peanut] = gap_of(game.crow(entry.name).mind)
+      thinker = game.crow(entry.name).mind
+      entry.gap = gap_of(thinker)
+      while entry.shares.size <= peanut { entry.shares.push(entry.share()) }
+      entry.shares[peanut] = share_of(thinker)
     }
   }
 }

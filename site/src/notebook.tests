@@ -26,7 +26,7 @@ test "a note says what the crow did, saw or missed" {
   expect note_on(:soot, :buried(:mote)) is none
 }
 
-test "the notebook has a gap for each peanut, and a visitor's has closed" {
+test "the notebook has a share for each peanut, and a visitor's gap has closed" {
   var game = Evening(3)
   var book = Notebook(game)
   while game.visitors.is_empty() {
@@ -34,11 +34,12 @@ test "the notebook has a gap for each peanut, and a visitor's has closed" {
     for news in game.advance(12.0) { book.record(news, game) }
   }
 
-  expect book.entries.map(page => page.gap()) == game.crows.map(crow => gap_of(crow.mind))
+  expect book.entries.map(page => page.gap) == game.crows.map(crow => gap_of(crow.mind))
+  expect book.entries.map(page => page.share()) == game.crows.map(crow => share_of(crow.mind))
   entry = book.entries[Int(game.visitors[0])]
-  expect entry.gaps.size == game.peanuts.tossed() + 1
+  expect entry.shares.size == game.peanuts.tossed() + 1
   expect entry.came_at == game.peanuts.tossed()
-  expect entry.gaps[0] is some(1..=1200) and entry.gap() == 0
+  expect entry.shares[0] < entry.share() and entry.gap == 0
   expect entry.notes.any(written => written.text == "Came to the railing!")
 }
 
@@ -51,4 +52,29 @@ test "a crow that has eaten by the pumpkins has no further to go than it came" {
   gap = gap_of(bramble) else panic("it dares nowhere")
   expect gap <= 460
   expect gap_of(Mind(:bramble, 100)) is some(first) and gap < first
+}
+
+// What a crow makes of a gentle first landing, and of the meal that follows.
+fn after_first_meal(name: Name, landing: Spot, eater: Name, meal: Spot) -> Mind {
+  var thinker = Mind(name, 50)
+  thinker.learn(:gentle_landing, landing)
+  thinker.learn(if name == eater { :own_meal } else { :others_meal }, meal)
+  thinker
+}
+
+fn figures(thinker: Mind) -> Text {
+  "{words.meters(gap_of(thinker) else panic("it dares nowhere"))}, {share_of(thinker)}%"
+}
+
+test "a first meal by the pumpkins shows in every crow's courage" {
+  minds = Name.all.map(name => after_first_meal(name, Spot { x: 480, y: 330 }, :bramble, spot))
+  bramble = minds[Int(Name.bramble)]
+  expect gap_of(bramble) is some(260..=280) and share_of(bramble) == 65
+  expect figures(minds[Int(Name.mote)]) == "4.3 m, 55%"
+  for thinker in minds { expect share_of(thinker) > share_of(Mind(thinker.name, 50)) }
+}
+
+test "a first meal behind the scarecrow wins more of the lawn, though none of it is nearer" {
+  pepper = after_first_meal(:pepper, Spot { x: 150, y: 800 }, :pepper, Spot { x: 160, y: 860 })
+  expect figures(pepper) == "3.0 m, 72%"
 }

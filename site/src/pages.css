@@ -74,10 +74,12 @@ dd { display: grid; grid-template-columns: minmax(0, 1fr) 4.9em; gap: 6px; align
 .bar { height: 5px; background: rgb(90 70 40 / 0.15); border-radius: 3px; }
 .bar span { display: block; height: 100%; background: currentColor; border-radius: inherit; opacity: 0.65; transition: width 0.4s; }
 
-.courage svg { width: 100%; fill: currentColor; }
+.courage { row-gap: 0; line-height: 1.1; }
+.courage svg { grid-row: span 2; width: 100%; max-width: 160px; fill: currentColor; }
+.gap { align-self: end; }
+.share { align-self: start; color: var(--faint-ink); white-space: normal; }
 rect { opacity: 0.08; }
 polyline { fill: none; stroke: currentColor; stroke-width: 2; stroke-linejoin: round; }
-.railing { stroke: var(--faint-ink); stroke-dasharray: 2 3; stroke-width: 0.8; }
 
 .note, .notes { grid-column: 1 / -1; margin: 2px 0 0; font-size: 0.92rem; font-style: italic; line-height: 1.35; color: #2c3f66; }
 .notes { position: relative; max-height: 5.4em; scrollbar-width: thin; overflow-y: auto; }
@@ -91,5 +93,6 @@ polyline { fill: none; stroke: currentColor; stroke-width: 2; stroke-linejoin: r
 @media (width >= 900px) and (height < 720px), (900px <= width < 1200px) {
   .entry { padding-block: 3px; }
   .portrait { width: 52px; }
+  .courage svg { max-width: 88px; }
   h3 { font-size: 1rem; line-height: 1.2; }
 }

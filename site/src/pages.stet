@@ -1,4 +1,5 @@
 // The notebook, as it's shown beside the yard.
+import ./courage { Share }
 import ./flock { Name }
 import ./notebook { Entry }
 import ./paint/plumage
@@ -51,14 +52,15 @@ view CrowEntry(entry: Entry) {
       </dd>
       <dt>"courage"</dt>
       <dd class="courage">
-        <Courage gaps={entry.gaps}/>
-        <span class="figure">
-          match entry.gap() {
+        <Courage shares={entry.shares}/>
+        <span class="figure gap">
+          match entry.gap {
             some(0) => "all the way"
             some(gap) => "{words.meters(gap)} to go"
             none => "won’t come"
           }
         </span>
+        <span class="figure share">"dares {entry.share()}% of the lawn"</span>
       </dd>
     </dl>
     <Notes entry={entry} shows_all={@is_followed}/>
@@ -82,15 +84,23 @@ view Notes(entry: Entry, shows_all: Bool) {
   }
 }
 
-// The line climbs as the gap closes, and the dashes along the top are the railing.
-view Courage(gaps: List<Int?>) {
-  widest = max(900, gaps.filter_map(gap => gap).max() else 0)
-  points = List.filled_by(gaps.size, i => (i * 120 / bag_size, (gaps[i] else widest) * 36 / widest))
+const chart_width = 120
+const chart_height = 60
+
+// The chart spans no more of the lawn than its line needs, so that a small gain shows.
+const least_span = 15
+
+view Courage(shares: List<Share>) {
+  lowest = shares.min() else return
+  span = max(least_span, (shares.max() else return) - lowest)
+  points = List.filled_by(shares.size, i => {
+    (i * chart_width / bag_size, chart_height - (shares[i] - lowest) * chart_height / span)
+  })
+
   (x, y) = points.last() else return
 
-  <svg viewBox="-3 -3 126 42" aria-hidden="true">
-    <rect width="120" height="36"/>
-    <path class="railing" d="M0 0H120"/>
+  <svg viewBox="-3 -3 {chart_width + 6} {chart_height + 6}" aria-hidden="true">
+    <rect width={chart_width} height={chart_height}/>
     <polyline points={points.map(((across, down)) => "{across},{down}").join(" ")}/>
     <circle cx={x} cy={y} r="2.6"/>
   </svg>

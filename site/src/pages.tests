@@ -1,5 +1,5 @@
-import test_tabs { BrowserTab, css, wait }
-import ./porch { by_brambles, color_of, sit_down, toss_at }
+import test_tabs { BrowserTab, becomes_true, css, wait }
+import ./porch { by_brambles, color_of, sit_down, tally, toss_at }
 import ./yard { Spot }
 
 with test_tabs
@@ -11,11 +11,32 @@ fn hungers(tab: BrowserTab) -> List<Int> {
 test "each crow starts out as far from the railing as its nature keeps it" {
   tab = sit_down()
   expect tab.texts(css(".entry h3 button")) == ["Pepper", "Bramble", "Soot", "Parson", "Mote"]
-  expect tab.texts(css(".courage"))
+  expect tab.texts(css(".gap"))
     == ["3.0 m to go", "3.6 m to go", "3.9 m to go", "4.6 m to go", "5.2 m to go"]
+  expect tab.texts(css(".share")) == [68, 61, 59, 62, 52].map(share => "dares {share}% of the lawn")
+}
 
-  // The chart is 36 high for 9 m, and the railing is at its top.
-  expect tab.attribute(css(".crow-parson polyline"), "points") == "0,18"
+fn shares(tab: BrowserTab) -> List<Int> {
+  tab.texts(css(".share")).map(text => {
+    text.replace("dares ", "").cut('%').0.to_int() else panic("no figure")
+  })
+}
+
+test "a meal by the pumpkins is noted by its distance from the railing, and lifts its watchers' lines" {
+  set_time_limit(120s)
+  tab = sit_down()
+  wait(60s)
+  (before, dots) = (shares(tab), tab.bounding_boxes(css(".courage circle")))
+  toss_at(tab, Spot { x: 480, y: 330 })
+  expect becomes_true(20s, () => tally(tab) == "29 1 0 0")
+  expect tab.count(css(".note"), showing: "m from the railing.") == 1
+
+  // Each point that's gained lifts the end of the line by three pixels or more.
+  for i, dot in tab.bounding_boxes(css(".courage circle")) {
+    gain = shares(tab)[i] - before[i]
+    expect (gain >= 3) == not tab.texts(css(".note"))[i].starts_with("Couldn’t see")
+    expect dots[i].y - dot.y >= 3.0 * F64(gain) and dot.x > dots[i].x
+  }
 }
 
 test "a meal takes 30 from the eater's hunger, and the others note it" {
@@ -38,11 +59,10 @@ test "a meal takes 30 from the eater's hunger, and the others note it" {
   filled = tab.bounding_box(css(".crow-mote .bar span"))
   expect (filled.width / bar.width * 100.0).is_near(F64(hungers(tab)[4]), 1.5)
 
-  // The line has a second point, 4 further on and higher up.
-  gap = tab.texts(css(".crow-parson .courage"))[0].replace(" m to go", "").to_float() else 0.0
-  expect 4.4 < gap <= 4.6
-  expect tab.attribute(css(".crow-parson polyline"), "points")
-    == "0,18 4,{(gap * 4.0).floor().to_fixed(0)}"
+  // The line has a second point, 4 further on, and 4 higher for each point that Soot has gained.
+  gain = shares(tab)[Int(Name.soot)] - 59
+  expect gain > 0
+  expect tab.attribute(css(".crow-soot polyline"), "points") == "0,60 4,{60 - gain * 4}"
 }
 
 test "a close landing is noted for the crow that it startled, and for those who saw" {
