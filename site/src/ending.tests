@@ -125,6 +125,29 @@ test "a player who's still tossing when dusk falls doesn't lose the results" {
   expect tally(tab) == "30 0 0 0"
 }
 
+// Puts the whole bag on the railing, and returns within a quarter of a second of the results.
+fn sit_until_dusk() -> BrowserTab {
+  tab = sit_down_for_long()
+  for _ in 0..30 {
+    toss_at(tab, yard.railing_spot(0))
+    wait(1500ms)
+  }
+
+  expect not tab.is_visible("Not tonight")
+  while not tab.is_visible("Not tonight") { wait(250ms) }
+  tab
+}
+
+test "a click just as dusk falls doesn't fill the bag again" {
+  set_time_limit(180s)
+  tab = sit_until_dusk()
+  tab.click("Fill the bag again")
+  expect tally(tab) == "0 0 0 30" and tab.is_visible("Not tonight")
+  wait(2s)
+  tab.click("Fill the bag again")
+  expect tally(tab) == "30 0 0 0"
+}
+
 test "starting over asks first, even with a peanut in the air" {
   tab = sit_down()
   toss_at(tab, by_brambles)
