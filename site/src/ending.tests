@@ -148,6 +148,59 @@ test "a click just as dusk falls doesn't fill the bag again" {
   expect tally(tab) == "30 0 0 0"
 }
 
+type Presser = mouse | finger | space | enter
+
+fn begin_press(tab: BrowserTab, presser: Presser, button: Str) {
+  match presser {
+    :mouse => {
+      tab.point_at(button, 20.0, 15.0)
+      tab.pointer_down()
+    }
+    :finger => tab.finger_down(button, 20.0, 15.0)
+    :space | :enter => {
+      tab.focus(button)
+      tab.key_down(presser.name)
+    }
+  }
+}
+
+fn end_press(tab: BrowserTab, presser: Presser) {
+  match presser {
+    :mouse => tab.pointer_up()
+    :finger => tab.finger_up()
+    :space | :enter => {
+      tab.key_repeat(presser.name)
+      tab.key_up(presser.name)
+    }
+  }
+}
+
+test "no button of the results takes a press that begins in their first second, however it ends" {
+  set_time_limit(300s)
+  presser = Presser.all[each(0..4)]
+  tab = sit_until_dusk()
+  buttons = tab.texts(css(".ending button"))
+  for pause in [0ms, 700ms] {
+    wait(pause)
+    for button in buttons {
+      begin_press(tab, presser, button)
+      end_press(tab, presser)
+      expect tab.is_visible("Not tonight")
+    }
+  }
+
+  // This one is held until the first second is over.
+  button = buttons[Int(presser) % buttons.size]
+  begin_press(tab, presser, button)
+  wait(400ms)
+  end_press(tab, presser)
+  expect tab.is_visible("Not tonight")
+
+  begin_press(tab, presser, button)
+  end_press(tab, presser)
+  expect not tab.is_visible("Not tonight")
+}
+
 test "starting over asks first, even with a peanut in the air" {
   tab = sit_down()
   toss_at(tab, by_brambles)
