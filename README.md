@@ -21,7 +21,7 @@ Point and click to toss, or drag a finger and lift it, or use the arrow keys and
 
 The line under the yard says what a toss would do if it went just as intended and the crows stayed put, so it can turn out wrong. One peanut moves at a time. If you leave the aim where you tossed, the line says calmly that another toss there would startle the crow, and the red warning only comes back once the aim moves.
 
-The evening ends a few seconds after the last peanut is dealt with. If a crow might still get hungry enough for one that's lying out, dusk waits, but for a minute at most.
+The evening ends a few seconds after the last peanut is dealt with. If a crow might still get hungry enough for one that's lying out, dusk waits, but for a minute at most. The results' buttons ignore any press that begins in their first second.
 
 ## Coming back
 

@@ -22,10 +22,40 @@ pub view Ending() {
     </p>
     <Best/>
     <footer>
-      <button class="ghost" on.click={@is_dismissed = true}>"Sit a while"</button>
-      <button class="primary" on.click={session.start_over()}>"Fill the bag again"</button>
+      <SlowButton class="ghost" on.press={@is_dismissed = true}>"Sit a while"</SlowButton>
+      <SlowButton class="primary" on.press={session.start_over()}>"Fill the bag again"</SlowButton>
     </footer>
   </dialog.AlertDialog>
+}
+
+// Ignores any press that begins before it has been up for a second, however late that press ends.
+view SlowButton(children: view(), on.press, ...button) {
+  var is_ready = false
+  var was_ready_for_pointer = false
+
+  task get_ready {
+    await sleep(1s)
+    @is_ready = true
+  }
+
+  fn screen_key(event: KeyEvent) {
+    if event.key is " " | "Enter" and (event.repeat or not @is_ready) { event.prevent_default() }
+  }
+
+  fn click(event: PointerEvent) {
+    // A key or a screen reader makes a click that has no count.
+    is_timely = if event.click_count == 0 { @is_ready } else { @was_ready_for_pointer }
+    if is_timely { on.press() }
+  }
+
+  <button
+    on.pointerdown={@was_ready_for_pointer = @is_ready}
+    on.keydown={screen_key(event)}
+    on.click={click(event)}
+    ...
+  >
+    children()
+  </button>
 }
 
 table headline(visitors: Int) -> Str {

@@ -120,7 +120,8 @@ test "a player who's still tossing when dusk falls doesn't lose the results" {
     expect tab.texts(css(".ending")) == results and tally(tab) == "0 0 0 30"
   }
 
-  // The keyboard still reaches the buttons.
+  // The keyboard still reaches the buttons, once their first second is over.
+  wait(1s)
   for key in ["tab", "tab", "space"] { tab.press(key) }
   expect tally(tab) == "30 0 0 0"
 }
