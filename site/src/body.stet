@@ -1,4 +1,5 @@
 // Where a crow is, and the moves that it has lined up. A body decides nothing for itself.
+import json { Json }
 import math { pi }
 import ./point { Point }
 import ./yard { Screen }
@@ -23,13 +24,15 @@ pub type Body {
   // Standing takes it nowhere.
   claim every i, move in @moves {
     if move.gait == :standing {
-      identical(move.to, if i == 0 { @position } else { @moves[i - 1].to })
+      move.to.is_exactly(if i == 0 { @position } else { @moves[i - 1].to })
     }
   }
 
+pub Body is Json
+
 // Whether it has nothing lined up but to stand where it is.
 pub spec fn Body.stays_put(self) -> Bool {
-  every move in @moves { move.gait == :standing and identical(move.to, @position) }
+  every move in @moves { move.gait == :standing and move.to.is_exactly(@position) }
 }
 
 pub fn Body.new(position: Point) -> Body { Body { position, faces_right: position.x < 0.0 } }

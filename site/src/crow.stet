@@ -1,4 +1,5 @@
 // A crow's mind and body together. This is the only file that can move a crow or teach it anything.
+import json { Json }
 import ./body { Body }
 import ./flock { Name }
 import ./mind { Hunger, Lesson, Mind }
@@ -39,6 +40,20 @@ pub type Happening = landing(List<Fright>) | meal(Name) | snatch(Name)
 
 pub data Event { what: Happening, spot: Spot }
 
+// All that decides what a crow can see, and what would startle it.
+pub data Vantage { name: Name, spot: Spot, eye: Spot, has_head_down: Bool }
+
+fn Vantage.is_close_to(self, spot: Spot) -> Bool {
+  @spot.squared_distance(spot) < startle_distance * startle_distance
+    and @spot.z - spot.z < startle_distance
+}
+
+pub fn Vantage.can_see(self, spot: Spot) -> Bool {
+  sight.is_clear(@eye, spot) and (not @has_head_down or @is_close_to(spot))
+}
+
+pub fn Vantage.would_startle_at(self, spot: Spot) -> Bool { @is_close_to(spot) and @can_see(spot) }
+
 pub type Crow { pub readonly mind: Mind, pub readonly body: Body, pub readonly activity: Activity }
   // For every moment of an approach, the crow's hunger outweighs its fear of that place.
   claim if @activity is :approaching(goal) { @mind.hunger > @mind.fear(goal.spot) }
@@ -71,6 +86,8 @@ pub type Crow { pub readonly mind: Mind, pub readonly body: Body, pub readonly a
   // Witnessing is the only way to learn.
   claim every pub method except [witness] { @mind.memories == old @mind.memories }
 
+pub Crow is Json
+
 pub fn Crow.new(name: Name, hunger: Hunger) -> Crow {
   Crow { mind: Mind(name, hunger), body: Body(Point.at(flock.perch(name))), activity: :resting }
 }
@@ -90,11 +107,11 @@ pub fn Crow.wanted(self) -> Id? {
   if @activity is :approaching(goal) { goal.peanut } else { none }
 }
 
-pub fn Crow.is_close_to(self, spot: Spot) -> Bool {
-  here = @spot()
-  here.squared_distance(spot) < startle_distance * startle_distance
-    and here.z - spot.z < startle_distance
+pub fn Crow.vantage(self) -> Vantage {
+  Vantage { name: @name(), spot: @spot(), eye: @eye(), has_head_down: @activity is :burying(_) }
 }
+
+pub fn Crow.is_close_to(self, spot: Spot) -> Bool { @vantage().is_close_to(spot) }
 
 // A crow that's burying has its head down, and sees only what's right beside it.
 pub fn Crow.can_see(self, spot: Spot) -> Bool {
@@ -105,10 +122,10 @@ pub fn Crow.can_see(self, spot: Spot) -> Bool {
     result == sight.is_clear(@eye(), spot)
   }
 
-  sight.is_clear(@eye(), spot) and (@activity is not :burying(_) or @is_close_to(spot))
+  @vantage().can_see(spot)
 }
 
-pub fn Crow.would_startle_at(self, spot: Spot) -> Bool { @is_close_to(spot) and @can_see(spot) }
+pub fn Crow.would_startle_at(self, spot: Spot) -> Bool { @vantage().would_startle_at(spot) }
 
 // The crows that it can see take fright at the event.
 pub fn Crow.frights_seen(self, event: Event) -> List<Name> {

@@ -1,4 +1,5 @@
 // One game, from a full bag until dusk.
+import json { Json }
 import random { Rng }
 import ./crow { Crow, Event, Fright, Goal }
 import ./flock { Name }
@@ -52,7 +53,7 @@ pub type Evening {
   quiet_seconds: F64 = 0.0,
   news: List<News> = [],
   rng: Rng,
-  history: ProofOnly<List<Scene>> = proof_only([]),  // Only `announce` adds to this.
+  history: List<Scene> = [],  // Only `announce` adds to this.
 }
   claim @crows.size == Name.all.size and every i, crow in @crows { Int(crow.name()) == i }
   // A peanut in a crow's beak is that crow's, so it's in no other beak and not on the ground.
@@ -96,6 +97,8 @@ pub type Evening {
     every i, was in old @crows { @crows[i].mind.hunger <= was.mind.hunger }
   }
   // A crow remembers just what it could see of the evening's events, and those can't be rewritten.
+  // The first claim is the second, in a form that can be tested as a kept evening is read.
+  claim every i, crow in @crows { history.accounts_for(@history, i, crow.mind.memories) }
   claim every i, crow in @crows {
     crow.mind.memories == @history.flat_map(scene => scene.memories_for(i))
   }
@@ -108,6 +111,7 @@ pub type Evening {
       == old @peanuts.tally().eaten - meals_in(old @history)
   }
   // A crow counts as a visitor once, and only as it stands on the railing.
+  // allow(slow-guard): there are five names, so a reader meets a repeat by the sixth.
   claim every later in 0..@visitors.size {
     every earlier in 0..later { @visitors[earlier] != @visitors[later] }
   }
@@ -120,6 +124,9 @@ pub type Evening {
   claim if @is_over {
     every fate in @peanuts.fates { fate is :eaten(_) | :hidden(_, _) | :lying(_) }
   }
+
+// Reading an evening tests the claims above, and those of its crows and peanuts.
+pub Evening is Json
 
 spec fn takes_fairly(was: Evening, now: Evening) -> Bool {
   every id, fate in was.peanuts.fates {
@@ -237,7 +244,10 @@ fn Evening.land(edit self, spot: Spot) {
 
 fn Evening.announce(edit self, event: Event) {
   proved require history.is_faithful(event, @crows)
-  claim identical(@history, old @history + [Scene { event, crows: old @crows }])
+  claim identical(
+    @history,
+    old @history + [Scene { event, crows: (old @crows).map(was => was.vantage()) }],
+  )
 
   // Every crow that can see the event remembers it, and the rest are left as they were.
   claim every i, was in old @crows {
@@ -256,10 +266,28 @@ fn Evening.announce(edit self, event: Event) {
     }
   }
 
-  spec scene = Scene { event, crows: @crows }
-  @history = proof_only(@history + [scene])
+  @history.push(Scene { event, crows: @crows.map(crow => crow.vantage()) })
+  spec scene = @history[@history.size - 1]
   var reactions = List<Reaction>()
   spec before = @crows
+  prove every i, was in before { scene.crows.get(i) == was.vantage() }
+  prove every was in before {
+    if event.what is :landing(frights) {
+      (any fright in frights { was.can_see(fright.spot) }) == (any other in before {
+        was.can_see(other.spot()) and other.would_startle_at(event.spot)
+      })
+    }
+  }
+
+  prove every was in before {
+    scene.crows.any(
+      other => was.vantage().can_see(other.spot) and other.would_startle_at(event.spot)
+    )
+      == (any other in before {
+        was.can_see(other.spot()) and other.would_startle_at(event.spot)
+      })
+  }
+
   for at, edit crow in @crows {
     invariant every i in 0..at {
       @crows[i].mind.memories == before[i].mind.memories + scene.memories_for(i)

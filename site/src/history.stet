@@ -1,10 +1,10 @@
-// What an evening should have taught each crow. This is only for proofs, and is written apart from
+// What an evening should have taught each crow. This is only for claims, and is written apart from
 // the code that does the teaching, so that a slip in one isn't in both.
-import ./crow { Crow, Event, Fright, Goal }
+import ./crow { Crow, Event, Fright, Goal, Vantage }
 import ./mind { Lesson, Memory }
 
 // An event, and the flock as it stood at that moment.
-pub data Scene { event: Event, crows: List<Crow> }
+pub data Scene { event: Event, crows: List<Vantage> }
 
 // What the scene leaves in the memory of the crow at place i of the flock.
 pub spec fn Scene.memories_for(self, i: Int) -> [Memory] {
@@ -13,19 +13,40 @@ pub spec fn Scene.memories_for(self, i: Int) -> [Memory] {
   [Memory { lesson: @lesson_for(watcher), spot: @event.spot }]
 }
 
-spec fn Scene.lesson_for(self, watcher: Crow) -> Lesson {
+// Whether those are just the memories that the scenes leave the crow at place i.
+pub fn accounts_for(scenes: [Scene], i: Int, memories: [Memory]) -> Bool {
+  claim result == (memories == scenes.flat_map(scene => scene.memories_for(i)))
+  claim never panics
+
+  var seen = 0, do_agree = true
+  for at, scene in scenes {
+    spec due = scenes[..at].flat_map(earlier => earlier.memories_for(i))
+
+    invariant seen == due.size and seen <= at
+    invariant do_agree == (seen <= memories.size and memories[..seen] == due)
+
+    watcher = scene.crows.get(i) else continue
+    if not watcher.can_see(scene.event.spot) { continue }
+    memory = Memory { lesson: scene.lesson_for(watcher), spot: scene.event.spot }
+    if memories.get(seen) != memory { do_agree = false }
+    seen += 1
+  }
+
+  do_agree and seen == memories.size
+}
+
+fn Scene.lesson_for(self, watcher: Vantage) -> Lesson {
   match @event.what {
-    :meal(eater) if eater == watcher.name() => :own_meal
+    :meal(eater) if eater == watcher.name => :own_meal
     :meal(_) => :others_meal
-    :snatch(taker) if taker == watcher.name() => :own_snatch
+    :snatch(taker) if taker == watcher.name => :own_snatch
     :snatch(_) => :others_snatch
     :landing(_) => {
       if watcher.would_startle_at(@event.spot) { return :own_startle }
 
       // Only the crows that the watcher can see come into it.
-      sees_fright = any other in @crows {
-        watcher.can_see(other.spot()) and other.would_startle_at(@event.spot)
-      }
+      sees_fright =
+        @crows.any(other => watcher.can_see(other.spot) and other.would_startle_at(@event.spot))
 
       if sees_fright { :others_startle } else { :gentle_landing }
     }

@@ -1,5 +1,6 @@
 // Hunger, fear and memory. Hunger and fear are on one scale, so that they can be weighed against
 // each other.
+import json { Json }
 import ./flock { Name }
 import ./plot { Plot }
 import ./yard { Spot }
@@ -106,6 +107,8 @@ pub type Mind {
   pub readonly hunger: Hunger,
   pub readonly memories: List<Memory> = [],
 }
+
+pub Mind is Json
 
 pub fn Mind.new(name: Name, hunger: Hunger) -> Mind { Mind { name, hunger } }
 

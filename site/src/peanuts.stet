@@ -1,4 +1,5 @@
 // What has become of each peanut in the bag.
+import json { Json }
 import ./flock { Name }
 import ./yard { Spot }
 
@@ -51,6 +52,8 @@ pub type Peanuts { pub readonly fates: List<Fate> }
       if old @fates[id].owner() is some(name) { @fates[id].owner() == name }
     }
   }
+
+pub Peanuts is Json
 
 pub fn Peanuts.new() -> Peanuts {
   claim every fate in result.fates { fate is :in_bag }

@@ -14,6 +14,11 @@ pub fn Point.spot(self) -> Spot { Spot { x: whole(@x), y: whole(@y), z: whole(@z
 
 fn whole(length: F64) -> yard.Centimeters { length.round().to_int_clamped(-5000, 5000) }
 
+// This is `identical`, for the claims that have to be tested as a kept evening is read.
+pub spec fn Point.is_exactly(self, other: Point) -> Bool {
+  @x.bits() == other.x.bits() and @y.bits() == other.y.bits() and @z.bits() == other.z.bits()
+}
+
 pub fn Point.length(self) -> F64 { (@x * @x + @y * @y + @z * @z).sqrt() }
 
 pub fn Point.toward(self, other: Point, fraction: F64) -> Point { self + (other - self) * fraction }

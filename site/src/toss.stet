@@ -1,5 +1,6 @@
 // The path of a peanut, from the hand until it stops rolling. It's all worked out as the peanut is
 // thrown, so it's the same at any frame rate.
+import json { Json }
 import random { Rng }
 import ./point { Point }
 import ./sight
@@ -27,6 +28,8 @@ pub data Bounce { seconds: F64, spot: Spot }
 
 // The first bounce is the landing.
 pub type Toss { pub readonly path: List<Point>, pub readonly bounces: List<Bounce> }
+
+pub Toss is Json
 
 // No arm is perfect, and a peanut is lumpy, so it misses a little and veers at each bounce.
 pub fn Toss.thrown(aim: Spot, edit rng: Rng) -> Toss {
