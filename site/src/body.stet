@@ -7,6 +7,7 @@ import ./yard { Screen }
 const flying_speed = 560.0
 const hopping_speed = 125.0
 const longest_hop = 220.0
+const longest_move = 6.0  // In seconds. A flight from corner to corner takes less.
 const wing_room = 20.0  // How wide a berth it gives the top and the ends of a screen.
 
 pub type Gait = standing | hopping | flying
@@ -36,6 +37,13 @@ pub spec fn Body.stays_put(self) -> Bool {
 }
 
 pub fn Body.new(position: Point) -> Body { Body { position, faces_right: position.x < 0.0 } }
+
+// Whether it stays in the yard, and will get through its moves.
+pub fn Body.is_sound(self) -> Bool {
+  @position.is_in_bounds() and 0.0 <= @elapsed <= longest_move and @moves.all(move => {
+    move.from.is_in_bounds() and move.to.is_in_bounds() and 0.0 <= move.seconds <= longest_move
+  })
+}
 
 pub fn Body.is_done(self) -> Bool { @moves.is_empty() }
 

@@ -43,6 +43,12 @@ fn Flight.advance(edit self, seconds: F64) -> List<Spot> {
   spots
 }
 
+fn Flight.is_sound(self) -> Bool {
+  @toss.is_sound()
+    and 0.0 <= @seconds < @toss.seconds()
+    and @bounces_made == @toss.bounces.count(bounce => bounce.seconds <= @seconds)
+}
+
 pub type Evening {
   pub readonly crows: List<Crow>,
   pub readonly peanuts: Peanuts = Peanuts(),
@@ -154,6 +160,27 @@ pub fn Evening.new(seed: Int) -> Evening {
   var crows = Name.all.map(name => Crow(name, rng.between(35, 50)))
   for edit crow in crows { crow.rest(1.5 + rng.float()) }
   Evening { crows, rng }
+}
+
+// What play keeps true besides the claims above, for vetting an evening that has been read.
+pub fn Evening.is_sound(self) -> Bool {
+  if @flight is some(flight) and not flight.is_sound() { return false }
+  0.0 <= @seconds_since_hunger < seconds_per_hunger
+    and @quiet_seconds >= 0.0
+    and @news.is_empty()
+    and @crows.all(crow => crow.body.is_sound())
+    and @peanuts.fates.all(fate => fate.is_sound())
+    and @visitors.all(name => @peanuts.fates.any(fate => fate.owner() == name))
+    and @has_whole_history()
+}
+
+// Whether there's a landing for each peanut that has come down, and a meal for each that's eaten.
+fn Evening.has_whole_history(self) -> Bool {
+  landed = @peanuts.tossed() - (if @flight?.bounces_made == 0 { 1 } else { 0 })
+  @history.count(scene => scene.event.what is :landing(_)) == landed and Name.all.all(name => {
+    @history.count(scene => scene.event.what == :meal(name))
+      == @peanuts.fates.count(fate => fate == :eaten(name))
+  })
 }
 
 pub fn Evening.crow(self, name: Name) -> read Crow { @crows[Int(name)] }

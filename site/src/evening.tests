@@ -323,6 +323,7 @@ fn watch(edit game: Evening, steps: Int) {
   for _ in 0..steps {
     was = copy game
     news = game.advance(longest_step)
+    expect game.is_sound()
     referee(was, game)
     referee_arrivals(was, game)
     referee_flight(was, game, news)

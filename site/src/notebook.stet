@@ -1,4 +1,5 @@
 // What the thrower writes down about each crow.
+import json { Json }
 import ./courage { Share, gap_of, share_of }
 import ./crow { Event }
 import ./evening { Evening, News, Reaction }
@@ -17,9 +18,12 @@ pub type Entry {
   pub readonly came_at: Int? = none,  // How many peanuts had been tossed at its first visit.
 }
 
+pub Entry is Json
+
 pub fn Entry.share(self) -> Share { @shares[@shares.size - 1] }
 
 pub type Notebook { pub readonly entries: List<Entry> }
+pub Notebook is Json
 
 pub fn Notebook.new(game: Evening) -> Notebook {
   Notebook {
@@ -29,6 +33,19 @@ pub fn Notebook.new(game: Evening) -> Notebook {
       shares: [share_of(crow.mind)],
     }),
   }
+}
+
+// Whether it has the evening's crows, with their courage as it is now, and its visitors.
+pub fn Notebook.is_true_to(self, game: Evening) -> Bool {
+  tossed = game.peanuts.tossed()
+  @entries.map(entry => entry.name) == Name.all and @entries.all(entry => {
+    thinker = game.crow(entry.name).mind
+    has_come = entry.came_at is some(peanut) and 1 <= peanut <= tossed
+    entry.gap == gap_of(thinker)
+      and entry.shares.last() == share_of(thinker)
+      and entry.shares.size <= tossed + 1
+      and (if game.visitors.has(entry.name) { has_come } else { entry.came_at is none })
+  })
 }
 
 // The entry of the crow that has the least way to go.

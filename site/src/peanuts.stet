@@ -18,6 +18,15 @@ pub fn Fate.owner(self) -> Name? {
 
 pub fn Fate.is_settled(self) -> Bool { self is :lying(_) | :eaten(_) | :hidden(_, _) }
 
+// Whether the peanut is somewhere that it could have got to.
+pub fn Fate.is_sound(self) -> Bool {
+  match self {
+    :lying(spot) => spot.can_hold_peanut()
+    :hidden(name, spot) => spot == flock.larder(name)
+    else => true
+  }
+}
+
 // A peanut only moves forward, and one stage at a time.
 spec fn can_become(was: Fate, now: Fate) -> Bool {
   was == now or match was {

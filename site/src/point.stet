@@ -19,6 +19,11 @@ pub spec fn Point.is_exactly(self, other: Point) -> Bool {
   @x.bits() == other.x.bits() and @y.bits() == other.y.bits() and @z.bits() == other.z.bits()
 }
 
+// Whether it's in the air over the yard or the porch, with room to spare.
+pub fn Point.is_in_bounds(self) -> Bool {
+  @x.abs() <= 1000.0 and -200.0 <= @y <= 1400.0 and -50.0 <= @z <= 1000.0
+}
+
 pub fn Point.length(self) -> F64 { (@x * @x + @y * @y + @z * @z).sqrt() }
 
 pub fn Point.toward(self, other: Point, fraction: F64) -> Point { self + (other - self) * fraction }

@@ -46,6 +46,15 @@ pub fn Toss.landing(self) -> Spot { @bounces[0].spot }
 pub fn Toss.rest(self) -> Spot { @path[@path.size - 1].spot() }
 pub fn Toss.seconds(self) -> F64 { F64(@path.size) / steps_per_second }
 
+// Whether it lands, and then stops, on the lawn or the railing.
+pub fn Toss.is_sound(self) -> Bool {
+  not @path.is_empty()
+    and not @bounces.is_empty()
+    and @path.all(point => point.is_in_bounds())
+    and @bounces.all(bounce => bounce.seconds <= @seconds() and bounce.spot.can_hold_peanut())
+    and @rest().can_hold_peanut()
+}
+
 pub fn Toss.position(self, seconds: F64) -> Point {
   @path[(seconds * steps_per_second).to_int_clamped(0, @path.size - 1)]
 }

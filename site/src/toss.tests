@@ -35,3 +35,19 @@ test "a peanut that's tossed onto the railing stays there" (x: Across, seed: u16
   expect toss.landing().is_on_railing() and toss.rest().is_on_railing()
   expect toss.rest().distance(yard.railing_spot(x)) < 50
 }
+
+test "any toss is one that a kept evening may hold" (
+  seed: Int,
+  x: i16,
+  y: i16,
+  is_to_railing: Bool,
+) {
+  var rng = random.new(seed)
+  aim = if is_to_railing {
+    yard.railing_spot(x)
+  } else {
+    yard.lawn_spot(x % 900, Int(y).floor_mod(1300))
+  }
+
+  expect Toss.thrown(aim, edit rng).is_sound()
+}

@@ -59,6 +59,8 @@ pub fn Spot.is_on_lawn(self) -> Bool {
   @z == 0 and lawn_front <= @y <= lawn_back and @x.abs() <= lawn_half_width(@y)
 }
 
+pub fn Spot.can_hold_peanut(self) -> Bool { @is_on_lawn() or self == railing_spot(@x) }
+
 // The ground straight out from the stretch of railing that the thrower can reach, up to the lawn.
 pub fn Spot.is_before_railing(self) -> Bool {
   @z == 0 and 0 <= @y < lawn_front and @x.abs() <= railing_reach

@@ -1,0 +1,19 @@
+// An evening as the browser keeps it.
+import json { Json }
+import ./evening { Evening }
+import ./notebook { Notebook }
+
+// The visits to the page that an evening has passed through. The first is the one that last tossed
+// in it or started it, and each of the others resumed it from the one before.
+pub type Lineage = List<Int>
+
+pub data Kept { lineage: Lineage, evening: Evening, notebook: Notebook }
+Kept is Json { is_saved = true }
+
+pub fn Kept.text(self) -> Text { json.encode(self) }
+
+// Returns none if the text can't be read, or if its evening breaks the game's rules.
+pub fn Kept.from_text(text: Str) -> Kept? {
+  kept = try json.try_decode<Kept>(text)
+  if kept.evening.is_sound() and kept.notebook.is_true_to(kept.evening) { kept } else { none }
+}

@@ -1,0 +1,88 @@
+import ./players
+import ./yard
+
+fn play(edit kept: Kept, seconds: F64) {
+  for news in kept.evening.advance(seconds) { kept.notebook.record(news, kept.evening) }
+}
+
+fn fresh(seed: Int) -> Kept {
+  evening = Evening(seed)
+  Kept { lineage: [1], notebook: Notebook(evening), evening }
+}
+
+test "a well played evening can be resumed at any time, with its notebook" {
+  set_time_limit(120s)
+  var kept = fresh(3)
+  while not kept.evening.is_over {
+    _ = kept.evening.toss(players.careful_aim(kept.evening))
+    play(edit kept, F64(kept.evening.peanuts.left() % 6) * 1.2)
+    expect Kept.from_text(kept.text())?.text() == kept.text()
+    play(edit kept, 9.0)
+  }
+
+  expect not kept.evening.visitors.is_empty()
+  expect Kept.from_text(kept.text())?.text() == kept.text()
+}
+
+// One peanut has been eaten, one lies on the railing, and one is in the air.
+fn under_way() -> Text {
+  var kept = fresh(1)
+  for (aim, seconds) in [
+    (yard.lawn_spot(120, 1000), 15.0), (yard.railing_spot(0), 3.0), (yard.lawn_spot(0, 300), 0.2),
+  ] {
+    expect kept.evening.toss(aim)
+    play(edit kept, seconds)
+  }
+
+  kept.text()
+}
+
+// Changes the first value that comes after `lead`.
+fn with_value(text: Str, lead: Str, value: Str) -> Text {
+  (before, some(after)) = text.cut_text(lead) else panic("there's no {lead}")
+  end = after.bytes.find_where(byte => byte is ',' | '}' | ']') else panic("it has no end")
+  "{before}{lead}{value}{after[end..]}"
+}
+
+test "nonsense isn't an evening, and nor is half of one" {
+  text = under_way()
+  expect Kept.from_text(text) is not none
+  for nonsense in ["", "caw", "null", "[]", `{}`, text.first_bytes(text.size / 2)] {
+    expect Kept.from_text(nonsense) is none
+  }
+}
+
+test "an evening that breaks a rule is refused" {
+  text = under_way()
+  memory = `{"lesson":"own_meal","spot":{"x":0,"y":0}}`
+  expect Kept.from_text(text.replace(`"memories":[`, `"memories":[` + memory + ",")) is none
+  expect Kept.from_text(text.replace(`"visitors":[]`, `"visitors":["mote"]`)) is none
+  for fate in [
+    `"in_bag","in_bag"`,
+    `"in_air"`,
+    `{"carried":"mote"}`,
+    `{"eaten":"mote"}`,
+    `{"lying":{"x":0,"y":500}}`,
+  ] {
+    expect Kept.from_text(text.replace(`"in_bag"]`, "{fate}]")) is none
+  }
+
+  for (lead, value) in [
+    (`"hunger":`, "101"),
+    (`"name":`, `"mote"`),
+    (`"lesson":`, `"own_meal"`),
+    (`"position":{"x":`, "1e9"),
+    (`"elapsed":`, "-1e9"),
+    (`"seconds":`, "1e9"),
+    (`"path":[{"x":`, "1e9"),
+    (`"bounces_made":`, "1"),
+    (`"bounces_made":`, "-1"),
+    (`"is_over":`, "true"),
+    (`"seconds_since_hunger":`, "1e9"),
+    (`"quiet_seconds":`, "-1e9"),
+    (`"gap":`, "800"),
+    (`"shares":[`, "1,2,3,4"),
+  ] {
+    expect (lead, Kept.from_text(with_value(text, lead, value)) is none) == (lead, true)
+  }
+}
