@@ -139,14 +139,18 @@ fn sit_until_dusk() -> BrowserTab {
   tab
 }
 
-test "a click just as dusk falls doesn't fill the bag again" {
+test "a click just as dusk falls doesn't fill the bag again, and nor does a reload" {
   set_time_limit(180s)
   tab = sit_until_dusk()
   tab.click("Fill the bag again")
   expect tally(tab) == "0 0 0 30" and tab.is_visible("Not tonight")
+  tab.reload()
+  expect tab.texts(css(".totals")) == ["Of thirty peanuts: 0 eaten, 0 hidden and 30 left lying."]
   wait(2s)
   tab.click("Fill the bag again")
   expect tally(tab) == "30 0 0 0"
+  tab.reload()
+  expect tally(tab) == "30 0 0 0" and not tab.is_visible("Not tonight")
 }
 
 type Presser = mouse | finger | space | enter

@@ -4,6 +4,7 @@ import widgets/toasts
 import ./evening { Evening, News }
 import ./flock { Name }
 import ./forecast { Forecast }
+import ./keeping
 import ./notebook { Notebook }
 import ./paint/effects { Effect }
 import ./peanuts { bag_size }
@@ -15,13 +16,18 @@ import ./yard { Spot }
 // A hidden tab gets no frames, so a long gap counts as a short one.
 const longest_frame = 0.25
 
+// How often the evening is kept while nothing is happening to a peanut.
+const seconds_between_saves = 3.0
+
 // Where the arrow keys start from.
 const first_aim = Spot { x: 200, y: 930 }
 
 pub live record = storage.slot("record", Record {})
 
-pub var evening = new_evening()
-pub var notebook = Notebook(@evening)
+var found = keeping.look()
+pub var evening = if @found is :resumable(kept) { kept.evening } else { new_evening() }
+pub var notebook = if @found is :resumable(kept) { kept.notebook } else { Notebook(@evening) }
+var unsaved_seconds = 0.0
 pub var survey = Survey()
 var aim: Spot? = none
 
@@ -31,12 +37,20 @@ pub var recent: List<Effect> = []
 pub var seconds = 0.0
 
 // The sun sinks as the bag empties.
-pub var dusk = 0.0
+pub var dusk = share_tossed(@evening)
 
 pub live forecast: Forecast? = if @aim is some(spot) and @evening.peanuts.left() > 0 {
   Forecast(@evening.crows, spot)
 } else {
   none
+}
+
+task begin_keeping {
+  if @found is :resumable(kept) { return keeping.inherit(kept) }
+  keeping.take_over(@evening, @notebook)
+  if @found is :spoiled {
+    toasts.show("The last evening couldn’t be resumed, so this is a new one.", duration: 10s)
+  }
 }
 
 task keep_time {
@@ -50,12 +64,24 @@ task keep_time {
 
 fn advance(elapsed: F64) {
   @seconds += elapsed
-  @dusk += (F64(@evening.peanuts.tossed()) / F64(bag_size) - @dusk) * elapsed
+  @dusk += (share_tossed(@evening) - @dusk) * elapsed
   for edit effect in @recent { effect.age += elapsed }
   @recent.retain(effect => effect.age < effects.lifetime)
-  for news in @evening.advance(elapsed) { report(news) }
+  peanuts_before = copy @evening.peanuts
+  news = @evening.advance(elapsed)
+  for item in news { report(item) }
   update_survey()
+
+  // Whatever a reload mustn't undo is kept in the frame that shows it.
+  @unsaved_seconds += elapsed
+  is_eventful = @evening.peanuts != peanuts_before or news.any(item => item is not :bounced(_))
+  if is_eventful or @unsaved_seconds >= seconds_between_saves {
+    keeping.update(@evening, @notebook)
+    @unsaved_seconds = 0.0
+  }
 }
+
+fn share_tossed(game: Evening) -> F64 { F64(game.peanuts.tossed()) / F64(bag_size) }
 
 fn report(news: News) {
   @notebook.record(news, @evening)
@@ -90,6 +116,7 @@ pub fn start_over() {
   @notebook = Notebook(@evening)
   @recent = []
   @followed = none
+  keeping.take_over(@evening, @notebook)
 }
 
 pub fn follow(name: Name) {
@@ -101,5 +128,7 @@ pub fn aim_at(spot: Spot?) { @aim = spot }
 pub fn nudge_aim(across: Int, along: Int) { @aim = (@aim else first_aim).nudged(across, along) }
 
 pub fn toss() {
-  if @evening.toss(@aim else return) { sound.wake() }
+  if not @evening.toss(@aim else return) { return }
+  keeping.take_over(@evening, @notebook)
+  sound.wake()
 }

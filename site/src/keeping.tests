@@ -1,0 +1,156 @@
+import test_tabs { BrowserTab, becomes_true, css, open_blank_tab, wait }
+import ./players
+import ./porch { by_brambles, near_porch, sit_down, tally, toss_at }
+import ./yard
+
+with test_tabs
+
+const apology = "The last evening couldn’t be resumed, so this is a new one."
+
+fn stored(tab: BrowserTab) -> Evening {
+  text = tab.stored(:local, "evening") else panic("nothing is kept")
+  Kept.from_text(text)?.evening else panic("it can't be resumed")
+}
+
+fn written(tab: BrowserTab) -> List<Text> { tab.texts(css(".tally, .entry h3, .courage, .note")) }
+
+fn hunger(tab: BrowserTab) -> Int {
+  tab.texts(css(".crow-mote .hunger"))[0].replace("%", "").to_int() else panic("no figure")
+}
+
+test "a peanut lands once and is eaten once, though the page is reloaded on the way" {
+  set_time_limit(120s)
+  tab = sit_down()
+  toss_at(tab, by_brambles)
+  flight = stored(tab).flight else panic("the toss wasn't kept")
+  wait(500ms)
+  tab.reload()
+  expect tally(tab) == "29 0 0 0"
+  while tally(tab) != "29 0 0 1" { wait(250ms) }
+  expect stored(tab).peanuts.fates[0] == :lying(flight.toss.rest())
+
+  while tally(tab) != "29 0 0 0" { wait(250ms) }
+  eater = stored(tab).peanuts.fates[0].owner() else panic("its taking wasn't kept")
+  tab.reload()
+  expect becomes_true(3s, () => tally(tab) == "29 1 0 0")
+  tab.reload()
+  expect tally(tab) == "29 1 0 0" and stored(tab).peanuts.fates[0] == :eaten(eater)
+  for crow in stored(tab).crows {
+    expect crow.mind.memories.size == 2 and crow.mind.memories[0].spot == flight.toss.landing()
+    tab.click(crow.name().title)
+    meal = if crow.name() == eater { "Ate a peanut" } else { "Watched {eater.title} eat" }
+    expect tab.count(css(".notes li")) - tab.count(css(".notes li"), showing: "Lost the race") == 2
+    expect tab.count(css(".notes li"), showing: meal) == 1
+  }
+}
+
+// Opens the page on an evening in which a crow is about to come for a peanut on the railing.
+fn sit_down_before_visit() -> BrowserTab {
+  var evening = Evening(3)
+  var notebook = Notebook(evening)
+  loop {
+    aim = players.careful_aim(evening)
+    expect evening.toss(aim)
+    if aim.is_on_railing() { break }
+    for news in evening.advance(12.0) { notebook.record(news, evening) }
+  }
+
+  tab = open_blank_tab()
+  tab.store(:local, "evening", Kept { lineage: [1], evening, notebook }.text())
+  tab.visit("/")
+  tab.set_frame_rate(4)
+  tab
+}
+
+test "a visit outlasts a reload, and isn't announced again" {
+  set_time_limit(120s)
+  tab = sit_down_before_visit()
+  expect tab.count(css(".gift")) == 0
+  expect becomes_true(30s, () => tab.count(css(".gift")) == 1)
+  expect tab.has_text(css(".toast"), "came to the railing")
+  (before, line) = (written(tab), tab.attribute(css(".crow-mote polyline"), "points"))
+  tab.click("Mote")
+  notes = tab.texts(css(".notes li"))
+
+  tab.reload()
+  expect written(tab) == before and tab.attribute(css(".crow-mote polyline"), "points") == line
+  tab.click("Mote")
+  expect tab.texts(css(".notes li")) == notes
+  wait(3s)
+  expect tab.count(css(".toast")) == 0
+}
+
+test "waiting is kept to within five seconds, and an hour away counts for nothing" {
+  set_time_limit(120s)
+  tab = sit_down()
+  wait(19s)
+  before = hunger(tab)
+  tab.close()
+  wait(1h)
+
+  // Hunger grows by six in five seconds.
+  expect before - 6 <= hunger(test_tabs.open_tab("/")) <= before
+}
+
+test "nonsense gives a new evening and an apology, and leaves the best results" {
+  best = `{"fewest_peanuts":16,"most_visitors":1}`
+  tab = open_blank_tab()
+  tab.store(:local, "record", best)
+  tab.store(:local, "evening", "caw")
+  tab.visit("/")
+  expect tab.is_visible(apology) and tally(tab) == "30 0 0 0"
+  expect tab.stored(:local, "record") == best
+  tab.reload()
+  expect not tab.is_visible(apology)
+}
+
+test "play goes on when the browser stops keeping it, and an older copy doesn't come back" {
+  set_time_limit(120s)
+  tab = sit_down()
+  toss_at(tab, near_porch)
+  wait(3s)
+  tab.set_storage_full(true)
+  toss_at(tab, by_brambles)
+  wait(10s)
+  expect tally(tab) == "28 1 0 1" and tab.stored(:local, "evening") is none
+
+  tab.set_storage_full(false)
+  wait(5s)
+  tab.reload()
+  expect tally(tab) == "28 1 0 1"
+}
+
+test "of two tabs, the one that was last tossed in or started is kept" {
+  set_time_limit(180s)
+  (first, second) = (sit_down(), sit_down())
+  toss_at(first, by_brambles)
+  toss_at(second, yard.railing_spot(0))
+  wait(10s)
+  expect tally(first) == "29 1 0 0" and stored(first).peanuts.tally().lying == 1
+
+  toss_at(first, near_porch)
+  wait(4s)
+  expect stored(first).peanuts.left() == 28
+
+  second.click("Start over")
+  second.click("Fill the bag")
+  expect stored(first).peanuts.left() == 30
+  wait(4s)
+  first.reload()
+  expect tally(first) == "30 0 0 0"
+}
+
+test "a tab that's only opened doesn't take the evening from the one that's being played" {
+  set_time_limit(120s)
+  played = sit_down()
+  toss_at(played, by_brambles)
+  idle = sit_down()
+  idle.hide()
+  wait(10s)
+  played.hide()
+  idle.show()
+  wait(3s)
+  expect tally(idle) != "29 1 0 0"
+  idle.reload()
+  expect tally(idle) == "29 1 0 0"
+}
