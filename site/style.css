@@ -85,6 +85,7 @@ canvas {
 .outlook-good { color: #cfe89a; }
 .outlook-fair { color: #ffd878; }
 .outlook-poor { color: #cdbd9f; }
+.outlook-calm { color: var(--cream); }
 .outlook-harmful { color: #ff9680; }
 
 .tally {

@@ -16,6 +16,7 @@ pub table Worry | reason: Str {
 
 pub type Verdict =
   | startle(List<Name>)
+  | occupied(List<Name>)
   | visit(List<Name>)
   | meal(List<Name>)
   | snatch(List<Name>)
@@ -27,6 +28,13 @@ pub data Forecast { toss: Toss, verdict: Verdict }
 pub fn Forecast.new(crows: [Crow], aim: Spot) -> Forecast {
   toss = Toss.intended(aim)
   Forecast { verdict: judge(crows, toss.landing(), toss.rest()), toss }
+}
+
+// For an aim that has stayed where the last peanut was tossed. A crow there is no mistake.
+pub fn Forecast.after_toss(crows: [Crow], aim: Spot) -> Forecast {
+  forecast = Forecast(crows, aim)
+  :startle(startled) = forecast.verdict else return forecast
+  Forecast { ..forecast, verdict: :occupied(startled) }
 }
 
 fn judge(crows: [Crow], landing: Spot, rest: Spot) -> Verdict {
@@ -77,6 +85,7 @@ fn deciding_worry(thinker: Mind, place: Spot) -> Worry {
 pub fn Verdict.sentence(self) -> Text {
   match self {
     :startle(crows) => "Too close! That would startle {words.list(crows)}."
+    :occupied(crows) => "Another toss there would startle {words.list(crows)}."
     :visit(crows) => "{any_of(crows)} would come to the railing!"
     :meal(crows) => "{any_of(crows)} would stay and eat it there."
     :snatch(crows) => "{any_of(crows)} would only snatch it and fly."
@@ -90,13 +99,14 @@ fn any_of(crows: [Name]) -> Text {
   if crows.size == Name.all.size { "Any of them" } else { words.list(crows, last_joint: "or") }
 }
 
-pub type Outlook = good | fair | poor | harmful
+pub type Outlook = good | fair | poor | calm | harmful
 
 pub fn Verdict.outlook(self) -> Outlook {
   match self {
     :visit(_) | :meal(_) => :good
     :snatch(_) => :fair
     :unseen(_) | :refusal(_, _) => :poor
+    :occupied(_) => :calm
     :startle(_) => :harmful
   }
 }

@@ -30,6 +30,7 @@ pub var notebook = if @found is :resumable(kept) { kept.notebook } else { Notebo
 var unsaved_seconds = 0.0
 pub var survey = Survey()
 var aim: Spot? = none
+var has_tossed_at_aim = false
 
 // While a crow is being followed, the lawn is shaded for it alone.
 pub var followed: Name? = none
@@ -40,7 +41,7 @@ pub var seconds = 0.0
 pub var dusk = share_tossed(@evening)
 
 pub live forecast: Forecast? = if @aim is some(spot) and @evening.peanuts.left() > 0 {
-  Forecast(@evening.crows, spot)
+  if @has_tossed_at_aim { Forecast.after_toss(@evening.crows, spot) } else { Forecast(@evening.crows, spot) }
 } else {
   none
 }
@@ -116,6 +117,7 @@ pub fn start_over() {
   @notebook = Notebook(@evening)
   @recent = []
   @followed = none
+  @has_tossed_at_aim = false
   keeping.take_over(@evening, @notebook)
 }
 
@@ -123,12 +125,16 @@ pub fn follow(name: Name) {
   @followed = if @followed == name { none } else { name }
 }
 
-pub fn aim_at(spot: Spot?) { @aim = spot }
+pub fn aim_at(spot: Spot?) {
+  if spot != @aim { @has_tossed_at_aim = false }
+  @aim = spot
+}
 
-pub fn nudge_aim(across: Int, along: Int) { @aim = (@aim else first_aim).nudged(across, along) }
+pub fn nudge_aim(across: Int, along: Int) { aim_at((@aim else first_aim).nudged(across, along)) }
 
 pub fn toss() {
   if not @evening.toss(@aim else return) { return }
+  @has_tossed_at_aim = true
   keeping.take_over(@evening, @notebook)
   sound.wake()
 }

@@ -105,3 +105,25 @@ test "aiming says what would come of the toss, and marks where the peanut would 
   aim_at(tab, Spot { x: -130, y: 1190 })
   expect tab.texts(css(".forecast")) == ["Too close! That would startle Pepper."]
 }
+
+test "an aim that's left where a good toss went stays calm, until it moves" {
+  tab = sit_down()
+  rest = toss.Toss.intended(by_brambles).rest()
+  toss_at(tab, by_brambles)
+  for awaited in ["29 0 0 1", "29 0 0 0"] {
+    while tally(tab) != awaited {
+      wait(250ms)
+      expect tab.count(css(".outlook-harmful")) == 0
+    }
+  }
+
+  // A browser may report a pointer that hasn't moved.
+  aim_at(tab, by_brambles)
+  wait(250ms)
+  expect tab.texts(css(".outlook-calm"))[0].starts_with("Another toss there would startle ")
+  expect color_of(tab, rest).g > 200
+
+  aim_at(tab, Spot { ..by_brambles, y: by_brambles.y + 15 })
+  wait(250ms)
+  expect tab.texts(css(".outlook-harmful"))[0].starts_with("Too close! That would startle ")
+}

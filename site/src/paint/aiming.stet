@@ -10,6 +10,7 @@ table ink(outlook: Outlook) -> Str {
   :good    => "#ffffff"
   :fair    => "#ffe08a"
   :poor    => "#2f3a26"
+  :calm    => "#f6ecd4"
   :harmful => "#e0301e"
 }
 
