@@ -1,6 +1,6 @@
 import test_tabs { BrowserTab, becomes_true, css, open_blank_tab, wait }
 import ./players
-import ./porch { by_brambles, near_porch, sit_down, tally, toss_at }
+import ./porch { by_brambles, near_porch, sit_down, sit_down_to, tally, toss_at }
 import ./yard
 
 with test_tabs
@@ -55,11 +55,7 @@ fn sit_down_before_visit() -> BrowserTab {
     for news in evening.advance(12.0) { notebook.record(news, evening) }
   }
 
-  tab = open_blank_tab()
-  tab.store(:local, "evening", Kept { lineage: [1], evening, notebook }.text())
-  tab.visit("/")
-  tab.set_frame_rate(4)
-  tab
+  sit_down_to(evening, notebook)
 }
 
 test "a visit outlasts a reload, and isn't announced again" {

@@ -1,6 +1,9 @@
 // What the page's tests do at the porch.
-import test_tabs { BrowserTab, TestColor, css, open_tab, wait }
+import test_tabs { BrowserTab, TestColor, css, open_blank_tab, open_tab, wait }
 import ./camera { Camera }
+import ./evening { Evening }
+import ./kept { Kept }
+import ./notebook { Notebook }
 import ./yard { Spot }
 
 pub const by_brambles = Spot { x: 170, y: 960 }
@@ -10,6 +13,15 @@ pub fn sit_down() -> BrowserTab {
   tab = open_tab("/")
   tab.set_frame_rate(4)
   wait(500ms)
+  tab
+}
+
+// Opens the page on an evening that's already under way.
+pub fn sit_down_to(evening: Evening, notebook: Notebook) -> BrowserTab {
+  tab = open_blank_tab()
+  tab.store(:local, "evening", Kept { lineage: [1], evening, notebook }.text())
+  tab.visit("/")
+  tab.set_frame_rate(4)
   tab
 }
 

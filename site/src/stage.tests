@@ -1,5 +1,8 @@
 import test_tabs { css, open_blank_tab, wait }
+import ./evening { Evening }
 import ./flock
+import ./notebook { Notebook }
+import ./paint/birds
 import ./porch { aim_at, by_brambles, color_of, near_porch, on_canvas, sit_down, tally, toss_at }
 import ./toss
 import ./yard
@@ -126,4 +129,22 @@ test "an aim that's left where a good toss went stays calm, until it moves" {
   aim_at(tab, Spot { ..by_brambles, y: by_brambles.y + 15 })
   wait(250ms)
   expect tab.texts(css(".outlook-harmful"))[0].starts_with("Too close! That would startle ")
+}
+
+test "a crow carries its name as it flies" {
+  var evening = Evening(1)
+  while evening.crow(:pepper).body.gait() != :flying or evening.crow(:pepper).body.elapsed < 0.4 {
+    _ = evening.advance(0.05)
+  }
+
+  tab = porch.sit_down_to(evening, Notebook(evening))
+  box = tab.bounding_box(css("canvas"))
+  zoom = box.width / camera.width
+  crown = birds.crown(Camera.fitting(box.width, box.height), evening.crow(:pepper))
+  across_name = List.filled_by(30, i => {
+    tab.color_at(css("canvas"), crown.x * zoom + F64(i - 15), (crown.y - 6.0) * zoom)
+  })
+
+  // Pepper's name is in red.
+  expect across_name.count(color => color.r - color.g > 70) >= 5
 }

@@ -89,8 +89,33 @@ fn spread_wing(pen: Pen, color: Str, x: F64, lift: F64) {
   })
 }
 
-pub fn paint_name(pen: Pen, camera: Camera, crow: Crow, text_size: F64) {
-  Pixel { x, y, .. } = crown(camera, crow)
-  if crow.body.gait() == :flying { return }
-  brush.label(pen, crow.name().title, plumage.look(crow.name()).color, x, y - 3.0, text_size)
+pub fn paint_names(pen: Pen, camera: Camera, crows: [Crow], text_size: F64) {
+  places = kept_apart(crows.map(crow => crown(camera, crow)), text_size)
+  for i, crow in crows {
+    Pixel { x, y, .. } = places[i]
+    brush.label(pen, crow.name().title, plumage.look(crow.name()).color, x, y - 3.0, text_size)
+  }
+}
+
+// A name that would cover another, as in a close race, goes just above it.
+fn kept_apart(crowns: [Pixel], text_size: F64) -> List<Pixel> {
+  var places = List<Pixel>()
+  for wanted in crowns {
+    var y = wanted.y
+    for taken in places.sorted_by(place => -place.y.to_int_clamped()) {
+      if (taken.x - wanted.x).abs() < text_size * 3.5 and (taken.y - y).abs() < text_size {
+        y = taken.y - text_size
+      }
+    }
+
+    places.push(Pixel { ..wanted, y })
+  }
+
+  places
+}
+
+test "names that would overlap are stacked, and the rest stay with their crows" {
+  crowns = [(100.0, 300.0), (120.0, 305.0), (110.0, 298.0), (300.0, 300.0)]
+  places = kept_apart(crowns.map(((x, y)) => Pixel { x, y }), 14.0)
+  expect places.map(place => place.y) == [300.0, 286.0, 272.0, 300.0]
 }

@@ -75,7 +75,7 @@ pub fn Easel.paint(edit self, scene: Scene) {
     aiming.paint(@pen, @camera, forecast, is_ready: evening.can_toss())
   }
 
-  for crow in evening.crows { birds.paint_name(@pen, @camera, crow, @text_size) }
+  birds.paint_names(@pen, @camera, evening.crows, @text_size)
   for effect in scene.effects { effects.paint(@pen, @camera, evening, effect) }
 }
 
