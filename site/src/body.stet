@@ -8,7 +8,7 @@ const flying_speed = 560.0
 const hopping_speed = 125.0
 const longest_hop = 220.0
 const longest_move = 6.0  // In seconds. A flight from corner to corner takes less.
-const wing_room = 20.0  // How wide a berth it gives the top and the ends of a screen.
+const wing_room = 20.0    // How wide a berth it gives the top and the ends of a screen.
 
 pub type Gait = standing | hopping | flying
 

@@ -41,7 +41,11 @@ pub var seconds = 0.0
 pub var dusk = share_tossed(@evening)
 
 pub live forecast: Forecast? = if @aim is some(spot) and @evening.peanuts.left() > 0 {
-  if @has_tossed_at_aim { Forecast.after_toss(@evening.crows, spot) } else { Forecast(@evening.crows, spot) }
+  if @has_tossed_at_aim {
+    Forecast.after_toss(@evening.crows, spot)
+  } else {
+    Forecast(@evening.crows, spot)
+  }
 } else {
   none
 }

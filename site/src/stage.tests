@@ -148,3 +148,20 @@ test "a crow carries its name as it flies" {
   // Pepper's name is in red.
   expect across_name.count(color => color.r - color.g > 70) >= 5
 }
+
+test "a crow has a pale edge against the hedge" {
+  tab = sit_down()
+  perch = flock.perch(:bramble)
+
+  // This runs down through Bramble's tail.
+  (x, y) = on_canvas(tab, Spot { ..perch, x: perch.x + 45, z: perch.z + 14 })
+  colors = List.filled_by(10, i => tab.color_at(css("canvas"), x, y + F64(i)))
+  tail = colors.find_where(color => color.g < 60) else panic("there's no tail")
+  expect colors[tail..].any(color => color.g > 228 and color.b > 200)
+}
+
+test "the first golden grass is plainly gold, and not a paler green" {
+  tab = sit_down()
+  (gold, green) = (color_of(tab, Spot { x: 230, y: 1080 }), color_of(tab, Spot { x: 200, y: 800 }))
+  expect green.g > green.r and gold.r > gold.g + 25 and gold.r > green.r + 50
+}

@@ -52,13 +52,28 @@ pub fn paint(pen: Pen, camera: Camera, crow: Crow, seconds: F64) {
     }
 
     bend(pen, 0.0, -11.0, lean, () => {
-      if flap is some(beat) { spread_wing(pen, black, 5.0, beat * 0.8 + 0.1) }
+      rim(pen, nod, flap)
+      if flap is some(beat) {
+        far_wing(pen, beat, () => shape(pen, black, plumage.spread_wing))
+      }
+
       shape(pen, black, plumage.body)
       bend(pen, 10.0, -29.0, nod, () => head(pen, is_holding: crow.held() is not none))
       markings(pen, plumage.look(crow.name()), flap)
     })
   })
 }
+
+// A pale edge, which sets a crow off from the brambles and the hedge.
+fn rim(pen: Pen, nod: F64, flap: F64?) {
+  edge(pen, plumage.body)
+  bend(pen, 10.0, -29.0, nod, () => edge(pen, plumage.head + plumage.beak))
+  beat = flap else return
+  far_wing(pen, beat, () => edge(pen, plumage.spread_wing))
+  near_wing(pen, beat, () => edge(pen, plumage.spread_wing))
+}
+
+fn edge(pen: Pen, outline: Str) { line(pen, "#fbf3dc", 3.4, outline) }
 
 // Turns about a joint, and leaves the origin where it was.
 fn bend(pen: Pen, x: F64, y: F64, angle: F64, paint_part: fn()) {
@@ -79,13 +94,23 @@ fn head(pen: Pen, is_holding: Bool) {
 fn markings(pen: Pen, look: Look, flap: F64?) {
   if flap is none { shape(pen, sheen, plumage.folded_wing) }
   shape(pen, look.mark_color, look.mark)
-  if flap is some(beat) { spread_wing(pen, sheen, 0.0, beat * 0.9) }
+  if flap is some(beat) {
+    near_wing(pen, beat, () => shape(pen, sheen, plumage.spread_wing))
+  }
 }
 
-fn spread_wing(pen: Pen, color: Str, x: F64, lift: F64) {
+fn near_wing(pen: Pen, beat: F64, paint_wing: fn()) {
+  spread_wing(pen, 0.0, beat * 0.9, paint_wing)
+}
+
+fn far_wing(pen: Pen, beat: F64, paint_wing: fn()) {
+  spread_wing(pen, 5.0, beat * 0.8 + 0.1, paint_wing)
+}
+
+fn spread_wing(pen: Pen, x: F64, lift: F64, paint_wing: fn()) {
   hinged(pen, x, -22.0, -0.45, () => {
     pen.scale(1, lift)
-    shape(pen, color, plumage.spread_wing)
+    paint_wing()
   })
 }
 

@@ -33,7 +33,7 @@ fn trace_line(path: Path2D, pixels: [camera.Pixel]) {
 }
 
 pub fn Tracing.paint_glow(self, pen: Pen) {
-  pen.fill_style = "rgb(255 232 140 / 0.42)"
+  pen.fill_style = "rgb(255 200 48 / 0.62)"
   pen.fill(@glow)
 }
 
