@@ -30,7 +30,7 @@ The browser keeps your best results, the sound setting and the evening. Opening 
 - No time passes while the page is closed. It may resume up to five seconds back, but never from before a toss, a landing, a meal, a snatch or a visit. A peanut that was moving lands and stops where it would have.
 - Starting over replaces the kept evening at once.
 - If the kept evening can't be read, or breaks the game's rules, a new one begins and the page says so. Your best results stay.
-- If the browser won't keep anything, the game plays on.
+- If the browser won't keep anything, the game plays on. If it stops partway, the older copy is dropped, since that would give peanuts back.
 - **Only one evening is kept.** With two tabs open, it's the one that was last tossed in or started. The other plays on, but reloading it brings up the kept one.
 
 ## The rules, and how they're kept
@@ -65,9 +65,21 @@ The browser keeps your best results, the sound setting and the evening. Opening 
 - Proved: being farther from cover, or nearer to either of the others, never lessens a crow's inborn worry.
 - Only tested: measuring those distances, and how much each counts.
 
+**The notebook never gives a crow more than 0.2 m further to go than a spot on the lawn that it dares.**
+- Proved: the measure is never more than 10 cm beyond any spot that the crow dares, on the lawn or straight out from the railing, and the crow does dare a spot that near.
+- Only tested: that the notebook takes that measure after each event, and shows it to the nearest 10 cm; when it's "all the way"; and the share of the lawn, which is sampled, and is within a point of a much finer sample.
+
+**A resumed evening keeps every rule that a fresh one does.**
+- Proved: an evening that has been read back meets the same claims as a fresh one, so all that's proved above goes on holding. They're checked as it's read, which includes matching each crow's memories to the events that were kept with it.
+- Checked on every reading, and only tested: that each landing and meal is among those events, that peanuts, crows and timers are within bounds, and that the notebook's courage figures and visitors agree with the evening. It's also only tested that a fair evening always passes these.
+- The notes' words and the chart's earlier points are taken on trust, and an evening that's forged to agree with itself will resume.
+
+**A reload never gives back or loses a peanut, changes who got one, or adds or removes a memory.**
+- Only tested: that an evening reads back as it was written and goes on just as it would have, when it's saved, and which tab's is kept.
+
 The proofs are about one evening, and about calls that return, so they don't rule out a panic. Those about taking a peanut and visiting the railing are proved of each step of time, and the loop that makes the steps is only tested. Starting over replaces the evening, and no claim says when the page may do that.
 
-When the forecast blames a fright, the scarecrow or you for a refusal, it's proved that this is near enough to the spot to be a worry. The rest of the forecast, the bouncing, the shading, the notebook and the controls are only tested. A simulated player checks that the game can be won, and another wins it through the page by following its advice. A referee watches every step of eight erratic evenings, and checks the news against what the peanuts and the crows did. The tests read back a few pixels of the picture, and the rest was checked by eye. Nobody has listened to the sounds.
+When the forecast blames a fright, the scarecrow or you for a refusal, it's proved that this is near enough to the spot to be a worry. The rest of the forecast, the bouncing, the shading, the notes, the chart and the controls are only tested. A simulated player checks that the game can be won, and another wins it through the page by following its advice. A referee watches every step of eight erratic evenings, and checks the news against what the peanuts and the crows did. The tests read back a few pixels of the picture, and the rest was checked by eye. Nobody has listened to the sounds.
 
 ## The code
 
@@ -76,8 +88,10 @@ It's all in site/src.
 | Files | What they hold |
 |-|-|
 | yard, sight, flock, peanuts, mind, crow, evening | The rules, and their claims |
-| history | What an evening should have taught each crow, for the proofs alone |
+| history | What an evening should have taught each crow, for the proofs and for checking a kept one |
 | point, toss, body, habits | Movement, and what a crow does when it's idle |
+| courage, plot | How courage is measured |
+| kept, keeping | The evening as it's saved, and which tab may save it |
 | forecast, survey, notebook, coach, record, words | What the player is told |
 | session, keys, sound | The state, the clock, the keyboard and the sounds |
 | app, stage, pages, help, ending | The views |
