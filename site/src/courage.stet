@@ -83,6 +83,8 @@ fn nearest_dared(thinker: Mind, area: Plot, best: Spot?) -> Spot? {
   // The nearer half goes first, since a find there rules out most of the other.
   (one, other) = area.halves()
   (first, second) = if is_as_near(closest_in(one), closest) { (one, other) } else { (other, one) }
+
+  // No spot falls between the halves.
   prove every spot: Spot { area.has(spot) == (first.has(spot) or second.has(spot)) }
   nearest_dared(thinker, second, nearest_dared(thinker, first, best))
 }

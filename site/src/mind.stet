@@ -127,7 +127,6 @@ pub fn Mind.least_fear(self, area: Plot) -> Int {
       plot.lies_between(area, place, memory.spot)
     }
 
-    sum_le(@memories, memory => memory.least_fear(area), memory => memory.fear_at(place))
     worries_no_less(@name, area, place)
   }
 

@@ -93,6 +93,7 @@ pub proof fn no_farther(from: Spot, to: Spot, other_from: Spot, other_to: Spot) 
   claim from.squared_distance(to) <= other_from.squared_distance(other_to)
   claim from.distance(to) <= other_from.distance(other_to)
 
+  // Across the yard, and then along it.
   squares_in_order(from.x - to.x, other_from.x - other_to.x)
   squares_in_order(from.y - to.y, other_from.y - other_to.y)
 }
