@@ -42,7 +42,7 @@ fn pose(crow: Crow, seconds: F64) -> Pose {
   }
 }
 
-pub fn paint(pen: Pen, camera: Camera, crow: Crow, seconds: F64) {
+pub fn paint(pen: Pen, camera: Camera, crow: Crow, seconds: F64, has_rim: Bool = true) {
   Pose { lean, nod, hop, flap } = pose(crow, seconds)
   at(pen, locate(camera, crow, crow.body.position), () => {
     pen.translate(0, -hop)
@@ -52,7 +52,7 @@ pub fn paint(pen: Pen, camera: Camera, crow: Crow, seconds: F64) {
     }
 
     bend(pen, 0.0, -11.0, lean, () => {
-      rim(pen, nod, flap)
+      if has_rim { rim(pen, nod, flap) }
       if flap is some(beat) {
         far_wing(pen, beat, () => shape(pen, black, plumage.spread_wing))
       }

@@ -4,6 +4,7 @@ import ../camera { Camera, width }
 import ../evening { Evening }
 import ../flock { Name }
 import ../forecast { Forecast }
+import ../sight
 import ../survey { Survey }
 import ../yard { Spot }
 import ./aiming
@@ -17,6 +18,9 @@ import ./porch
 import ./props { Prop }
 import ./sky
 import ./zones { Tracing }
+
+// About where the picture is seen from.
+const viewpoint = Spot { x: 0, y: -1200, z: 740 }
 
 // A canvas, with its backdrop painted ahead of time on a second one of the same size.
 pub type Easel {
@@ -97,7 +101,18 @@ fn Easel.paint_figures(self, scene: Scene) {
   @pen.global_alpha = 0.3
   if @tracing is some(tracing) { tracing.paint_edges(@pen) }
   for figure in figures {
-    if figure is :crow(_) | :lying(_, _) { @paint_figure(scene, figure) }
+    if figure is :lying(_, _) { @paint_figure(scene, figure) }
+    if figure is :crow(name) {
+      birds.paint(@pen, @camera, scene.evening.crow(name), scene.seconds, has_rim: false)
+    }
+  }
+
+  // The hedge is too dark for a faint crow to show through it.
+  @pen.global_alpha = 0.6
+  for crow in scene.evening.crows {
+    if sight.blocks(yard.hedge, viewpoint, crow.spot()) {
+      birds.paint(@pen, @camera, crow, scene.seconds)
+    }
   }
 
   @pen.global_alpha = 1
