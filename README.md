@@ -1,6 +1,6 @@
 # Peanuts for the Crows
 
-You're on a porch on an autumn evening, with thirty peanuts and five wary crows. Coax one past the scarecrow and onto your railing, and it will leave you a present. Then see how many of the others you can win over before the bag is empty and the sun has set.
+You're on a porch on an autumn evening, with thirty peanuts and five wary crows. Coax one past the scarecrow and onto your railing, and it will leave you a present. Then come back tomorrow, with a fresh bag, less daylight and a nearer scarecrow. Each crow's first visit of an evening leaves its present, so a perfect week, from Monday to Friday, has 25.
 
     stet run --watch    # serves it at http://127.0.0.1:8080
     stet release        # writes the site to site/dist
@@ -15,23 +15,46 @@ Point and click to toss, or drag a finger and lift it, or use the arrow keys and
 - Safe meals spread the gold, and so does hunger, so it pays to wait.
 - A landing within 1.15 m startles a crow, and worries those who see both the landing and the fright. Any other landing that a crow sees builds a little trust.
 - The washing and the hedge block a crow's view, and a crow that's burying a peanut sees only what's beside it.
-- The **notebook** measures each crow's courage at its hungriest. Pick a crow to read all its notes, and to shade the lawn for it alone.
+- The **notebook** measures each crow's courage at its hungriest. Pick a crow to read the week's notes under their days, and to shade the lawn for it alone.
   - "To go" is the distance along the ground, from the stretch of railing that you can reach to the nearest spot that the crow dares. The whole lawn counts, and so does the ground straight out from that stretch. It's "all the way" once the crow dares the railing, and "won't come" if it dares no spot at all. The notes and the results measure from the same stretch.
-  - The chart follows the share of the lawn that the crow dares. Each chart is scaled to its own line, so compare crows by their figures.
+  - The chart follows the share of the lawn that the crow dares, over the days of the week so far. Each chart is scaled to its own line, so compare crows by their figures.
 
 The line under the yard says what a toss would do if it went just as intended and the crows stayed put, so it can turn out wrong. One peanut moves at a time. If you leave the aim where you tossed, the line says calmly that another toss there would startle the crow, and the red warning only comes back once the aim moves.
 
-The evening ends a few seconds after the last peanut is dealt with. If a crow might still get hungry enough for one that's lying out, dusk waits, but for a minute at most. The results' buttons ignore any press that begins in their first second.
+## The week
+
+| Day | Daylight | Scarecrow, from the railing's middle |
+|-|-|-|
+| Monday | no limit | 0.2 m right, 6.4 m out |
+| Tuesday | 3:30 | 3.0 m right, 5.0 m out |
+| Wednesday | 3:00 | 2.5 m left, 4.5 m out |
+| Thursday | 2:30 | 2.0 m right, 3.5 m out |
+| Friday | 2:00 | 3.0 m straight out |
+
+**An evening**
+- Fear of the scarecrow, its coat and the forecast move with it. Memories stay at their spots. It fades while a crow, a peanut or the aim is behind it.
+- Daylight runs from the evening's start, with a warning at 0:30. The sun follows the clock, and on Monday the bag.
+- Any evening stands still while the help or a question is open, or the page is hidden.
+- From sunset, nothing can be tossed and no crow sets off for a peanut. A moving peanut lands, a crow that's fetching or holding one finishes, and then the results come up. Untossed peanuts count as still in the bag.
+- If the bag is empty first, the evening ends a few seconds after the last peanut is dealt with. If a crow might still get hungry enough for one that's lying out, dusk waits, but for a minute at most, and not past sunset.
+- The results' buttons ignore any press that begins in their first second. After "Sit a while", the way on is under the yard.
+
+**A night**
+- It leaves a quarter of whatever a gentle landing, a meal or a snatch still counts for. Only the total is rounded, to the nearest point. A fright, felt or watched, counts in full all week.
+- Each crow starts the next evening at its perch, with a hunger of 35 to 50, less 10 for each peanut that it hid the evening before, and never below 0. The notebook says what the night did to its courage and its hunger.
+- Peanuts left lying are swept away, and the bag is full again. Every crow is a newcomer at the railing, and doesn't look for a peanut where yesterday's landed.
+
+"Start over" returns to a new Monday, and asks first if an unfinished week has had a toss. A week is finished once Friday's results come up, and the best is the one with the most presents. The other two best results, the earliest visit and the most visitors, count only Mondays.
 
 ## Coming back
 
-The browser keeps your best results, the sound setting and the evening. Opening the page again resumes the evening, with its peanuts, crows, notebook and gifts, or with its results if it's over.
+The browser keeps your best results, the sound setting and the week. Opening the page again resumes the evening that you'd got to, with its daylight, peanuts, crows, notebook and gifts, or with its results if it's over. An evening that was kept before the game had weeks resumes as a Monday.
 
-- No time passes while the page is closed. It may resume up to five seconds back, but never from before a toss, a landing, a meal, a snatch or a visit. A peanut that was moving lands and stops where it would have.
-- Starting over replaces the kept evening at once.
-- If the kept evening can't be read, or breaks the game's rules, a new one begins and the page says so. Your best results stay.
+- No time passes while the page is closed. It may resume up to five seconds back, but never from before a toss, a landing, a meal, a snatch, a visit or a night. A peanut that was moving lands and stops where it would have.
+- Starting over replaces the kept week at once.
+- If the kept week can't be read, or breaks the game's rules, a new one begins and the page says so. Your best results stay.
 - If the browser won't keep anything, the game plays on. If it stops partway, the older copy is dropped, since that would give peanuts back.
-- **Only one evening is kept.** With two tabs open, it's the one that was last tossed in or started. The other plays on, but reloading it brings up the kept one.
+- **Only one week is kept.** With two tabs open, it's the one that was last tossed in, or that last began an evening. The other plays on, but reloading it brings up the kept one.
 
 ## The rules, and how they're kept
 
