@@ -1,4 +1,5 @@
 import random
+import ./days { Day }
 import ./evening { Evening }
 import ./flock { Name }
 import ./mind { Lesson }
@@ -12,6 +13,14 @@ test "each crow begins as far from the railing as its nature keeps it, however h
   for i, gap in [300, 360, 390, 460, 520] {
     expect is_about(gap_of(Mind(Name.all[i], 0)), gap)
     expect gap_of(Mind(Name.all[i], 0)) == gap_of(Mind(Name.all[i], 100))
+  }
+}
+
+test "a crow with no memories dares more of the lawn as the scarecrow leaves the middle of it" {
+  for (day, share) in [(Day.monday, 59), (:tuesday, 62), (:friday, 72)] {
+    // A share is sampled, and may be a point out.
+    expect (share_of(Mind(:soot, 50, day)) - share).abs() <= 1
+    expect_true_measures(Mind(:soot, 50, day))
   }
 }
 

@@ -85,6 +85,7 @@ pub type Crow { pub readonly mind: Mind, pub readonly body: Body, pub readonly a
   claim every pub method except [grow_hungrier] { @mind.hunger <= old @mind.hunger }
   // Witnessing is the only way to learn.
   claim every pub method except [witness] { @mind.memories == old @mind.memories }
+  claim every pub method { @mind.day == old @mind.day }
 
 pub Crow is Json
 

@@ -2,6 +2,7 @@
 import json { Json }
 import random { Rng }
 import ./crow { Crow, Event, Fright, Goal }
+import ./days { Day }
 import ./flock { Name }
 import ./habits
 import ./history { Scene }
@@ -50,6 +51,7 @@ fn Flight.is_sound(self) -> Bool {
 }
 
 pub type Evening {
+  pub readonly day: Day = :monday,
   pub readonly crows: List<Crow>,
   pub readonly peanuts: Peanuts = Peanuts(),
   pub readonly flight: Flight? = none,
@@ -62,6 +64,7 @@ pub type Evening {
   history: List<Scene> = [],  // Only `announce` adds to this.
 }
   claim @crows.size == Name.all.size and every i, crow in @crows { Int(crow.name()) == i }
+  claim every crow in @crows { crow.mind.day == @day }
   // A peanut in a crow's beak is that crow's, so it's in no other beak and not on the ground.
   claim every crow in @crows {
     if crow.held() is some(id) { @peanuts.fates[id] == :carried(crow.name()) }
@@ -194,7 +197,7 @@ pub fn Evening.toss(edit self, aim: Spot) -> Bool {
 
   if not @can_toss() { return false }
   id = @peanuts.toss() else return false
-  @flight = Flight { id, toss: Toss.thrown(aim, edit @rng) }
+  @flight = Flight { id, toss: Toss.thrown(aim, @day, edit @rng) }
   true
 }
 

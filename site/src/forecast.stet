@@ -1,5 +1,6 @@
 // What would come of a toss, if it went just as intended and the crows stayed as they are.
 import ./crow { Crow }
+import ./days { Day }
 import ./flock { Name }
 import ./mind { Mind }
 import ./toss { Toss }
@@ -25,14 +26,14 @@ pub type Verdict =
 
 pub data Forecast { toss: Toss, verdict: Verdict }
 
-pub fn Forecast.new(crows: [Crow], aim: Spot) -> Forecast {
-  toss = Toss.intended(aim)
+pub fn Forecast.new(crows: [Crow], day: Day, aim: Spot) -> Forecast {
+  toss = Toss.intended(aim, day)
   Forecast { verdict: judge(crows, toss.landing(), toss.rest()), toss }
 }
 
 // For an aim that has stayed where the last peanut was tossed. A crow there is no mistake.
-pub fn Forecast.after_toss(crows: [Crow], aim: Spot) -> Forecast {
-  forecast = Forecast(crows, aim)
+pub fn Forecast.after_toss(crows: [Crow], day: Day, aim: Spot) -> Forecast {
+  forecast = Forecast(crows, day, aim)
   :startle(startled) = forecast.verdict else return forecast
   Forecast { ..forecast, verdict: :occupied(startled) }
 }
@@ -69,11 +70,11 @@ fn deciding_worry(thinker: Mind, place: Spot) -> Worry {
     }
   }
 
-  claim if result == :scarecrow { place.distance(yard.scarecrow) < 400 }
+  claim if result == :scarecrow { place.distance(thinker.day.scarecrow) < 400 }
   claim if result == :open_ground { place.distance_to_cover() > 0 }
   claim if result == :thrower { place.distance(yard.thrower) < 1250 }
 
-  worries = mind.worries_at(thinker.name, place)
+  worries = mind.worries_at(thinker.name, thinker.day, place)
   excess = thinker.fear(place) - thinker.hunger
   learned = thinker.fear(place) - worries.total()
   if learned > excess and thinker.recalls_fright_near(place) { return :bad_memory }

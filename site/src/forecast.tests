@@ -48,12 +48,16 @@ test "a spot that the hedge hides is no use" {
 
 test "a startle is judged where the peanut lands, and a meal where it stops" {
   // This lands 1.7 m short of Pepper, and rolls on to within a meter.
-  rolled_near =
-    Forecast([staging.crow_at(:pepper, Spot { x: -130, y: 1170 })], Spot { x: -100, y: 1000 })
+  rolled_near = Forecast([staging.crow_at(:pepper, Spot { x: -130, y: 1170 })], :monday, Spot {
+    x: -100,
+    y: 1000,
+  })
+
   expect rolled_near.toss.rest().distance(Spot { x: -130, y: 1170 }) < 100
   expect rolled_near.verdict == :meal([:pepper])
 
   // Pepper would only snatch a peanut that stayed where this one lands.
   expect verdict_at([Crow(:pepper, 67)], -300, 890) == "Pepper would only snatch it and fly."
-  expect Forecast([Crow(:pepper, 67)], Spot { x: -300, y: 890 }).verdict == :meal([:pepper])
+  expect Forecast([Crow(:pepper, 67)], :monday, Spot { x: -300, y: 890 }).verdict
+    == :meal([:pepper])
 }

@@ -86,3 +86,15 @@ test "an evening that breaks a rule is refused" {
     expect (lead, Kept.from_text(with_value(text, lead, value)) is none) == (lead, true)
   }
 }
+
+// The game kept this before it had weeks. One peanut is eaten, and two crows are racing for
+// another.
+const before_weeks: [u8] = embed "samples/before_weeks.json"
+
+test "an evening that was kept before there were weeks resumes as a Monday" {
+  var kept = Kept.from_text(before_weeks.utf8_lossy()) else panic("it was refused")
+  expect kept.evening.day == :monday and kept.evening.peanuts.left() == 28
+  expect kept.notebook.entries.map(entry => entry.share()) == [70, 63, 61, 64, 54]
+  play(edit kept, 300.0)
+  expect kept.evening.peanuts.tally().eaten == 2 and kept.evening.can_toss()
+}

@@ -1,6 +1,7 @@
 // Hunger, fear and memory. Hunger and fear are on one scale, so that they can be weighed against
 // each other.
 import json { Json }
+import ./days { Day }
 import ./flock { Name }
 import ./plot { Plot }
 import ./yard { Spot }
@@ -51,32 +52,32 @@ pub data Worries { open_ground: Int, scarecrow: Int, thrower: Int }
 
 pub fn Worries.total(self) -> Int { @open_ground + @scarecrow + @thrower }
 
-pub fn worries_at(name: Name, place: Spot) -> Worries {
+pub fn worries_at(name: Name, day: Day, place: Spot) -> Worries {
   weigh(
     name,
     place.distance_to_cover(),
-    place.distance(yard.scarecrow),
+    place.distance(day.scarecrow),
     place.distance(yard.thrower),
   )
 }
 
-fn least_worries(name: Name, area: Plot) -> Worries {
+fn least_worries(name: Name, day: Day, area: Plot) -> Worries {
   weigh(
     name,
     area.distance_to_cover(),
-    area.farthest_from(yard.scarecrow).distance(yard.scarecrow),
+    area.farthest_from(day.scarecrow).distance(day.scarecrow),
     area.farthest_from(yard.thrower).distance(yard.thrower),
   )
 }
 
-proof fn worries_no_less(name: Name, area: Plot, place: Spot) {
+proof fn worries_no_less(name: Name, day: Day, area: Plot, place: Spot) {
   require area.has(place)
-  claim least_worries(name, area).open_ground <= worries_at(name, place).open_ground
-  claim least_worries(name, area).scarecrow <= worries_at(name, place).scarecrow
-  claim least_worries(name, area).thrower <= worries_at(name, place).thrower
+  claim least_worries(name, day, area).open_ground <= worries_at(name, day, place).open_ground
+  claim least_worries(name, day, area).scarecrow <= worries_at(name, day, place).scarecrow
+  claim least_worries(name, day, area).thrower <= worries_at(name, day, place).thrower
 
   plot.is_as_near_cover(area, place)
-  plot.lies_between(area, place, yard.scarecrow)
+  plot.lies_between(area, place, day.scarecrow)
   plot.lies_between(area, place, yard.thrower)
 }
 
@@ -106,16 +107,19 @@ pub type Mind {
   pub readonly name: Name,
   pub readonly hunger: Hunger,
   pub readonly memories: List<Memory> = [],
+  pub readonly day: Day = :monday,
 }
 
 pub Mind is Json
 
-pub fn Mind.new(name: Name, hunger: Hunger) -> Mind { Mind { name, hunger } }
+pub fn Mind.new(name: Name, hunger: Hunger, day: Day = :monday) -> Mind {
+  Mind { name, hunger, day }
+}
 
 pub fn Mind.fear(self, place: Spot) -> Int {
   claim never panics
 
-  max(0, worries_at(@name, place).total() + @memories.sum(memory => memory.fear_at(place)))
+  max(0, worries_at(@name, @day, place).total() + @memories.sum(memory => memory.fear_at(place)))
 }
 
 // The crow fears every spot in the plot at least this much.
@@ -127,10 +131,10 @@ pub fn Mind.least_fear(self, area: Plot) -> Int {
       plot.lies_between(area, place, memory.spot)
     }
 
-    worries_no_less(@name, area, place)
+    worries_no_less(@name, @day, area, place)
   }
 
-  least_worries(@name, area).total() + @memories.sum(memory => memory.least_fear(area))
+  least_worries(@name, @day, area).total() + @memories.sum(memory => memory.least_fear(area))
 }
 
 pub fn Mind.dares(self, place: Spot) -> Bool { @hunger > @fear(place) }

@@ -3,8 +3,16 @@ const mid_lawn = Spot { x: 20, y: 400 }
 
 test "a crow weighs cover, the scarecrow and the thrower" {
   // This is 5.25 m from the pumpkins, 2.4 m from the scarecrow and 5 m from the thrower.
-  expect worries_at(:soot, mid_lawn) == Worries { open_ground: 25, scarecrow: 76, thrower: 117 }
-  expect worries_at(:parson, mid_lawn) == Worries { open_ground: 31, scarecrow: 10, thrower: 133 }
+  expect worries_at(:soot, :monday, mid_lawn)
+    == Worries { open_ground: 25, scarecrow: 76, thrower: 117 }
+  expect worries_at(:parson, :monday, mid_lawn)
+    == Worries { open_ground: 31, scarecrow: 10, thrower: 133 }
+}
+
+test "fear of the scarecrow moves with it" {
+  spots = [Spot { x: 20, y: 640 }, Spot { x: 300, y: 500 }]
+  expect spots.map(spot => Mind(:soot, 50, :monday).fear(spot)) == [294, 144]
+  expect spots.map(spot => Mind(:soot, 50, :tuesday).fear(spot)) == [145, 293]
 }
 
 test "hunger has to outweigh fear, so a tie isn't enough" {
@@ -13,8 +21,8 @@ test "hunger has to outweigh fear, so a tie isn't enough" {
   expect Mind(:parson, 6).dares(by_brambles)
 }
 
-test "no crow dares the railing at first, however hungry" (name: Name, x: i16) {
-  expect not Mind(name, starving).dares(yard.railing_spot(x))
+test "no crow dares the railing at first, however hungry" (name: Name, day: Day, x: i16) {
+  expect not Mind(name, starving, day).dares(yard.railing_spot(x))
 }
 
 test "a meal counts most where it was eaten, and not at all far away" {

@@ -24,7 +24,7 @@ pub fn careful_aim(game: Evening) -> Spot {
     for x in [0, 100, -100, 200, -200, 300, -300, 400, -400] {
       aim = yard.lawn_spot(x, y)
       if not game.crows.any(crow => crow.mind.is_at_ease(yard.lawn_spot(x, y + 60))) { continue }
-      toss = Toss.intended(aim)
+      toss = Toss.intended(aim, game.day)
       is_welcome =
         game.crows.any(crow => crow.mind.is_at_ease(toss.rest()) and crow.can_see(toss.rest()))
       if is_welcome and game.crows.all(crow => crow.spot().distance(toss.landing()) > 150) {

@@ -42,9 +42,9 @@ pub var dusk = share_tossed(@evening)
 
 pub live forecast: Forecast? = if @aim is some(spot) and @evening.peanuts.left() > 0 {
   if @has_tossed_at_aim {
-    Forecast.after_toss(@evening.crows, spot)
+    Forecast.after_toss(@evening.crows, @evening.day, spot)
   } else {
-    Forecast(@evening.crows, spot)
+    Forecast(@evening.crows, @evening.day, spot)
   }
 } else {
   none

@@ -98,7 +98,7 @@ test "a finger tosses when it lifts, and a second finger does nothing" {
 
 test "aiming says what would come of the toss, and marks where the peanut would stop" {
   tab = sit_down()
-  rest = toss.Toss.intended(near_porch).rest()
+  rest = toss.Toss.intended(near_porch, :monday).rest()
   expect color_of(tab, rest).g > 120
   aim_at(tab, near_porch)
   wait(250ms)
@@ -111,7 +111,7 @@ test "aiming says what would come of the toss, and marks where the peanut would 
 
 test "an aim that's left where a good toss went stays calm, until it moves" {
   tab = sit_down()
-  rest = toss.Toss.intended(by_brambles).rest()
+  rest = toss.Toss.intended(by_brambles, :monday).rest()
   toss_at(tab, by_brambles)
   for awaited in ["29 0 0 1", "29 0 0 0"] {
     while tally(tab) != awaited {

@@ -51,7 +51,8 @@ pub fn Survey.update(edit self, minds: [Mind]) {
 
 fn Survey.fears_of(self, thinker: Mind) -> List<Int> {
   for reading in @readings {
-    is_current = reading.mind.name == thinker.name and reading.mind.memories == thinker.memories
+    is_current = (reading.mind.name, reading.mind.day) == (thinker.name, thinker.day)
+      and reading.mind.memories == thinker.memories
     if is_current { return reading.fears }
   }
 

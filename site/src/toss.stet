@@ -2,6 +2,7 @@
 // thrown, so it's the same at any frame rate.
 import json { Json }
 import random { Rng }
+import ./days { Day }
 import ./point { Point }
 import ./sight
 import ./yard { Screen, Spot }
@@ -15,14 +16,9 @@ const rolling_drag = 110.0
 const weakest_bounce = 45.0
 
 // The scarecrow's coat stops a peanut, though it's too thin to hide anything.
-const coat = Screen {
-  left: yard.scarecrow.x - 25,
-  right: yard.scarecrow.x + 25,
-  y: yard.scarecrow.y,
-  top: 165,
+fn coat(day: Day) -> Screen {
+  Screen { left: day.scarecrow.x - 25, right: day.scarecrow.x + 25, y: day.scarecrow.y, top: 165 }
 }
-
-const obstacles = [yard.washing, yard.hedge, coat]
 
 pub data Bounce { seconds: F64, spot: Spot }
 
@@ -32,15 +28,15 @@ pub type Toss { pub readonly path: List<Point>, pub readonly bounces: List<Bounc
 pub Toss is Json
 
 // No arm is perfect, and a peanut is lumpy, so it misses a little and veers at each bounce.
-pub fn Toss.thrown(aim: Spot, edit rng: Rng) -> Toss {
+pub fn Toss.thrown(aim: Spot, day: Day, edit rng: Rng) -> Toss {
   spread = aim.distance(yard.thrower) / 40
   (x, y) = (aim.x + rng.between(-spread, spread), aim.y + rng.between(-spread, spread))
   target = if aim.is_on_railing() { yard.railing_spot(x) } else { yard.lawn_spot(x, y) }
-  follow(target, List.filled_by(4, _ => rng.float() - 0.5))
+  follow(target, day, List.filled_by(4, _ => rng.float() - 0.5))
 }
 
 // The toss that the thrower has in mind.
-pub fn Toss.intended(aim: Spot) -> Toss { follow(aim, []) }
+pub fn Toss.intended(aim: Spot, day: Day) -> Toss { follow(aim, day, []) }
 
 pub fn Toss.landing(self) -> Spot { @bounces[0].spot }
 pub fn Toss.rest(self) -> Spot { @path[@path.size - 1].spot() }
@@ -61,12 +57,13 @@ pub fn Toss.position(self, seconds: F64) -> Point {
 
 data Motion { position: Point, velocity: Point }
 
-fn follow(target: Spot, veers: [F64]) -> Toss {
+fn follow(target: Spot, day: Day, veers: [F64]) -> Toss {
+  obstacles = [yard.washing, yard.hedge, coat(day)]
   floor = F64(target.z)
   var motion = launch(Point.at(target))
   var toss = Toss { path: [hand], bounces: [] }
   loop {
-    motion.fall()
+    motion.fall(obstacles)
     is_landing = motion.position.z <= floor and motion.velocity.z < 0.0
     if is_landing {
       motion.position.z = floor
@@ -84,7 +81,7 @@ fn follow(target: Spot, veers: [F64]) -> Toss {
 
   motion.velocity.z = 0.0
   while motion.velocity.length() > 2.0 {
-    motion.roll()
+    motion.roll(obstacles)
     motion.keep_on_surface_of(target)
     toss.path.push(motion.position)
   }
@@ -97,20 +94,20 @@ fn launch(target: Point) -> Motion {
   Motion { position: hand, velocity: ((target - hand) / seconds).raised(gravity * seconds / 2.0) }
 }
 
-fn Motion.fall(edit self) {
+fn Motion.fall(edit self, obstacles: [Screen]) {
   half_pull = gravity / steps_per_second / 2.0
   @velocity.z -= half_pull
-  @move()
+  @move(obstacles)
   @velocity.z -= half_pull
 }
 
-fn Motion.roll(edit self) {
+fn Motion.roll(edit self, obstacles: [Screen]) {
   speed = @velocity.length()
   @velocity = @velocity * ((speed - rolling_drag / steps_per_second) / speed)
-  @move()
+  @move(obstacles)
 }
 
-fn Motion.move(edit self) {
+fn Motion.move(edit self, obstacles: [Screen]) {
   next = @position + @velocity / steps_per_second
   (from, to) = (@position.spot(), next.spot())
   if @velocity.y > 0.0 and obstacles.any(obstacle => sight.blocks(obstacle, from, to)) {

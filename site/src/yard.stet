@@ -13,7 +13,6 @@ pub const railing_height = 50
 pub const railing_reach = 230  // How far to either side the thrower can lean.
 
 pub const thrower = Spot { x: 0, y: -100 }
-pub const scarecrow = Spot { x: 20, y: 640 }
 
 pub const washing = Screen { left: -560, right: -270, y: 640, top: 125 }
 pub const hedge = Screen { left: 350, right: 690, y: 860, top: 85 }

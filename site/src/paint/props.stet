@@ -1,26 +1,29 @@
 // The things that stand on the lawn, which crows and peanuts can pass behind.
 import browser
 import ../camera { Camera }
+import ../days { Day }
 import ../yard { Screen, Spot }
 import ./brush { Foliage, Pen, at, box, dot, foliage, hinged, line, oval, scatter, shadow, shape }
 
 pub type Prop = scarecrow | washing | hedge | shrub | pumpkins
 
-pub table Prop.spot(self) -> Spot {
-  :scarecrow => yard.scarecrow
-  :washing   => middle_of(yard.washing)
-  :hedge     => middle_of(yard.hedge)
-  :shrub     => yard.shrub
-  :pumpkins  => yard.pumpkins
+pub fn Prop.spot(self, day: Day) -> Spot {
+  match self {
+    :scarecrow => day.scarecrow
+    :washing => middle_of(yard.washing)
+    :hedge => middle_of(yard.hedge)
+    :shrub => yard.shrub
+    :pumpkins => yard.pumpkins
+  }
 }
 
 fn middle_of(screen: Screen) -> Spot { Spot { x: (screen.left + screen.right) / 2, y: screen.y } }
 
 fn half_width(screen: Screen) -> F64 { F64(screen.right - screen.left) / 2.0 }
 
-pub fn paint(pen: Pen, camera: Camera, prop: Prop, seconds: F64) {
+pub fn paint(pen: Pen, camera: Camera, prop: Prop, day: Day, seconds: F64) {
   breeze = (seconds * 1.3).sin() * 0.6 + (seconds * 0.47).sin() * 0.4
-  at(pen, camera.locate(prop.spot()), () => match prop {
+  at(pen, camera.locate(prop.spot(day)), () => match prop {
     :scarecrow => scarecrow(pen, breeze)
     :washing => washing(pen, seconds)
     :hedge => hedge(pen)

@@ -120,7 +120,7 @@ fn Easel.paint_figures(self, scene: Scene) {
 
 fn back_to_front(evening: Evening) -> List<Figure> {
   var figures: List<(Int, Figure)> = [(60, :porch)]
-  for prop in Prop.all { figures.push((prop.spot().y, :prop(prop))) }
+  for prop in Prop.all { figures.push((prop.spot(evening.day).y, :prop(prop))) }
   for id, fate in evening.peanuts.fates {
     if fate is :lying(spot) { figures.push((spot.y, :lying(id, spot))) }
   }
@@ -136,7 +136,7 @@ fn back_to_front(evening: Evening) -> List<Figure> {
 fn Easel.paint_figure(self, scene: Scene, figure: Figure) {
   Scene { evening, seconds, .. } = scene
   match figure {
-    :prop(prop) => props.paint(@pen, @camera, prop, seconds)
+    :prop(prop) => props.paint(@pen, @camera, prop, evening.day, seconds)
     :porch => {
       porch.paint(@pen, @camera, seconds)
       zones.paint_railing(@pen, @camera, scene.survey, seconds)
