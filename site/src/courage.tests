@@ -76,3 +76,19 @@ test "both measures agree with a fine grid, after frights and meals all over the
 
   expect_true_measures(thinker)
 }
+
+test "both measures agree with a fine grid, as memories fade over a week" {
+  set_time_limit(120s)
+  var rng = random.new(each(0..4))
+  var thinker = Mind(Name.all[rng.below(5)], 0)
+  loop {
+    for _ in 0..10 {
+      spot = yard.lawn_spot(rng.between(-500, 500), rng.between(200, 800))
+      thinker.learn(Lesson.all[rng.below(Lesson.all.size)], spot)
+    }
+
+    if thinker.day == :friday { break }
+    thinker = thinker.after_night(0)
+    if thinker.day is :tuesday | :friday { expect_true_measures(thinker) }
+  }
+}

@@ -141,7 +141,8 @@ pub fn Crow.witness(edit self, event: Event) -> Lesson? {
   claim (result is none) == not (old self).can_see(event.spot)
   claim if not sight.is_clear(old @eye(), event.spot) { identical(self, old self) }
   claim if result is some(lesson) {
-    @mind.memories == old @mind.memories + [mind.Memory { lesson, spot: event.spot }]
+    @mind.memories
+      == old @mind.memories + [mind.Memory { lesson, spot: event.spot, day: @mind.day }]
   } else {
     identical(self, old self)
   }

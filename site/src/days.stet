@@ -8,3 +8,5 @@ pub table Day | title: Str  | scarecrow: Spot {
   thursday    | "Thursday"  | Spot { x: 200, y: 350 }
   friday      | "Friday"    | Spot { x: 0, y: 300 }
 }
+
+pub fn Day.next(self) -> Day? { Day.all.get(Int(self) + 1) }

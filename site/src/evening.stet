@@ -276,7 +276,7 @@ fn Evening.announce(edit self, event: Event) {
   proved require history.is_faithful(event, @crows)
   claim identical(
     @history,
-    old @history + [Scene { event, crows: (old @crows).map(was => was.vantage()) }],
+    old @history + [Scene { event, crows: (old @crows).map(was => was.vantage()), day: @day }],
   )
 
   // Every crow that can see the event remembers it, and the rest are left as they were.
@@ -296,7 +296,7 @@ fn Evening.announce(edit self, event: Event) {
     }
   }
 
-  @history.push(Scene { event, crows: @crows.map(crow => crow.vantage()) })
+  @history.push(Scene { event, crows: @crows.map(crow => crow.vantage()), day: @day })
   spec scene = @history[@history.size - 1]
   var reactions = List<Reaction>()
   spec before = @crows

@@ -312,7 +312,9 @@ fn referee_reactions(was: Evening, now: Evening, news: [News]) {
       :happened(event, reactions) = item else continue
       expect reactions[i].name == crow.name()
       expect reactions[i].frights_seen.is_empty() or reactions[i].lesson is not none
-      if reactions[i].lesson is some(lesson) { told.push(mind.Memory { lesson, spot: event.spot }) }
+      if reactions[i].lesson is some(lesson) {
+        told.push(mind.Memory { lesson, spot: event.spot, day: now.day })
+      }
     }
 
     expect crow.mind.memories == was.crows[i].mind.memories + told

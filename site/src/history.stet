@@ -1,16 +1,17 @@
 // What an evening should have taught each crow. This is only for claims, and is written apart from
 // the code that does the teaching, so that a slip in one isn't in both.
 import ./crow { Crow, Event, Fright, Goal, Vantage }
+import ./days { Day }
 import ./mind { Lesson, Memory }
 
 // An event, and the flock as it stood at that moment.
-pub data Scene { event: Event, crows: List<Vantage> }
+pub data Scene { event: Event, crows: List<Vantage>, day: Day = :monday }
 
 // What the scene leaves in the memory of the crow at place i of the flock.
 pub spec fn Scene.memories_for(self, i: Int) -> [Memory] {
   watcher = @crows.get(i) else return []
   if not watcher.can_see(@event.spot) { return [] }
-  [Memory { lesson: @lesson_for(watcher), spot: @event.spot }]
+  [Memory { lesson: @lesson_for(watcher), spot: @event.spot, day: @day }]
 }
 
 // Whether those are just the memories that the scenes leave the crow at place i.
@@ -27,7 +28,7 @@ pub fn accounts_for(scenes: [Scene], i: Int, memories: [Memory]) -> Bool {
 
     watcher = scene.crows.get(i) else continue
     if not watcher.can_see(scene.event.spot) { continue }
-    memory = Memory { lesson: scene.lesson_for(watcher), spot: scene.event.spot }
+    memory = Memory { lesson: scene.lesson_for(watcher), spot: scene.event.spot, day: scene.day }
     if memories.get(seen) != memory { do_agree = false }
     seen += 1
   }

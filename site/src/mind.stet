@@ -28,7 +28,27 @@ pub table Lesson | at_spot: Int | reach: Int | everywhere: Int {
   others_snatch  | -12          | 420        | 0
 }
 
-pub data Memory { lesson: Lesson, spot: Spot }
+pub data Memory { lesson: Lesson, spot: Spot, day: Day = :monday }
+
+// Fear is added up in this many parts to the point, which four nights can quarter with none over.
+const parts = 256
+
+table parts_left_after(nights: Int) -> Int {
+  1    => 64
+  2    => 16
+  3    => 4
+  4    => 1
+  else => parts
+}
+
+// How many parts each point of the memory counts for on that day. Crows hold grudges.
+fn Memory.strength(self, today: Day) -> Int {
+  claim 1 <= result <= parts
+
+  if @is_fright() { parts } else { parts_left_after(Int(today) - Int(@day)) }
+}
+
+fn Memory.is_fright(self) -> Bool { @lesson is :own_startle | :others_startle }
 
 fn Memory.is_of_landing(self) -> Bool {
   @lesson is :gentle_landing | :own_startle | :others_startle
@@ -42,10 +62,20 @@ fn Memory.fear_at(self, place: Spot) -> Int {
   @lesson.everywhere + @lesson.at_spot * nearness / whole
 }
 
-// A fright counts least where it's farthest off, and a comfort counts most where it's nearest.
-fn Memory.least_fear(self, area: Plot) -> Int {
-  @fear_at(if @lesson.at_spot > 0 { area.farthest_from(@spot) } else { area.nearest_to(@spot) })
+// What it adds to the fear of a place on that day, in parts.
+pub fn Memory.dread_at(self, place: Spot, today: Day) -> Int {
+  claim -starving * parts <= result <= starving * parts
+
+  @fear_at(place) * @strength(today)
 }
+
+// A fright counts least where it's farthest off, and a comfort counts most where it's nearest.
+fn Memory.least_dread(self, area: Plot, today: Day) -> Int {
+  @dread_at(if @is_fright() { area.farthest_from(@spot) } else { area.nearest_to(@spot) }, today)
+}
+
+// Only the total is rounded.
+pub fn fear_from(dread: Int) -> Int { max(0, (dread + parts / 2) / parts) }
 
 // What a crow has against a place before it has learned anything.
 pub data Worries { open_ground: Int, scarecrow: Int, thrower: Int }
@@ -119,7 +149,13 @@ pub fn Mind.new(name: Name, hunger: Hunger, day: Day = :monday) -> Mind {
 pub fn Mind.fear(self, place: Spot) -> Int {
   claim never panics
 
-  max(0, worries_at(@name, @day, place).total() + @memories.sum(memory => memory.fear_at(place)))
+  fear_from(@dread(place))
+}
+
+// Its fear in parts, which is below 0 where it has trust to spare.
+pub fn Mind.dread(self, place: Spot) -> Int {
+  worries_at(@name, @day, place).total() * parts
+    + @memories.sum(memory => memory.dread_at(place, @day))
 }
 
 // The crow fears every spot in the plot at least this much.
@@ -127,14 +163,17 @@ pub fn Mind.least_fear(self, area: Plot) -> Int {
   claim every place: Spot {
     if area.has(place) { result <= @fear(place) }
   } by {
-    prove every memory in @memories { memory.least_fear(area) <= memory.fear_at(place) } by {
+    prove every memory in @memories {
+      memory.least_dread(area, @day) <= memory.dread_at(place, @day)
+    } by {
       plot.lies_between(area, place, memory.spot)
     }
 
     worries_no_less(@name, @day, area, place)
   }
 
-  least_worries(@name, @day, area).total() + @memories.sum(memory => memory.least_fear(area))
+  inborn = least_worries(@name, @day, area).total() * parts
+  fear_from(inborn + @memories.sum(memory => memory.least_dread(area, @day)))
 }
 
 pub fn Mind.dares(self, place: Spot) -> Bool { @hunger > @fear(place) }
@@ -143,17 +182,18 @@ pub fn Mind.is_at_ease(self, place: Spot) -> Bool { @hunger > @fear(place) + eas
 
 pub fn Mind.recalls_fright_near(self, place: Spot) -> Bool {
   @memories.any(memory => {
-    memory.lesson.at_spot > 0 and memory.spot.distance(place) < memory.lesson.reach
+    memory.is_fright() and memory.spot.distance(place) < memory.lesson.reach
   })
 }
 
-// Where it expects a peanut, which is at the latest landing that it saw.
+// Where it expects a peanut, which is at the latest landing that it saw this evening.
 pub fn Mind.interest(self) -> Spot {
-  @memories.last_where(memory => memory.is_of_landing())?.spot else first_interest
+  @memories.last_where(memory => memory.day == @day and memory.is_of_landing())?.spot
+    else first_interest
 }
 
 pub fn Mind.learn(edit self, lesson: Lesson, spot: Spot) {
-  claim @memories == old @memories + [Memory { lesson, spot }]
+  claim @memories == old @memories + [Memory { lesson, spot, day: @day }]
 
   // A startle makes its spot more frightening, if there's any fear there at all.
   claim if lesson is :own_startle | :others_startle {
@@ -164,9 +204,32 @@ pub fn Mind.learn(edit self, lesson: Lesson, spot: Spot) {
       and every place: Spot { @fear(place) <= (old self).fear(place) }
   }
 
-  @memories.push(Memory { lesson, spot })
+  @memories.push(Memory { lesson, spot, day: @day })
 }
 
 pub fn Mind.grow_hungrier(edit self) { @hunger = min(@hunger + 1, starving) }
 
 pub fn Mind.eat(edit self) { @hunger = max(@hunger - meal_size, 0) }
+
+// The crow as it wakes the next day. Its memories are the same, and it's their age that fades them.
+pub fn Mind.after_night(self, hunger: Hunger) -> Mind {
+  proved require @day != :friday
+  claim result.name == @name and result.hunger == hunger and result.day == @day.next()
+  claim result.memories == @memories
+
+  Mind { ..self, hunger, day: @day.next() else panic("the week is over") }
+}
+
+// A memory counts in full on its own day. After that, a night leaves a fright as it was, and
+// exactly a quarter of anything else. So it never strengthens a memory, nor turns a comfort into a
+// fright.
+pub proof fn nights_fade(memory: Memory, place: Spot, today: Day, tomorrow: Day) {
+  spec was = memory.dread_at(place, today)
+  spec now = memory.dread_at(place, tomorrow)
+
+  require Int(memory.day) <= Int(today) and Int(tomorrow) == Int(today) + 1
+
+  claim memory.dread_at(place, memory.day) == memory.fear_at(place) * 256
+  claim if memory.lesson is :own_startle | :others_startle { now == was } else { now * 4 == was }
+  claim 0 <= now <= was or was <= now <= 0
+}

@@ -1,3 +1,5 @@
+import random
+
 const by_brambles = Spot { x: 130, y: 1145 }
 const mid_lawn = Spot { x: 20, y: 400 }
 
@@ -86,4 +88,69 @@ test "hunger stays between full and starving" {
   expect mind.hunger == 100
   for _ in 0..4 { mind.eat() }
   expect mind.hunger == 0
+}
+
+const mid_railing = yard.railing_spot(0)
+
+// Pepper after a Monday of twenty gentle landings, and four meals in the middle of the railing.
+pub fn well_fed_pepper() -> Mind {
+  var pepper = Mind(:pepper, 50)
+  for _ in 0..20 { pepper.learn(:gentle_landing, by_brambles) }
+  for _ in 0..4 { pepper.learn(:own_meal, mid_railing) }
+  pepper
+}
+
+// Its fear of the middle of the railing on each day that's left, if it sees nothing more.
+fn fears_ahead(take thinker: Mind) -> List<Int> {
+  var fears: List<Int> = [thinker.fear(mid_railing)]
+  while thinker.day != :friday {
+    thinker = thinker.after_night(50)
+    fears.push(thinker.fear(mid_railing))
+  }
+
+  fears
+}
+
+test "each night leaves a quarter of the comfort, and only the total is rounded" {
+  expect Mind(:pepper, 50).fear(mid_railing) == 175
+  expect fears_ahead(well_fed_pepper()) == [11, 134, 165, 172, 201]
+}
+
+test "a fright counts in full all week, whether it was felt or watched" {
+  var startled = well_fed_pepper(), worried = well_fed_pepper()
+  startled.learn(:own_startle, mid_railing)
+  worried.learn(:others_startle, mid_railing)
+  expect fears_ahead(startled) == [44, 167, 198, 205, 234]
+  expect fears_ahead(worried) == [22, 145, 176, 183, 212]
+}
+
+test "each memory fades from its own day" {
+  var pepper = well_fed_pepper().after_night(50)
+  pepper.learn(:others_meal, mid_railing)
+  expect fears_ahead(pepper)[..2] == [112, 159]
+}
+
+test "a crow doesn't expect a peanut where yesterday's landed" {
+  expect well_fed_pepper().interest() == by_brambles
+  expect well_fed_pepper().after_night(50).interest() == Mind(:pepper, 50).interest()
+}
+
+test "fear agrees with a plain tally that's quartered each night" (seed: u16) {
+  var rng = random.new(seed)
+  var thinker = Mind(Name.all[rng.below(5)], 50), comfort = 0.0, grudge = 0.0
+  place = yard.lawn_spot(rng.between(-400, 400), rng.between(200, 500))
+  for day in Day.all {
+    for _ in 0..rng.below(12) {
+      lesson = Lesson.all[rng.below(Lesson.all.size)]
+      spot = yard.lawn_spot(rng.between(-500, 500), rng.between(200, 700))
+      thinker.learn(lesson, spot)
+      count = F64(Memory { lesson, spot }.fear_at(place))
+      if lesson is :own_startle | :others_startle { grudge += count } else { comfort += count }
+    }
+
+    exact = F64(worries_at(thinker.name, day, place).total()) + grudge + comfort
+    expect F64(thinker.fear(place)).is_near(max(0.0, exact), 0.5)
+    if day != :friday { thinker = thinker.after_night(50) }
+    comfort /= 4.0
+  }
 }
