@@ -89,8 +89,16 @@ pub type Crow { pub readonly mind: Mind, pub readonly body: Body, pub readonly a
 
 pub Crow is Json
 
-pub fn Crow.new(name: Name, hunger: Hunger) -> Crow {
-  Crow { mind: Mind(name, hunger), body: Body(Point.at(flock.perch(name))), activity: :resting }
+pub fn Crow.new(name: Name, hunger: Hunger) -> Crow { on_its_perch(Mind(name, hunger)) }
+
+pub fn Crow.after_night(self, hunger: Hunger) -> Crow {
+  proved require @mind.day != :friday
+
+  on_its_perch(@mind.after_night(hunger))
+}
+
+fn on_its_perch(take thinker: Mind) -> Crow {
+  Crow { body: Body(Point.at(flock.perch(thinker.name))), mind: thinker, activity: :resting }
 }
 
 pub fn Crow.name(self) -> Name { @mind.name }

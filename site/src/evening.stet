@@ -1,7 +1,7 @@
-// One game, from a full bag until dusk.
+// One evening, from a full bag until dusk, with what the week's earlier ones have left behind.
 import json { Json }
 import random { Rng }
-import ./crow { Crow, Event, Fright, Goal }
+import ./crow { Crow, Event, Fright, Goal, Happening }
 import ./days { Day }
 import ./flock { Name }
 import ./habits
@@ -9,10 +9,12 @@ import ./history { Scene }
 import ./mind { Lesson }
 import ./peanuts { Id, Peanuts }
 import ./toss { Toss }
+import ./week { Outcome }
 import ./yard { Spot }
 
 const longest_step = 0.05
 const seconds_per_hunger = 0.8
+const overnight_meal_size = 10  // For each peanut that a crow has hidden.
 
 // Once the bag is empty, the evening ends after this long without a peanut being touched. It's the
 // longer time while some crow could still get hungry enough for one that's lying out.
@@ -57,11 +59,12 @@ pub type Evening {
   pub readonly flight: Flight? = none,
   pub readonly visitors: List<Name> = [],  // The crows that have come to the railing, in order.
   pub readonly is_over: Bool = false,
+  pub readonly earlier: List<Outcome> = [],  // The week's finished evenings, from Monday.
   seconds_since_hunger: F64 = 0.0,
   quiet_seconds: F64 = 0.0,
   news: List<News> = [],
   rng: Rng,
-  history: List<Scene> = [],  // Only `announce` adds to this.
+  history: List<Scene> = [],  // The whole week's. Only `announce` adds to this.
 }
   claim @crows.size == Name.all.size and every i, crow in @crows { Int(crow.name()) == i }
   claim every crow in @crows { crow.mind.day == @day }
@@ -105,7 +108,7 @@ pub type Evening {
   claim every method except [advance, step, grow_hungrier] {
     every i, was in old @crows { @crows[i].mind.hunger <= was.mind.hunger }
   }
-  // A crow remembers just what it could see of the evening's events, and those can't be rewritten.
+  // A crow remembers just what it could see of the week's events, and those can't be rewritten.
   // The first claim is the second, in a form that can be tested as a kept evening is read.
   claim every i, crow in @crows { history.accounts_for(@history, i, crow.mind.memories) }
   claim every i, crow in @crows {
@@ -127,6 +130,15 @@ pub type Evening {
   claim every method except [advance] {
     every name in @visitors {
       (old @visitors).has(name) or @crows[Int(name)].spot().is_on_railing()
+    }
+  }
+  // No night is skipped or repeated, and a finished evening's counts make thirty and never change.
+  claim @earlier.size == Int(@day)
+  claim every outcome in @earlier { outcome.tally.makes_thirty() }
+  claim every method { @day == old @day and @earlier == old @earlier }
+  claim every pub method {
+    if old @is_over {
+      @is_over and @peanuts == old @peanuts and @visitors == old @visitors
     }
   }
   // When the evening ends, each peanut is eaten, hidden or left lying.
@@ -157,13 +169,57 @@ spec fn keeps_to(was: Crow, now: Crow) -> Bool {
 spec fn meals_in(scenes: [Scene]) -> Int { scenes.count(scene => scene.event.what is :meal(_)) }
 
 pub fn Evening.new(seed: Int) -> Evening {
-  claim result.peanuts.left() == 30 and result.history.is_empty()
+  claim result.day == :monday and result.peanuts.left() == 30 and result.history.is_empty()
 
   var rng = random.new(seed)
-  var crows = Name.all.map(name => Crow(name, rng.between(35, 50)))
-  for edit crow in crows { crow.rest(1.5 + rng.float()) }
+  var crows = Name.all.map(name => Crow(name, first_hunger(edit rng)))
+  settle_in(edit crows, edit rng)
   Evening { crows, rng }
 }
+
+fn first_hunger(edit rng: Rng) -> Int { rng.between(35, 50) }
+
+fn settle_in(edit crows: List<Crow>, edit rng: Rng) {
+  for edit crow in crows { crow.rest(1.5 + rng.float()) }
+}
+
+// The evening after this one. There's none until this one is over, or after Friday.
+pub fn Evening.tomorrow(self) -> Evening? {
+  claim (result is none) == (not @is_over or @day == :friday)
+  claim if result is some(next) {
+    Int(next.day) == Int(@day) + 1
+      and next.earlier == @earlier + [@outcome()]
+      and next.peanuts.left() == 30
+      and next.visitors.is_empty()
+      and not next.is_over
+  }
+
+  // A night adds no memory, takes none away, and passes none to another crow.
+  claim if result is some(next) {
+    every i, was in @crows { next.crows[i].mind.memories == was.mind.memories }
+  }
+
+  claim if result is some(next) {
+    every crow in next.crows {
+      spec hidden = @peanuts.hidden_by(crow.name())
+      crow.spot() == flock.perch(crow.name())
+        and max(0, 35 - 10 * hidden) <= crow.mind.hunger <= max(0, 50 - 10 * hidden)
+    }
+  }
+
+  if not @is_over { return none }
+  day = try @day.next()
+  var rng = copy @rng, crows = List<Crow>()
+  for crow in @crows {
+    eaten = overnight_meal_size * @peanuts.hidden_by(crow.name())
+    crows.push(crow.after_night(max(0, first_hunger(edit rng) - eaten)))
+  }
+
+  settle_in(edit crows, edit rng)
+  Evening { day, crows, earlier: @earlier + [@outcome()], rng, history: @history }
+}
+
+pub fn Evening.outcome(self) -> Outcome { Outcome { tally: @peanuts.tally(), visitors: @visitors } }
 
 // What play keeps true besides the claims above, for vetting an evening that has been read.
 pub fn Evening.is_sound(self) -> Bool {
@@ -174,16 +230,32 @@ pub fn Evening.is_sound(self) -> Bool {
     and @crows.all(crow => crow.body.is_sound())
     and @peanuts.fates.all(fate => fate.is_sound())
     and @visitors.all(name => @peanuts.fates.any(fate => fate.owner() == name))
+    and @earlier.all(outcome => outcome.is_sound())
     and @has_whole_history()
 }
 
-// Whether there's a landing for each peanut that has come down, and a meal for each that's eaten.
+// Whether there's a landing for each peanut that has come down, and a meal for each that's eaten,
+// on its own day.
 fn Evening.has_whole_history(self) -> Bool {
+  days = @history.map(scene => Int(scene.day))
+  if days != days.sorted() or days.any(day => day > Int(@day)) { return false }
+  for i, outcome in @earlier {
+    happenings = @happenings_on(Day.all[i])
+    if happenings.count(what => what is :landing(_)) != peanuts.bag_size - outcome.tally.in_bag
+        or happenings.count(what => what is :meal(_)) != outcome.tally.eaten {
+      return false
+    }
+  }
+
+  tonight = @happenings_on(@day)
   landed = @peanuts.tossed() - (if @flight?.bounces_made == 0 { 1 } else { 0 })
-  @history.count(scene => scene.event.what is :landing(_)) == landed and Name.all.all(name => {
-    @history.count(scene => scene.event.what == :meal(name))
-      == @peanuts.fates.count(fate => fate == :eaten(name))
+  tonight.count(what => what is :landing(_)) == landed and Name.all.all(name => {
+    tonight.count(what => what == :meal(name)) == @peanuts.fates.count(fate => fate == :eaten(name))
   })
+}
+
+fn Evening.happenings_on(self, day: Day) -> List<Happening> {
+  @history.filter(scene => scene.day == day).map(scene => scene.event.what)
 }
 
 pub fn Evening.crow(self, name: Name) -> read Crow { @crows[Int(name)] }

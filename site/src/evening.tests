@@ -194,6 +194,64 @@ test "dusk doesn't fall on a crow that's on its way to a peanut" {
   expect not game.is_over
 }
 
+// Ends the evening with that many peanuts hidden by each crow, three left lying and the rest eaten.
+fn end_with_hidden(edit game: Evening, counts: [Int]) {
+  for i, count in counts {
+    for _ in 0..count {
+      id = lay_peanut(edit game.peanuts, by_brambles)
+      expect game.peanuts.pick_up(id, Name.all[i])
+      game.peanuts.hide(id, Name.all[i], flock.larder(Name.all[i]))
+    }
+  }
+
+  while game.peanuts.left() > 3 {
+    id = lay_peanut(edit game.peanuts, by_brambles)
+    expect game.peanuts.pick_up(id, :parson)
+    game.peanuts.eat(id, :parson)
+  }
+
+  for _ in 0..3 { _ = lay_peanut(edit game.peanuts, yard.railing_spot(0)) }
+  expect game.tomorrow() is none
+  _ = game.advance(70.0)
+}
+
+test "a night fills the bag, sweeps the lawn, and feeds each crow what it hid that evening" {
+  var monday = Evening(each(0..8))
+  end_with_hidden(edit monday, [6, 2, 0, 0, 0])
+  monday.visitors = [:pepper]
+  var tuesday = monday.tomorrow() else panic("Monday isn't over")
+  expect tuesday.day == :tuesday and tuesday.visitors.is_empty()
+  expect tuesday.peanuts.tally() == peanuts.Tally { in_bag: 30, eaten: 0, hidden: 0, lying: 0 }
+  expect tuesday.crows.all(crow => crow.spot() == flock.perch(crow.name()))
+  expect tuesday.crows.map(crow => crow.mind.hunger) is [0, 15..=30, 35..=50, 35..=50, 35..=50]
+
+  end_with_hidden(edit tuesday, [0, 0, 0, 0, 0])
+  wednesday = tuesday.tomorrow() else panic("Tuesday isn't over")
+  expect wednesday.crows.all(crow => 35 <= crow.mind.hunger <= 50)
+  expect wednesday.earlier == [
+    Outcome {
+      tally: peanuts.Tally { in_bag: 0, eaten: 19, hidden: 8, lying: 3 },
+      visitors: [:pepper],
+    },
+    Outcome { tally: peanuts.Tally { in_bag: 0, eaten: 27, hidden: 0, lying: 3 }, visitors: [] },
+  ]
+}
+
+test "a week has five evenings, and is finished when Friday's is over" {
+  var game = Evening(1)
+  expect not week.has_had_toss(game)
+  for day in Day.all {
+    expect game.day == day and not week.is_finished(game)
+    end_with_hidden(edit game, [])
+    game.visitors = Name.all[Int(day)..]
+    expect week.is_finished(game) == (day == :friday)
+    game = game.tomorrow() else break
+    expect week.has_had_toss(game)
+  }
+
+  expect game.day == :friday and week.presents(game) == 15 and week.most_presents == 25
+}
+
 test "a careful player gets a crow onto the railing with peanuts to spare" {
   tossed = players.play(each(0..3), 3.0, game => players.careful_aim(game))
   expect tossed.first() is some(first) and 12 <= first <= 24

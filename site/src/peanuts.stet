@@ -72,6 +72,8 @@ pub fn Peanuts.new() -> Peanuts {
 
 pub data Tally { in_bag: Int, eaten: Int, hidden: Int, lying: Int }
 
+pub spec fn Tally.makes_thirty(self) -> Bool { @in_bag + @eaten + @hidden + @lying == 30 }
+
 // A peanut that's in the air or in a beak isn't counted yet.
 pub fn Peanuts.tally(self) -> Tally {
   claim if @are_all_settled() { result.eaten + result.hidden + result.lying == 30 }
@@ -85,6 +87,10 @@ pub fn Peanuts.tally(self) -> Tally {
 }
 
 pub fn Peanuts.left(self) -> Int { @fates.count(fate => fate is :in_bag) }
+
+pub fn Peanuts.hidden_by(self, name: Name) -> Int {
+  @fates.count(fate => fate is :hidden(owner, _) and owner == name)
+}
 
 pub fn Peanuts.tossed(self) -> Int { bag_size - @left() }
 
