@@ -21,6 +21,9 @@ const overnight_meal_size = 10  // For each peanut that a crow has hidden.
 const seconds_with_hope = 60.0
 const seconds_without_hope = 3.0
 
+// The player is warned with this much daylight left.
+const warning_seconds = 30.0
+
 // A crow that couldn't see has no lesson.
 pub data Reaction { name: Name, lesson: Lesson?, frights_seen: List<Name> = [] }
 
@@ -30,6 +33,7 @@ pub type News =
   | beaten(loser: Name, winner: Name)
   | buried(Name)
   | first_visit(Name)
+  | low_sun
   | dusk
 
 pub data Flight { id: Id, toss: Toss, seconds: F64 = 0.0, bounces_made: Int = 0 }
@@ -54,6 +58,7 @@ fn Flight.is_sound(self) -> Bool {
 
 pub type Evening {
   pub readonly day: Day = :monday,
+  pub readonly daylight: F64? = none,  // The seconds until sunset, if the day has a limit.
   pub readonly crows: List<Crow>,
   pub readonly peanuts: Peanuts = Peanuts(),
   pub readonly flight: Flight? = none,
@@ -136,14 +141,27 @@ pub type Evening {
   claim @earlier.size == Int(@day)
   claim every outcome in @earlier { outcome.tally.makes_thirty() }
   claim every method { @day == old @day and @earlier == old @earlier }
-  claim every pub method {
+  claim every method {
     if old @is_over {
       @is_over and @peanuts == old @peanuts and @visitors == old @visitors
     }
   }
-  // When the evening ends, each peanut is eaten, hidden or left lying.
+  // From sunset, nothing is tossed and no crow sets off for a peanut.
+  claim every method {
+    if (old self).has_sun_set() {
+      @has_sun_set()
+        and (every id, was in old @peanuts.fates {
+          (was is :in_bag) == (@peanuts.fates[id] is :in_bag)
+        })
+        and every i, was in old @crows { keeps_to(was, @crows[i]) }
+    }
+  }
+  // When the evening ends, each peanut is eaten, hidden or left lying, unless sunset came before it
+  // was tossed.
   claim if @is_over {
-    every fate in @peanuts.fates { fate is :eaten(_) | :hidden(_, _) | :lying(_) }
+    every fate in @peanuts.fates {
+      fate is :eaten(_) | :hidden(_, _) | :lying(_) or (fate is :in_bag and @daylight == 0.0)
+    }
   }
 
 // Reading an evening tests the claims above, and those of its crows and peanuts.
@@ -216,7 +234,14 @@ pub fn Evening.tomorrow(self) -> Evening? {
   }
 
   settle_in(edit crows, edit rng)
-  Evening { day, crows, earlier: @earlier + [@outcome()], rng, history: @history }
+  Evening {
+    day,
+    daylight: day.daylight,
+    crows,
+    earlier: @earlier + [@outcome()],
+    rng,
+    history: @history,
+  }
 }
 
 pub fn Evening.outcome(self) -> Outcome { Outcome { tally: @peanuts.tally(), visitors: @visitors } }
@@ -224,7 +249,13 @@ pub fn Evening.outcome(self) -> Outcome { Outcome { tally: @peanuts.tally(), vis
 // What play keeps true besides the claims above, for vetting an evening that has been read.
 pub fn Evening.is_sound(self) -> Bool {
   if @flight is some(flight) and not flight.is_sound() { return false }
-  0.0 <= @seconds_since_hunger < seconds_per_hunger
+  is_timely = match (@daylight, @day.daylight) {
+    (some(left), some(whole)) => 0.0 <= left <= whole
+    (left, whole) => left == whole
+  }
+
+  is_timely
+    and 0.0 <= @seconds_since_hunger < seconds_per_hunger
     and @quiet_seconds >= 0.0
     and @news.is_empty()
     and @crows.all(crow => crow.body.is_sound())
@@ -260,11 +291,17 @@ fn Evening.happenings_on(self, day: Day) -> List<Happening> {
 
 pub fn Evening.crow(self, name: Name) -> read Crow { @crows[Int(name)] }
 
-pub fn Evening.can_toss(self) -> Bool { @flight is none and @peanuts.left() > 0 }
+pub fn Evening.has_sun_set(self) -> Bool { @daylight == 0.0 }
 
-// Returns false if the bag is empty, or the last peanut is still moving.
+pub fn Evening.is_sun_low(self) -> Bool { @daylight is some(left) and left <= warning_seconds }
+
+pub fn Evening.has_tosses_left(self) -> Bool { @peanuts.left() > 0 and not @has_sun_set() }
+
+pub fn Evening.can_toss(self) -> Bool { @flight is none and @has_tosses_left() }
+
+// Returns false if the bag is empty, the sun has set, or the last peanut is still moving.
 pub fn Evening.toss(edit self, aim: Spot) -> Bool {
-  claim result == (old @flight is none and old @peanuts.left() > 0)
+  claim result == (old @flight is none and old @peanuts.left() > 0 and not (old self).has_sun_set())
   claim if result { @peanuts.left() == old @peanuts.left() - 1 } else { identical(self, old self) }
 
   if not @can_toss() { return false }
@@ -287,6 +324,7 @@ pub fn Evening.advance(edit self, seconds: F64) -> List<News> {
 fn Evening.step(edit self, seconds: F64) {
   for edit crow in @crows { crow.advance(seconds) }
   if @is_over { return }
+  @lower_sun(seconds)
   @grow_hungrier(seconds)
   @move_peanut(seconds)
   for i in 0..@crows.size {
@@ -299,6 +337,14 @@ fn Evening.step(edit self, seconds: F64) {
   }
 
   @watch_for_dusk(seconds)
+}
+
+fn Evening.lower_sun(edit self, seconds: F64) {
+  left = @daylight else return
+  if @has_sun_set() { return }
+  was_low = @is_sun_low()
+  @daylight = max(0.0, left - seconds)
+  if @is_sun_low() and not was_low { @news.push(:low_sun) }
 }
 
 fn Evening.grow_hungrier(edit self, seconds: F64) {
@@ -494,7 +540,9 @@ fn Evening.decide(edit self, i: Int) {
     (old @crows)[i].can_see(spot)
   }
 
-  if habits.best_peanut(@crows[i], @crows, @peanuts) is some(goal) and not @gives_way(i, goal) {
+  if not @has_sun_set()
+      and habits.best_peanut(@crows[i], @crows, @peanuts) is some(goal)
+      and not @gives_way(i, goal) {
     halt = habits.halt_before(@crows[i], @crows, goal, edit @rng)
     if @crows[i].approach(goal, halt) { return }
   }
@@ -530,13 +578,16 @@ fn Evening.move_along(edit self, i: Int) {
 }
 
 fn Evening.watch_for_dusk(edit self, seconds: F64) {
-  if not @peanuts.are_all_settled() or @crows.any(crow => crow.wanted() is not none) {
+  if @has_tosses_left()
+      or not @peanuts.are_all_still()
+      or @crows.any(crow => crow.wanted() is not none) {
     @quiet_seconds = 0.0
     return
   }
 
   @quiet_seconds += seconds
-  if @quiet_seconds < (if @has_hope() { seconds_with_hope } else { seconds_without_hope }) {
+  if not @has_sun_set()
+      and @quiet_seconds < (if @has_hope() { seconds_with_hope } else { seconds_without_hope }) {
     return
   }
 

@@ -252,6 +252,71 @@ test "a week has five evenings, and is finished when Friday's is over" {
   expect game.day == :friday and week.presents(game) == 15 and week.most_presents == 25
 }
 
+fn fresh_tuesday() -> Evening {
+  var monday = Evening(1)
+  end_with_hidden(edit monday, [])
+  monday.tomorrow() else panic("Monday isn't over")
+}
+
+test "Monday has no sunset, and each later day has half a minute less than the one before" {
+  var monday = Evening(1)
+  expect monday.advance(400.0).is_empty() and monday.can_toss()
+
+  var game = fresh_tuesday()
+  for seconds in [210.0, 180.0, 150.0, 120.0] {
+    expect game.advance(seconds - 30.1).is_empty()
+    expect game.advance(0.2) == [:low_sun]
+    expect game.advance(29.8).is_empty() and game.can_toss()
+    expect game.advance(0.2) == [:dusk] and not game.toss(by_brambles)
+    expect game.peanuts.left() == 30 and game.visitors.is_empty()
+    game = game.tomorrow() else break
+  }
+}
+
+test "a peanut that's tossed just before sunset lands, is remembered, and is left lying" {
+  var game = fresh_tuesday()
+  for _ in 0..11 { _ = lay_peanut(edit game.peanuts, yard.railing_spot(0)) }
+  _ = game.advance(209.5)
+  expect game.toss(by_brambles)
+  _ = game.advance(0.6)
+  expect game.has_sun_set() and not game.is_over
+
+  expect game.advance(4.0).last() == News.dusk and not game.toss(by_brambles)
+  expect game.peanuts.tally() == peanuts.Tally { in_bag: 18, eaten: 0, hidden: 0, lying: 12 }
+  expect game.peanuts.fates[11] is :lying(spot) and game.crow(:pepper).mind.is_at_ease(spot)
+  expect game.crows.count(crow => crow.mind.memories.size == 1) >= 3
+}
+
+test "a crow that set off before sunset finishes, and its visit counts, but no other sets off" {
+  var game = fresh_tuesday()
+  spot = yard.railing_spot(0)
+  edit pepper = game.crows[Int(Name.pepper)]
+  while pepper.mind.fear(spot) > 20 { _ = pepper.witness(Event { what: :meal(:pepper), spot }) }
+  _ = lay_peanut(edit game.peanuts, spot)
+  while game.crow(:pepper).wanted() is none { _ = game.advance(longest_step) }
+
+  game.daylight = 0.01
+  _ = lay_peanut(edit game.peanuts, flock.larder(:soot))
+  _ = game.advance(1.0)
+  expect game.has_sun_set() and not game.is_over and game.visitors.is_empty()
+  _ = game.advance(15.0)
+  expect game.is_over and game.visitors == [:pepper]
+  expect game.peanuts.tally() == peanuts.Tally { in_bag: 28, eaten: 1, hidden: 0, lying: 1 }
+}
+
+test "an empty bag ends a later evening as it does Monday's, unless sunset comes first" {
+  var hopeless = fresh_tuesday(), hopeful = fresh_tuesday()
+  for _ in 0..30 { _ = lay_peanut(edit hopeless.peanuts, yard.railing_spot(0)) }
+  expect hopeless.advance(3.1) == [:dusk] and not hopeless.has_sun_set()
+
+  for _ in 0..30 {
+    _ = lay_peanut(edit hopeful.peanuts, Spot { x: -100, y: 700 })
+  }
+
+  hopeful.daylight = 5.0
+  expect hopeful.has_hope() and hopeful.advance(4.9).is_empty() and hopeful.advance(0.2) == [:dusk]
+}
+
 test "a careful player gets a crow onto the railing with peanuts to spare" {
   tossed = players.play(each(0..3), 3.0, game => players.careful_aim(game))
   expect tossed.first() is some(first) and 12 <= first <= 24
@@ -407,6 +472,29 @@ test "however it's played, an evening keeps the rules and comes to an end" {
 
   tally = game.peanuts.tally()
   expect game.is_over and tally.eaten + tally.hidden + tally.lying == 30
+}
+
+test "however it's played, each later evening keeps the rules and ends soon after sunset" {
+  set_time_limit(240s)
+  seed = each(0..3)
+  var game = Evening(seed), rng = random.new(seed)
+  while game.toss(erratic_aim(game, 8, edit rng)) { players.let_settle(edit game, 0.0) }
+  _ = game.advance(400.0)
+  while game.tomorrow() is some(next) {
+    expect next.crows.map(crow => crow.mind.memories) == game.crows.map(crow => crow.mind.memories)
+    game = copy next
+    while game.has_tosses_left() {
+      _ = game.toss(erratic_aim(game, seed * 8, edit rng))
+      watch(edit game, rng.between(20, 220))
+    }
+
+    while not game.is_over and not game.has_sun_set() { watch(edit game, 20) }
+    watch(edit game, 400)
+    tally = game.peanuts.tally()
+    expect game.is_over and tally.in_bag + tally.eaten + tally.hidden + tally.lying == 30
+  }
+
+  expect week.is_finished(game)
 }
 
 test "an evening reads back as it was written, and goes on just as it would have" {

@@ -64,6 +64,7 @@ fn tones_for(news: News) -> List<Tone> {
       .flat_map(reaction => [caw(reaction.name, 0.0), caw(reaction.name, 0.34)])
     :beaten(loser, _) => [caw(loser, 0.0)]
     :first_visit(_) => chime([392.0, 494.0, 587.0, 784.0, 988.0])
+    :low_sun => chime([784.0, 587.0, 784.0, 587.0])
     :dusk => chime([587.0, 494.0, 392.0])
     :buried(_) => []
   }

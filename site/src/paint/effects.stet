@@ -29,7 +29,7 @@ pub fn paint(pen: Pen, camera: Camera, game: Evening, effect: Effect) {
       brush.label(pen, "caw!", "#1c1b24", head.x, head.y - 20.0 - progress * 14.0, 18.0)
     }
     :first_visit(name) => sparkles(pen, birds.crown(camera, game.crow(name)), progress)
-    :buried(_) | :dusk => {}
+    :buried(_) | :low_sun | :dusk => {}
   }
 
   pen.global_alpha = 1
