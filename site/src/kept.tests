@@ -98,3 +98,29 @@ test "an evening that was kept before there were weeks resumes as a Monday" {
   play(edit kept, 300.0)
   expect kept.evening.peanuts.tally().eaten == 2 and kept.evening.can_toss()
 }
+
+test "a week can be resumed on any day, but not if a night is skipped or a memory is made up" {
+  set_time_limit(240s)
+  var kept = fresh(3)
+  for _ in 0..4 {
+    players.play_out(edit kept.evening, edit kept.notebook)
+    expect Kept.from_text(kept.text())?.text() == kept.text()
+    players.sleep(edit kept.evening, edit kept.notebook)
+  }
+
+  text = kept.text()
+  expect Kept.from_text(text)?.text() == text
+  expect Kept.from_text(text.replace(`"friday"`, `"thursday"`)) is none
+  expect Kept.from_text(text.replace(`"monday"`, `"tuesday"`)) is none
+  expect Kept.from_text(text.replace(`"daylight":120,`, "")) is none
+  for (lead, value) in [
+    (`"day":`, `"thursday"`),
+    (`"daylight":`, "121"),
+    (`"daylight":`, "-1"),
+    (`"in_bag":`, "1"),
+    (`"lesson":`, `"own_meal"`),
+    (`"z":0},"day":`, `"friday"`),
+  ] {
+    expect (lead, Kept.from_text(with_value(text, lead, value)) is none) == (lead, true)
+  }
+}

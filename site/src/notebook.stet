@@ -4,23 +4,31 @@ import ./courage { Share, gap_of, share_of }
 import ./crow { Event }
 import ./evening { Evening, News, Reaction }
 import ./flock { Name }
+import ./peanuts
 import ./words
 import ./yard { Spot }
 
 // `peanut` is how many had been tossed by then.
 pub data Note { peanut: Int, text: Text }
 
+// What was written about a crow on one evening. `shares[n]` is what it dared after n peanuts.
+pub data Page { shares: List<Share>, notes: List<Note> }
+
 pub type Entry {
   pub readonly name: Name,
   pub readonly gap: Int?,
   pub readonly shares: List<Share>,  // `shares[n]` is what the crow dared after n peanuts.
   pub readonly notes: List<Note> = [],
-  pub readonly came_at: Int? = none,  // How many peanuts had been tossed at its first visit.
+  pub readonly came_at: Int? = none,  // How many peanuts had been tossed at tonight's first visit.
+  pub readonly earlier: List<Page> = [],  // One for each finished evening, from Monday.
 }
 
 pub Entry is Json
 
 pub fn Entry.share(self) -> Share { @shares[@shares.size - 1] }
+
+// From Monday's to this evening's.
+pub fn Entry.pages(self) -> List<Page> { @earlier + [Page { shares: @shares, notes: @notes }] }
 
 pub type Notebook { pub readonly entries: List<Entry> }
 pub Notebook is Json
@@ -35,7 +43,32 @@ pub fn Notebook.new(game: Evening) -> Notebook {
   }
 }
 
-// Whether it has the evening's crows, with their courage as it is now, and its visitors.
+// Starts each crow's page for the evening that follows `yesterday`, with a note of the night.
+pub fn Notebook.turn_page(edit self, yesterday: Evening, game: Evening) {
+  for edit entry in @entries {
+    thinker = game.crow(entry.name).mind
+    var next = Entry {
+      name: entry.name,
+      gap: gap_of(thinker),
+      shares: [share_of(thinker)],
+      earlier: entry.pages(),
+    }
+
+    next.notes.push(Note { peanut: 0, text: note_on_night(entry, next, yesterday, game) })
+    entry = next
+  }
+}
+
+fn note_on_night(was: Entry, now: Entry, yesterday: Evening, game: Evening) -> Text {
+  courage = "courage went from {was.share()}% to {now.share()}% ({words.gap(now.gap)})"
+  (before, after) = (yesterday.crow(now.name).mind.hunger, game.crow(now.name).mind.hunger)
+  hidden = yesterday.peanuts.hidden_by(now.name)
+  reason = if hidden == 0 { "" } else { " ({hidden.with_noun("peanut", "peanuts")} hidden)" }
+  "Overnight, {courage} and hunger from {before}% to {after}%{reason}."
+}
+
+// Whether it has the evening's crows, with their courage as it is now, its visitors, and a
+// page for each earlier evening.
 pub fn Notebook.is_true_to(self, game: Evening) -> Bool {
   tossed = game.peanuts.tossed()
   @entries.map(entry => entry.name) == Name.all and @entries.all(entry => {
@@ -44,6 +77,8 @@ pub fn Notebook.is_true_to(self, game: Evening) -> Bool {
     entry.gap == gap_of(thinker)
       and entry.shares.last() == share_of(thinker)
       and entry.shares.size <= tossed + 1
+      and entry.earlier.size == game.earlier.size
+      and entry.earlier.all(page => 1 <= page.shares.size <= peanuts.bag_size + 1)
       and (if game.visitors.has(entry.name) { has_come } else { entry.came_at is none })
   })
 }

@@ -1,6 +1,7 @@
 import ./crow { Fright, Happening }
 import ./mind { Mind }
 import ./players
+import ./yard
 
 const spot = Spot { x: 490, y: 380 }
 
@@ -77,4 +78,37 @@ test "a first meal by the pumpkins shows in every crow's courage" {
 test "a first meal behind the scarecrow wins more of the lawn, though none of it is nearer" {
   pepper = after_first_meal(:pepper, Spot { x: 150, y: 800 }, :pepper, Spot { x: 160, y: 860 })
   expect figures(pepper) == "3.0 m, 72%"
+}
+
+test "a night takes a well fed crow from all the way to 2.8 m, and from 83% of the lawn to 72%" {
+  var pepper = Mind(:pepper, 50)
+  for _ in 0..20 { pepper.learn(:gentle_landing, spot) }
+  for _ in 0..4 { pepper.learn(:own_meal, yard.railing_spot(0)) }
+  expect figures(pepper) == "0.0 m, 83%"
+  expect figures(pepper.after_night(50)) == "2.8 m, 72%"
+}
+
+test "a new evening keeps yesterday's page, and opens with one note of the night" {
+  set_time_limit(120s)
+  var game = Evening(3)
+  var book = Notebook(game)
+  players.play_out(edit game, edit book)
+  (monday, closed) = (copy game, copy book)
+  players.sleep(edit game, edit book)
+  expect book.is_true_to(game) and not closed.is_true_to(game)
+  expect Name.all.any(name => monday.peanuts.hidden_by(name) > 0)
+  for i, entry in book.entries {
+    was = closed.entries[i]
+    expect entry.earlier == [Page { shares: was.shares, notes: was.notes }]
+    expect entry.came_at is none and entry.share() < was.share()
+    [Note { peanut: 0, text }] = entry.notes else panic("there isn't just one note")
+    expect text.contains(
+      "courage went from {was.share()}% to {entry.share()}% ({words.gap(entry.gap)})"
+    )
+    expect text.contains(
+      "hunger from {monday.crows[i].mind.hunger}% to {game.crows[i].mind.hunger}%"
+    )
+    hidden = monday.peanuts.hidden_by(entry.name)
+    expect if hidden == 0 { text.ends_with("%.") } else { text.contains("% ({hidden} peanut") }
+  }
 }

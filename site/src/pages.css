@@ -79,10 +79,13 @@ dd { display: grid; grid-template-columns: minmax(0, 1fr) 4.9em; gap: 6px; align
 .gap { align-self: end; }
 .share { align-self: start; color: var(--faint-ink); white-space: normal; }
 rect { opacity: 0.08; }
+line { stroke: currentColor; opacity: 0.3; }
 polyline { fill: none; stroke: currentColor; stroke-width: 2; stroke-linejoin: round; }
 
 .note, .notes { grid-column: 1 / -1; margin: 2px 0 0; font-size: 0.92rem; font-style: italic; line-height: 1.35; color: #2c3f66; }
-.notes { position: relative; max-height: 5.4em; scrollbar-width: thin; overflow-y: auto; }
+.notes { position: relative; max-height: 8.1em; scrollbar-width: thin; overflow-y: auto; }
+.notes h4 { margin: 0; font-size: 0.8rem; font-style: normal; color: var(--faint-ink); border-bottom: 1px solid var(--rule); }
+.notes section + section { margin-top: 4px; }
 .notes small { display: inline-block; width: 2em; color: var(--faint-ink); }
 
 /* Beside the yard, the notebook takes the yard's height and scrolls if it has to. */

@@ -1,7 +1,7 @@
 // The notebook, as it's shown beside the yard.
-import ./courage { Share }
+import ./days { Day }
 import ./flock { Name }
-import ./notebook { Entry }
+import ./notebook { Entry, Note, Page }
 import ./paint/plumage
 import ./peanuts { bag_size }
 import ./session
@@ -26,6 +26,7 @@ pub view Pages() {
 
 view CrowEntry(entry: Entry) {
   live is_followed = session.followed == entry.name
+  live pages = entry.pages()
   live hunger = session.evening.crow(entry.name).mind.hunger
 
   <li
@@ -52,36 +53,40 @@ view CrowEntry(entry: Entry) {
       </dd>
       <dt>"courage"</dt>
       <dd class="courage">
-        <Courage shares={entry.shares}/>
-        <span class="figure gap">
-          match entry.gap {
-            some(0) => "all the way"
-            some(gap) => "{words.meters(gap)} to go"
-            none => "won’t come"
-          }
-        </span>
+        <Courage pages={@pages}/>
+        <span class="figure gap">{words.gap(entry.gap)}</span>
         <span class="figure share">"dares {entry.share()}% of the lawn"</span>
       </dd>
     </dl>
-    <Notes entry={entry} shows_all={@is_followed}/>
+    if @is_followed and not entry.notes.is_empty() {
+      <Notes name={entry.name} pages={@pages}/>
+    } else {
+      <p class="note">{entry.notes.last()?.text else "Has an eye on your bag."}</p>
+    }
   </li>
 }
 
-view Notes(entry: Entry, shows_all: Bool) {
-  if shows_all and not entry.notes.is_empty() {
-    <ol
-      class="notes"
-      tabindex="0"
-      on.keydown={event.stop_propagation()}
-      aria-label="Notes on {entry.name.title}, newest first"
-    >
-      for i, note in entry.notes.reversed() key i {
+view Notes(name: Name, pages: List<Page>) {
+  <div
+    class="notes"
+    role="group"
+    tabindex="0"
+    on.keydown={event.stop_propagation()}
+    aria-label="Notes on {name.title}, newest first"
+  >
+    for i in reverse 0..pages.size { <DayOfNotes day={Day.all[i]} notes={pages[i].notes}/> }
+  </div>
+}
+
+view DayOfNotes(day: Day, notes: List<Note>) {
+  <section>
+    <h4>{day.title}</h4>
+    <ol>
+      for i, note in notes.reversed() key i {
         <li><small>"{note.peanut}"</small>{note.text}</li>
       }
     </ol>
-  } else {
-    <p class="note">{entry.notes.last()?.text else "Has an eye on your bag."}</p>
-  }
+  </section>
 }
 
 const chart_width = 120
@@ -90,17 +95,41 @@ const chart_height = 60
 // The chart spans no more of the lawn than its line needs, so that a small gain shows.
 const least_span = 15
 
-view Courage(shares: List<Share>) {
+// Each share, after how many peanuts of the week it came. A finished day's line runs on to the end
+// of its bag, where the night shows as a step.
+fn course_of(pages: [Page]) -> List<(Int, Int)> {
+  var plotted = List<(Int, Int)>()
+  for day, page in pages {
+    for peanut, share in page.shares { plotted.push((day * bag_size + peanut, share)) }
+    if day < pages.size - 1 and page.shares.last() is some(share) {
+      plotted.push(((day + 1) * bag_size, share))
+    }
+  }
+
+  plotted
+}
+
+// The days so far share the width.
+view Courage(pages: List<Page>) {
+  plotted = course_of(pages)
+  shares = plotted.map(((_, share)) => share)
   lowest = shares.min() else return
   span = max(least_span, (shares.max() else return) - lowest)
-  points = List.filled_by(shares.size, i => {
-    (i * chart_width / bag_size, chart_height - (shares[i] - lowest) * chart_height / span)
+  points = plotted.map(((peanut, share)) => {
+    (
+      peanut * chart_width / (bag_size * pages.size),
+      chart_height - (share - lowest) * chart_height / span,
+    )
   })
 
   (x, y) = points.last() else return
 
   <svg viewBox="-3 -3 {chart_width + 6} {chart_height + 6}" aria-hidden="true">
     <rect width={chart_width} height={chart_height}/>
+    for night in 1..pages.size {
+      across = night * chart_width / pages.size
+      <line x1={across} x2={across} y2={chart_height}/>
+    }
     <polyline points={points.map(((across, down)) => "{across},{down}").join(" ")}/>
     <circle cx={x} cy={y} r="2.6"/>
   </svg>

@@ -102,3 +102,26 @@ test "following a crow shows all its notes, and shades the lawn for it alone" {
   wait(250ms)
   expect color_of(tab, spot).r > 190 and tab.count(css(".notes")) == 0
 }
+
+test "the notes are kept under their days, and the chart spans them" {
+  set_time_limit(120s)
+  (evening, book) = porch.week_until(:wednesday)
+  tab = porch.sit_down_to(evening, book)
+  expect tab.count(css(".note"), showing: "Overnight, courage went from") == 5
+  tab.click("Soot")
+  pages = book.entries[Int(Name.soot)].pages()
+  expect tab.texts(css(".notes h4")) == ["Wednesday", "Tuesday", "Monday"]
+  for i, page in pages.reversed() {
+    expect tab.texts(css(".notes section:nth-child({i + 1}) li"))
+      == page.notes.reversed().map(note => "{note.peanut}{note.text}")
+  }
+
+  // The line starts at its lowest, and steps down at each night, a third and two thirds along.
+  line = tab.attribute(css(".crow-soot polyline"), "points") else panic("there's no line")
+  points = line.split(' ').list().map(point => point.split(',').list().filter_map(n => n.to_int()))
+  expect points[0] == [0, 60] and points[points.size - 1][0] == 80
+  for x in [40, 80] {
+    [.., dusk, dawn] = points.filter(point => point[0] == x) else panic("there's no night")
+    expect dawn[1] > dusk[1]
+  }
+}

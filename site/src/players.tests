@@ -1,5 +1,6 @@
 // Ways to play a whole evening, for the tests of other files.
 import ./evening { Evening }
+import ./notebook { Notebook }
 import ./toss { Toss }
 import ./yard { Spot }
 
@@ -34,6 +35,25 @@ pub fn careful_aim(game: Evening) -> Spot {
   }
 
   yard.lawn_spot(0, 1050)
+}
+
+// Lets time pass, with the notebook open.
+pub fn sit(edit game: Evening, edit book: Notebook, seconds: F64) {
+  for news in game.advance(seconds) { book.record(news, game) }
+}
+
+// Plays carefully, and without much waiting, until the results come up.
+pub fn play_out(edit game: Evening, edit book: Notebook) {
+  while not game.is_over {
+    if game.can_toss() { _ = game.toss(careful_aim(game)) }
+    sit(edit game, edit book, 7.0)
+  }
+}
+
+pub fn sleep(edit game: Evening, edit book: Notebook) {
+  next = game.tomorrow() else panic("there's no tomorrow yet")
+  book.turn_page(game, next)
+  game = next
 }
 
 // How many peanuts had been tossed when each visitor first came to the railing.

@@ -1,9 +1,11 @@
 // What the page's tests do at the porch.
 import test_tabs { BrowserTab, TestColor, css, open_blank_tab, open_tab, wait }
 import ./camera { Camera }
+import ./days { Day }
 import ./evening { Evening }
 import ./kept { Kept }
 import ./notebook { Notebook }
+import ./players
 import ./yard { Spot }
 
 pub const by_brambles = Spot { x: 170, y: 960 }
@@ -23,6 +25,18 @@ pub fn sit_down_to(evening: Evening, notebook: Notebook) -> BrowserTab {
   tab.visit("/")
   tab.set_frame_rate(4)
   tab
+}
+
+// The start of that day, in a week that has been played with care.
+pub fn week_until(day: Day) -> (Evening, Notebook) {
+  var evening = Evening(3)
+  var notebook = Notebook(evening)
+  while evening.day != day {
+    players.play_out(edit evening, edit notebook)
+    players.sleep(edit evening, edit notebook)
+  }
+
+  (evening, notebook)
 }
 
 // Where a spot is on the canvas, in the screen's pixels.

@@ -11,3 +11,12 @@ expect list([:mote]) == "Mote"
 expect list([:pepper, :soot, :mote], last_joint: "or") == "Pepper, Soot or Mote"
 
 pub fn meters(centimeters: Int) -> Text { "{(F64(centimeters) / 100.0).to_fixed(1)} m" }
+
+// How far a crow has to go.
+pub fn gap(centimeters: Int?) -> Text {
+  match centimeters {
+    some(0) => "all the way"
+    some(length) => "{meters(length)} to go"
+    none => "won’t come"
+  }
+}
