@@ -49,6 +49,23 @@ main > header button[aria-pressed]:not(:hover) { background: none; }
 
 .yard {
   grid-area: yard;
+  position: relative;
+}
+
+.clock {
+  position: absolute;
+  inset: 10px 4% auto auto;
+  margin: 0;
+  padding: 2px 14px;
+  font-size: 1.1rem;
+  font-variant-numeric: lining-nums tabular-nums;
+  color: var(--cream);
+  background: rgb(33 27 27 / 0.78);
+  border-radius: 1em;
+  pointer-events: none;
+
+  strong { margin-inline-end: 0.3em; color: inherit; }
+  &.low { color: #fff; background: #b3301e; }
 }
 
 canvas {
@@ -72,6 +89,7 @@ canvas {
 /* Its height is fixed, so that the yard doesn't shift under the pointer as the words change. */
 .advice { height: 4em; line-height: 1.3; }
 .advice p { margin: 0; }
+.advice button { min-height: 0; margin-bottom: 2px; padding-block: 3px; }
 
 .by-touch { display: none; }
 
@@ -152,7 +170,7 @@ dialog.help {
   canvas { aspect-ratio: 1; }
   .below { flex-direction: column; align-items: stretch; gap: 4px; }
   .advice { height: 5.2em; }
-  .forecast { font-size: 1.02rem; }
+  .forecast, .clock { font-size: 1.02rem; }
   .tally { justify-content: space-around; margin: 0; }
 }
 

@@ -9,6 +9,8 @@ import ./pages { Pages }
 import ./session
 import ./sound
 import ./stage { Stage }
+import ./week
+import ./words
 
 view Page() {
   var shows_help = false
@@ -28,10 +30,11 @@ view Page() {
     </header>
     <section class="yard" aria-label="The game">
       <Stage/>
+      <DayAndTime/>
       <div class="below"><Advice/><Tally/></div>
     </section>
     <Pages/>
-    if session.evening.is_over { <Ending/> }
+    if session.evening.is_over and not session.is_lingering { <Ending/> }
     if @shows_help { <Help on.close={@shows_help = false}/> }
     <dialog.ConfirmDialog/>
     <toasts.ToastList/>
@@ -41,11 +44,11 @@ view Page() {
 action start_over() {
   skip if running
 
-  if session.evening.peanuts.tossed() > 0 and not session.evening.is_over {
+  if week.has_had_toss(session.evening) and not week.is_finished(session.evening) {
     is_sure = await dialog.confirm(
-      "Start a new evening?",
-      detail: "The crows will forget all that they’ve learned.",
-      accept: "Fill the bag",
+      "Start a new week?",
+      detail: "It will be Monday again, and the crows will forget all that they’ve learned.",
+      accept: "Back to Monday",
       decline: "Keep playing",
     )
     if not is_sure { return }
@@ -54,13 +57,32 @@ action start_over() {
   session.start_over()
 }
 
+view DayAndTime() {
+  live time = match session.evening.daylight {
+    _ if session.evening.has_sun_set() => "the sun has set"
+    _ if session.evening.is_over => "dusk"
+    some(left) => "{words.clock(left)} left"
+    none => "no time limit"
+  }
+
+  <p
+    class="clock"
+    class.low={session.evening.is_sun_low() and not session.evening.is_over}
+    role="timer"
+  >
+    <strong>{session.evening.day.title}</strong>" "<span>{@time}</span>
+  </p>
+}
+
 view Advice() {
   <div class="advice">
     if session.forecast is some(forecast) {
       <p class="forecast outlook-{forecast.verdict.outlook().name}">
         {forecast.verdict.sentence()}
       </p>
-    } else if session.evening.peanuts.left() > 0 {
+    } else if session.is_lingering {
+      <button class="primary" on.click={ending.go_on()}>{ending.way_on()}</button>
+    } else if session.evening.has_tosses_left() {
       <p class="forecast">
         <span class="by-mouse">"Point at the lawn to aim, and click to toss."</span>
         <span class="by-touch">"Drag on the lawn to aim, and lift to toss."</span>

@@ -3,29 +3,50 @@ import widgets/dialog
 import ./flock
 import ./pages { Portrait }
 import ./paint/plumage
+import ./peanuts { Tally }
 import ./session
+import ./week
 import ./words
 
 pub view Ending() {
-  var is_dismissed = false
   live visitors = session.evening.visitors
   live tally = session.evening.peanuts.tally()
 
-  if @is_dismissed { return }
-
   // This comes up by itself, so a click or a Space that was meant as a toss mustn't answer it.
-  <dialog.AlertDialog class="paper light ending" aria-label="Dusk" on.close={@is_dismissed = true}>
+  <dialog.AlertDialog class="paper light ending" aria-label="Dusk" on.close={session.linger()}>
     <h2 tabindex="-1" autofocus>{headline(@visitors.size)}</h2>
     if @visitors.is_empty() { <NearMiss/> } else { <Visitors/> }
-    <p class="totals">
-      "Of thirty peanuts: {@tally.eaten} eaten, {@tally.hidden} hidden and {@tally.lying} left lying."
-    </p>
+    <p class="totals">"Of thirty peanuts: {totals(@tally)}."</p>
     <Best/>
+    if session.evening.day.next() is some(day) and day.daylight is some(seconds) {
+      <p class="tomorrow">"Tomorrow is {day.title}, with {words.clock(seconds)} of daylight."</p>
+    }
     <footer>
-      <SlowButton class="ghost" on.press={@is_dismissed = true}>"Sit a while"</SlowButton>
-      <SlowButton class="primary" on.press={session.start_over()}>"Fill the bag again"</SlowButton>
+      <SlowButton class="ghost" on.press={session.linger()}>"Sit a while"</SlowButton>
+      <SlowButton class="primary" on.press={go_on()}>{way_on()}</SlowButton>
     </footer>
   </dialog.AlertDialog>
+}
+
+pub fn way_on() -> Str {
+  if week.is_finished(session.evening) { "Start a new week" } else { "Come back tomorrow" }
+}
+
+pub fn go_on() {
+  if week.is_finished(session.evening) {
+    session.start_over()
+  } else {
+    session.come_back_tomorrow()
+  }
+}
+
+fn totals(tally: Tally) -> Text {
+  Tally { in_bag, eaten, hidden, lying } = tally
+  if in_bag == 0 {
+    return "{eaten} eaten, {hidden} hidden and {lying} left lying"
+  }
+
+  "{eaten} eaten, {hidden} hidden, {lying} left lying and {in_bag} still in the bag"
 }
 
 // Ignores any press that begins before it has been up for a second, however late that press ends.

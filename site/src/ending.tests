@@ -1,6 +1,6 @@
 import test_tabs { BrowserTab, css, role, wait }
 import ./keys
-import ./porch { aim_at, by_brambles, sit_down, tally, toss_at }
+import ./porch { aim_at, by_brambles, clock, sit_down, tally, toss_at }
 import ./yard
 
 with test_tabs
@@ -70,7 +70,7 @@ test "following the page's advice wins a visit, which is told at dusk and rememb
   expect tab.stored(:local, "record") == "\{\"fewest_peanuts\":{tossed},\"most_visitors\":1}"
 }
 
-test "an evening of offering only the railing ends with nobody, and the bag can be filled again" {
+test "an evening of offering only the railing ends with nobody, and Tuesday follows" {
   set_time_limit(180s)
   tab = sit_down_for_long()
   toss_at(tab, by_brambles)
@@ -93,9 +93,10 @@ test "an evening of offering only the railing ends with nobody, and the bag can 
   expect tab.texts(css(".verdict"))
     == ["{boldest} was the boldest, with the courage to come within {least} of the railing."]
 
-  tab.click("Fill the bag again")
+  expect tab.texts(css(".tomorrow")) == ["Tomorrow is Tuesday, with 3:30 of daylight."]
+  tab.click("Come back tomorrow")
   expect tally(tab) == "30 0 0 0" and not tab.is_visible("Not tonight")
-  expect tab.texts(css(".crow-pepper .gap")) == ["3.0 m to go"]
+  expect clock(tab) == "Tuesday 3:30 left"
 }
 
 test "a player who's still tossing when dusk falls doesn't lose the results" {
@@ -139,15 +140,15 @@ fn sit_until_dusk() -> BrowserTab {
   tab
 }
 
-test "a click just as dusk falls doesn't fill the bag again, and nor does a reload" {
+test "a click just as dusk falls doesn't bring tomorrow, and nor does a reload" {
   set_time_limit(180s)
   tab = sit_until_dusk()
-  tab.click("Fill the bag again")
+  tab.click("Come back tomorrow")
   expect tally(tab) == "0 0 0 30" and tab.is_visible("Not tonight")
   tab.reload()
   expect tab.texts(css(".totals")) == ["Of thirty peanuts: 0 eaten, 0 hidden and 30 left lying."]
   wait(2s)
-  tab.click("Fill the bag again")
+  tab.click("Come back tomorrow")
   expect tally(tab) == "30 0 0 0"
   tab.reload()
   expect tally(tab) == "30 0 0 0" and not tab.is_visible("Not tonight")
@@ -213,7 +214,7 @@ test "starting over asks first, even with a peanut in the air" {
   tab.click("Keep playing")
   expect tally(tab) == "29 0 0 0"
   tab.click("Start over")
-  tab.click("Fill the bag")
+  tab.click("Back to Monday")
   wait(5s)
   expect tally(tab) == "30 0 0 0"
   expect tab.texts(css(".crow-mote .note")) == ["Has an eye on your bag."]

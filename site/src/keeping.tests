@@ -129,7 +129,7 @@ test "of two tabs, the one that was last tossed in or started is kept" {
   expect stored(first).peanuts.left() == 28
 
   second.click("Start over")
-  second.click("Fill the bag")
+  second.click("Back to Monday")
   expect stored(first).peanuts.left() == 30
   wait(4s)
   first.reload()

@@ -64,3 +64,26 @@ pub fn color_of(tab: BrowserTab, spot: Spot) -> TestColor {
 
 // How many peanuts are in the bag, eaten, hidden and lying.
 pub fn tally(tab: BrowserTab) -> Text { tab.texts(css(".tally dd")).join(" ") }
+
+pub fn clock(tab: BrowserTab) -> Text { tab.texts(css(".clock"))[0] }
+
+// A small canvas is quicker to paint.
+pub fn shrink(tab: BrowserTab) { tab.resize(400, 900) }
+
+// Opens the page on that day, with nothing tossed yet and that many seconds until sunset.
+pub fn sit_down_with(day: Day, seconds_left: F64) -> BrowserTab {
+  var (evening, notebook) = week_until(day)
+  players.sit(edit evening, edit notebook, (evening.daylight else panic("it's Monday")) - seconds_left)
+  tab = sit_down_to(evening, notebook)
+  shrink(tab)
+  tab
+}
+
+pub fn sit_down_to_results(day: Day) -> BrowserTab {
+  var (evening, notebook) = week_until(day)
+  players.play_out(edit evening, edit notebook)
+  tab = sit_down_to(evening, notebook)
+  shrink(tab)
+  wait(1s)
+  tab
+}

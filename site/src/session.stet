@@ -7,6 +7,7 @@ import ./forecast { Forecast }
 import ./keeping
 import ./notebook { Notebook }
 import ./paint/effects { Effect }
+import ./paint/sky
 import ./peanuts { bag_size }
 import ./record { Record }
 import ./sound
@@ -37,10 +38,12 @@ pub var followed: Name? = none
 pub var recent: List<Effect> = []
 pub var seconds = 0.0
 
-// The sun sinks as the bag empties.
-pub var dusk = share_tossed(@evening)
+pub var dusk = dusk_due(@evening)
 
-pub live forecast: Forecast? = if @aim is some(spot) and @evening.peanuts.left() > 0 {
+// Whether the results have been put aside, to sit a while.
+pub var is_lingering = false
+
+pub live forecast: Forecast? = if @aim is some(spot) and @evening.has_tosses_left() {
   if @has_tossed_at_aim {
     Forecast.after_toss(@evening.crows, @evening.day, spot)
   } else {
@@ -69,7 +72,7 @@ task keep_time {
 
 fn advance(elapsed: F64) {
   @seconds += elapsed
-  @dusk += (share_tossed(@evening) - @dusk) * elapsed
+  @dusk += (dusk_due(@evening) - @dusk) * elapsed
   for edit effect in @recent { effect.age += elapsed }
   @recent.retain(effect => effect.age < effects.lifetime)
   peanuts_before = copy @evening.peanuts
@@ -86,11 +89,21 @@ fn advance(elapsed: F64) {
   }
 }
 
-fn share_tossed(game: Evening) -> F64 { F64(game.peanuts.tossed()) / F64(bag_size) }
+// The sun sinks with the clock, or on Monday as the bag empties.
+fn dusk_due(game: Evening) -> F64 {
+  (some(left), some(whole)) =
+    (game.daylight, game.day.daylight) else return F64(game.peanuts.tossed()) / F64(bag_size)
+
+  if game.is_over or game.has_sun_set() { 1.0 } else { sky.sunset * (1.0 - left / whole) }
+}
 
 fn report(news: News) {
   @notebook.record(news, @evening)
   if news is :first_visit(name) { celebrate(name) }
+  if news is :low_sun {
+    toasts.show("Half a minute until sunset!", kind: :warning, duration: 4s)
+  }
+
   sound.play(news)
   @recent.push(Effect { news })
 }
@@ -106,10 +119,10 @@ fn celebrate(name: Name) {
 }
 
 fn update_survey() {
-  // There's nothing left to aim for once the evening is over.
-  surveyed = @evening.crows.filter(
-    crow => not @evening.is_over and crow.name() == (@followed else crow.name())
-  )
+  // There's nothing left to aim for once the sun has set or the evening is over.
+  is_done = @evening.is_over or @evening.has_sun_set()
+  surveyed =
+    @evening.crows.filter(crow => not is_done and crow.name() == (@followed else crow.name()))
   minds = surveyed.map(crow => crow.mind)
   if not @survey.is_of(minds) { @survey.update(minds) }
 }
@@ -119,6 +132,22 @@ fn new_evening() -> Evening { Evening(Random.below(1_000_000)) }
 pub fn start_over() {
   @evening = new_evening()
   @notebook = Notebook(@evening)
+  begin_evening()
+}
+
+// The night passes and is kept all at once, so a reload finds either the results or the new
+// evening.
+pub fn come_back_tomorrow() {
+  next = @evening.tomorrow() else return
+  @notebook.turn_page(@evening, next)
+  @evening = next
+  begin_evening()
+}
+
+pub fn linger() { @is_lingering = true }
+
+fn begin_evening() {
+  @is_lingering = false
   @recent = []
   @followed = none
   @has_tossed_at_aim = false

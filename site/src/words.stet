@@ -20,3 +20,16 @@ pub fn gap(centimeters: Int?) -> Text {
     none => "won’t come"
   }
 }
+
+// Rounds up, so that it reads 0:00 only once the time has gone.
+pub fn clock(seconds: F64) -> Text {
+  whole = seconds.ceil().to_int_clamped()
+  "{whole / 60}:{(whole % 60).zero_pad(2)}"
+}
+
+test clock {
+  210.0 => "3:30"
+  59.2  => "1:00"
+  0.01  => "0:01"
+  0.0   => "0:00"
+}

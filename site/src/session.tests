@@ -1,0 +1,92 @@
+import test_tabs { BrowserTab, becomes_true, css, open_tab, wait }
+import ./porch { by_brambles, clock, sit_down, sit_down_to_results, sit_down_with, tally, toss_at }
+
+with test_tabs
+
+test "Monday has no time limit" { expect clock(sit_down()) == "Monday no time limit" }
+
+test "the clock warns at 0:30, and a peanut that's tossed just before sunset is the last" {
+  set_time_limit(180s)
+  tab = sit_down_with(:tuesday, 31.9)
+  expect clock(tab) == "Tuesday 0:32 left"
+  while clock(tab) != "Tuesday 0:30 left" {
+    expect tab.count(css(".toast, .clock.low")) == 0
+    wait(250ms)
+  }
+
+  expect tab.is_visible("Half a minute until sunset!") and tab.count(css(".clock.low")) == 1
+  wait(29500ms)
+  toss_at(tab, by_brambles)
+  wait(500ms)
+  expect clock(tab) == "Tuesday the sun has set" and tab.count(css(".ending, .forecast")) == 0
+  expect becomes_true(4s, () => tab.is_visible("Not tonight"))
+  expect tab.texts(css(".totals"))
+    == ["Of thirty peanuts: 0 eaten, 0 hidden, 1 left lying and 29 still in the bag."]
+
+  wait(1s)
+  tab.click("Sit a while")
+  toss_at(tab, by_brambles)
+  expect tally(tab) == "29 0 0 1"
+  tab.click("Come back tomorrow")
+  expect clock(tab) == "Wednesday 3:00 left" and tally(tab) == "30 0 0 0"
+}
+
+fn sky_light(tab: BrowserTab) -> Int { tab.color_at(css("canvas"), 200.0, 4.0).g }
+
+test "the sky darkens with the clock, though the bag is full" {
+  set_time_limit(120s)
+  seconds_left = each(205.0, 5.0)
+  tab = sit_down_with(:tuesday, seconds_left)
+  wait(500ms)
+  expect if seconds_left > 100.0 { sky_light(tab) > 170 } else { sky_light(tab) < 110 }
+}
+
+test "a reload neither repeats a night nor skips one" {
+  set_time_limit(120s)
+  tab = sit_down_to_results(:monday)
+  results = tab.texts(css(".ending"))
+  tab.reload()
+  expect tab.texts(css(".ending")) == results
+
+  wait(1s)
+  tab.double_click("Come back tomorrow")
+  written = tab.texts(css(".courage, .note"))
+  tab.reload()
+  expect clock(tab) == "Tuesday 3:30 left" and tab.texts(css(".courage, .note")) == written
+  for name in Name.all {
+    tab.click(name.title)
+    expect tab.count(css(".notes li"), showing: "Overnight") == 1
+  }
+}
+
+test "an hour away takes no daylight, and gives back five seconds at most" {
+  set_time_limit(120s)
+  tab = sit_down_with(:thursday, each(64.0, 65.5, 66.9))
+  while clock(tab) != "Thursday 1:00 left" { wait(250ms) }
+  tab.close()
+  wait(1h)
+  expect "Thursday 1:00 left" <= clock(open_tab("/")) <= "Thursday 1:05 left"
+}
+
+test "starting over asks first all week, even before an evening's first toss" {
+  set_time_limit(120s)
+  tab = sit_down_to_results(:monday)
+  tab.click("Sit a while")
+  tab.click("Start over")
+  tab.click("Keep playing")
+  tab.click("Come back tomorrow")
+  tab.click("Start over")
+  tab.click("Back to Monday")
+  expect clock(tab) == "Monday no time limit" and tally(tab) == "30 0 0 0"
+  tab.click("Start over")
+  expect not tab.is_visible("Keep playing")
+}
+
+test "starting over doesn't ask once the week is finished" {
+  set_time_limit(120s)
+  tab = sit_down_to_results(:friday)
+  tab.click("Sit a while")
+  expect tab.is_visible("Start a new week") and not tab.is_visible("Come back tomorrow")
+  tab.click("Start over")
+  expect clock(tab) == "Monday no time limit" and not tab.is_visible("Start a new week")
+}
