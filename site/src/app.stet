@@ -14,6 +14,20 @@ import ./words
 
 view Page() {
   var shows_help = false
+  var is_in_view = Window.is_visible()
+
+  task watch_visibility {
+    loop {
+      await Window.wait_for(["visibilitychange"])
+      @is_in_view = Window.is_visible()
+    }
+  }
+
+  task play {
+    run while @is_in_view and not @shows_help and not start_over.running
+
+    await session.keep_time()
+  }
 
   <main class="dark" on.keydown={keys.press(event, is_in_yard: false)}>
     <header>

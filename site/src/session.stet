@@ -14,7 +14,7 @@ import ./sound
 import ./survey { Survey }
 import ./yard { Spot }
 
-// A hidden tab gets no frames, so a long gap counts as a short one.
+// If the browser stalls, a long gap counts as a short one.
 const longest_frame = 0.25
 
 // How often the evening is kept while nothing is happening to a peanut.
@@ -61,7 +61,8 @@ task begin_keeping {
   }
 }
 
-task keep_time {
+// The evening moves on only while this is running.
+pub fn keep_time() {
   var last_frame = await Window.next_frame()
   loop {
     now = await Window.next_frame()

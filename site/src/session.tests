@@ -90,3 +90,46 @@ test "starting over doesn't ask once the week is finished" {
   tab.click("Start over")
   expect clock(tab) == "Monday no time limit" and not tab.is_visible("Start a new week")
 }
+
+type Break = help | question | hidden_page
+
+test "the evening stands still for the help, a question or a hidden page, on any day" {
+  set_time_limit(180s)
+  tab = if each(true, false) { sit_down() } else { sit_down_with(:tuesday, 121.0) }
+  wait(1s)
+  toss_at(tab, by_brambles)
+  shown = tab.texts(css(".clock, .tally, .hunger, .note"))
+  for reason in Break.all {
+    match reason {
+      :help => tab.click("How to play")
+      :question => tab.click("Start over")
+      :hidden_page => tab.hide()
+    }
+
+    tab.set_frame_rate(1)
+    wait(if reason == :help { 1m } else { 10s })
+    tab.set_frame_rate(4)
+    match reason {
+      :help => tab.click("Back to the porch")
+      :question => tab.click("Keep playing")
+      :hidden_page => tab.show()
+    }
+
+    expect tab.texts(css(".clock, .tally, .hunger, .note")) == shown
+  }
+
+  expect becomes_true(10s, () => tally(tab) == "29 1 0 0")
+}
+
+test "hiding the page again and again takes only the daylight that it was in view for" {
+  set_time_limit(120s)
+  tab = sit_down_with(:tuesday, 119.9)
+  for _ in 0..8 {
+    tab.hide()
+    wait(5s)
+    tab.show()
+    wait(1s)
+  }
+
+  expect clock(tab) == "Tuesday 1:52 left"
+}
