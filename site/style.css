@@ -142,15 +142,35 @@ dialog.help {
 
 .visitors {
   display: grid;
-  gap: 6px;
+  gap: 3px;
   padding: 0;
 
   li { display: flex; gap: 12px; align-items: center; margin: 0; }
-  svg { flex: none; width: 46px; }
+  svg { flex: none; width: 34px; }
   p { margin: 0; }
 }
 
+dialog.ending {
+  width: min(35rem, 100vw - 24px);
+
+  > * + * { margin-top: 0.6rem; }
+  h3 { font-size: 1.15rem; font-style: italic; font-weight: 500; }
+}
+
+.days {
+  display: grid;
+  grid-template-columns: auto 1fr;
+  gap: 0 14px;
+  padding: 6px 12px;
+  background: rgb(255 214 110 / 0.3);
+  border-radius: 8px;
+
+  dt { font-size: inherit; font-weight: 700; color: inherit; }
+  dd { margin: 0; }
+}
+
 .best { font-style: italic; }
+dialog.ending > .best + .best { margin-top: 0; }
 
 .toasts { --toasts-inset: 14dvh 0 auto 0; margin-inline: auto; }
 .toast { color: #3a3026; background: #ffd878; border: 0; font-size: 1.15rem; }

@@ -1,5 +1,6 @@
-// How the evening went.
+// How the evening went, and the week.
 import widgets/dialog
+import ./days { Day }
 import ./flock
 import ./pages { Portrait }
 import ./paint/plumage
@@ -14,9 +15,19 @@ pub view Ending() {
 
   // This comes up by itself, so a click or a Space that was meant as a toss mustn't answer it.
   <dialog.AlertDialog class="paper light ending" aria-label="Dusk" on.close={session.linger()}>
-    <h2 tabindex="-1" autofocus>{headline(@visitors.size)}</h2>
+    if week.is_finished(session.evening) {
+      <h2 tabindex="-1" autofocus>"Your week: {presents_so_far()}"</h2>
+      <Days/>
+      <h3>"Friday: {headline(@visitors.size)}"</h3>
+    } else {
+      <h2 tabindex="-1" autofocus>{headline(@visitors.size)}</h2>
+    }
     if @visitors.is_empty() { <NearMiss/> } else { <Visitors/> }
     <p class="totals">"Of thirty peanuts: {totals(@tally)}."</p>
+    if not week.is_finished(session.evening) {
+      <h3>"So far: {presents_so_far()}"</h3>
+      <Days/>
+    }
     <Best/>
     if session.evening.day.next() is some(day) and day.daylight is some(seconds) {
       <p class="tomorrow">"Tomorrow is {day.title}, with {words.clock(seconds)} of daylight."</p>
@@ -111,18 +122,38 @@ view Visitors() {
       <li style.color={plumage.look(name).color}>
         <Portrait name={name}/>
         <p>
-          <strong>{name.title}</strong>" came after {peanut} peanuts, and left {flock.gift(name)}."
+          <strong>{name.title}</strong>
+          " came after {peanut.with_noun("peanut", "peanuts")}, and left {flock.gift(name)}."
         </p>
       </li>
     }
   </ul>
 }
 
+fn presents_so_far() -> Text {
+  "{week.presents(session.evening).with_noun("present", "presents")} of {week.most_presents}"
+}
+
+view Days() {
+  <dl class="days">
+    for i, outcome in week.outcomes(session.evening) key i {
+      <dt>{Day.all[i].title}</dt>
+      <dd>
+        if outcome.visitors.is_empty() { "Nobody came." } else { {words.list(outcome.visitors)} }
+      </dd>
+    }
+  </dl>
+}
+
 view Best() {
   best = session.record.value
-  fewest = best.fewest_peanuts else return
 
-  <p class="best">
-    "Your best: a visit after {fewest} peanuts, and {best.most_visitors.with_noun("crow", "crows")} in one evening."
-  </p>
+  if best.fewest_peanuts is some(fewest) {
+    <p class="best">
+      "Your best on a Monday: a visit after {fewest} peanuts, and {best.most_visitors.with_noun("crow", "crows")} in one evening."
+    </p>
+  }
+  if best.most_presents is some(presents) {
+    <p class="best">"Your best week: {presents.with_noun("present", "presents")}."</p>
+  }
 }

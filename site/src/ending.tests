@@ -1,5 +1,9 @@
 import test_tabs { BrowserTab, css, role, wait }
+import ./evening { Evening }
+import ./flock { Name }
 import ./keys
+import ./notebook { Notebook }
+import ./players
 import ./porch { aim_at, by_brambles, clock, sit_down, tally, toss_at }
 import ./yard
 
@@ -8,7 +12,7 @@ with test_tabs
 // A small canvas is quicker to paint.
 fn sit_down_for_long() -> BrowserTab {
   tab = sit_down()
-  tab.resize(400, 900)
+  porch.shrink(tab)
   wait(250ms)
   tab
 }
@@ -66,7 +70,7 @@ test "following the page's advice wins a visit, which is told at dusk and rememb
   expect test_tabs.becomes_true(200s, () => tab.is_visible("You made a friend"))
   expect tab.has_text(css(".visitors"), "{name} came after {tossed} peanuts")
   expect tab.texts(css(".best"))
-    == ["Your best: a visit after {tossed} peanuts, and 1 crow in one evening."]
+    == ["Your best on a Monday: a visit after {tossed} peanuts, and 1 crow in one evening."]
   expect tab.stored(:local, "record") == "\{\"fewest_peanuts\":{tossed},\"most_visitors\":1}"
 }
 
@@ -218,4 +222,70 @@ test "starting over asks first, even with a peanut in the air" {
   wait(5s)
   expect tally(tab) == "30 0 0 0"
   expect tab.texts(css(".crow-mote .note")) == ["Has an eye on your bag."]
+}
+
+const best_monday = `{"fewest_peanuts":16,"most_visitors":3}`
+
+// Plays a week in which five crows come on Monday, and then five, four, two and one. It stops a
+// turn short of the moment that's asked for, and opens the page there.
+fn sit_down_short_of(is_reached: fn(Evening) -> Bool) -> BrowserTab {
+  var evening = Evening(5)
+  var book = Notebook(evening)
+  players.play_out(edit evening, edit book)
+  loop {
+    if evening.is_over { players.sleep(edit evening, edit book) }
+    _ = evening.toss(players.aim_for(evening, [5, 5, 4, 2, 1][Int(evening.day)]))
+    var next = copy evening, next_book = copy book
+    players.sit(edit next, edit next_book, 4.5)
+    if is_reached(next) { break }
+    (evening, book) = (next, next_book)
+  }
+
+  tab = porch.sit_down_to(evening, book)
+  tab.store(:local, "record", best_monday)
+  porch.shrink(tab)
+  tab
+}
+
+test "an early visit on a later day leaves a present, but isn't a best result" {
+  set_time_limit(180s)
+  tab = sit_down_short_of(game => game.day == :thursday and not game.visitors.is_empty())
+  expect tab.count(css(".gift")) == 0
+  expect test_tabs.becomes_true(10s, () => tab.count(css(".gift")) == 1)
+  expect tab.texts(css(".tally dd"))[0].to_int() is some(left) and 30 - left < 16
+  expect tab.stored(:local, "record") == best_monday
+}
+
+test "an evening with no visitors keeps the presents so far, and an unfinished week is no best" {
+  set_time_limit(120s)
+  tab = porch.sit_down_with(:tuesday, 1.0)
+  wait(2s)
+  expect tab.texts(css(".totals"))
+    == ["Of thirty peanuts: 0 eaten, 0 hidden, 0 left lying and 30 still in the bag."]
+  expect tab.is_visible("Not tonight") and tab.is_visible("So far: 5 presents of 25")
+  expect tab.texts(css(".days dt")) == ["Monday", "Tuesday"]
+  expect tab.texts(css(".days dd"))[1] == "Nobody came."
+  expect tab.is_visible("Tomorrow is Wednesday, with 3:00 of daylight.")
+  expect tab.stored(:local, "record") is none
+}
+
+test "Friday's results sum up the week, which is kept as the best, and a new week starts afresh" {
+  set_time_limit(180s)
+  tab = sit_down_short_of(game => week.is_finished(game))
+  expect test_tabs.becomes_true(20s, () => tab.is_visible("Your week: 17 presents of 25"))
+  expect tab.texts(css(".days dt")) == ["Monday", "Tuesday", "Wednesday", "Thursday", "Friday"]
+  came = tab.texts(css(".days dd"))
+  expect came.map(line => Name.all.count(name => line.contains(name.title))) == [5, 5, 4, 2, 1]
+  expect tab.texts(css(".visitors strong")) == [came[4]] and tab.count(css(".tomorrow")) == 0
+  expect tab.texts(css(".best")) == [
+    "Your best on a Monday: a visit after 16 peanuts, and 3 crows in one evening.",
+    "Your best week: 17 presents.",
+  ]
+
+  wait(1s)
+  tab.click("Start a new week")
+  expect clock(tab) == "Monday no time limit"
+  expect tab.texts(css(".crow-pepper .courage span")) == ["3.0 m to go", "dares 68% of the lawn"]
+  expect tab.stored(:local, "record")
+    == `{"fewest_peanuts":16,"most_visitors":3,"most_presents":17}`
 }

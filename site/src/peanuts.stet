@@ -98,7 +98,9 @@ pub fn Peanuts.tossed(self) -> Int { bag_size - @left() }
 pub fn Peanuts.are_all_settled(self) -> Bool { @fates.all(fate => fate.is_settled()) }
 
 // Whether none is in the air or in a beak.
-pub fn Peanuts.are_all_still(self) -> Bool { @fates.all(fate => fate is :in_bag or fate.is_settled()) }
+pub fn Peanuts.are_all_still(self) -> Bool {
+  @fates.all(fate => fate is :in_bag or fate.is_settled())
+}
 
 // Takes the next peanut out of the bag.
 pub fn Peanuts.toss(edit self) -> Id? {

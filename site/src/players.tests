@@ -21,6 +21,10 @@ pub fn careful_aim(game: Evening) -> Spot {
     return railing
   }
 
+  careful_lawn_aim(game)
+}
+
+fn careful_lawn_aim(game: Evening) -> Spot {
   for y in 200..=1200 by 50 {
     for x in [0, 100, -100, 200, -200, 300, -300, 400, -400] {
       aim = yard.lawn_spot(x, y)
@@ -48,6 +52,13 @@ pub fn play_out(edit game: Evening, edit book: Notebook) {
     if game.can_toss() { _ = game.toss(careful_aim(game)) }
     sit(edit game, edit book, 7.0)
   }
+}
+
+// Offers the railing only until that many crows have come.
+pub fn aim_for(game: Evening, visitors: Int) -> Spot {
+  is_offered = game.peanuts.fates.any(fate => fate is :lying(spot) and spot.is_on_railing())
+  wants_visit = not is_offered and game.visitors.size < visitors
+  if wants_visit { careful_aim(game) } else { careful_lawn_aim(game) }
 }
 
 pub fn sleep(edit game: Evening, edit book: Notebook) {

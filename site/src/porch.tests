@@ -73,7 +73,11 @@ pub fn shrink(tab: BrowserTab) { tab.resize(400, 900) }
 // Opens the page on that day, with nothing tossed yet and that many seconds until sunset.
 pub fn sit_down_with(day: Day, seconds_left: F64) -> BrowserTab {
   var (evening, notebook) = week_until(day)
-  players.sit(edit evening, edit notebook, (evening.daylight else panic("it's Monday")) - seconds_left)
+  players.sit(
+    edit evening,
+    edit notebook,
+    (evening.daylight else panic("it's Monday")) - seconds_left,
+  )
   tab = sit_down_to(evening, notebook)
   shrink(tab)
   tab

@@ -12,6 +12,7 @@ import ./peanuts { bag_size }
 import ./record { Record }
 import ./sound
 import ./survey { Survey }
+import ./week
 import ./yard { Spot }
 
 // If the browser stalls, a long gap counts as a short one.
@@ -105,13 +106,18 @@ fn report(news: News) {
     toasts.show("Half a minute until sunset!", kind: :warning, duration: 4s)
   }
 
+  if news is :dusk and week.is_finished(@evening) {
+    presents = week.presents(@evening)
+    @record.change(best => best.note_week(presents))
+  }
+
   sound.play(news)
   @recent.push(Effect { news })
 }
 
 fn celebrate(name: Name) {
-  (visitors, tossed) = (@evening.visitors.size, @evening.peanuts.tossed())
-  @record.change(best => best.note_visit(visitors, tossed))
+  (day, visitors, tossed) = (@evening.day, @evening.visitors.size, @evening.peanuts.tossed())
+  @record.change(best => best.note_visit(day, visitors, tossed))
   toasts.show(
     "{name.title} came to the railing, and left you {flock.gift(name)}!",
     kind: :success,
