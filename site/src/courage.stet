@@ -1,4 +1,5 @@
 // How a crow's courage is measured. It's always for the crow at its hungriest.
+import ./fearmap { FearMap }
 import ./mind { Mind }
 import ./plot { Plot }
 import ./yard { Spot }
@@ -25,9 +26,23 @@ fn lawn_samples() -> List<Spot> {
 // A whole percentage of the lawn.
 pub type Share = Int where 0 <= it <= 100
 
-pub fn share_of(thinker: Mind) -> Share {
-  dared = samples.count(spot => would_dare(thinker, spot))
+pub fn share_of(thinker: Mind) -> Share { share_from(samples.map(spot => thinker.fear(spot))) }
+
+fn share_from(fears: [Int]) -> Share {
+  dared = fears.count(fear => fear < mind.starving)
   (dared * 100 + samples.size / 2) / samples.size
+}
+
+// Gives the same shares, and is quick for a crow that it has already measured that day.
+pub type Gauge { map: FearMap }
+  claim @map.spots == samples
+
+pub fn Gauge.new() -> Gauge { Gauge { map: FearMap(samples) } }
+
+pub fn Gauge.share_of(edit self, thinker: Mind) -> Share {
+  claim result == share_of(thinker)
+
+  share_from(@map.fears_of(thinker))
 }
 
 fn would_dare(thinker: Mind, spot: Spot) -> Bool { thinker.fear(spot) < mind.starving }

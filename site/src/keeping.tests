@@ -52,7 +52,7 @@ fn sit_down_before_visit() -> BrowserTab {
     aim = players.careful_aim(evening)
     expect evening.toss(aim)
     if aim.is_on_railing() { break }
-    for news in evening.advance(12.0) { notebook.record(news, evening) }
+    players.sit(edit evening, edit notebook, 12.0)
   }
 
   sit_down_to(evening, notebook)

@@ -18,10 +18,10 @@ pub fn Kept.from_text(text: Str) -> Kept? {
   if kept.evening.is_sound() and kept.notebook.is_true_to(kept.evening) { kept } else { none }
 }
 
-data Heading is Json { lineage: Lineage }
-
 // Whether the text was kept by that visit, or by one that has only resumed its evening.
 pub fn descends_from(text: Str, lineage: [Int]) -> Bool {
-  found = json.try_decode<Heading>(text)?.lineage else return false
+  // This is asked at every save, so it reads no further than the lineage, which is written first.
+  rest = text.strip_prefix(`{"lineage":`) else return false
+  found = json.try_decode<Lineage>("{rest.cut(']').0}]") else return false
   found.size >= lineage.size and found[..lineage.size] == lineage
 }

@@ -2,7 +2,7 @@ import ./players
 import ./yard
 
 fn play(edit kept: Kept, seconds: F64) {
-  for news in kept.evening.advance(seconds) { kept.notebook.record(news, kept.evening) }
+  players.sit(edit kept.evening, edit kept.notebook, seconds)
 }
 
 fn fresh(seed: Int) -> Kept {
@@ -123,4 +123,11 @@ test "a week can be resumed on any day, but not if a night is skipped or a memor
   ] {
     expect (lead, Kept.from_text(with_value(text, lead, value)) is none) == (lead, true)
   }
+}
+
+test "a text descends from the visit that kept it, and from those that it was resumed from" {
+  text = Kept { ..fresh(1), lineage: [12, 34] }.text()
+  expect descends_from(text, [12]) and descends_from(text, [12, 34])
+  expect not descends_from(text, [1]) and not descends_from(text, [12, 34, 56])
+  expect not descends_from("caw", [12])
 }

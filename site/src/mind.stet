@@ -71,6 +71,7 @@ pub fn Memory.dread_at(self, place: Spot, today: Day) -> Int {
 
 // A fright counts least where it's farthest off, and a comfort counts most where it's nearest.
 fn Memory.least_dread(self, area: Plot, today: Day) -> Int {
+  if @lesson == :gentle_landing { return @lesson.everywhere * @strength(today) }
   @dread_at(if @is_fright() { area.farthest_from(@spot) } else { area.nearest_to(@spot) }, today)
 }
 

@@ -1,6 +1,6 @@
 // What the thrower writes down about each crow.
 import json { Json }
-import ./courage { Share, gap_of, share_of }
+import ./courage { Gauge, Share, gap_of, share_of }
 import ./crow { Event }
 import ./evening { Evening, News, Reaction }
 import ./flock { Name }
@@ -44,13 +44,13 @@ pub fn Notebook.new(game: Evening) -> Notebook {
 }
 
 // Starts each crow's page for the evening that follows `yesterday`, with a note of the night.
-pub fn Notebook.turn_page(edit self, yesterday: Evening, game: Evening) {
+pub fn Notebook.turn_page(edit self, yesterday: Evening, game: Evening, edit gauge: Gauge) {
   for edit entry in @entries {
     thinker = game.crow(entry.name).mind
     var next = Entry {
       name: entry.name,
       gap: gap_of(thinker),
-      shares: [share_of(thinker)],
+      shares: [gauge.share_of(thinker)],
       earlier: entry.pages(),
     }
 
@@ -88,7 +88,7 @@ pub fn Notebook.boldest(self) -> Entry {
   @entries.min_by(entry => entry.gap else Int.max_value()) else panic("there are no crows")
 }
 
-pub fn Notebook.record(edit self, news: News, game: Evening) {
+pub fn Notebook.record(edit self, news: News, game: Evening, edit gauge: Gauge) {
   peanut = game.peanuts.tossed()
   for edit entry in @entries {
     if note_on(entry.name, news) is some(text) { entry.notes.push(Note { peanut, text }) }
@@ -97,7 +97,7 @@ pub fn Notebook.record(edit self, news: News, game: Evening) {
       thinker = game.crow(entry.name).mind
       entry.gap = gap_of(thinker)
       while entry.shares.size <= peanut { entry.shares.push(entry.share()) }
-      entry.shares[peanut] = share_of(thinker)
+      entry.shares[peanut] = gauge.share_of(thinker)
     }
   }
 }

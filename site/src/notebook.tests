@@ -32,7 +32,7 @@ test "the notebook has a share for each peanut, and a visitor's gap has closed" 
   var book = Notebook(game)
   while game.visitors.is_empty() {
     expect game.toss(players.careful_aim(game))
-    for news in game.advance(12.0) { book.record(news, game) }
+    players.sit(edit game, edit book, 12.0)
   }
 
   expect book.entries.map(page => page.gap) == game.crows.map(crow => gap_of(crow.mind))

@@ -1,4 +1,5 @@
 // Ways to play a whole evening, for the tests of other files.
+import ./courage { Gauge }
 import ./evening { Evening }
 import ./notebook { Notebook }
 import ./toss { Toss }
@@ -43,14 +44,16 @@ fn careful_lawn_aim(game: Evening) -> Spot {
 
 // Lets time pass, with the notebook open.
 pub fn sit(edit game: Evening, edit book: Notebook, seconds: F64) {
-  for news in game.advance(seconds) { book.record(news, game) }
+  var gauge = Gauge()
+  for news in game.advance(seconds) { book.record(news, game, edit gauge) }
 }
 
 // Plays carefully, and without much waiting, until the results come up.
 pub fn play_out(edit game: Evening, edit book: Notebook) {
+  var gauge = Gauge()
   while not game.is_over {
     if game.can_toss() { _ = game.toss(careful_aim(game)) }
-    sit(edit game, edit book, 7.0)
+    for news in game.advance(7.0) { book.record(news, game, edit gauge) }
   }
 }
 
@@ -63,7 +66,8 @@ pub fn aim_for(game: Evening, visitors: Int) -> Spot {
 
 pub fn sleep(edit game: Evening, edit book: Notebook) {
   next = game.tomorrow() else panic("there's no tomorrow yet")
-  book.turn_page(game, next)
+  var gauge = Gauge()
+  book.turn_page(game, next, edit gauge)
   game = next
 }
 

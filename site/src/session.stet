@@ -1,6 +1,7 @@
 // The game that's being played, and the clock that drives it.
 import storage
 import widgets/toasts
+import ./courage { Gauge }
 import ./evening { Evening, News }
 import ./flock { Name }
 import ./forecast { Forecast }
@@ -29,6 +30,7 @@ pub live record = storage.slot("record", Record {})
 var found = keeping.look()
 pub var evening = if @found is :resumable(kept) { kept.evening } else { new_evening() }
 pub var notebook = if @found is :resumable(kept) { kept.notebook } else { Notebook(@evening) }
+var gauge = gauge_for(@evening)
 var unsaved_seconds = 0.0
 pub var survey = Survey()
 var aim: Spot? = none
@@ -80,7 +82,9 @@ fn advance(elapsed: F64) {
   peanuts_before = copy @evening.peanuts
   news = @evening.advance(elapsed)
   for item in news { report(item) }
-  update_survey()
+
+  // The notebook has had its turn in this frame, so the gold can wait for the next.
+  if not news.any(item => item is :happened(_, _)) { update_survey() }
 
   // Whatever a reload mustn't undo is kept in the frame that shows it.
   @unsaved_seconds += elapsed
@@ -100,7 +104,7 @@ fn dusk_due(game: Evening) -> F64 {
 }
 
 fn report(news: News) {
-  @notebook.record(news, @evening)
+  @notebook.record(news, @evening, edit @gauge)
   if news is :first_visit(name) { celebrate(name) }
   if news is :low_sun {
     toasts.show("Half a minute until sunset!", kind: :warning, duration: 4s)
@@ -134,6 +138,13 @@ fn update_survey() {
   if not @survey.is_of(minds) { @survey.update(minds) }
 }
 
+// The slow first measure is taken as the page opens, and not at the first landing.
+fn gauge_for(game: Evening) -> Gauge {
+  var ready = Gauge()
+  for crow in game.crows { _ = ready.share_of(crow.mind) }
+  ready
+}
+
 fn new_evening() -> Evening { Evening(Random.below(1_000_000)) }
 
 pub fn start_over() {
@@ -146,7 +157,7 @@ pub fn start_over() {
 // evening.
 pub fn come_back_tomorrow() {
   next = @evening.tomorrow() else return
-  @notebook.turn_page(@evening, next)
+  @notebook.turn_page(@evening, next, edit @gauge)
   @evening = next
   begin_evening()
 }

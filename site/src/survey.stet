@@ -1,4 +1,5 @@
 // A map of where the crows would go just now, for shading the lawn.
+import ./fearmap { FearMap }
 import ./mind { Mind }
 import ./point { Point }
 import ./yard { Spot }
@@ -20,43 +21,31 @@ fn station(column: Int, row: Int) -> Spot {
 // A part of the lawn, as the patches that fill it and the lines along its border.
 pub data Zone { patches: List<List<Point>> = [], border: List<(Point, Point)> = [] }
 
-// A crow's fear at each station. It takes a while to work out, and holds until the crow learns.
-data Reading { mind: Mind, fears: List<Int> }
-
 pub type Survey {
   pub readonly at_ease: Zone = Zone {},
   pub readonly daring: Zone = Zone {},
   pub readonly railing: List<Spot> = [],  // The places on the railing that some crow dares.
   pub readonly revision: Int = 0,
-  readings: List<Reading> = [],
+  minds: List<Mind> = [],
+  map: FearMap,
 }
 
-pub fn Survey.new() -> Survey { Survey {} }
+pub fn Survey.new() -> Survey { Survey { map: FearMap(stations) } }
 
-pub fn Survey.is_of(self, minds: [Mind]) -> Bool {
-  @readings.size == minds.size and @readings.all(reading => minds.has(reading.mind))
-}
+pub fn Survey.is_of(self, minds: [Mind]) -> Bool { @minds == minds }
 
 pub fn Survey.update(edit self, minds: [Mind]) {
-  @readings = minds.map(thinker => Reading { mind: thinker, fears: @fears_of(thinker) })
+  var fears = List<List<Int>>()
+  for thinker in minds { fears.push(@map.fears_of(thinker)) }
   margins = List.filled_by(stations.size, i => {
-    @readings.map(reading => reading.mind.hunger - reading.fears[i]).max() else 0
+    List.filled_by(minds.size, crow => minds[crow].hunger - fears[crow][i]).max() else 0
   })
 
+  @minds = minds
   @revision += 1
   @at_ease = zone_above(margins, mind.ease_margin)
   @daring = zone_above(margins, 0)
   @railing = railing_stations.filter(spot => minds.any(thinker => thinker.dares(spot)))
-}
-
-fn Survey.fears_of(self, thinker: Mind) -> List<Int> {
-  for reading in @readings {
-    is_current = (reading.mind.name, reading.mind.day) == (thinker.name, thinker.day)
-      and reading.mind.memories == thinker.memories
-    if is_current { return reading.fears }
-  }
-
-  stations.map(spot => thinker.fear(spot))
 }
 
 fn zone_above(margins: [Int], level: Int) -> Zone {
