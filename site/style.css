@@ -134,7 +134,7 @@ dialog::backdrop {
 }
 
 dialog.help {
-  width: min(40rem, 100vw - 24px);
+  width: min(48rem, 100vw - 24px);
 
   ul { padding-inline-start: 1.2em; }
   li { margin-block: 0.3em; }

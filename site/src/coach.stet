@@ -1,11 +1,17 @@
 // A line of advice for wherever the evening has got to.
 import ./crow { Crow }
 import ./evening { Evening }
+import ./week
 import ./words
 import ./yard
 
 pub fn advice(game: Evening) -> Text {
-  if game.is_over { return "The crows have gone to roost." }
+  if week.is_finished(game) { return "The crows have gone to roost, and the week is done." }
+  if game.is_over { return "The crows have gone to roost until tomorrow." }
+  if game.has_sun_set() {
+    return "The sun has set. A crow that has set off may still finish."
+  }
+
   if game.peanuts.left() == 0 {
     if game.has_hope() {
       return "The bag is empty, but someone may yet work up the nerve."
@@ -14,21 +20,34 @@ pub fn advice(game: Evening) -> Text {
     return "That was the last peanut."
   }
 
-  if game.peanuts.tossed() == 0 {
+  if game.peanuts.tossed() == 0 and game.day == :monday {
     return "Coax a crow all the way to your railing. Begin with a peanut in the golden grass."
   }
 
   newcomers = game.crows.filter(crow => not game.visitors.has(crow.name()))
   if newcomers.is_empty() {
-    return "All five have come to you. The rest of the bag is a feast."
+    if game.day == :friday {
+      return "All five have come to you. The rest of the bag is a feast."
+    }
+
+    return "All five have come to you. More meals near the railing will give you a start tomorrow."
   }
 
   if railing_advice(game, newcomers) is some(text) { return text }
+  if game.is_sun_low() {
+    return "The light is going. A crow has to set off before sunset."
+  }
+
+  if game.peanuts.tossed() == 0 {
+    return "The scarecrow has moved, and their trust has faded. Win it back from the golden grass."
+  }
+
   if not game.visitors.is_empty() {
     return "You’ve won over {words.list(game.visitors)}. Who else can you coax?"
   }
 
-  "Meals and hunger both spread the gold. Keep to its near edge, and don’t rush."
+  pace = if game.daylight is none { "don’t rush" } else { "mind the clock" }
+  "Meals and hunger both spread the gold. Keep to its near edge, and {pace}."
 }
 
 table Stretch | title: Str  | x: Int {

@@ -6,8 +6,9 @@ pub view Help(on.close) {
   <dialog.Dialog class="paper light help" aria-label="How to play" on.close={on.close()}>
     <h2 tabindex="-1" autofocus>"How to befriend a crow"</h2>
     <p>
-      "You have thirty peanuts to get a crow onto the railing. Point and click to toss one, or drag "
-      "a finger and lift it. It lands in the ring, and rolls on to about the cross."
+      "Each evening from Monday to Friday, you have thirty peanuts to get the crows onto the railing. "
+      "A crow’s first visit of an evening leaves a present, so a perfect week has 25. Point and click "
+      "to toss, or drag a finger and lift it. A peanut lands in the ring, and rolls on to about the cross."
     </p>
     <ul>
       <li>
@@ -27,6 +28,17 @@ pub view Help(on.close) {
       <li>
         <strong>"Out of sight, out of mind. "</strong>
         "A crow learns nothing from behind the washing or the hedge, or with its head down to bury a peanut."
+      </li>
+      <li>
+        <strong>"The days shorten. "</strong>
+        "Monday has no limit. Tuesday has 3:30 of daylight, and each day after has half a minute less, "
+        "as the scarecrow creeps closer. From sunset you can’t toss, and no crow sets off. The clock "
+        "stops while you read this."
+      </li>
+      <li>
+        <strong>"Trust fades, and grudges don’t. "</strong>
+        "Each night leaves a quarter of the trust that you’ve built, but a fright counts in full all "
+        "week. Each peanut that a crow hides makes it 10 points less hungry the next evening."
       </li>
     </ul>
     <shortcuts.Sheet commands={keys.commands} class="wide-only"/>
