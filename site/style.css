@@ -126,6 +126,9 @@ dialog.paper {
 
   h2 { font-size: 1.7rem; font-style: italic; font-weight: 500; outline: none; }
   p { color: inherit; }
+
+  /* The buttons stay in view if the rest has to scroll. */
+  footer { position: sticky; bottom: 0; background: inherit; box-shadow: 0 16px 0 24px #f6eed8; clip-path: inset(-6px -24px -24px); }
 }
 
 dialog::backdrop {

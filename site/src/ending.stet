@@ -18,7 +18,7 @@ pub view Ending() {
     if week.is_finished(session.evening) {
       <h2 tabindex="-1" autofocus>"Your week: {presents_so_far()}"</h2>
       <Days/>
-      <h3>"Friday: {headline(@visitors.size)}"</h3>
+      <h3>"Friday evening"</h3>
     } else {
       <h2 tabindex="-1" autofocus>{headline(@visitors.size)}</h2>
     }

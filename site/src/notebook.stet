@@ -60,11 +60,11 @@ pub fn Notebook.turn_page(edit self, yesterday: Evening, game: Evening, edit gau
 }
 
 fn note_on_night(was: Entry, now: Entry, yesterday: Evening, game: Evening) -> Text {
-  courage = "courage went from {was.share()}% to {now.share()}% ({words.gap(now.gap)})"
+  courage = "courage {was.share()}% → {now.share()}% ({words.gap(now.gap)})"
   (before, after) = (yesterday.crow(now.name).mind.hunger, game.crow(now.name).mind.hunger)
   hidden = yesterday.peanuts.hidden_by(now.name)
-  reason = if hidden == 0 { "" } else { " ({hidden.with_noun("peanut", "peanuts")} hidden)" }
-  "Overnight, {courage} and hunger from {before}% to {after}%{reason}."
+  reason = if hidden == 0 { "" } else { " (hid {hidden.with_noun("peanut", "peanuts")})" }
+  "Overnight: {courage}, hunger {before}% → {after}%{reason}."
 }
 
 // Whether it has the evening's crows, with their courage as it is now, its visitors, and a

@@ -102,13 +102,9 @@ test "a new evening keeps yesterday's page, and opens with one note of the night
     expect entry.earlier == [Page { shares: was.shares, notes: was.notes }]
     expect entry.came_at is none and entry.share() < was.share()
     [Note { peanut: 0, text }] = entry.notes else panic("there isn't just one note")
-    expect text.contains(
-      "courage went from {was.share()}% to {entry.share()}% ({words.gap(entry.gap)})"
-    )
-    expect text.contains(
-      "hunger from {monday.crows[i].mind.hunger}% to {game.crows[i].mind.hunger}%"
-    )
+    expect text.contains("courage {was.share()}% → {entry.share()}% ({words.gap(entry.gap)})")
+    expect text.contains("hunger {monday.crows[i].mind.hunger}% → {game.crows[i].mind.hunger}%")
     hidden = monday.peanuts.hidden_by(entry.name)
-    expect if hidden == 0 { text.ends_with("%.") } else { text.contains("% ({hidden} peanut") }
+    expect if hidden == 0 { text.ends_with("%.") } else { text.contains("% (hid {hidden} peanut") }
   }
 }

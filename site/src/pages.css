@@ -84,7 +84,7 @@ polyline { fill: none; stroke: currentColor; stroke-width: 2; stroke-linejoin: r
 
 .note, .notes { grid-column: 1 / -1; margin: 2px 0 0; font-size: 0.92rem; font-style: italic; line-height: 1.35; color: #2c3f66; }
 .notes { position: relative; max-height: 8.1em; scrollbar-width: thin; overflow-y: auto; }
-.notes h4 { margin: 0; font-size: 0.8rem; font-style: normal; color: var(--faint-ink); border-bottom: 1px solid var(--rule); }
+.notes h4 { position: sticky; top: 0; margin: 0; background: #f9e4ae; font-size: 0.8rem; font-style: normal; color: var(--faint-ink); border-bottom: 1px solid var(--rule); }
 .notes section + section { margin-top: 4px; }
 .notes small { display: inline-block; width: 2em; color: var(--faint-ink); }
 

@@ -107,7 +107,7 @@ test "the notes are kept under their days, and the chart spans them" {
   set_time_limit(120s)
   (evening, book) = porch.week_until(:wednesday)
   tab = porch.sit_down_to(evening, book)
-  expect tab.count(css(".note"), showing: "Overnight, courage went from") == 5
+  expect tab.count(css(".note"), showing: "Overnight: courage") == 5
   tab.click("Soot")
   pages = book.entries[Int(Name.soot)].pages()
   expect tab.texts(css(".notes h4")) == ["Wednesday", "Tuesday", "Monday"]

@@ -4,7 +4,7 @@ import ../camera { Camera, width }
 import ./brush { Pen, box, dot, glow, oval, scatter, wash }
 
 // How far on the dusk is as the last of the sun goes behind the hills.
-pub const sunset = 0.87
+pub const sunset = 0.75
 
 data Color { red: F64, green: F64, blue: F64 }
 Color is vector
