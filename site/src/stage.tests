@@ -1,8 +1,10 @@
 import test_tabs { css, open_blank_tab, wait }
+import ./crow { Crow }
 import ./evening { Evening }
 import ./flock
 import ./notebook { Notebook }
 import ./paint/birds
+import ./players
 import ./porch { aim_at, by_brambles, color_of, near_porch, on_canvas, sit_down, tally, toss_at }
 import ./toss
 import ./yard
@@ -164,4 +166,69 @@ test "the first golden grass is plainly gold, and not a paler green" {
   tab = sit_down()
   (gold, green) = (color_of(tab, Spot { x: 230, y: 1080 }), color_of(tab, Spot { x: 200, y: 800 }))
   expect green.g > green.r and gold.r > gold.g + 25 and gold.r > green.r + 50
+}
+
+fn is_coat(color: test_tabs.TestColor) -> Bool { color.r > color.g + 50 and color.g < 90 }
+
+test "the scarecrow stands at the day's spot, and fades while the aim is behind it" {
+  set_time_limit(120s)
+  (evening, book) = porch.week_until(:friday)
+  tab = porch.sit_down_to(evening, book)
+  wait(250ms)
+  coat = Spot { x: -20, y: 300, z: 115 }
+  expect is_coat(color_of(tab, coat)) and not is_coat(color_of(tab, Spot { ..coat, x: 0, y: 640 }))
+  aim_at(tab, Spot { x: -40, y: 760 })
+  wait(250ms)
+  expect not is_coat(color_of(tab, coat))
+  aim_at(tab, Spot { x: 400, y: 400 })
+  wait(250ms)
+  expect is_coat(color_of(tab, coat))
+}
+
+// Whether the spot is drawn in the middle of the Monday scarecrow's coat, from behind it.
+fn is_behind_coat(spot: Spot) -> Bool {
+  view = Camera.fitting(3.0, 2.0)
+  (pixel, coat) = (view.locate(spot), view.locate(Spot { x: 20, y: 640, z: 95 }))
+  spot.y > 640 and (pixel.x - coat.x).abs() < 12.0 and (pixel.y - coat.y).abs() < 22.0
+}
+
+fn breast_of(crow: Crow) -> Spot { Spot { ..crow.spot(), z: crow.spot().z + 30 } }
+
+// Opens the page at that moment of a Monday on which hungry crows are fed behind the scarecrow.
+fn sit_down_when(has_come: fn(Evening) -> Bool) -> (test_tabs.BrowserTab, Evening) {
+  var evening = Evening(1)
+  var book = Notebook(evening)
+  players.sit(edit evening, edit book, 80.0)
+  for tenth in 0..3000 {
+    if has_come(evening) { return (porch.sit_down_to(evening, book), evening) }
+    if tenth % 100 == 0 { _ = evening.toss(Spot { x: 10, y: 830 }) }
+    players.sit(edit evening, edit book, 0.1)
+  }
+
+  panic("it never came")
+}
+
+fn peanut_behind_coat(evening: Evening) -> Spot? {
+  spots = evening.peanuts.fates.filter_map(fate => if fate is :lying(spot) { spot } else { none })
+  try spots.first_where(spot => is_behind_coat(spot))
+}
+
+test "a peanut that's right behind the scarecrow's coat shows in full" {
+  set_time_limit(120s)
+  (tab, evening) = sit_down_when(game => peanut_behind_coat(game) is not none)
+  spot = peanut_behind_coat(evening) else panic("it has gone")
+  shell = List.filled_by(9, i => color_of(tab, Spot { ..spot, x: spot.x + i * 2 - 8, z: 4 }))
+  expect shell.any(color => color.g > 190 and color.b > 125)
+}
+
+test "a crow that's right behind the scarecrow's coat shows in full" {
+  set_time_limit(120s)
+  (tab, evening) = sit_down_when(game => game.crows.any(crow => stands_behind_coat(crow)))
+  crow = evening.crows.first_where(other => stands_behind_coat(other)) else panic("it has gone")
+  feathers = color_of(tab, breast_of(crow))
+  expect feathers.r < 60 and feathers.b >= feathers.r
+}
+
+fn stands_behind_coat(crow: Crow) -> Bool {
+  crow.body.gait() == :standing and is_behind_coat(breast_of(crow))
 }

@@ -21,6 +21,14 @@ pub fn crown(camera: Camera, crow: Crow) -> Pixel {
   Pixel { x: feet.x, y: feet.y - 48.0 * feet.scale }
 }
 
+// The crow is drawn within `radius` of its middle, at that pixel's scale.
+pub const radius = 30.0
+
+pub fn middle(camera: Camera, crow: Crow) -> Pixel {
+  feet = locate(camera, crow, crow.body.position)
+  Pixel { ..feet, y: feet.y - 22.0 * feet.scale }
+}
+
 pub fn paint_shadow(pen: Pen, camera: Camera, crow: Crow) {
   below = Point { ..crow.body.position, z: 0.0 }
   if crow.body.position.z > 0.0 and crow.body.gait() != :flying { return }

@@ -1,6 +1,6 @@
 // The things that stand on the lawn, which crows and peanuts can pass behind.
 import browser
-import ../camera { Camera }
+import ../camera { Camera, Pixel }
 import ../days { Day }
 import ../yard { Screen, Spot }
 import ./brush { Foliage, Pen, at, box, dot, foliage, hinged, line, oval, scatter, shadow, shape }
@@ -30,6 +30,15 @@ pub fn paint(pen: Pen, camera: Camera, prop: Prop, day: Day, seconds: F64) {
     :shrub => shrub(pen)
     :pumpkins => pumpkins(pen)
   })
+}
+
+// This is 1 if the scarecrow would cover some of a thing that's drawn within `radius` of the pixel,
+// and falls to 0 a little way off.
+pub fn scarecrow_overlap(camera: Camera, day: Day, middle: Pixel, radius: F64) -> F64 {
+  foot = camera.locate(day.scarecrow)
+  across = (middle.x - foot.x).abs() - 85.0 * foot.scale
+  down = (middle.y - (foot.y - 95.0 * foot.scale)).abs() - 95.0 * foot.scale
+  (1.0 - (max(across, down) - radius * middle.scale) / 16.0).clamp(0.0, 1.0)
 }
 
 fn scarecrow(pen: Pen, breeze: F64) {

@@ -22,6 +22,9 @@ import ./zones { Tracing }
 // About where the picture is seen from.
 const viewpoint = Spot { x: 0, y: -1200, z: 740 }
 
+// About how large a peanut is drawn, or the cross of the aim.
+const mark_radius = 12.0
+
 // A canvas, with its backdrop painted ahead of time on a second one of the same size.
 pub type Easel {
   pen: Pen,
@@ -95,7 +98,13 @@ type Figure = prop(Prop) | porch | crow(Name) | lying(id: Int, spot: Spot) | fly
 
 fn Easel.paint_figures(self, scene: Scene) {
   figures = back_to_front(scene.evening)
-  for figure in figures { @paint_figure(scene, figure) }
+  for i, figure in figures {
+    if figure == :prop(:scarecrow) {
+      @paint_scarecrow(scene, behind: figures[..i])
+    } else {
+      @paint_figure(scene, figure)
+    }
+  }
 
   // Whatever the player needs to see shows faintly through what's in front of it.
   @pen.global_alpha = 0.3
@@ -116,6 +125,40 @@ fn Easel.paint_figures(self, scene: Scene) {
   }
 
   @pen.global_alpha = 1
+}
+
+// The scarecrow fades while it's in the way, and whatever it would hide is painted over it.
+fn Easel.paint_scarecrow(self, scene: Scene, behind: [Figure]) {
+  overlaps = behind.map(figure => @overlap_of(scene.evening, figure))
+  var most = 0.0
+  for overlap in overlaps + @overlaps_of_aim(scene) { most = max(most, overlap) }
+  @pen.global_alpha = 1.0 - 0.6 * most
+  @paint_figure(scene, :prop(:scarecrow))
+  @pen.global_alpha = 1
+  for i, figure in behind {
+    if overlaps[i] > 0.0 { @paint_figure(scene, figure) }
+  }
+}
+
+fn Easel.overlap_of(self, evening: Evening, figure: Figure) -> F64 {
+  (middle, radius) = match figure {
+    :crow(name) => (birds.middle(@camera, evening.crow(name)), birds.radius)
+    :lying(_, spot) => (@camera.locate(spot), mark_radius)
+    :flying if evening.flight is some(flight) => {
+      (@camera.project(flight.toss.position(flight.seconds)), mark_radius)
+    }
+    else => return 0.0
+  }
+
+  props.scarecrow_overlap(@camera, evening.day, middle, radius)
+}
+
+fn Easel.overlaps_of_aim(self, scene: Scene) -> List<F64> {
+  toss = scene.forecast?.toss else return []
+  day = scene.evening.day
+  [toss.landing(), toss.rest()]
+    .filter(spot => spot.y > day.scarecrow.y)
+    .map(spot => props.scarecrow_overlap(@camera, day, @camera.locate(spot), mark_radius))
 }
 
 fn back_to_front(evening: Evening) -> List<Figure> {
