@@ -195,6 +195,7 @@ dialog.ending > .best + .best { margin-top: 0; }
   .advice { height: 5.2em; }
   .forecast, .clock { font-size: 1.02rem; }
   .tally { justify-content: space-around; margin: 0; }
+  dialog.ending { padding-inline: 16px; font-size: 0.9rem; }
 }
 
 /* Where the header is tight, the buttons keep their words only for a screen reader. */

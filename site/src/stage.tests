@@ -232,3 +232,22 @@ test "a crow that's right behind the scarecrow's coat shows in full" {
 fn stands_behind_coat(crow: Crow) -> Bool {
   crow.body.gait() == :standing and is_behind_coat(breast_of(crow))
 }
+
+test "late gold has blades, and a ragged edge at the side of the lawn" {
+  set_time_limit(120s)
+  var (evening, book) = porch.week_until(:tuesday)
+  players.sit(edit evening, edit book, 90.0)
+  tab = porch.sit_down_to(evening, book)
+  wait(250ms)
+  across = List.filled_by(30, i => color_of(tab, Spot { x: 60 + i * 5, y: 950 }))
+  greens = across.map(color => color.g).sorted()
+  expect across.all(color => color.r > 190 and color.r > color.g + 25)
+  expect greens[26] - greens[3] > 15
+
+  edge = List.filled_by(30, i => {
+    y = 600 + i * 5
+    color_of(tab, Spot { x: yard.lawn_half_width(y) - 4, y })
+  })
+
+  expect 3 <= edge.count(color => color.r > 190) <= 27
+}

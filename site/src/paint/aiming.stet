@@ -25,6 +25,7 @@ pub fn paint(pen: Pen, camera: Camera, forecast: Forecast, is_ready: Bool) {
   landing = Point.at(forecast.toss.landing())
   if not forecast.toss.landing().is_on_railing() {
     // Any crow inside this ring would be startled.
+    brush.ring(pen, camera, landing, F64(crow.startle_distance), "rgb(30 30 20 / 0.25)", 4.5)
     brush.ring(pen, camera, landing, F64(crow.startle_distance), color, 2.0)
   }
 

@@ -90,7 +90,7 @@ fn grass(pen: Pen, camera: Camera) {
   }
 }
 
-fn stepping_stones(pen: Pen, camera: Camera) {
+pub fn stepping_stones(pen: Pen, camera: Camera) {
   for i in 0..12 {
     y = 110.0 + F64(i) * 96.0
     x = -40.0 - 110.0 * (y / 400.0).sin() + scatter(i, 1, -12.0, 12.0)
@@ -118,7 +118,7 @@ fn brambles(pen: Pen) {
   }
 }
 
-fn leaf_litter(pen: Pen, camera: Camera) {
+pub fn leaf_litter(pen: Pen, camera: Camera) {
   for i in 0..520 {
     spread = scatter(i, 1, 0.0, 1.0).powi(3)
     x = F64(yard.oak.x) + scatter(i, 2, -1.0, 1.0) * (280.0 + spread * 1300.0)

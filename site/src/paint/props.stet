@@ -36,9 +36,11 @@ pub fn paint(pen: Pen, camera: Camera, prop: Prop, day: Day, seconds: F64) {
 // and falls to 0 a little way off.
 pub fn scarecrow_overlap(camera: Camera, day: Day, middle: Pixel, radius: F64) -> F64 {
   foot = camera.locate(day.scarecrow)
-  across = (middle.x - foot.x).abs() - 85.0 * foot.scale
-  down = (middle.y - (foot.y - 95.0 * foot.scale)).abs() - 95.0 * foot.scale
-  (1.0 - (max(across, down) - radius * middle.scale) / 16.0).clamp(0.0, 1.0)
+  across = (middle.x - foot.x).abs() / foot.scale
+  up = (foot.y - middle.y) / foot.scale
+  off_body = max(across - 32.0, (up - 95.0).abs() - 95.0)
+  off_arms = max(across - 80.0, (up - 118.0).abs() - 20.0)
+  (1.0 - (min(off_body, off_arms) * foot.scale - radius * middle.scale) / 12.0).clamp(0.0, 1.0)
 }
 
 fn scarecrow(pen: Pen, breeze: F64) {

@@ -13,6 +13,7 @@ import ./birds
 import ./brush { Pen }
 import ./effects { Effect }
 import ./gifts
+import ./gold
 import ./nuts
 import ./porch
 import ./props { Prop }
@@ -25,23 +26,34 @@ const viewpoint = Spot { x: 0, y: -1200, z: 740 }
 // About how large a peanut is drawn, or the cross of the aim.
 const mark_radius = 12.0
 
-// A canvas, with its backdrop painted ahead of time on a second one of the same size.
+// A canvas, with what's slow to paint done ahead of time on others of the same size.
 pub type Easel {
   pen: Pen,
-  backdrop: HTMLCanvasElement,
+  backdrop: Pen,
+  golden_grass: CanvasPattern,
+  land: Pen,  // The backdrop, with the gold where it is just now.
   camera: Camera,
   text_size: F64,
   tracing: Tracing? = none,
 }
 
 pub fn Easel.set_up(canvas: HTMLCanvasElement, pixels_wide: Int, pixels_high: Int) -> Easel? {
-  spare = try document.create_element("canvas").as<HTMLCanvasElement>()
   camera = Camera.fitting(F64(pixels_wide), F64(pixels_high))
-  backdrop.paint(try fit(spare, pixels_wide, pixels_high), camera)
+  (scenery, meadow) = (try spare(pixels_wide, pixels_high), try spare(pixels_wide, pixels_high))
+  backdrop.paint(scenery, camera)
+  gold.paint(meadow, camera)
+  land = try spare(pixels_wide, pixels_high)
+  golden_grass = try land.create_pattern(meadow.canvas, "no-repeat")
+  golden_grass.set_transform(a: width / F64(pixels_wide), d: width / F64(pixels_wide))
 
   // Words stay readable on a small screen.
   text_size = max(14.0, 10.0 * width / F64(canvas.client_width))
-  Easel { pen: try fit(canvas, pixels_wide, pixels_high), backdrop: spare, camera, text_size }
+  pen = try fit(canvas, pixels_wide, pixels_high)
+  Easel { pen, backdrop: scenery, golden_grass, land, camera, text_size }
+}
+
+fn spare(pixels_wide: Int, pixels_high: Int) -> Pen? {
+  fit(try document.create_element("canvas").as<HTMLCanvasElement>(), pixels_wide, pixels_high)
 }
 
 fn fit(canvas: HTMLCanvasElement, pixels_wide: Int, pixels_high: Int) -> Pen? {
@@ -66,8 +78,8 @@ pub data Scene {
 pub fn Easel.paint(edit self, scene: Scene) {
   Scene { evening, dusk, seconds, .. } = scene
   sky.paint(@pen, @camera, dusk, seconds)
-  @pen.draw_image(@backdrop, 0, 0, width, @camera.height)
-  @paint_zones(scene.survey)
+  if @tracing?.revision != scene.survey.revision { @paint_land(scene.survey) }
+  @pen.draw_image(@land.canvas, 0, 0, width, @camera.height)
   for id, fate in evening.peanuts.fates {
     if fate is :hidden(_, spot) { nuts.paint_hidden(@pen, @camera, id, spot) }
   }
@@ -86,11 +98,13 @@ pub fn Easel.paint(edit self, scene: Scene) {
   for effect in scene.effects { effects.paint(@pen, @camera, evening, effect) }
 }
 
-fn Easel.paint_zones(edit self, survey: Survey) {
-  if @tracing?.revision != survey.revision { @tracing = Tracing(@camera, survey) }
-  tracing = @tracing else return
-  tracing.paint_glow(@pen)
-  tracing.paint_edges(@pen)
+fn Easel.paint_land(edit self, survey: Survey) {
+  tracing = Tracing(@camera, survey)
+  @land.clear_rect(0, 0, width, @camera.height)
+  @land.draw_image(@backdrop.canvas, 0, 0, width, @camera.height)
+  tracing.paint_glow(@land, @golden_grass)
+  tracing.paint_edges(@land)
+  @tracing = tracing
 }
 
 // Anything that can be in front of or behind something else.

@@ -4,6 +4,7 @@ import math { tau }
 import ../camera { Camera }
 import ../survey { Survey }
 import ./brush { Pen, glow }
+import ./gold
 
 // Tracing the zones is slow, so this is kept for as long as they stay the same.
 pub type Tracing { pub readonly revision: Int, glow: Path2D, border: Path2D, dots: Path2D }
@@ -11,7 +12,7 @@ pub type Tracing { pub readonly revision: Int, glow: Path2D, border: Path2D, dot
 pub fn Tracing.new(camera: Camera, survey: Survey) -> Tracing {
   tracing = Tracing { revision: survey.revision, glow: Path2D(), border: Path2D(), dots: Path2D() }
   for patch in survey.at_ease.patches {
-    trace_line(tracing.glow, patch.map(at => camera.project(at)))
+    trace_line(tracing.glow, patch.map(at => gold.corner(camera, at)))
   }
 
   for (from, to) in survey.at_ease.border {
@@ -32,8 +33,8 @@ fn trace_line(path: Path2D, pixels: [camera.Pixel]) {
   for pixel in pixels[1..] { path.line_to(pixel.x, pixel.y) }
 }
 
-pub fn Tracing.paint_glow(self, pen: Pen) {
-  pen.fill_style = "rgb(255 200 48 / 0.62)"
+pub fn Tracing.paint_glow(self, pen: Pen, golden_grass: CanvasPattern) {
+  pen.fill_style = golden_grass
   pen.fill(@glow)
 }
 
