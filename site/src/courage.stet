@@ -73,8 +73,33 @@ pub fn gap_of(thinker: Mind) -> Int? {
     if would_dare(thinker, Spot { x, y: 0 }) { return 0 }
   }
 
-  nearest = try nearest_dared(thinker, whole_yard, none)
+  nearest = try nearest_dared(thinker, whole_yard, first_guess(thinker))
   max(nearest.distance_to_railing(), least_gap)
+}
+
+// Walks in toward the railing, in ever shorter steps, for as long as the crow dares. The search
+// has far less to rule out if it starts with a spot that's nearly the nearest.
+fn first_guess(thinker: Mind) -> Spot? {
+  claim if result is some(spot) { is_dared_ground(thinker, spot) }
+
+  var best: Spot? = none
+  for step in [256, 64, 16, 4] {
+    invariant if best is some(spot) { is_dared_ground(thinker, spot) }
+
+    for x in -yard.railing_reach..=yard.railing_reach by yard.railing_reach / 2 {
+      invariant if best is some(spot) { is_dared_ground(thinker, spot) }
+
+      loop {
+        invariant if best is some(spot) { is_dared_ground(thinker, spot) }
+
+        y = (best?.y else yard.lawn_back) - step
+        if y < 0 or not would_dare(thinker, Spot { x, y }) { break }
+        best = Spot { x, y }
+      }
+    }
+  }
+
+  best
 }
 
 // Improves on `best`, if the plot has a nearer spot that the crow dares. A crow may dare just a few
