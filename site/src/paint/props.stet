@@ -1,6 +1,6 @@
 // The things that stand on the lawn, which crows and peanuts can pass behind.
 import browser
-import ../camera { Camera, Pixel }
+import ../camera { Camera, Pixel, width }
 import ../days { Day }
 import ../yard { Screen, Spot }
 import ./brush { Foliage, Pen, at, box, dot, foliage, hinged, line, oval, scatter, shadow, shape }
@@ -30,6 +30,26 @@ pub fn paint(pen: Pen, camera: Camera, prop: Prop, day: Day, seconds: F64) {
     :shrub => shrub(pen)
     :pumpkins => pumpkins(pen)
   })
+}
+
+// These have hundreds of leaves and don't move, so they're painted once, on a sheet of their own.
+pub const bushes = [Prop.hedge, Prop.shrub, Prop.pumpkins]
+
+// Copies a bush from that sheet.
+pub fn stamp(pen: Pen, camera: Camera, bush: Prop, day: Day, sheet: HTMLCanvasElement) {
+  foot = camera.locate(bush.spot(day))
+  reach = if bush == :hedge { half_width(yard.hedge) + 40.0 } else { 100.0 }
+  pen.save()
+  pen.begin_path()
+  pen.rect(
+    foot.x - reach * foot.scale,
+    foot.y - 115.0 * foot.scale,
+    2.0 * reach * foot.scale,
+    135.0 * foot.scale,
+  )
+  pen.clip()
+  pen.draw_image(sheet, 0, 0, width, camera.height)
+  pen.restore()
 }
 
 // This is 1 if the scarecrow would cover some of a thing that's drawn within `radius` of the pixel,

@@ -31,6 +31,7 @@ pub type Easel {
   pen: Pen,
   backdrop: Pen,
   golden_grass: CanvasPattern,
+  bushes: Pen,
   land: Pen,  // The backdrop, with the gold where it is just now.
   camera: Camera,
   text_size: F64,
@@ -42,6 +43,8 @@ pub fn Easel.set_up(canvas: HTMLCanvasElement, pixels_wide: Int, pixels_high: In
   (scenery, meadow) = (try spare(pixels_wide, pixels_high), try spare(pixels_wide, pixels_high))
   backdrop.paint(scenery, camera)
   gold.paint(meadow, camera)
+  bushes = try spare(pixels_wide, pixels_high)
+  for bush in props.bushes { props.paint(bushes, camera, bush, :monday, 0.0) }
   land = try spare(pixels_wide, pixels_high)
   golden_grass = try land.create_pattern(meadow.canvas, "no-repeat")
   golden_grass.set_transform(a: width / F64(pixels_wide), d: width / F64(pixels_wide))
@@ -49,7 +52,7 @@ pub fn Easel.set_up(canvas: HTMLCanvasElement, pixels_wide: Int, pixels_high: In
   // Words stay readable on a small screen.
   text_size = max(14.0, 10.0 * width / F64(canvas.client_width))
   pen = try fit(canvas, pixels_wide, pixels_high)
-  Easel { pen, backdrop: scenery, golden_grass, land, camera, text_size }
+  Easel { pen, backdrop: scenery, golden_grass, bushes, land, camera, text_size }
 }
 
 fn spare(pixels_wide: Int, pixels_high: Int) -> Pen? {
@@ -193,6 +196,8 @@ fn back_to_front(evening: Evening) -> List<Figure> {
 fn Easel.paint_figure(self, scene: Scene, figure: Figure) {
   Scene { evening, seconds, .. } = scene
   match figure {
+    :prop(prop) if props.bushes.has(prop) =>
+      props.stamp(@pen, @camera, prop, evening.day, @bushes.canvas)
     :prop(prop) => props.paint(@pen, @camera, prop, evening.day, seconds)
     :porch => {
       porch.paint(@pen, @camera, seconds)
