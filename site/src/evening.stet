@@ -122,6 +122,8 @@ pub type Evening {
   claim every method {
     old @history.size <= @history.size and identical(@history[..old @history.size], old @history)
   }
+  // No memory is from a day that's yet to come, so each has faded by just the nights since.
+  claim every scene in @history { Int(scene.day) <= Int(@day) }
   // No peanut is eaten without a meal for the flock to see, and there's no meal without a peanut.
   claim every method except [announce] {
     @peanuts.tally().eaten - meals_in(@history)
@@ -210,6 +212,7 @@ pub fn Evening.tomorrow(self) -> Evening? {
       and next.peanuts.left() == 30
       and next.visitors.is_empty()
       and not next.is_over
+      and not next.has_sun_set()
   }
 
   // A night adds no memory, takes none away, and passes none to another crow.
@@ -219,7 +222,7 @@ pub fn Evening.tomorrow(self) -> Evening? {
 
   claim if result is some(next) {
     every crow in next.crows {
-      spec hidden = @peanuts.hidden_by(crow.name())
+      spec hidden = @peanuts.fates.count(fate => fate is :hidden(owner, _) and owner == crow.name())
       crow.spot() == flock.perch(crow.name())
         and max(0, 35 - 10 * hidden) <= crow.mind.hunger <= max(0, 50 - 10 * hidden)
     }
@@ -269,7 +272,7 @@ pub fn Evening.is_sound(self) -> Bool {
 // on its own day.
 fn Evening.has_whole_history(self) -> Bool {
   days = @history.map(scene => Int(scene.day))
-  if days != days.sorted() or days.any(day => day > Int(@day)) { return false }
+  if days != days.sorted() { return false }
   for i, outcome in @earlier {
     happenings = @happenings_on(Day.all[i])
     if happenings.count(what => what is :landing(_)) != peanuts.bag_size - outcome.tally.in_bag

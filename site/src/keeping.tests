@@ -5,7 +5,7 @@ import ./yard
 
 with test_tabs
 
-const apology = "The last evening couldn’t be resumed, so this is a new one."
+const apology = "The last evening couldn’t be resumed, so this is a new week."
 
 fn stored(tab: BrowserTab) -> Evening {
   text = tab.stored(:local, "evening") else panic("nothing is kept")

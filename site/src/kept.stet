@@ -1,4 +1,4 @@
-// An evening as the browser keeps it.
+// The week so far, as the browser keeps it.
 import json { Json }
 import ./evening { Evening }
 import ./notebook { Notebook }

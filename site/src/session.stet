@@ -60,7 +60,7 @@ task begin_keeping {
   if @found is :resumable(kept) { return keeping.inherit(kept) }
   keeping.take_over(@evening, @notebook)
   if @found is :spoiled {
-    toasts.show("The last evening couldn’t be resumed, so this is a new one.", duration: 10s)
+    toasts.show("The last evening couldn’t be resumed, so this is a new week.", duration: 10s)
   }
 }
 
