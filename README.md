@@ -59,8 +59,12 @@ The browser keeps your best results, the sound setting and the week. Opening the
 ## The rules, and how they're kept
 
 **Each peanut is eaten, hidden or left lying, and only one crow gets it.**
-- Proved, for a whole evening: a peanut only goes forward, from the bag to the air, the ground and a beak, and is then eaten or hidden. None leaves the bag without a toss, or moves while it's lying. Once a crow has it, no other ever does. One that's counted as carried is in that crow's beak and no other. When the evening is over, all thirty are eaten, hidden or lying, and the tally adds up to thirty.
+- Proved, for a whole evening: a peanut only goes forward, from the bag to the air, the ground and a beak, and is then eaten or hidden. None leaves the bag without a toss, or moves while it's lying. Once a crow has it, no other ever does. One that's counted as carried is in that crow's beak and no other. When the evening is over, all thirty are eaten, hidden or lying, or else still in the bag if the sun has set, and the tally adds up to thirty. Those counts and its visitors never change after that, all week.
 - Only tested: that a peanut lies where it stopped rolling and is hidden where it was buried, and that the evening does end, and when.
+
+**From sunset, nothing is tossed and no crow sets off for a peanut.**
+- Proved: once the sun has set it stays set, no peanut leaves the bag, and a crow that's after a peanut was already after that one. Before then, a toss is refused only if the bag is empty or a peanut is moving.
+- Only tested: how much daylight each day has and how it runs down, the warning, that the results wait for a crow that's fetching and then do come up, and that the evening stands still when it should.
 
 **A crow approaches only when its hunger outweighs its remembered fear of that place.**
 - Proved: a crow with an empty beak sets off for a place it's offered just when its hunger is above its fear there, and that stays so for the whole approach. If something it sees tips the balance, it gives up.
@@ -72,13 +76,18 @@ The browser keeps your best results, the sound setting and the week. Opening the
 - A retreat needs no courage. A crow goes back to its perch, or to where it buries peanuts, however much it fears that place.
 
 **Birds learn only from events they could see.**
-- Proved, for a whole evening: a crow remembers exactly the landings, snatches and meals that it could see, in order, and forgets none. What it makes of a landing depends only on itself and the crows that it can see.
+- Proved, for a whole week: a crow remembers exactly the landings, snatches and meals that it could see, in order and each with its day, and forgets none. A new week's crows remember nothing. What it makes of a landing depends only on itself and the crows that it can see.
 - Proved: an event leaves a crow that can't see it just as it was, and a peanut's flight changes nothing but that peanut, the crows and the news for the player. A crow only sets off for a peanut that it can see, and a rival that can't see the peanut go keeps coming.
 - Proved: a look is blocked just when it passes through the washing or the hedge, and a crow that stands against one can't see the ground both straight in front of it and straight behind it. A crow sees along any look that isn't blocked, unless it's burying a peanut, and then it sees nothing 1.15 m or more away.
 - Proved: as many meals are reported as peanuts are eaten, each where its eater stands, and a snatch is reported within 20 cm of its taker.
 - Only tested: that each landing and snatch is reported, once, and a landing where and when it happens; the height of a crow's eye; that a rival is noted as losing a race just when it saw that; and that a crow turns toward the latest landing that it saw, and watches from behind it.
 - An event is seen or missed at a single spot, and another crow at its feet.
 - Manners, including whose turn it is at the railing, don't go by sight. A crow keeps clear of where the others are heading, doesn't make a third in a race, lets a newcomer have the railing, and doesn't start a stroll while a peanut is moving, whether or not it can see them. It knows a newcomer from a past visitor even if it missed the visit. Manners never change a fear, and are only tested.
+
+**A night never adds a memory, strengthens one, or passes one to another crow.**
+- Proved: each crow wakes with just the memories that it had. A memory counts in full on its own day. Each night leaves a fright as it was, and exactly a quarter of anything else.
+- Proved: there's a night just when an evening is over and it isn't Friday. It leads to the very next day, with a full bag, no visitors, and each crow on its perch and as hungry as the rule says.
+- Only tested: that a fear is those memories and the day's worries added up and rounded once, and where the scarecrow and its coat are each day.
 
 **A close landing startles them, and a safe meal makes that spot less frightening to everyone watching.**
 - Proved: a landing startles just the crows that are close and can see it. Each makes for its perch, or for its burying place if it has a peanut, even if it's there already. The landing worries any other watcher that can see one of those crows, and is a gentle landing to the rest. A startle or a worry makes its spot more frightening, unless the crow is so used to the spot that it still has no fear there. A meal or a gentle landing lowers each watcher's fear of that spot, unless it was nil already, and raises it nowhere.
@@ -92,17 +101,17 @@ The browser keeps your best results, the sound setting and the week. Opening the
 - Proved: the measure is never more than 10 cm beyond any spot that the crow dares, on the lawn or straight out from the railing, and the crow does dare a spot that near.
 - Only tested: that the notebook takes that measure after each event, and shows it to the nearest 10 cm; when it's "all the way"; and the share of the lawn, which is sampled, and is within a point of a much finer sample.
 
-**A resumed evening keeps every rule that a fresh one does.**
-- Proved: an evening that has been read back meets the same claims as a fresh one, so all that's proved above goes on holding. They're checked as it's read, which includes matching each crow's memories to the events that were kept with it.
-- Checked on every reading, and only tested: that each landing and meal is among those events, that peanuts, crows and timers are within bounds, and that the notebook's courage figures and visitors agree with the evening. It's also only tested that a fair evening always passes these.
-- The notes' words and the chart's earlier points are taken on trust, and an evening that's forged to agree with itself will resume.
+**A resumed week keeps every rule that a fresh one does.**
+- Proved: an evening that has been read back meets the same claims as a fresh one, so all that's proved above goes on holding. They're checked as it's read, which includes matching each crow's memories to the week's events, which are kept with it, and having one finished evening for each earlier day.
+- Checked on every reading, and only tested: that each day's landings and meals are among those events, that peanuts, crows, daylight and timers are within bounds, and that the notebook's courage figures and visitors agree with the evening. It's also only tested that a fair evening always passes these.
+- The notes' words, the chart's earlier points and who came on an earlier day are taken on trust, and a week that's forged to agree with itself will resume.
 
-**A reload never gives back or loses a peanut, changes who got one, or adds or removes a memory.**
-- Only tested: that an evening reads back as it was written and goes on just as it would have, when it's saved, and which tab's is kept.
+**A reload never gives back or loses a peanut, changes who got one, or adds or removes a memory. It never repeats or skips a night, or gives back more than five seconds of daylight.**
+- Only tested: that an evening reads back as it was written and goes on just as it would have, when it's saved, and which tab's is kept. A night and the evening that it leads to are kept in one write.
 
-The proofs are about one evening, and about calls that return, so they don't rule out a panic. Those about taking a peanut and visiting the railing are proved of each step of time, and the loop that makes the steps is only tested. Starting over replaces the evening, and no claim says when the page may do that.
+The proofs are about one week, and about calls that return, so they don't rule out a panic. Those about taking a peanut and visiting the railing are proved of each step of time, and the loop that makes the steps is only tested. Starting over replaces the week, and no claim says when the page may do that. The running totals that keep a late evening smooth are proved to give the same fears as adding up afresh.
 
-When the forecast blames a fright, the scarecrow or you for a refusal, it's proved that this is near enough to the spot to be a worry. The rest of the forecast, the bouncing, the shading, the notes, the chart and the controls are only tested. A simulated player checks that the game can be won, and another wins it through the page by following its advice. A referee watches every step of eight erratic evenings, and checks the news against what the peanuts and the crows did. The tests read back a few pixels of the picture, and the rest was checked by eye. Nobody has listened to the sounds.
+When the forecast blames a fright, the scarecrow or you for a refusal, it's proved that this is near enough to the spot to be a worry. The rest of the forecast, the bouncing, the shading, the notes, the chart, the results, the best results and the controls are only tested. A simulated player checks that the game can be won, and another wins it through the page by following its advice. A referee watches every step of eight erratic Mondays and twelve later evenings, and checks the news against what the peanuts and the crows did. The tests read back a few pixels of the picture, and the rest was checked by eye. Friday's frames were timed by hand. Nobody has listened to the sounds.
 
 ## The code
 
@@ -110,14 +119,14 @@ It's all in site/src.
 
 | Files | What they hold |
 |-|-|
-| yard, sight, flock, peanuts, mind, crow, evening | The rules, and their claims |
-| history | What an evening should have taught each crow, for the proofs and for checking a kept one |
+| yard, days, sight, flock, peanuts, mind, crow, evening, week | The rules, and their claims |
+| history | What the week should have taught each crow, for the proofs and for checking a kept one |
 | point, toss, body, habits | Movement, and what a crow does when it's idle |
-| courage, plot | How courage is measured |
-| kept, keeping | The evening as it's saved, and which tab may save it |
+| courage, plot, fearmap | How courage is measured, and fear all over the lawn |
+| kept, keeping, samples/ | The week as it's saved, which tab may save it, and an older save for the tests |
 | forecast, survey, notebook, coach, record, words | What the player is told |
 | session, keys, sound | The state, the clock, the keyboard and the sounds |
 | app, stage, pages, help, ending | The views |
 | camera, paint/ | The picture |
 
-The page uses Stet's look, icons, dialogs, toasts and shortcuts. It leaves out extra/data_table, since the notebook is five illustrated entries with nothing to sort or filter, and tooltips, since the forecast has to follow a point on the canvas and work under a finger.
+The page uses Stet's look, icons, dialogs, toasts and shortcuts. It leaves out extra/data_table, since the notebook is five illustrated entries and the week's results a line of names for each day, with nothing to sort or filter, and tooltips, since the forecast has to follow a point on the canvas and work under a finger.
