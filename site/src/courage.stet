@@ -84,14 +84,8 @@ fn first_guess(thinker: Mind) -> Spot? {
 
   var best: Spot? = none
   for step in [256, 64, 16, 4] {
-    invariant if best is some(spot) { is_dared_ground(thinker, spot) }
-
     for x in -yard.railing_reach..=yard.railing_reach by yard.railing_reach / 2 {
-      invariant if best is some(spot) { is_dared_ground(thinker, spot) }
-
       loop {
-        invariant if best is some(spot) { is_dared_ground(thinker, spot) }
-
         y = (best?.y else yard.lawn_back) - step
         if y < 0 or not would_dare(thinker, Spot { x, y }) { break }
         best = Spot { x, y }

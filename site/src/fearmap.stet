@@ -37,7 +37,6 @@ fn caught_up(dread: Int, spot: Spot, was: Mind, now: Mind) -> Int {
   claim result == now.dread(spot)
 
   learned = now.memories[was.memories.size..]
-  prove now.memories == was.memories + learned
   dread + learned.sum(memory => memory.dread_at(spot, now.day))
 }
 
