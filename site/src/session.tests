@@ -48,8 +48,10 @@ test "a reload neither repeats a night nor skips one" {
   tab.reload()
   expect tab.texts(css(".ending")) == results
 
+  tab.resize(1440, 900)
   wait(1s)
   tab.double_click("Come back tomorrow")
+  expect tally(tab) == "30 0 0 0"
   written = tab.texts(css(".courage, .note"))
   tab.reload()
   expect clock(tab) == "Tuesday 3:30 left" and tab.texts(css(".courage, .note")) == written

@@ -16,6 +16,11 @@ pub view Stage() {
     session.aim_at(spot_under(event))
   }
 
+  // The rest of a double click on the results falls on the yard, and isn't meant as a first toss.
+  fn screen_click(event: PointerEvent) {
+    if event.click_count > 1 and session.evening.peanuts.tossed() == 0 { @pressed = none }
+  }
+
   fn release(event: PointerEvent) {
     if @pressed != event.id { return }
     @pressed = none
@@ -36,6 +41,7 @@ pub view Stage() {
     aria-label="The yard. Aim with the arrow keys, and toss with Space."
     on.keydown={keys.press(event, is_in_yard: true)}
     on.pointerdown={press(event)}
+    on.mousedown={screen_click(event)}
     on.pointermove={if (@pressed else event.id) == event.id { session.aim_at(spot_under(event)) }}
     on.pointerup={release(event)}
     on.pointercancel={abandon(event)}
