@@ -15,7 +15,7 @@ Point and click to toss, or drag a finger and lift it, or use the arrow keys and
 - Safe meals spread the gold, and so does hunger, so it pays to wait.
 - A landing within 1.15 m startles a crow, and worries those who see both the landing and the fright. Any other landing that a crow sees builds a little trust.
 - The washing and the hedge block a crow's view, and a crow that's burying a peanut sees only what's beside it.
-- The **notebook** measures each crow's courage at its hungriest. Pick a crow to read the week's notes under their days, and to shade the lawn for it alone.
+- The **notebook** measures each crow's courage at its hungriest. Pick a crow to read the week's notes under their days, and to shade the lawn for it alone. Picking it brings its newest note into view.
   - "To go" is the distance along the ground, from the stretch of railing that you can reach to the nearest spot that the crow dares. The whole lawn counts, and so does the ground straight out from that stretch. It's "all the way" once the crow dares the railing, and "won't come" if it dares no spot at all. The notes and the results measure from the same stretch.
   - The chart follows the share of the lawn that the crow dares, over the days of the week so far. Each chart is scaled to its own line, so compare crows by their figures.
 
@@ -39,6 +39,12 @@ The line under the yard says what a toss would do if it went just as intended an
 - If the bag is empty first, the evening ends a few seconds after the last peanut is dealt with. If a crow might still get hungry enough for one that's lying out, dusk waits, but for a minute at most, and not past sunset.
 - The results' buttons ignore any press that begins in their first second, and a double click on one doesn't toss the next evening's first peanut. After "Sit a while", the way on is under the yard.
 
+**Calling it a night**
+- "Call it a night" is under the yard, from an evening's start until sunset or the results. It asks first, and says how many peanuts are still in the bag. "Stay out", or Escape, leaves the evening just as it was.
+- "Go indoors" brings up the usual results at once, and the presents, the best results and the night are as after any other evening. Untossed peanuts count as still in the bag, on Monday too, and lying ones are left lying. A crow that's only on its way to one turns back to roost, and makes no visit.
+- A peanut that's moving or in a beak is settled at once, much as it would be after sunset. A moving one lands among the crows as they'd be by then, and is left lying. A crow that's eating finishes its meal, and one that's carrying a peanut hides it.
+- Going indoors itself teaches the crows nothing. That last landing or meal teaches what any other does, so going indoors can't take back a bad toss.
+
 **A night**
 - It leaves a quarter of whatever a gentle landing, a meal or a snatch still counts for. Only the total is rounded, to the nearest point. A fright, felt or watched, counts in full all week.
 - Each crow starts the next evening at its perch, with a hunger of 35 to 50, less 10 for each peanut that it hid the evening before, and never below 0. The notebook says what the night did to its courage and its hunger.
@@ -50,11 +56,11 @@ The line under the yard says what a toss would do if it went just as intended an
 
 The browser keeps your best results, the sound setting and the week. Opening the page again resumes the evening that you'd got to, with its daylight, peanuts, crows, notebook and gifts, or with its results if it's over. An evening that was kept before the game had weeks resumes as a Monday.
 
-- No time passes while the page is closed. It may resume up to five seconds back, but never from before a toss, a landing, a meal, a snatch, a visit or a night. A peanut that was moving lands and stops where it would have.
+- No time passes while the page is closed. It may resume up to five seconds back, but never from before a toss, a landing, a meal, a snatch, a visit, an evening's end or a night. A peanut that was moving lands and stops where it would have.
 - Starting over replaces the kept week at once.
 - If the kept week can't be read, or breaks the game's rules, a new one begins and the page says so. Your best results stay.
 - If the browser won't keep anything, the game plays on. If it stops partway, the older copy is dropped, since that would give peanuts back.
-- **Only one week is kept.** With two tabs open, it's the one that was last tossed in, or that last began an evening. The other plays on, but reloading it brings up the kept one.
+- **Only one week is kept.** With two tabs open, it's the one that was last tossed in, or in which you last began an evening or went indoors. The other plays on, but reloading it brings up the kept one.
 
 ## The rules, and how they're kept
 
