@@ -287,6 +287,12 @@ pub fn Crow.finish_burying(edit self) {
   @activity = :resting
 }
 
+// For when the evening ends before it has had time to bury what it's holding.
+pub fn Crow.empty_beak(edit self) {
+  @body.stop()
+  @activity = :resting
+}
+
 pub fn Crow.grow_hungrier(edit self) { @mind.grow_hungrier() }
 
 pub fn Crow.advance(edit self, seconds: F64) {

@@ -64,7 +64,8 @@ pub type Evening {
   pub readonly flight: Flight? = none,
   pub readonly visitors: List<Name> = [],  // The crows that have come to the railing, in order.
   pub readonly is_over: Bool = false,
-  pub readonly earlier: List<Outcome> = [],  // The week's finished evenings, from Monday.
+  pub readonly has_gone_indoors: Bool = false,  // Whether it was the player who ended it.
+  pub readonly earlier: List<Outcome> = [],     // The week's finished evenings, from Monday.
   seconds_since_hunger: F64 = 0.0,
   quiet_seconds: F64 = 0.0,
   news: List<News> = [],
@@ -105,8 +106,8 @@ pub type Evening {
   claim every method except [advance, step, carry_on, decide] {
     every i, was in old @crows { keeps_to(was, @crows[i]) }
   }
-  // A crow only moves as time passes.
-  claim every method except [advance, step] {
+  // A crow only moves as time passes, which on going indoors is just until a peanut has landed.
+  claim every method except [advance, step, go_indoors, bring_peanut_to_rest] {
     every i, was in old @crows { @crows[i].spot() == was.spot() }
   }
   // Only time makes a crow hungrier, so nothing else can tip the balance against its fear that way.
@@ -158,13 +159,16 @@ pub type Evening {
         and every i, was in old @crows { keeps_to(was, @crows[i]) }
     }
   }
-  // When the evening ends, each peanut is eaten, hidden or left lying, unless sunset came before it
-  // was tossed.
+  // When the evening ends, each peanut is eaten, hidden or left lying, unless the sun set or the
+  // player went indoors before it was tossed.
   claim if @is_over {
     every fate in @peanuts.fates {
-      fate is :eaten(_) | :hidden(_, _) | :lying(_) or (fate is :in_bag and @daylight == 0.0)
+      fate is :eaten(_) | :hidden(_, _) | :lying(_)
+        or (fate is :in_bag and (@daylight == 0.0 or @has_gone_indoors))
     }
   }
+  claim if @has_gone_indoors { @is_over }
+  claim every method except [go_indoors] { @has_gone_indoors == old @has_gone_indoors }
 
 // Reading an evening tests the claims above, and those of its crows and peanuts.
 pub Evening is Json
@@ -298,19 +302,63 @@ pub fn Evening.has_sun_set(self) -> Bool { @daylight == 0.0 }
 
 pub fn Evening.is_sun_low(self) -> Bool { @daylight is some(left) and left <= warning_seconds }
 
-pub fn Evening.has_tosses_left(self) -> Bool { @peanuts.left() > 0 and not @has_sun_set() }
+pub fn Evening.is_in_play(self) -> Bool { not @is_over and not @has_sun_set() }
+
+pub fn Evening.has_tosses_left(self) -> Bool { @peanuts.left() > 0 and @is_in_play() }
 
 pub fn Evening.can_toss(self) -> Bool { @flight is none and @has_tosses_left() }
 
-// Returns false if the bag is empty, the sun has set, or the last peanut is still moving.
+// Returns false if the bag is empty, the sun has set, the player has gone indoors, or the last
+// peanut is still moving.
 pub fn Evening.toss(edit self, aim: Spot) -> Bool {
-  claim result == (old @flight is none and old @peanuts.left() > 0 and not (old self).has_sun_set())
+  spec is_too_late = (old self).has_sun_set() or old @has_gone_indoors
+  claim result == (old @flight is none and old @peanuts.left() > 0 and not is_too_late)
   claim if result { @peanuts.left() == old @peanuts.left() - 1 } else { identical(self, old self) }
 
   if not @can_toss() { return false }
   id = @peanuts.toss() else return false
   @flight = Flight { id, toss: Toss.thrown(aim, @day, edit @rng) }
   true
+}
+
+// Ends the evening there and then, and returns what happened. It does nothing from sunset, or if
+// the evening is over already.
+pub fn Evening.go_indoors(edit self) -> List<News> {
+  if not @is_in_play() { return [] }
+  @bring_peanut_to_rest()
+
+  // Meals come first, so that a crow with its head down misses them as it would have.
+  for i in 0..@crows.size {
+    if @crows[i].activity is :eating(id) { @finish_meal(i, id) }
+  }
+
+  for edit crow in @crows {
+    if crow.held() is some(id) {
+      @peanuts.hide(id, crow.name(), flock.larder(crow.name()))
+      crow.empty_beak()
+      @news.push(:buried(crow.name()))
+    }
+  }
+
+  @has_gone_indoors = true
+  @end()
+  replace(edit @news, [])
+}
+
+// Until the peanut lands, the crows go on with what they'd begun, short of taking another. If they
+// froze or fled, it could startle one that it would have missed.
+fn Evening.bring_peanut_to_rest(edit self) {
+  proved require not @is_over
+
+  while @flight?.bounces_made == 0 {
+    for edit crow in @crows { crow.advance(longest_step) }
+    @move_peanut(longest_step)
+    for i in 0..@crows.size {
+      if @crows[i].held() is not none and @crows[i].body.is_done() { @carry_on(i) }
+    }
+  }
+
+  while @flight is not none { @move_peanut(longest_step) }
 }
 
 // Lets time pass, and returns what happened.
@@ -465,12 +513,7 @@ fn Evening.carry_on(edit self, i: Int) {
     :approaching(_) | :retreating => @rest(i)
     :resting => @decide(i)
     :carrying(id) => @crows[i].start_burying(id)
-    :eating(id) => {
-      @peanuts.eat(id, name)
-      @crows[i].swallow()
-      @announce(Event { what: :meal(name), spot: @crows[i].spot() })
-      @rest(i)
-    }
+    :eating(id) => @finish_meal(i, id)
     :burying(id) => {
       @peanuts.hide(id, name, @crows[i].spot())
       @crows[i].finish_burying()
@@ -478,6 +521,16 @@ fn Evening.carry_on(edit self, i: Int) {
       @rest(i)
     }
   }
+}
+
+fn Evening.finish_meal(edit self, i: Int, id: Id) {
+  proved require not @is_over and @crows[i].activity == :eating(id)
+
+  name = @crows[i].name()
+  @peanuts.eat(id, name)
+  @crows[i].swallow()
+  @announce(Event { what: :meal(name), spot: @crows[i].spot() })
+  @rest(i)
 }
 
 fn Evening.rest(edit self, i: Int) {
@@ -594,6 +647,10 @@ fn Evening.watch_for_dusk(edit self, seconds: F64) {
     return
   }
 
+  @end()
+}
+
+fn Evening.end(edit self) {
   @is_over = true
   @news.push(:dusk)
   for edit crow in @crows { crow.flee() }

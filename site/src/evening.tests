@@ -511,3 +511,172 @@ test "an evening reads back as it was written, and goes on just as it would have
     expect json.encode(resumed) == json.encode(game)
   }
 }
+
+fn memories(game: Evening) -> List<List<mind.Memory>> { game.crows.map(crow => crow.mind.memories) }
+
+test "going indoors leaves the bag and the lawn as they are, and the night is like any other" {
+  var game = if each(true, false) { Evening(1) } else { fresh_tuesday() }
+  _ = lay_peanut(edit game.peanuts, yard.railing_spot(0))
+  _ = game.advance(20.0)
+  was = copy game
+  expect game.go_indoors() == [:dusk] and game.is_over and not game.toss(by_brambles)
+  expect game.peanuts == was.peanuts and game.daylight == was.daylight
+  expect game.crows.map(crow => crow.mind) == was.crows.map(crow => crow.mind)
+
+  next = game.tomorrow() else panic("it isn't over")
+  expect next.daylight == (if was.day == :monday { 210.0 } else { 180.0 })
+  expect next.peanuts.left() == 30 and next.can_toss()
+  expect next.earlier.last()?.tally == peanuts.Tally { in_bag: 29, eaten: 0, hidden: 0, lying: 1 }
+}
+
+test "there's no going indoors twice, or once the sun has set" {
+  var indoors = Evening(1), late = fresh_tuesday()
+  _ = indoors.go_indoors()
+  expect indoors.go_indoors().is_empty()
+
+  _ = late.advance(209.9)
+  expect late.toss(by_brambles)
+  _ = late.advance(0.2)
+  expect late.go_indoors().is_empty() and not late.is_over
+}
+
+test "a crow that's a step short of the railing's peanut goes to roost without it" {
+  var game = Evening(1)
+  game.crows[Int(Name.pepper)] = tame_crow(:pepper)
+  id = lay_peanut(edit game.peanuts, yard.railing_spot(0))
+  loop {
+    var next = copy game
+    _ = next.advance(longest_step)
+    if not next.visitors.is_empty() { break }
+    game = next
+  }
+
+  // Nor does it get there while a last peanut comes down.
+  if each(false, true) { expect game.toss(Spot { x: -300, y: 400 }) }
+  _ = game.go_indoors()
+  _ = game.advance(10.0)
+  expect game.peanuts.fates[id] is :lying(_) and game.visitors.is_empty()
+  expect game.crow(:pepper).spot() == flock.perch(:pepper)
+}
+
+test "going indoors doesn't take back a toss that's about to startle a crow" {
+  var game = Evening(1)
+  expect game.toss(Spot { x: -130, y: 1200 })
+  rest = game.flight?.toss.rest() else panic("it isn't moving")
+  _ = game.advance(each(0.0, 0.5, 1.5))
+  _ = game.go_indoors()
+  expect game.peanuts.fates[0] == :lying(rest) and lessons(game, :pepper) == [:own_startle]
+}
+
+test "going indoors doesn't drop a peanut on a crow that would have been gone" {
+  var game = evening_with([(:pepper, by_brambles)])
+  game.crows[Int(Name.pepper)].flee()
+  expect game.toss(by_brambles)
+  landing = game.flight?.toss.landing() else panic("it isn't moving")
+  expect game.crow(:pepper).would_startle_at(landing)
+  _ = game.go_indoors()
+  expect lessons(game, :pepper) == [:gentle_landing]
+}
+
+// The crow fetches a peanut from by the brambles, with its hunger that much above its fear.
+fn fetch(edit game: Evening, name: Name, margin: Int) {
+  id = lay_peanut(edit game.peanuts, by_brambles)
+  var crow = Crow(name, game.crow(name).mind.fear(by_brambles) + margin)
+  expect crow.approach(Goal { spot: by_brambles, peanut: id }, by_brambles)
+  finish_moving(edit crow)
+  game.crows[Int(name)] = crow
+  game.carry_on(Int(name))
+}
+
+test "on going indoors, a crow that's carrying a peanut hides it, and nobody learns from that" {
+  var game = Evening(1)
+  fetch(edit game, :mote, 1)
+  known = memories(game)
+  expect game.crow(:mote).activity == :carrying(0)
+  _ = game.go_indoors()
+  expect game.peanuts.fates[0] == :hidden(:mote, flock.larder(:mote)) and memories(game) == known
+}
+
+test "on going indoors, a crow that's eating finishes, and one with its head down misses that" {
+  var game = Evening(1)
+  fetch(edit game, :mote, 1)
+  while game.crow(:mote).activity is not :burying(_) { _ = game.advance(longest_step) }
+  fetch(edit game, :pepper, 40)
+  _ = game.go_indoors()
+  expect game.peanuts.fates[..2] == [:hidden(:mote, flock.larder(:mote)), :eaten(:pepper)]
+  expect lessons(game, :pepper) == [:own_meal] and lessons(game, :mote) == [:own_snatch]
+}
+
+// Goes indoors in a copy of the evening, and checks what came of each peanut and each crow.
+fn referee_going_indoors(was: Evening) {
+  var now = copy was
+  news = now.go_indoors()
+  expect now.is_over and now.is_sound() and now.visitors == was.visitors
+  expect news.last() == News.dusk and now.crows.all(crow => crow.activity == :retreating)
+  referee_reactions(was, now, news)
+  is_yet_to_land = was.flight?.bounces_made == 0
+  for id, fate in was.peanuts.fates {
+    ended = now.peanuts.fates[id]
+    match fate {
+      :in_air => expect ended is :lying(spot) and spot == was.flight?.toss.rest()
+      :carried(name) => {
+        is_fed = was.crow(name).activity is :eating(_)
+        is_startled = is_yet_to_land
+          and now.crow(name).mind.memories[was.crow(name).mind.memories.size..].first()?.lesson
+            == Lesson.own_startle
+        is_eaten = is_fed and not is_startled
+        expect ended
+          == (if is_eaten { Fate.eaten(name) } else { :hidden(name, flock.larder(name)) })
+      }
+      else => expect ended == fate
+    }
+  }
+
+  if is_yet_to_land {
+    referee_last_landing(was, news)
+  } else if not was.crows.any(crow => crow.activity is :eating(_)) {
+    expect memories(now) == memories(was)
+  }
+}
+
+fn landings_in(news: [News]) -> List<News> {
+  news.filter(item => item is :happened(event, _) and event.what is :landing(_))
+}
+
+// The landing teaches just what it would have if the player had stayed out, unless a crow would
+// have set off for a peanut or reached one before then.
+fn referee_last_landing(was: Evening, news: [News]) {
+  var outside = copy was
+  loop {
+    due = landings_in(outside.advance(longest_step))
+    if not due.is_empty() {
+      expect landings_in(news) == due
+      return
+    }
+
+    if outside.crows.map(crow => crow.wanted()) != was.crows.map(crow => crow.wanted()) { return }
+  }
+}
+
+test "at any moment of an evening, going indoors settles each peanut and teaches nothing of its own" {
+  set_time_limit(120s)
+  seed = each(0..6)
+  var game = if seed < 3 { Evening(seed) } else { played_until_tuesday(seed) }
+  var rng = random.new(seed)
+  while game.is_in_play() {
+    if rng.chance(0.1) { _ = game.toss(erratic_aim(game, seed * 4, edit rng)) }
+    referee_going_indoors(game)
+    _ = game.advance(rng.float() * 0.6)
+  }
+}
+
+fn played_until_tuesday(seed: Int) -> Evening {
+  var monday = Evening(seed)
+  for _ in 0..20 {
+    expect monday.toss(players.careful_aim(monday))
+    players.let_settle(edit monday, 0.0)
+  }
+
+  _ = monday.go_indoors()
+  monday.tomorrow() else panic("Monday isn't over")
+}
