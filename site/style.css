@@ -21,7 +21,7 @@ body {
 main {
   display: grid;
   grid-template: "header notebook" auto "yard notebook" 1fr
-    / minmax(0, max(600px, (100dvh - 160px) * 1.5)) var(--notebook-width);
+    / minmax(0, max(600px, (100dvh - 180px) * 1.5)) var(--notebook-width);
   gap: 10px 20px;
   justify-content: center;
   width: 100%;
@@ -106,10 +106,20 @@ canvas {
 .outlook-calm { color: var(--cream); }
 .outlook-harmful { color: #ff9680; }
 
+/* The button's row stays when the button goes, so that nothing shifts at sunset. */
+.bag {
+  display: grid;
+  grid-template-rows: auto 32px;
+  gap: 3px;
+  margin-inline-start: auto;
+
+  button { min-height: 0; padding-block: 0; }
+}
+
 .tally {
   display: flex;
   gap: 20px;
-  margin: 0 0 0 auto;
+  margin: 0;
   text-align: center;
   white-space: nowrap;
 
@@ -194,7 +204,8 @@ dialog.ending > .best + .best { margin-top: 0; }
   .below { flex-direction: column; align-items: stretch; gap: 4px; }
   .advice { height: 5.2em; }
   .forecast, .clock { font-size: 1.02rem; }
-  .tally { justify-content: space-around; margin: 0; }
+  .bag { grid-template-rows: auto 44px; gap: 6px; margin: 0; }
+  .tally { justify-content: space-around; }
   dialog.ending { padding-inline: 16px; font-size: 0.9rem; }
 }
 

@@ -24,7 +24,10 @@ view Page() {
   }
 
   task play {
-    run while @is_in_view and not @shows_help and not start_over.running
+    run while @is_in_view
+      and not @shows_help
+      and not start_over.running
+      and not call_it_a_night.running
 
     await session.keep_time()
   }
@@ -45,7 +48,15 @@ view Page() {
     <section class="yard" aria-label="The game">
       <Stage/>
       <DayAndTime/>
-      <div class="below"><Advice/><Tally/></div>
+      <div class="below">
+        <Advice/>
+        <div class="bag">
+          <Tally/>
+          if session.evening.is_in_play() {
+            <button on.click={call_it_a_night()}><Icon name={icons.moon}/>"Call it a night"</button>
+          }
+        </div>
+      </div>
     </section>
     <Pages/>
     if session.evening.is_over and not session.is_lingering { <Ending/> }
@@ -69,6 +80,19 @@ action start_over() {
   }
 
   session.start_over()
+}
+
+action call_it_a_night() {
+  skip if running
+
+  left = session.evening.peanuts.left()
+  is_sure = await dialog.confirm(
+    "Call it a night?",
+    detail: "{left.with_noun("peanut is", "peanuts are")} still in the bag.",
+    accept: "Go indoors",
+    decline: "Stay out",
+  )
+  if is_sure { session.go_indoors() }
 }
 
 view DayAndTime() {

@@ -1,3 +1,4 @@
+import ./notebook { Notebook }
 import ./peanuts { Fate }
 import ./players
 import ./sight
@@ -679,4 +680,29 @@ fn played_until_tuesday(seed: Int) -> Evening {
 
   _ = monday.go_indoors()
   monday.tomorrow() else panic("Monday isn't over")
+}
+
+// With 1:20 left, nine peanuts are eaten, Bramble has hidden two, and one lies on the railing.
+pub fn tuesday_after_twelve() -> (Evening, Notebook) {
+  var game = Evening(1)
+  var book = Notebook(game)
+  players.go_indoors(edit game, edit book)
+  players.sleep(edit game, edit book)
+  for id in 0..12 {
+    spot = if id < 11 { by_brambles } else { yard.railing_spot(0) }
+    _ = lay_peanut(edit game.peanuts, spot)
+    game.land(spot)
+    if id < 9 {
+      expect game.peanuts.pick_up(id, :parson)
+      game.peanuts.eat(id, :parson)
+      game.announce(Event { what: :meal(:parson), spot: game.crow(:parson).spot() })
+    } else if id < 11 {
+      expect game.peanuts.pick_up(id, :bramble)
+      game.peanuts.hide(id, :bramble, flock.larder(:bramble))
+    }
+  }
+
+  players.sit(edit game, edit book, 130.1)
+  expect not game.has_hope()
+  (game, book)
 }

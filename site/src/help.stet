@@ -36,6 +36,11 @@ pub view Help(on.close) {
         "stops while you read this."
       </li>
       <li>
+        <strong>"Done for tonight? "</strong>
+        "“Call it a night”, under the yard, ends the evening early. You keep its presents, but unused "
+        "peanuts and daylight don’t carry over."
+      </li>
+      <li>
         <strong>"Trust fades, and grudges don’t. "</strong>
         "Each night leaves a quarter of the trust that you’ve built, but a fright counts in full all "
         "week. Each peanut that a crow hides makes it 10 points less hungry the next evening."

@@ -4,7 +4,7 @@ import ./evening { Evening }
 import ./notebook { Notebook }
 
 // The visits to the page that an evening has passed through. The first is the one that last tossed
-// in it or started it, and each of the others resumed it from the one before.
+// in it, started it or went indoors, and each of the others resumed it from the one before.
 pub type Lineage = List<Int>
 
 pub data Kept { lineage: Lineage, evening: Evening, notebook: Notebook }

@@ -64,6 +64,11 @@ pub fn aim_for(game: Evening, visitors: Int) -> Spot {
   if wants_visit { careful_aim(game) } else { careful_lawn_aim(game) }
 }
 
+pub fn go_indoors(edit game: Evening, edit book: Notebook) {
+  var gauge = Gauge()
+  for news in game.go_indoors() { book.record(news, game, edit gauge) }
+}
+
 pub fn sleep(edit game: Evening, edit book: Notebook) {
   next = game.tomorrow() else panic("there's no tomorrow yet")
   var gauge = Gauge()

@@ -97,10 +97,11 @@ fn advance(elapsed: F64) {
 
 // The sun sinks with the clock, or on Monday as the bag empties.
 fn dusk_due(game: Evening) -> F64 {
+  if not game.is_in_play() { return 1.0 }
   (some(left), some(whole)) =
     (game.daylight, game.day.daylight) else return F64(game.peanuts.tossed()) / F64(bag_size)
 
-  if game.is_over or game.has_sun_set() { 1.0 } else { sky.sunset * (1.0 - left / whole) }
+  sky.sunset * (1.0 - left / whole)
 }
 
 fn report(news: News) {
@@ -151,6 +152,12 @@ pub fn start_over() {
   @evening = new_evening()
   @notebook = Notebook(@evening)
   begin_evening()
+}
+
+// The ended evening is kept at once, and in place of any other tab's, so a reload can't reopen it.
+pub fn go_indoors() {
+  for item in @evening.go_indoors() { report(item) }
+  keeping.take_over(@evening, @notebook)
 }
 
 // The night passes and is kept all at once, so a reload finds either the results or the new
