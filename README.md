@@ -37,7 +37,7 @@ The line under the yard says what a toss would do if it went just as intended an
 - Any evening stands still while the help or a question is open, or the page is hidden.
 - From sunset, nothing can be tossed and no crow sets off for a peanut. A moving peanut lands, a crow that's fetching or holding one finishes, and then the results come up. Untossed peanuts count as still in the bag.
 - If the bag is empty first, the evening ends a few seconds after the last peanut is dealt with. If a crow might still get hungry enough for one that's lying out, dusk waits, but for a minute at most, and not past sunset.
-- The results' buttons ignore any press that begins in their first second, and a double click on one doesn't toss the next evening's first peanut. After "Sit a while", the way on is under the yard.
+- The results' buttons ignore any press that begins in their first second. A double click on any dialog's button tosses nothing. After "Sit a while", the way on is under the yard.
 
 **Calling it a night**
 - "Call it a night" is under the yard, from an evening's start until sunset or the results. It asks first, and says how many peanuts are still in the bag. "Stay out", or Escape, leaves the evening just as it was.

@@ -9,6 +9,7 @@ import ./yard { Spot }
 pub view Stage() {
   // The pointer that's down. Its peanut is tossed when it's let go, unless it has left the canvas.
   var pressed: Int? = none
+  var did_clicks_begin_here = false
 
   fn press(event: PointerEvent) {
     if event.button != 0 or @pressed is not none { return }
@@ -16,9 +17,10 @@ pub view Stage() {
     session.aim_at(spot_under(event))
   }
 
-  // The rest of a double click on the results falls on the yard, and isn't meant as a first toss.
+  // The rest of a double click that closes a dialog falls on the yard, and isn't meant as a toss.
   fn screen_click(event: PointerEvent) {
-    if event.click_count > 1 and session.evening.peanuts.tossed() == 0 { @pressed = none }
+    if event.click_count <= 1 { @did_clicks_begin_here = true }
+    if not @did_clicks_begin_here { @pressed = none }
   }
 
   fn release(event: PointerEvent) {
@@ -31,6 +33,7 @@ pub view Stage() {
   fn abandon(event: PointerEvent) {
     if @pressed is some(id) and id != event.id { return }
     @pressed = none
+    @did_clicks_begin_here = false
     session.aim_at(none)
   }
 
