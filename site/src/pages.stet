@@ -29,14 +29,20 @@ view CrowEntry(entry: Entry) {
   live pages = entry.pages()
   live hunger = session.evening.crow(entry.name).mind.hunger
 
+  fn pick() {
+    session.follow(entry.name)
+    if @is_followed { Window.scroll_into_view("entry-{entry.name.name}") }
+  }
+
   <li
+    id="entry-{entry.name.name}"
     class="entry crow-{entry.name.name}"
     class.followed={@is_followed}
     style.color={plumage.look(entry.name).color}
   >
     <Portrait name={entry.name}/>
     <h3>
-      <button class="plain" aria-pressed={@is_followed} on.click={session.follow(entry.name)}>
+      <button class="plain" aria-pressed={@is_followed} on.click={pick()}>
         {entry.name.title}
       </button>
       if entry.came_at is none {

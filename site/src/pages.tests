@@ -125,3 +125,19 @@ test "the notes are kept under their days, and the chart spans them" {
     expect dawn[1] > dusk[1]
   }
 }
+
+test "picking a crow brings its newest note into view, and doesn't move the yard" {
+  set_time_limit(120s)
+  (evening, book) = porch.week_until(each(Day.tuesday, Day.friday))
+  tab = porch.sit_down_to(evening, book)
+  tab.resize(1280, 800)
+  (list, canvas) = (tab.bounding_box(css(".notebook ul")), tab.bounding_box(css("canvas")))
+  expect tab.bounding_box(css(".crow-mote .note")).y > list.y + list.height
+  for name in [Name.mote, :pepper, :parson, :mote] {
+    tab.click(name.title)
+    newest = tab.bounding_boxes(css(".notes li"))[0]
+    expect tab.texts(css(".notes li"))[0].contains("Overnight")
+    expect list.y <= newest.y and newest.y + newest.height <= list.y + list.height
+    expect tab.bounding_box(css("canvas")) == canvas
+  }
+}
