@@ -107,7 +107,7 @@ pub type Evening {
     every i, was in old @crows { keeps_to(was, @crows[i]) }
   }
   // A crow only moves as time passes, which on going indoors is just until a peanut has landed.
-  claim every method except [advance, step, go_indoors, bring_peanut_to_rest] {
+  claim every method except [advance, step, go_indoors, let_peanut_land] {
     every i, was in old @crows { @crows[i].spot() == was.spot() }
   }
   // Only time makes a crow hungrier, so nothing else can tip the balance against its fear that way.
@@ -324,41 +324,115 @@ pub fn Evening.toss(edit self, aim: Spot) -> Bool {
 // Ends the evening there and then, and returns what happened. It does nothing from sunset, or if
 // the evening is over already.
 pub fn Evening.go_indoors(edit self) -> List<News> {
+  spec is_too_late = old @is_over or old @daylight == 0.0
+  claim if is_too_late { identical(self, old self) } else { @is_over }
+  claim takes_nothing(old self, self)
+  claim is_too_late or every crow in @crows { crow.activity is :retreating }
+
+  // Only a peanut that's yet to land can move a crow, and only that or a meal can teach it.
+  spec has_landed = old @flight?.bounces_made != 0
+  claim if has_landed {
+    every i, was in old @crows { @crows[i].spot() == was.spot() }
+  }
+
+  claim if has_landed and (every was in old @crows { was.activity is not :eating(_) }) {
+    every i, was in old @crows { @crows[i].mind.memories == was.mind.memories }
+  }
+
   if not @is_in_play() { return [] }
-  @bring_peanut_to_rest()
+  @let_peanut_land()
+  @stop_peanut()
 
   // Meals come first, so that a crow with its head down misses them as it would have.
-  for i in 0..@crows.size {
-    if @crows[i].activity is :eating(id) { @finish_meal(i, id) }
-  }
+  @finish_meals()
+  @hide_held_peanuts()
+  (@is_over, @has_gone_indoors) = (true, true)
+  @send_to_roost()
+  replace(edit @news, [])
+}
 
-  for edit crow in @crows {
-    if crow.held() is some(id) {
-      @peanuts.hide(id, crow.name(), flock.larder(crow.name()))
-      crow.empty_beak()
-      @news.push(:buried(crow.name()))
+// Whether nobody has made a visit or picked up a peanut, and the bag is as it was.
+spec fn takes_nothing(was: Evening, now: Evening) -> Bool {
+  now.visitors == was.visitors and every id, fate in was.peanuts.fates {
+    match fate {
+      :in_air => now.peanuts.fates[id] is :in_air | :lying(_)
+      :carried(name) => now.peanuts.fates[id].owner() == name
+      else => now.peanuts.fates[id] == fate
     }
   }
-
-  @has_gone_indoors = true
-  @end()
-  replace(edit @news, [])
 }
 
 // Until the peanut lands, the crows go on with what they'd begun, short of taking another. If they
 // froze or fled, it could startle one that it would have missed.
-fn Evening.bring_peanut_to_rest(edit self) {
+fn Evening.let_peanut_land(edit self) {
   proved require not @is_over
+  claim not @is_over and takes_nothing(old self, self)
+  claim if old @flight?.bounces_made != 0 { identical(@crows, old @crows) }
 
   while @flight?.bounces_made == 0 {
+    invariant not @is_over and takes_nothing(old self, self)
+    invariant every i, was in old @crows { keeps_to(was, @crows[i]) }
+    invariant old @flight?.bounces_made == 0 or identical(self, old self)
+
     for edit crow in @crows { crow.advance(longest_step) }
     @move_peanut(longest_step)
-    for i in 0..@crows.size {
-      if @crows[i].held() is not none and @crows[i].body.is_done() { @carry_on(i) }
-    }
+    @carry_on_with_held_peanuts()
+  }
+}
+
+fn Evening.carry_on_with_held_peanuts(edit self) {
+  proved require not @is_over
+  claim not @is_over and takes_nothing(old self, self)
+
+  for i in 0..@crows.size {
+    invariant not @is_over and takes_nothing(old self, self)
+    invariant every other, was in old @crows { keeps_to(was, @crows[other]) }
+
+    if @crows[i].held() is not none and @crows[i].body.is_done() { @carry_on(i) }
+  }
+}
+
+fn Evening.stop_peanut(edit self) {
+  proved require not @is_over
+  claim not @is_over and @flight is none and takes_nothing(old self, self)
+  claim identical(@crows, old @crows)
+
+  flight = @flight else return
+  @peanuts.come_to_rest(flight.id, flight.toss.rest())
+  @flight = none
+}
+
+fn Evening.finish_meals(edit self) {
+  proved require not @is_over and @flight is none
+  claim not @is_over and @flight is none and takes_nothing(old self, self)
+  claim (any was in old @crows { was.activity is :eating(_) }) or identical(self, old self)
+
+  for i in 0..@crows.size {
+    invariant not @is_over and @flight is none and takes_nothing(old self, self)
+    invariant (any was in old @crows { was.activity is :eating(_) }) or identical(self, old self)
+
+    if @crows[i].activity is :eating(id) { @finish_meal(i, id) }
+  }
+}
+
+fn Evening.hide_held_peanuts(edit self) {
+  proved require not @is_over and @flight is none
+  claim @flight is none and takes_nothing(old self, self)
+  claim every i, crow in @crows {
+    crow.held() is none and identical(crow.mind, (old @crows)[i].mind)
   }
 
-  while @flight is not none { @move_peanut(longest_step) }
+  for i in 0..@crows.size {
+    invariant not @is_over and @flight is none and takes_nothing(old self, self)
+    invariant every done in 0..i { @crows[done].held() is none }
+    invariant every other, was in old @crows { identical(@crows[other].mind, was.mind) }
+
+    id = @crows[i].held() else continue
+    name = @crows[i].name()
+    @peanuts.hide(id, name, flock.larder(name))
+    @crows[i].empty_beak()
+    @news.push(:buried(name))
+  }
 }
 
 // Lets time pass, and returns what happened.
@@ -407,6 +481,7 @@ fn Evening.grow_hungrier(edit self, seconds: F64) {
 
 fn Evening.move_peanut(edit self, seconds: F64) {
   proved require not @is_over
+  claim takes_nothing(old self, self)
 
   // It leaves no word of the landing anywhere else, for the whole flock to go by.
   claim identical(self, Evening {
@@ -507,6 +582,10 @@ fn Evening.carry_on(edit self, i: Int) {
     @peanuts.fates[id] == was or @peanuts.fates[id].owner() == (old @crows)[i].name()
   }
 
+  claim if (old @crows)[i].held() is not none {
+    takes_nothing(old self, self) and @crows[i].wanted() is none
+  }
+
   name = @crows[i].name()
   match copy @crows[i].activity {
     :approaching(Goal { spot, peanut: some(id) }) => @reach_peanut(i, id, spot)
@@ -525,6 +604,8 @@ fn Evening.carry_on(edit self, i: Int) {
 
 fn Evening.finish_meal(edit self, i: Int, id: Id) {
   proved require not @is_over and @crows[i].activity == :eating(id)
+  claim @peanuts.fates[id] == :eaten((old @crows)[i].name())
+  claim every other, was in old @peanuts.fates { other == id or @peanuts.fates[other] == was }
 
   name = @crows[i].name()
   @peanuts.eat(id, name)
@@ -647,11 +728,14 @@ fn Evening.watch_for_dusk(edit self, seconds: F64) {
     return
   }
 
-  @end()
+  @is_over = true
+  @send_to_roost()
 }
 
-fn Evening.end(edit self) {
-  @is_over = true
+fn Evening.send_to_roost(edit self) {
+  proved require @is_over
+  claim every crow in @crows { crow.activity is :retreating }
+
   @news.push(:dusk)
   for edit crow in @crows { crow.flee() }
 }
