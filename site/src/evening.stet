@@ -370,8 +370,6 @@ fn Evening.let_peanut_land(edit self) {
   claim if old @flight?.bounces_made != 0 { identical(@crows, old @crows) }
 
   while @flight?.bounces_made == 0 {
-    invariant not @is_over and takes_nothing(old self, self)
-    invariant every i, was in old @crows { keeps_to(was, @crows[i]) }
     invariant old @flight?.bounces_made == 0 or identical(self, old self)
 
     for edit crow in @crows { crow.advance(longest_step) }
@@ -385,9 +383,6 @@ fn Evening.carry_on_with_held_peanuts(edit self) {
   claim not @is_over and takes_nothing(old self, self)
 
   for i in 0..@crows.size {
-    invariant not @is_over and takes_nothing(old self, self)
-    invariant every other, was in old @crows { keeps_to(was, @crows[other]) }
-
     if @crows[i].held() is not none and @crows[i].body.is_done() { @carry_on(i) }
   }
 }
@@ -408,9 +403,6 @@ fn Evening.finish_meals(edit self) {
   claim (any was in old @crows { was.activity is :eating(_) }) or identical(self, old self)
 
   for i in 0..@crows.size {
-    invariant not @is_over and @flight is none and takes_nothing(old self, self)
-    invariant (any was in old @crows { was.activity is :eating(_) }) or identical(self, old self)
-
     if @crows[i].activity is :eating(id) { @finish_meal(i, id) }
   }
 }
@@ -425,7 +417,6 @@ fn Evening.hide_held_peanuts(edit self) {
   for i in 0..@crows.size {
     invariant not @is_over and @flight is none and takes_nothing(old self, self)
     invariant every done in 0..i { @crows[done].held() is none }
-    invariant every other, was in old @crows { identical(@crows[other].mind, was.mind) }
 
     id = @crows[i].held() else continue
     name = @crows[i].name()
@@ -658,10 +649,6 @@ fn Evening.turn_back_rivals(edit self, winner: Name, id: Id, spot: Spot) {
   }
 
   for rival in 0..@crows.size {
-    invariant every i, was in old @crows {
-      (i < rival and was.can_see(spot)) or identical(@crows[i], was)
-    }
-
     if @crows[rival].wanted() != id or not @crows[rival].can_see(spot) { continue }
     @news.push(:beaten(loser: @crows[rival].name(), winner))
     @move_along(rival)
