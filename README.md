@@ -37,7 +37,7 @@ The line under the yard says what a toss would do if it went just as intended an
 - Any evening stands still while the help or a question is open, or the page is hidden.
 - From sunset, nothing can be tossed and no crow sets off for a peanut. A moving peanut lands, a crow that's fetching or holding one finishes, and then the results come up. Untossed peanuts count as still in the bag.
 - If the bag is empty first, the evening ends a few seconds after the last peanut is dealt with. If a crow might still get hungry enough for one that's lying out, dusk waits, but for a minute at most, and not past sunset.
-- The results' buttons ignore any press that begins in their first second. A double click on any dialog's button tosses nothing. After "Sit a while", the way on is under the yard.
+- The results' buttons ignore any press that begins in their first second. A double click of the mouse on any dialog's button tosses nothing. After "Sit a while", the way on is under the yard.
 
 **Calling it a night**
 - "Call it a night" is under the yard, from an evening's start until sunset or the results. It asks first, and says how many peanuts are still in the bag. "Stay out", or Escape, leaves the evening just as it was.
@@ -60,17 +60,22 @@ The browser keeps your best results, the sound setting and the week. Opening the
 - Starting over replaces the kept week at once.
 - If the kept week can't be read, or breaks the game's rules, a new one begins and the page says so. Your best results stay.
 - If the browser won't keep anything, the game plays on. If it stops partway, the older copy is dropped, since that would give peanuts back.
-- **Only one week is kept.** With two tabs open, it's the one that was last tossed in, or in which you last began an evening or went indoors. The other plays on, but reloading it brings up the kept one.
+- **Only one week is kept.** With two tabs open, it's the one that was last tossed in, or in which you last began an evening or went indoors. The other plays on, but reloading it brings up the kept one. So if you go indoors in one tab and then toss in the other, it's the other's evening that's kept.
 
 ## The rules, and how they're kept
 
 **Each peanut is eaten, hidden or left lying, and only one crow gets it.**
-- Proved, for a whole evening: a peanut only goes forward, from the bag to the air, the ground and a beak, and is then eaten or hidden. None leaves the bag without a toss, or moves while it's lying. Once a crow has it, no other ever does. One that's counted as carried is in that crow's beak and no other. When the evening is over, all thirty are eaten, hidden or lying, or else still in the bag if the sun has set, and the tally adds up to thirty. Those counts and its visitors never change after that, all week.
+- Proved, for a whole evening: a peanut only goes forward, from the bag to the air, the ground and a beak, and is then eaten or hidden. None leaves the bag without a toss, or moves while it's lying. Once a crow has it, no other ever does. One that's counted as carried is in that crow's beak and no other. When the evening is over, all thirty are eaten, hidden or lying, or else still in the bag if the sun has set or you've gone indoors, and the tally adds up to thirty. Those counts and its visitors never change after that, all week.
 - Only tested: that a peanut lies where it stopped rolling and is hidden where it was buried, and that the evening does end, and when.
 
 **From sunset, nothing is tossed and no crow sets off for a peanut.**
-- Proved: once the sun has set it stays set, no peanut leaves the bag, and a crow that's after a peanut was already after that one. Before then, a toss is refused only if the bag is empty or a peanut is moving.
+- Proved: once the sun has set it stays set, no peanut leaves the bag, and a crow that's after a peanut was already after that one. Before then, a toss is refused only if the bag is empty, a peanut is moving or you've gone indoors.
 - Only tested: how much daylight each day has and how it runs down, the warning, that the results wait for a crow that's fetching and then do come up, and that the evening stands still when it should.
+
+**Going indoors ends the evening, and itself teaches the crows nothing.**
+- Proved: before sunset, going indoors always ends the evening, with every crow bound for its perch. From sunset, or once the evening is over, it changes nothing. Nobody becomes a visitor, the bag and the lying peanuts stay as they are, a moving peanut is left lying, and one in a beak stays that crow's.
+- Proved: unless a peanut is yet to land or a crow is eating, every crow's memories stay just as they were.
+- Only tested: that an eater's peanut is eaten and a carried one hidden; that the last landing teaches just what it would have if you'd stayed out, so long as no crow would have set off for a peanut or reached one meanwhile; when the button is offered; and that "Stay out" changes nothing.
 
 **A crow approaches only when its hunger outweighs its remembered fear of that place.**
 - Proved: a crow with an empty beak sets off for a place it's offered just when its hunger is above its fear there, and that stays so for the whole approach. If something it sees tips the balance, it gives up.
@@ -112,7 +117,7 @@ The browser keeps your best results, the sound setting and the week. Opening the
 - Checked on every reading, and only tested: that each day's landings and meals are among those events, that peanuts, crows, daylight and timers are within bounds, and that the notebook's courage figures and visitors agree with the evening. It's also only tested that a fair evening always passes these.
 - The notes' words, the chart's earlier points and who came on an earlier day are taken on trust, and a week that's forged to agree with itself will resume.
 
-**A reload never gives back or loses a peanut, changes who got one, or adds or removes a memory. It never repeats or skips a night, or gives back more than five seconds of daylight.**
+**A reload never gives back or loses a peanut, changes who got one, or adds or removes a memory. It never reopens an evening that you've ended, repeats or skips a night, or gives back more than five seconds of daylight.**
 - Only tested: that an evening reads back as it was written and goes on just as it would have, when it's saved, and which tab's is kept. A night and the evening that it leads to are kept in one write.
 
 The proofs are about one week, and about calls that return, so they don't rule out a panic. Those about taking a peanut and visiting the railing are proved of each step of time, and the loop that makes the steps is only tested. Starting over replaces the week, and no claim says when the page may do that. The running totals that keep a late evening smooth are proved to give the same fears as adding up afresh.

@@ -1,4 +1,6 @@
 import ./players
+import ./porch
+import ./week
 import ./yard
 
 fn play(edit kept: Kept, seconds: F64) {
@@ -78,6 +80,7 @@ test "an evening that breaks a rule is refused" {
     (`"bounces_made":`, "1"),
     (`"bounces_made":`, "-1"),
     (`"is_over":`, "true"),
+    (`"has_gone_indoors":`, "true"),
     (`"seconds_since_hunger":`, "1e9"),
     (`"quiet_seconds":`, "-1e9"),
     (`"gap":`, "800"),
@@ -123,6 +126,24 @@ test "a week can be resumed on any day, but not if a night is skipped or a memor
   ] {
     expect (lead, Kept.from_text(with_value(text, lead, value)) is none) == (lead, true)
   }
+}
+
+test "a week that's left with its very last peanut in the air resumes as finished" {
+  set_time_limit(240s)
+  var (evening, notebook) = porch.week_until(:friday)
+  while evening.peanuts.left() > 0 {
+    players.sit(edit evening, edit notebook, 3.0)
+    expect evening.toss(players.careful_aim(evening))
+  }
+
+  // The game didn't write this field before there was any going indoors.
+  text = Kept { lineage: [1], evening, notebook }.text()
+  older = text.replace(`"has_gone_indoors":false,`, "")
+  var kept = Kept.from_text(older) else panic("it was refused")
+  expect older != text and kept.text() == text
+
+  players.go_indoors(edit kept.evening, edit kept.notebook)
+  expect week.is_finished(kept.evening) and Kept.from_text(kept.text())?.text() == kept.text()
 }
 
 test "a text descends from the visit that kept it, and from those that it was resumed from" {
