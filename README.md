@@ -64,34 +64,39 @@ The browser keeps your best results, the sound setting and the week. Opening the
 
 ## The rules, and how they're kept
 
+What's proved holds however you play. What's only tested has been tried on examples. These gaps are shared by all the rules:
+- The proofs are about the game's rules, within one week. What the page shows, its controls, and when it may start a new week aren't proved. Nor do the proofs rule out a crash or a hang.
+- The crows learn from the game's own record of landings, snatches and meals. It's proved that there's one meal on record for each peanut that's eaten. It's only tested that each landing and snatch is recorded once, that each event is recorded where and when it happens, and that it names the right crow.
+
 **Each peanut is eaten, hidden or left lying, and only one crow gets it.**
-- Proved, for a whole evening: a peanut only goes forward, from the bag to the air, the ground and a beak, and is then eaten or hidden. None leaves the bag without a toss, or moves while it's lying. Once a crow has it, no other ever does. One that's counted as carried is in that crow's beak and no other. When the evening is over, all thirty are eaten, hidden or lying, or else still in the bag if the sun has set or you've gone indoors, and the tally adds up to thirty. Those counts and its visitors never change after that, all week.
+- Proved: a peanut only goes forward, from the bag to the air, the ground and a beak, and is then eaten or hidden. None leaves the bag without a toss, or moves while it's lying. Once a crow has it, no other ever does.
+- Proved: when the evening is over, each of the thirty is eaten, hidden or lying. It can only be still in the bag if the sun has set or you've gone indoors. That evening's counts and visitors never change again.
 - Only tested: that a peanut lies where it stopped rolling and is hidden where it was buried, and that the evening does end, and when.
 
 **From sunset, nothing is tossed and no crow sets off for a peanut.**
-- Proved: once the sun has set it stays set, no peanut leaves the bag, and a crow that's after a peanut was already after that one. Before then, a toss is refused only if the bag is empty, a peanut is moving or you've gone indoors.
+- Proved: once the sun has set it stays set, no peanut leaves the bag, and no crow goes after a new peanut. Before then, a toss is refused only if the bag is empty, a peanut is moving or you've gone indoors.
 - Only tested: how much daylight each day has and how it runs down, the warning, that the results wait for a crow that's fetching and then do come up, and that the evening stands still when it should.
 
 **Going indoors ends the evening, and itself teaches the crows nothing.**
 - Proved: before sunset, going indoors always ends the evening, with every crow bound for its perch. From sunset, or once the evening is over, it changes nothing. Nobody becomes a visitor, the bag and the lying peanuts stay as they are, a moving peanut is left lying, and one in a beak stays that crow's.
-- Proved: unless a peanut is yet to land or a crow is eating, every crow's memories stay just as they were.
-- Only tested: that an eater's peanut is eaten and a carried one hidden; that the last landing teaches just what it would have if you'd stayed out, so long as no crow would have set off for a peanut or reached one meanwhile; when the button is offered; and that "Stay out" changes nothing.
+- Proved: if no peanut is yet to land and no crow is eating, every crow's memories stay just as they were. Otherwise, it isn't proved that going indoors teaches nothing of its own.
+- Only tested: that an eater's peanut is eaten and a carried one hidden; that the last landing teaches what it would have if you'd stayed out, apart from the case below; when the button is offered; and that "Stay out" changes nothing.
+- Two cases are known to break these rules (see REVIEWS.md). If a crow is about to set off for a peanut or reach one while another is in the air, going indoors can cause a fright or prevent one. And a double tap on "Stay out" can toss a peanut.
 
 **A crow approaches only when its hunger outweighs its remembered fear of that place.**
-- Proved: a crow with an empty beak sets off for a place it's offered just when its hunger is above its fear there, and that stays so for the whole approach. If something it sees tips the balance, it gives up.
-- Proved: its moves end at that place, or within 20 cm if it has come for a peanut, and it only makes for a halt on the way while it dares that too. A crow that isn't approaching is bound for its perch or for where it buries peanuts, with no stop on the way, or else stays put.
-- Proved: a crow takes a peanut only at the end of such an approach, to the very spot where the peanut lies. If the peanut is still there, it gets it. It counts as a visitor once, and only as it stands on the railing.
+- Proved: a crow sets off for a place only when its hunger is above its fear there, and that stays so all the way. If something it sees tips the balance, it gives up.
+- Proved: it's bound for that very place, or for within 20 cm of a peanut, and it dares any stop that it makes for on the way. Any other crow stays put, or is going straight to its perch or to where it buries peanuts.
+- Proved: a crow takes a peanut only after such an approach to where that peanut lies. It counts as a visitor once an evening, and only as it stands on the railing.
 - Proved: nothing that a crow does or sees makes it hungrier.
-- Only tested: how fast hunger grows, how its memories add up to a fear, which places it picks, that its path clears the washing and the hedge, and that it does arrive.
+- Only tested: how fast hunger grows, how its memories add up to a fear, which places it picks, and that its path clears the washing and the hedge. It's also only tested that a crow does go for a peanut that it dares, arrives, and picks it up.
 - The ground that a crow hops or flies over doesn't count, and nor do the last 20 cm. It weighs the places that it comes down at, and for a peanut, the spot where that lies.
 - A retreat needs no courage. A crow goes back to its perch, or to where it buries peanuts, however much it fears that place.
 
 **Birds learn only from events they could see.**
-- Proved, for a whole week: a crow remembers exactly the landings, snatches and meals that it could see, in order and each with its day, and forgets none. A new week's crows remember nothing. What it makes of a landing depends only on itself and the crows that it can see.
-- Proved: an event leaves a crow that can't see it just as it was, and a peanut's flight changes nothing but that peanut, the crows and the news for the player. A crow only sets off for a peanut that it can see, and a rival that can't see the peanut go keeps coming.
-- Proved: a look is blocked just when it passes through the washing or the hedge, and a crow that stands against one can't see the ground both straight in front of it and straight behind it. A crow sees along any look that isn't blocked, unless it's burying a peanut, and then it sees nothing 1.15 m or more away.
-- Proved: as many meals are reported as peanuts are eaten, each where its eater stands, and a snatch is reported within 20 cm of its taker.
-- Only tested: that each landing and snatch is reported, once, and a landing where and when it happens; the height of a crow's eye; that a rival is noted as losing a race just when it saw that; and that a crow turns toward the latest landing that it saw, and watches from behind it.
+- Proved: all week, a crow remembers exactly the recorded events that it could see, in order and each with its day. A new week's crows remember nothing. What it makes of a landing depends only on itself and the crows that it can see.
+- Proved: an event leaves a crow that can't see it just as it was. A crow only sets off for a peanut that it can see, and a rival that can't see the peanut go keeps coming.
+- Proved: a crow sees a spot unless the washing or the hedge is in the way, even if it stands right against them. A crow that's burying a peanut sees less: nothing 1.15 m or more away.
+- Only tested: the height of a crow's eye; that a rival is noted as losing a race just when it saw that; and that a crow turns toward the latest landing that it saw, and watches from behind it.
 - An event is seen or missed at a single spot, and another crow at its feet.
 - Manners, including whose turn it is at the railing, don't go by sight. A crow keeps clear of where the others are heading, doesn't make a third in a race, lets a newcomer have the railing, and doesn't start a stroll while a peanut is moving, whether or not it can see them. It knows a newcomer from a past visitor even if it missed the visit. Manners never change a fear, and are only tested.
 
@@ -101,7 +106,8 @@ The browser keeps your best results, the sound setting and the week. Opening the
 - Only tested: that a fear is those memories and the day's worries added up and rounded once, and where the scarecrow and its coat are each day.
 
 **A close landing startles them, and a safe meal makes that spot less frightening to everyone watching.**
-- Proved: a landing startles just the crows that are close and can see it. Each makes for its perch, or for its burying place if it has a peanut, even if it's there already. The landing worries any other watcher that can see one of those crows, and is a gentle landing to the rest. A startle or a worry makes its spot more frightening, unless the crow is so used to the spot that it still has no fear there. A meal or a gentle landing lowers each watcher's fear of that spot, unless it was nil already, and raises it nowhere.
+- Proved: a landing startles just the crows that are close and can see it. Each makes for its perch, or for its burying place if it has a peanut. The landing worries any other watcher that can see one of those crows, and is a gentle landing to the rest.
+- Proved: a startle or a worry makes its spot more frightening, unless the crow is so used to the spot that it still has no fear there. A meal or a gentle landing lowers each watcher's fear of that spot, unless it was nil already, and raises it nowhere.
 - Only tested: the distance that counts as close, and the size of each lesson.
 
 **The birds weigh a place's distance from cover, the scarecrow and the thrower.**
@@ -109,20 +115,23 @@ The browser keeps your best results, the sound setting and the week. Opening the
 - Only tested: measuring those distances, and how much each counts.
 
 **The notebook never gives a crow more than 0.2 m further to go than a spot on the lawn that it dares.**
-- Proved: the measure is never more than 10 cm beyond any spot that the crow dares, on the lawn or straight out from the railing, and the crow does dare a spot that near.
+- Proved: "to go" is at most 10 cm more than the distance to the nearest spot that the crow dares at its hungriest, and is never less. Spots count if they're on the lawn or straight out from the railing.
 - Only tested: that the notebook takes that measure after each event, and shows it to the nearest 10 cm; when it's "all the way"; and the share of the lawn, which is sampled, and is within a point of a much finer sample.
 
 **A resumed week keeps every rule that a fresh one does.**
-- Proved: an evening that has been read back meets the same claims as a fresh one, so all that's proved above goes on holding. They're checked as it's read, which includes matching each crow's memories to the week's events, which are kept with it, and having one finished evening for each earlier day.
-- Checked on every reading, and only tested: that each day's landings and meals are among those events, that peanuts, crows, daylight and timers are within bounds, and that the notebook's courage figures and visitors agree with the evening. It's also only tested that a fair evening always passes these.
+- Checked each time a week is resumed: it has to be in a state that the proved rules allow, or it's refused. For example, each crow's memories have to match the record of events, and each earlier day has to have a finished evening. From there on, all that's proved above holds again.
+- Also checked then, by code that's only tested: that each day's landings and meals are on record, that peanuts, crows, daylight and timers are within bounds, and that the notebook's courage figures and visitors agree with the evening. It's only tested that a fairly played week is never refused.
 - The notes' words, the chart's earlier points and who came on an earlier day are taken on trust, and a week that's forged to agree with itself will resume.
 
 **A reload never gives back or loses a peanut, changes who got one, or adds or removes a memory. It never reopens an evening that you've ended, repeats or skips a night, or gives back more than five seconds of daylight.**
 - Only tested: that an evening reads back as it was written and goes on just as it would have, when it's saved, and which tab's is kept. A night and the evening that it leads to are kept in one write.
+- This holds for one tab. With two, a reload can bring up the other tab's week, even at an earlier day or in an evening that you've ended (see "Coming back").
 
-The proofs are about one week, and about calls that return, so they don't rule out a panic. Those about taking a peanut and visiting the railing are proved of each step of time, and the loop that makes the steps is only tested. Starting over replaces the week, and no claim says when the page may do that. The running totals that keep a late evening smooth are proved to give the same fears as adding up afresh.
+The rules for taking a peanut and visiting the railing are proved for each step of time, and the loop that makes the steps is only tested. The running totals that keep a late evening smooth are proved to give the same fears as adding up afresh.
 
-When the forecast blames a fright, the scarecrow or you for a refusal, it's proved that this is near enough to the spot to be a worry. The rest of the forecast, the bouncing, the shading, the notes, the chart, the results, the best results and the controls are only tested. A simulated player checks that the game can be won, and another wins it through the page by following its advice. A referee watches every step of eight erratic Mondays and twelve later evenings, and checks the news against what the peanuts and the crows did. The tests read back a few pixels of the picture, and the rest was checked by eye. Friday's frames were timed by hand. Nobody has listened to the sounds.
+It's proved that the forecast blames a fright only within 3 m of it, the scarecrow only within 4 m, and you only within 12.5 m, but not that it picks the real reason. The rest of the forecast, the bouncing, the shading, the notes, the chart, the results and the best results are only tested.
+
+A simulated player checks that the game can be won, and another wins it through the page by following its advice. A referee watches every step of eight erratic Mondays and twelve later evenings, and checks the news against what the peanuts and the crows did. The tests read back a few pixels of the picture, and the rest was checked by eye. Friday's frames were timed by hand. Nobody has listened to the sounds.
 
 ## The code
 
