@@ -1,6 +1,6 @@
 import test_tabs { BrowserTab, becomes_true, css, open_blank_tab, wait }
 import ./players
-import ./porch { by_brambles, near_porch, sit_down, sit_down_to, tally, toss_at }
+import ./porch { by_brambles, clock, near_porch, sit_down, sit_down_to, tally, toss_at }
 import ./yard
 
 with test_tabs
@@ -149,4 +149,46 @@ test "a tab that's only opened doesn't take the evening from the one that's bein
   expect tally(idle) != "29 1 0 0"
   idle.reload()
   expect tally(idle) == "29 1 0 0"
+}
+
+fn switch(from: BrowserTab, to: BrowserTab) {
+  from.hide()
+  to.show()
+}
+
+fn go_indoors(tab: BrowserTab) {
+  tab.click("Call it a night")
+  tab.click("Go indoors")
+}
+
+fn skip_to_tomorrow(tab: BrowserTab) {
+  go_indoors(tab)
+  wait(1s)
+  tab.click("Come back tomorrow")
+}
+
+fn sit_down_in_small_tab() -> BrowserTab {
+  tab = sit_down()
+  porch.shrink(tab)
+  tab
+}
+
+test "a tab that's returned to takes up the week that was played in another" {
+  set_time_limit(180s)
+  first = sit_down_in_small_tab()
+  first.hide()
+  second = sit_down_in_small_tab()
+  for _ in 0..2 { skip_to_tomorrow(second) }
+  toss_at(second, near_porch)
+  while clock(second) != "Wednesday 2:30 left" { wait(250ms) }
+
+  switch(second, first)
+  expect "Wednesday 2:30 left" <= clock(first) <= "Wednesday 2:35 left"
+  expect tally(first) == "29 0 0 1"
+  first.click("Start over")
+  first.click("Keep playing")
+  go_indoors(first)
+
+  switch(first, second)
+  expect clock(second) == "Wednesday dusk" and second.is_visible("Not tonight")
 }
