@@ -1,4 +1,6 @@
+import random
 import test_tabs { BrowserTab, becomes_true, css, open_blank_tab, wait }
+import ./flock { Name }
 import ./players
 import ./porch { by_brambles, clock, near_porch, sit_down, sit_down_to, tally, toss_at }
 import ./yard
@@ -191,4 +193,42 @@ test "a tab that's returned to takes up the week that was played in another" {
 
   switch(first, second)
   expect clock(second) == "Wednesday dusk" and second.is_visible("Not tonight")
+}
+
+// Whether the later evening has all that had been played in the earlier one.
+fn follows_from(later: Evening, earlier: Evening) -> Bool {
+  knows_as_much = Name.all.all(name => {
+    (now, was) = (later.crow(name).mind.memories, earlier.crow(name).mind.memories)
+    now.size >= was.size and now[..was.size] == was
+  })
+
+  if later.day != earlier.day { return knows_as_much and Int(later.day) > Int(earlier.day) }
+  knows_as_much
+    and later.peanuts.tossed() >= earlier.peanuts.tossed()
+    and (later.is_over or not earlier.is_over)
+    and (later.daylight else 0.0) <= (earlier.daylight else 0.0)
+}
+
+test "whichever pages are open, in view or played in, none takes back what has been kept" {
+  set_time_limit(240s)
+  var rng = random.new(each(0..4))
+  tabs = [sit_down_in_small_tab(), sit_down_in_small_tab(), sit_down_in_small_tab()]
+  for _ in 0..30 {
+    before = stored(tabs[0])
+    tab = tabs[rng.below(tabs.size)]
+    tab.show()
+    match rng.below(6) {
+      0 => tab.hide()
+      1 => tab.reload()
+      2 => wait(3500ms)
+      _ if tab.count(css(".ending")) > 0 => {
+        wait(1s)
+        if before.day != :friday { tab.click("Come back tomorrow") }
+      }
+      3 => go_indoors(tab)
+      else => toss_at(tab, by_brambles)
+    }
+
+    expect follows_from(stored(tab), before)
+  }
 }
