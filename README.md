@@ -60,7 +60,8 @@ The browser keeps your best results, the sound setting and the week. Opening the
 - Starting over replaces the kept week at once.
 - If the kept week can't be read, or breaks the game's rules, a new one begins and the page says so. Your best results stay.
 - If the browser won't keep anything, the game plays on. If it stops partway, the older copy is dropped, since that would give peanuts back.
-- **Only one week is kept.** With two tabs open, it's the one that was last tossed in, or in which you last began an evening or went indoors. The other plays on, but reloading it brings up the kept one. So if you go indoors in one tab and then toss in the other, it's the other's evening that's kept.
+- **One week is kept, and every page plays that one.** A page that you return to, by Back, Forward or switching tabs, takes up the kept week as a reload would, before anything can be done in it. If that week has come from another page, any question that was left open goes. If nothing readable is kept, the page carries on with the week that it has.
+- **With two windows in view, the evening runs in the one that you last opened, turned to or pressed something in.** The other stands still, shows the week as it's kept, and says so under the yard.
 
 ## The rules, and how they're kept
 
@@ -124,8 +125,12 @@ What's proved holds however you play. What's only tested has been tried on examp
 - The notes' words, the chart's earlier points and who came on an earlier day are taken on trust, and a week that's forged to agree with itself will resume.
 
 **A reload never gives back or loses a peanut, changes who got one, or adds or removes a memory. It never reopens an evening that you've ended, repeats or skips a night, or gives back more than five seconds of daylight.**
-- Only tested: that an evening reads back as it was written and goes on just as it would have, when it's saved, and which tab's is kept. A night and the evening that it leads to are kept in one write.
-- This holds for one tab. With two, a reload can bring up the other tab's week, even at an earlier day or in an evening that you've ended (see "Coming back").
+- Only tested: that an evening reads back as it was written and goes on just as it would have, and when it's saved. A night and the evening that it leads to are kept in one write.
+
+**No page, however old, takes back play that has been kept. Only starting a new week does.**
+- Checked at every save: a page only replaces the copy that it last read or wrote, or one that can't be resumed. If it finds any other, it takes that up instead.
+- Only tested: that a page takes up the week when it's returned to, and which window runs the evening. One test plays at random in three pages at once.
+- A browser has no lock on its storage, so of two saves that are made in the same instant, only one stays. That's why just one window runs the evening.
 
 The rules for taking a peanut and visiting the railing are proved for each step of time, and the loop that makes the steps is only tested. The running totals that keep a late evening smooth are proved to give the same fears as adding up afresh.
 
@@ -143,7 +148,7 @@ It's all in site/src.
 | history | What the week should have taught each crow, for the proofs and for checking a kept one |
 | point, toss, body, habits | Movement, and what a crow does when it's idle |
 | courage, plot, fearmap | How courage is measured, and fear all over the lawn |
-| kept, keeping, samples/ | The week as it's saved, which tab may save it, and an older save for the tests |
+| kept, keeping, samples/ | The week as it's saved, when a page may replace it, and an older save for the tests |
 | forecast, survey, notebook, coach, record, words | What the player is told |
 | session, keys, sound | The state, the clock, the keyboard and the sounds |
 | app, stage, pages, help, ending | The views |

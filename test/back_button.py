@@ -32,6 +32,7 @@ with chromium.tab() as tab:
     tab.value("new Promise(requestAnimationFrame)")
     assert shown(tab) == ("Thursday", "29"), shown(tab)
     assert seconds_left(tab) <= left + 5, (seconds_left(tab), left)
+    tab.wait_for("document.querySelector('.clock span').textContent < '2:21'")
 
     tab.toss(0.4, 0.75)
     tab.send("Page.reload")

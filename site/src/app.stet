@@ -25,11 +25,20 @@ view Page() {
 
   task play {
     run while @is_in_view
+      and not session.is_elsewhere
       and not @shows_help
       and not start_over.running
       and not call_it_a_night.running
 
     await session.keep_time()
+  }
+
+  // A question was about the evening that this page had then.
+  task withdraw_questions {
+    restart on session.takeups
+
+    start_over.stop()
+    call_it_a_night.stop()
   }
 
   <main class="dark" on.keydown={keys.press(event, is_in_yard: false)}>
@@ -126,7 +135,13 @@ view Advice() {
         <span class="by-touch">"Drag on the lawn to aim, and lift to toss."</span>
       </p>
     }
-    <p class="coach" role="status">{coach.advice(session.evening)}</p>
+    <p class="coach" role="status">
+      if session.is_elsewhere {
+        "The evening has moved to another window. Play here to bring it back."
+      } else {
+        {coach.advice(session.evening)}
+      }
+    </p>
   </div>
 }
 

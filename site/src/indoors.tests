@@ -194,7 +194,7 @@ test "another tab that's still out on the porch doesn't reopen the evening" {
   go_indoors(leaver)
   leaver.close()
   wait(8s)
-  expect tally(stayer) == "29 1 0 0"
+  expect tally(stayer) == "29 0 0 1" and stayer.is_visible("Not tonight")
   stayer.reload()
   expect totals(stayer)
     == "Of thirty peanuts: 0 eaten, 0 hidden, 1 left lying and 29 still in the bag."

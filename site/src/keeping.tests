@@ -118,37 +118,45 @@ test "play goes on when the browser stops keeping it, and an older copy doesn't 
   expect tally(tab) == "28 1 0 1"
 }
 
-test "of two tabs, the one that was last tossed in or started is kept" {
+const moved = "The evening has moved to another window. Play here to bring it back."
+
+test "of two windows in view, the evening runs in the one that was last used, and both add to it" {
   set_time_limit(180s)
   (first, second) = (sit_down(), sit_down())
+  expect first.is_visible(moved) and not second.is_visible(moved)
   toss_at(first, by_brambles)
-  toss_at(second, yard.railing_spot(0))
+  expect second.is_visible(moved) and not first.is_visible(moved)
   wait(10s)
-  expect tally(first) == "29 1 0 0" and stored(first).peanuts.tally().lying == 1
+  expect tally(first) == "29 1 0 0" and tally(second) == "29 1 0 0"
 
-  toss_at(first, near_porch)
+  toss_at(second, yard.railing_spot(0))
   wait(4s)
-  expect stored(first).peanuts.left() == 28
+  expect tally(first) == "28 1 0 1" and tally(second) == "28 1 0 1"
 
-  second.click("Start over")
-  second.click("Back to Monday")
-  expect stored(first).peanuts.left() == 30
+  // The evening doesn't run on in one while the other has a question open.
+  first.click("Start over")
+  hungry = hunger(second)
+  wait(8s)
+  expect hunger(second) == hungry
+  first.click("Back to Monday")
+  expect tally(second) == "30 0 0 0"
   wait(4s)
-  first.reload()
-  expect tally(first) == "30 0 0 0"
+  second.reload()
+  expect tally(second) == "30 0 0 0"
 }
 
-test "a tab that's only opened doesn't take the evening from the one that's being played" {
+test "a tab that's only opened, and then left, takes nothing from the one that's being played" {
   set_time_limit(120s)
   played = sit_down()
   toss_at(played, by_brambles)
-  idle = sit_down()
-  idle.hide()
-  wait(10s)
   played.hide()
-  idle.show()
+  idle = sit_down()
+  switch(idle, played)
+  wait(10s)
+  expect tally(played) == "29 1 0 0"
+  switch(played, idle)
+  expect tally(idle) == "29 1 0 0"
   wait(3s)
-  expect tally(idle) != "29 1 0 0"
   idle.reload()
   expect tally(idle) == "29 1 0 0"
 }
@@ -193,6 +201,40 @@ test "a tab that's returned to takes up the week that was played in another" {
 
   switch(first, second)
   expect clock(second) == "Wednesday dusk" and second.is_visible("Not tonight")
+}
+
+test "a question that was left open goes when the page takes up another's play" {
+  set_time_limit(120s)
+  (button, answer) = each(("Call it a night", "Go indoors"), ("Start over", "Back to Monday"))
+  first = sit_down_in_small_tab()
+  toss_at(first, near_porch)
+  first.click(button)
+  first.hide()
+  first.show()
+  expect first.is_visible(answer)
+
+  first.hide()
+  second = sit_down_in_small_tab()
+  skip_to_tomorrow(second)
+  switch(second, first)
+  expect not first.is_visible(answer) and clock(first) == "Tuesday 3:30 left"
+  wait(2500ms)
+  expect clock(first) == "Tuesday 3:28 left"
+}
+
+test "a page that hasn't heard of another's play finds it before it saves or acts" {
+  set_time_limit(120s)
+  (evening, notebook) = porch.week_until(:tuesday)
+  tab = sit_down_in_small_tab()
+  tab.store(:local, "evening", Kept { stamp: [1], evening, notebook }.text(), is_heard: false)
+  if each(true, false) {
+    wait(3500ms)
+  } else {
+    tab.click("Start over")
+    expect tab.is_visible("Keep playing")
+  }
+
+  expect clock(tab) == "Tuesday 3:30 left" and stored(tab).crows == evening.crows
 }
 
 // Whether the later evening has all that had been played in the earlier one.

@@ -9,7 +9,7 @@ fn play(edit kept: Kept, seconds: F64) {
 
 fn fresh(seed: Int) -> Kept {
   evening = Evening(seed)
-  Kept { lineage: [1], notebook: Notebook(evening), evening }
+  Kept { stamp: [1], notebook: Notebook(evening), evening }
 }
 
 test "a well played evening can be resumed at any time, with its notebook" {
@@ -137,18 +137,11 @@ test "a week that's left with its very last peanut in the air resumes as finishe
   }
 
   // The game didn't write this field before there was any going indoors.
-  text = Kept { lineage: [1], evening, notebook }.text()
+  text = Kept { stamp: [1], evening, notebook }.text()
   older = text.replace(`"has_gone_indoors":false,`, "")
   var kept = Kept.from_text(older) else panic("it was refused")
   expect older != text and kept.text() == text
 
   players.go_indoors(edit kept.evening, edit kept.notebook)
   expect week.is_finished(kept.evening) and Kept.from_text(kept.text())?.text() == kept.text()
-}
-
-test "a text descends from the visit that kept it, and from those that it was resumed from" {
-  text = Kept { ..fresh(1), lineage: [12, 34] }.text()
-  expect descends_from(text, [12]) and descends_from(text, [12, 34])
-  expect not descends_from(text, [1]) and not descends_from(text, [12, 34, 56])
-  expect not descends_from("caw", [12])
 }

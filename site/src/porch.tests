@@ -21,7 +21,7 @@ pub fn sit_down() -> BrowserTab {
 // Opens the page on an evening that's already under way.
 pub fn sit_down_to(evening: Evening, notebook: Notebook) -> BrowserTab {
   tab = open_blank_tab()
-  tab.store(:local, "evening", Kept { lineage: [1], evening, notebook }.text())
+  tab.store(:local, "evening", Kept { stamp: [1], evening, notebook }.text())
   tab.visit("/")
   tab.set_frame_rate(4)
   tab

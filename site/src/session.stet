@@ -6,6 +6,7 @@ import ./evening { Evening, News }
 import ./flock { Name }
 import ./forecast { Forecast }
 import ./keeping
+import ./kept { Kept }
 import ./notebook { Notebook }
 import ./paint/effects { Effect }
 import ./paint/sky
@@ -27,7 +28,7 @@ const first_aim = Spot { x: 200, y: 930 }
 
 pub live record = storage.slot("record", Record {})
 
-var found = keeping.look()
+var found = keeping.found()
 pub var evening = if @found is :resumable(kept) { kept.evening } else { new_evening() }
 pub var notebook = if @found is :resumable(kept) { kept.notebook } else { Notebook(@evening) }
 var gauge = gauge_for(@evening)
@@ -46,6 +47,12 @@ pub var dusk = dusk_due(@evening)
 // Whether the results have been put aside, to sit a while.
 pub var is_lingering = false
 
+// The evening runs in one page at a time, which is the last to have kept it.
+pub var is_elsewhere = false
+
+// How many times this page has taken up the week from another.
+pub var takeups = 0
+
 pub live forecast: Forecast? = if @aim is some(spot) and @evening.has_tosses_left() {
   if @has_tossed_at_aim {
     Forecast.after_toss(@evening.crows, @evening.day, spot)
@@ -57,11 +64,48 @@ pub live forecast: Forecast? = if @aim is some(spot) and @evening.has_tosses_lef
 }
 
 task begin_keeping {
-  if @found is :resumable(kept) { return keeping.inherit(kept) }
-  keeping.take_over(@evening, @notebook)
+  if Window.is_visible() { keep() } else { @is_elsewhere = true }
   if @found is :spoiled {
     toasts.show("The last evening couldn’t be resumed, so this is a new week.", duration: 10s)
   }
+}
+
+// The evening comes to whichever page the player has turned to.
+task watch_for_return {
+  loop {
+    await Window.wait_for(["visibilitychange", "pageshow", "focus", "pointerdown", "keydown"])
+    catch_up()
+    if @is_elsewhere and Window.is_visible() { keep() }
+  }
+}
+
+task watch_other_pages {
+  loop {
+    await Window.wait_for(["storage"])
+    catch_up()
+  }
+}
+
+// A hidden page can wait until it's returned to.
+fn catch_up() {
+  if Window.is_visible() and keeping.newer() is some(kept) { take_up(kept) }
+}
+
+// If another page has got there first, whatever was just done to this one's old evening is dropped.
+fn keep() {
+  @is_elsewhere = false
+  @unsaved_seconds = 0.0
+  if keeping.keep(@evening, @notebook) is some(kept) { take_up(kept) }
+}
+
+fn take_up(kept: Kept) {
+  @evening = kept.evening
+  @notebook = kept.notebook
+  @is_elsewhere = true
+  @takeups += 1
+  @dusk = dusk_due(@evening)
+  look_afresh()
+  update_survey()
 }
 
 // The evening moves on only while this is running.
@@ -89,10 +133,7 @@ fn advance(elapsed: F64) {
   // Whatever a reload mustn't undo is kept in the frame that shows it.
   @unsaved_seconds += elapsed
   is_eventful = @evening.peanuts != peanuts_before or news.any(item => item is not :bounced(_))
-  if is_eventful or @unsaved_seconds >= seconds_between_saves {
-    keeping.update(@evening, @notebook)
-    @unsaved_seconds = 0.0
-  }
+  if is_eventful or @unsaved_seconds >= seconds_between_saves { keep() }
 }
 
 // The sun sinks with the clock, or on Monday as the bag empties.
@@ -154,10 +195,10 @@ pub fn start_over() {
   begin_evening()
 }
 
-// The ended evening is kept at once, and in place of any other tab's, so a reload can't reopen it.
+// The ended evening is kept at once, so a reload can't reopen it.
 pub fn go_indoors() {
   for item in @evening.go_indoors() { report(item) }
-  keeping.take_over(@evening, @notebook)
+  keep()
 }
 
 // The night passes and is kept all at once, so a reload finds either the results or the new
@@ -172,11 +213,15 @@ pub fn come_back_tomorrow() {
 pub fn linger() { @is_lingering = true }
 
 fn begin_evening() {
+  look_afresh()
+  keep()
+}
+
+fn look_afresh() {
   @is_lingering = false
   @recent = []
   @followed = none
   @has_tossed_at_aim = false
-  keeping.take_over(@evening, @notebook)
 }
 
 pub fn follow(name: Name) {
@@ -193,6 +238,6 @@ pub fn nudge_aim(across: Int, along: Int) { aim_at((@aim else first_aim).nudged(
 pub fn toss() {
   if not @evening.toss(@aim else return) { return }
   @has_tossed_at_aim = true
-  keeping.take_over(@evening, @notebook)
+  keep()
   sound.wake()
 }
