@@ -579,6 +579,59 @@ test "going indoors doesn't drop a peanut on a crow that would have been gone" {
   expect lessons(game, :pepper) == [:gentle_landing]
 }
 
+const frame = 1.0 / 60.0
+
+// The news of the next landing, for a player who stays out.
+fn landing_outside(game: Evening, seconds_per_frame: F64) -> List<News> {
+  var outside = copy game
+  loop {
+    due = landings_in(outside.advance(seconds_per_frame))
+    if not due.is_empty() { return due }
+  }
+}
+
+fn toss_and_let_stop(edit game: Evening, aim: Spot) -> Spot {
+  expect game.toss(aim)
+  rest = game.flight?.toss.rest() else panic("it isn't moving")
+  while game.flight is not none { _ = game.advance(frame) }
+  rest
+}
+
+fn frames_until_taken(game: Evening) -> Int {
+  var outside = copy game, frames = 0
+  while outside.peanuts.fates[0].owner() is none {
+    _ = outside.advance(frame)
+    frames += 1
+  }
+
+  frames
+}
+
+test "going indoors doesn't drop a peanut on a crow that would have snatched one and gone" {
+  var game = Evening(each(0..10))
+  _ = game.advance(3.0)
+  first = toss_and_let_stop(edit game, Spot { x: 330, y: 760 })
+  for _ in 0..frames_until_taken(game) - each(12, 24, 36) { _ = game.advance(frame) }
+  expect game.toss(first)
+  due = landing_outside(game, frame)
+  expect landings_in(game.go_indoors()) == due
+  expect game.peanuts.tally() == peanuts.Tally { in_bag: 28, eaten: 0, hidden: 0, lying: 2 }
+}
+
+test "going indoors doesn't spare a crow that would have set off and been startled" {
+  var frights = 0
+  for seed in 0..40 {
+    var game = Evening(seed)
+    first = toss_and_let_stop(edit game, Spot { x: 170, y: 960 })
+    expect game.toss(first)
+    due = landing_outside(game, frame)
+    expect landings_in(game.go_indoors()) == due
+    frights += Name.all.count(name => lessons(game, name).last() == Lesson.own_startle)
+  }
+
+  expect frights > 0
+}
+
 // The crow fetches a peanut from by the brambles, with its hunger that much above its fear.
 fn fetch(edit game: Evening, name: Name, margin: Int) {
   id = lay_peanut(edit game.peanuts, by_brambles)
