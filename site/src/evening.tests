@@ -687,7 +687,7 @@ fn referee_going_indoors(was: Evening) {
   }
 
   if is_yet_to_land {
-    referee_last_landing(was, news)
+    expect landings_in(news) == landing_outside(was, frame)
   } else if not was.crows.any(crow => crow.activity is :eating(_)) {
     expect memories(now) == memories(was)
   }
@@ -695,21 +695,6 @@ fn referee_going_indoors(was: Evening) {
 
 fn landings_in(news: [News]) -> List<News> {
   news.filter(item => item is :happened(event, _) and event.what is :landing(_))
-}
-
-// The landing teaches just what it would have if the player had stayed out, unless a crow would
-// have set off for a peanut or reached one before then.
-fn referee_last_landing(was: Evening, news: [News]) {
-  var outside = copy was
-  loop {
-    due = landings_in(outside.advance(longest_step))
-    if not due.is_empty() {
-      expect landings_in(news) == due
-      return
-    }
-
-    if outside.crows.map(crow => crow.wanted()) != was.crows.map(crow => crow.wanted()) { return }
-  }
 }
 
 test "at any moment of an evening, going indoors settles each peanut and teaches nothing of its own" {
@@ -720,6 +705,28 @@ test "at any moment of an evening, going indoors settles each peanut and teaches
   while game.is_in_play() {
     if rng.chance(0.1) { _ = game.toss(erratic_aim(game, seed * 4, edit rng)) }
     referee_going_indoors(game)
+    _ = game.advance(rng.float() * 0.6)
+  }
+}
+
+test "whatever the crows are about, and at any frame rate, a last landing is as if you'd stayed out" {
+  set_time_limit(120s)
+  seed = each(0..6)
+  var game = if seed < 3 { Evening(seed) } else { played_until_tuesday(seed) }
+  var rng = random.new(seed)
+  while game.has_tosses_left() {
+    // This toss is only tried in a copy. It's aimed where a crow is, or is going, or may go.
+    targets = game.crows.flat_map(crow => [crow.spot(), crow.body.destination().spot()])
+      + game.peanuts.fates.filter_map(fate => if fate is :lying(spot) { spot } else { none })
+    target = targets[rng.below(targets.size)]
+    var tried = copy game
+    if tried.toss(yard.lawn_spot(target.x, target.y)) {
+      due = landing_outside(tried, 1.0 / F64(rng.between(4, 240)))
+      _ = tried.advance(rng.float() * 0.5)
+      expect landings_in(tried.go_indoors()) == due
+    }
+
+    if rng.chance(0.1) { _ = game.toss(players.careful_aim(game)) }
     _ = game.advance(rng.float() * 0.6)
   }
 }
