@@ -42,8 +42,8 @@ The line under the yard says what a toss would do if it went just as intended an
 **Calling it a night**
 - "Call it a night" is under the yard, from an evening's start until sunset or the results. It asks first, and says how many peanuts are still in the bag. "Stay out", or Escape, leaves the evening just as it was.
 - "Go indoors" brings up the usual results at once, and the presents, the best results and the night are as after any other evening. Untossed peanuts count as still in the bag, on Monday too, and lying ones are left lying. A crow that's only on its way to one turns back to roost, and makes no visit.
-- A peanut that's moving or in a beak is settled at once, much as it would be after sunset. A moving one lands among the crows as they'd be by then, and is left lying. A crow that's eating finishes its meal, and one that's carrying a peanut hides it.
-- Going indoors itself teaches the crows nothing. That last landing or meal teaches what any other does, so going indoors can't take back a bad toss.
+- A peanut that's moving or in a beak is settled at once. A moving one lands and is left lying. Each crow makes of that landing just what it would have if you'd stayed out, from wherever it would have been by then, even if that's on its way to or from a peanut that it now doesn't get. A crow that's eating finishes its meal, and one that's carrying a peanut hides it.
+- Going indoors itself teaches the crows nothing. That last landing or meal teaches what any other does, so going indoors never causes a fright or prevents one.
 
 **A night**
 - It leaves a quarter of whatever a gentle landing, a meal or a snatch still counts for. Only the total is rounded, to the nearest point. A fright, felt or watched, counts in full all week.
@@ -81,8 +81,8 @@ What's proved holds however you play. What's only tested has been tried on examp
 **Going indoors ends the evening, and itself teaches the crows nothing.**
 - Proved: before sunset, going indoors always ends the evening, with every crow bound for its perch. From sunset, or once the evening is over, it changes nothing. Nobody becomes a visitor, the bag and the lying peanuts stay as they are, a moving peanut is left lying, and one in a beak stays that crow's.
 - Proved: if no peanut is yet to land and no crow is eating, every crow's memories stay just as they were. Otherwise, it isn't proved that going indoors teaches nothing of its own.
-- Only tested: that an eater's peanut is eaten and a carried one hidden; that the last landing teaches what it would have if you'd stayed out, apart from the case below; when the button is offered; and that "Stay out" changes nothing.
-- Two cases are known to break these rules (see REVIEWS.md). If a crow is about to set off for a peanut or reach one while another is in the air, going indoors can cause a fright or prevent one. And a double tap on "Stay out" can toss a peanut.
+- Only tested: that an eater's peanut is eaten and a carried one hidden; that the last landing teaches just what it would have if you'd stayed out, at any frame rate; when the button is offered; and that "Stay out" changes nothing.
+- One case is known to break these rules: a double tap on "Stay out" can toss a peanut.
 
 **A crow approaches only when its hunger outweighs its remembered fear of that place.**
 - Proved: a crow sets off for a place only when its hunger is above its fear there, and that stays so all the way. If something it sees tips the balance, it gives up.
@@ -98,7 +98,7 @@ What's proved holds however you play. What's only tested has been tried on examp
 - Proved: an event leaves a crow that can't see it just as it was. A crow only sets off for a peanut that it can see, and a rival that can't see the peanut go keeps coming.
 - Proved: a crow sees a spot unless the washing or the hedge is in the way, even if it stands right against them. A crow that's burying a peanut sees less: nothing 1.15 m or more away.
 - Only tested: the height of a crow's eye; that a rival is noted as losing a race just when it saw that; and that a crow turns toward the latest landing that it saw, and watches from behind it.
-- An event is seen or missed at a single spot, and another crow at its feet.
+- An event is seen or missed at a single spot, and another crow at its feet. For a landing after you've gone indoors, what a crow could see goes by where it would have been if you'd stayed out, and working that out is only tested.
 - Manners, including whose turn it is at the railing, don't go by sight. A crow keeps clear of where the others are heading, doesn't make a third in a race, lets a newcomer have the railing, and doesn't start a stroll while a peanut is moving, whether or not it can see them. It knows a newcomer from a past visitor even if it missed the visit. Manners never change a fear, and are only tested.
 
 **A night never adds a memory, strengthens one, or passes one to another crow.**

@@ -54,6 +54,23 @@ pub fn Vantage.can_see(self, spot: Spot) -> Bool {
 
 pub fn Vantage.would_startle_at(self, spot: Spot) -> Bool { @is_close_to(spot) and @can_see(spot) }
 
+// The crows that can be seen to take fright at the event.
+pub fn Vantage.frights_seen(self, event: Event) -> List<Name> {
+  :landing(frights) = event.what else return []
+  if not @can_see(event.spot) { return [] }
+  frights.filter(fright => @can_see(fright.spot)).map(fright => fright.name)
+}
+
+fn Vantage.lesson_from(self, event: Event) -> Lesson {
+  match event.what {
+    :meal(eater) => if eater == @name { :own_meal } else { :others_meal }
+    :snatch(taker) => if taker == @name { :own_snatch } else { :others_snatch }
+    :landing(_) if @is_close_to(event.spot) => :own_startle
+    :landing(frights) if frights.any(fright => @can_see(fright.spot)) => :others_startle
+    :landing(_) => :gentle_landing
+  }
+}
+
 pub type Crow { pub readonly mind: Mind, pub readonly body: Body, pub readonly activity: Activity }
   // For every moment of an approach, the crow's hunger outweighs its fear of that place.
   claim if @activity is :approaching(goal) { @mind.hunger > @mind.fear(goal.spot) }
@@ -136,18 +153,12 @@ pub fn Crow.can_see(self, spot: Spot) -> Bool {
 
 pub fn Crow.would_startle_at(self, spot: Spot) -> Bool { @vantage().would_startle_at(spot) }
 
-// The crows that it can see take fright at the event.
-pub fn Crow.frights_seen(self, event: Event) -> List<Name> {
-  :landing(frights) = event.what else return []
-  if not @can_see(event.spot) { return [] }
-  frights.filter(fright => @can_see(fright.spot)).map(fright => fright.name)
-}
-
-// Returns what the crow learned, or none if it couldn't see.
-pub fn Crow.witness(edit self, event: Event) -> Lesson? {
+// Returns what the crow learned from that vantage, or none if it couldn't see. The vantage is its
+// own, or for a landing after the player has gone indoors, the one that it would have had.
+pub fn Crow.witness(edit self, event: Event, from: Vantage) -> Lesson? {
   claim @name() == old @name() and @held() == old @held()
-  claim (result is none) == not (old self).can_see(event.spot)
-  claim if not sight.is_clear(old @eye(), event.spot) { identical(self, old self) }
+  claim (result is none) == not from.can_see(event.spot)
+  claim if not sight.is_clear(from.eye, event.spot) { identical(self, old self) }
   claim if result is some(lesson) {
     @mind.memories
       == old @mind.memories + [mind.Memory { lesson, spot: event.spot, day: @mind.day }]
@@ -157,22 +168,22 @@ pub fn Crow.witness(edit self, event: Event) -> Lesson? {
 
   // A close landing startles it, and it gives up any approach.
   claim if event.what is :landing(_) {
-    (result == Lesson.own_startle) == (old self).would_startle_at(event.spot)
+    (result == Lesson.own_startle) == from.would_startle_at(event.spot)
   }
 
   claim if event.what is :meal(eater) and result is some(lesson) {
-    lesson == (if eater == @name() { Lesson.own_meal } else { Lesson.others_meal })
+    lesson == (if eater == from.name { Lesson.own_meal } else { Lesson.others_meal })
   }
 
   claim if event.what is :snatch(taker) and result is some(lesson) {
-    lesson == (if taker == @name() { Lesson.own_snatch } else { Lesson.others_snatch })
+    lesson == (if taker == from.name { Lesson.own_snatch } else { Lesson.others_snatch })
   }
 
   claim if result == Lesson.own_startle { @activity is :retreating | :carrying(_) }
 
   // Any other landing worries it if it can see a crow take fright, and otherwise builds its trust.
   claim if event.what is :landing(frights) and result is some(lesson) and lesson != :own_startle {
-    sees_fright = any fright in frights { (old self).can_see(fright.spot) }
+    sees_fright = any fright in frights { from.can_see(fright.spot) }
     lesson == (if sees_fright { Lesson.others_startle } else { Lesson.gentle_landing })
   }
 
@@ -181,8 +192,8 @@ pub fn Crow.witness(edit self, event: Event) -> Lesson? {
     @mind.fear(event.spot) < old @mind.fear(event.spot) or @mind.fear(event.spot) == 0
   }
 
-  if not @can_see(event.spot) { return none }
-  lesson = @lesson_from(event)
+  if not from.can_see(event.spot) { return none }
+  lesson = from.lesson_from(event)
   var wiser = copy @mind
   wiser.learn(lesson, event.spot)
   loses_nerve = @activity is :approaching(goal) and not @has_nerve_for(goal, wiser)
@@ -197,16 +208,6 @@ fn Crow.has_nerve_for(self, goal: Goal, thinker: Mind) -> Bool {
   thinker.dares(goal.spot) and @body.moves.all(move => {
     move.gait == :standing or move.to.spot() == end or thinker.dares(move.to.spot())
   })
-}
-
-fn Crow.lesson_from(self, event: Event) -> Lesson {
-  match event.what {
-    :meal(eater) => if eater == @name() { :own_meal } else { :others_meal }
-    :snatch(taker) => if taker == @name() { :own_snatch } else { :others_snatch }
-    :landing(_) if @is_close_to(event.spot) => :own_startle
-    :landing(frights) if frights.any(fright => @can_see(fright.spot)) => :others_startle
-    :landing(_) => :gentle_landing
-  }
 }
 
 // Sets off for the goal by way of `halt`, where it stops to look things over. If it doesn't dare

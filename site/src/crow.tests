@@ -1,4 +1,4 @@
-import ./staging { crow_at, finish_moving }
+import ./staging { crow_at, finish_moving, witness }
 
 const behind_washing = Spot { x: -420, y: 760 }
 const before_washing = Spot { x: -420, y: 520 }
@@ -13,7 +13,7 @@ fn fetch(edit crow: Crow, spot: Spot) {
 // A crow that has watched just enough snatches to dare the spot, and has fetched a peanut there.
 fn nervous_taker(spot: Spot) -> Crow {
   var crow = Crow(:mote, 100)
-  while not crow.mind.dares(spot) { _ = crow.witness(Event { what: :snatch(:soot), spot }) }
+  while not crow.mind.dares(spot) { _ = witness(edit crow, Event { what: :snatch(:soot), spot }) }
   fetch(edit crow, spot)
   crow
 }
@@ -39,7 +39,7 @@ const by_scarecrow = Spot { x: 230, y: 640 }
 test "a crow that dares a peanut but not the halt on the way comes without halting there" {
   var crow = Crow(:soot, 100)
   while not crow.mind.dares(past_scarecrow.spot) {
-    _ = crow.witness(Event { what: :snatch(:mote), spot: past_scarecrow.spot })
+    _ = witness(edit crow, Event { what: :snatch(:mote), spot: past_scarecrow.spot })
   }
 
   expect not crow.mind.dares(by_scarecrow) and crow.approach(past_scarecrow, by_scarecrow)
@@ -54,13 +54,13 @@ test "a crow that dares a peanut but not the halt on the way comes without halti
 test "a crow turns back if it sees another startled where it was going to halt" {
   var crow = Crow(:pepper, 100)
   while not crow.mind.dares(by_scarecrow) {
-    _ = crow.witness(Event { what: :snatch(:mote), spot: by_scarecrow })
+    _ = witness(edit crow, Event { what: :snatch(:mote), spot: by_scarecrow })
   }
 
   expect crow.approach(past_scarecrow, by_scarecrow)
   fright = Fright { name: :soot, spot: Spot { x: 130, y: 640 } }
   while crow.mind.dares(by_scarecrow) {
-    _ = crow.witness(Event { what: :landing([fright]), spot: fright.spot })
+    _ = witness(edit crow, Event { what: :landing([fright]), spot: fright.spot })
   }
 
   expect crow.mind.dares(past_scarecrow.spot)
@@ -69,24 +69,25 @@ test "a crow turns back if it sees another startled where it was going to halt" 
 
 test "a crow learns nothing from a meal on the other side of the washing" {
   var crow = crow_at(:pepper, behind_washing)
-  expect crow.witness(Event { what: :meal(:soot), spot: before_washing }) is none
+  expect witness(edit crow, Event { what: :meal(:soot), spot: before_washing }) is none
   expect crow.mind.memories.is_empty()
-  expect crow.witness(Event { what: :meal(:soot), spot: Spot { x: 0, y: 900 } })
+  expect witness(edit crow, Event { what: :meal(:soot), spot: Spot { x: 0, y: 900 } })
     == Lesson.others_meal
 }
 
 test "a crow that stands right up against the washing doesn't see through it" {
   // It's level with the sheets, and so is drawn in front of them.
   var crow = crow_at(:pepper, Spot { x: -480, y: yard.washing.y })
-  expect crow.witness(Event { what: :meal(:soot), spot: behind_washing }) is none
-  expect crow.witness(Event { what: :meal(:soot), spot: before_washing }) == Lesson.others_meal
+  expect witness(edit crow, Event { what: :meal(:soot), spot: behind_washing }) is none
+  expect witness(edit crow, Event { what: :meal(:soot), spot: before_washing })
+    == Lesson.others_meal
 }
 
 test "a landing startles a crow within 115 cm, and builds the trust of one that's further off" {
   var near = crow_at(:pepper, behind_washing), far = crow_at(:pepper, behind_washing)
-  expect near.witness(Event { what: :landing([]), spot: Spot { x: -306, y: 760 } })
+  expect witness(edit near, Event { what: :landing([]), spot: Spot { x: -306, y: 760 } })
     == Lesson.own_startle
-  expect far.witness(Event { what: :landing([]), spot: Spot { x: -305, y: 760 } })
+  expect witness(edit far, Event { what: :landing([]), spot: Spot { x: -305, y: 760 } })
     == Lesson.gentle_landing
   finish_moving(edit near)
   expect near.spot() == flock.perch(:pepper) and far.activity == :resting
@@ -96,12 +97,12 @@ test "a landing just the other side of the washing startles nobody" {
   var crow = crow_at(:pepper, Spot { x: -420, y: 690 })
   landing = Event { what: :landing([]), spot: Spot { x: -420, y: 600 } }
   expect not crow.would_startle_at(landing.spot)
-  expect crow.witness(landing) is none and crow.activity == :resting
+  expect witness(edit crow, landing) is none and crow.activity == :resting
 }
 
 test "a crow that's high in the oak isn't startled by a landing right below it" {
   var soot = Crow(:soot, 50)
-  expect soot.witness(Event { what: :landing([]), spot: Spot { x: -470, y: 1200 } })
+  expect witness(edit soot, Event { what: :landing([]), spot: Spot { x: -470, y: 1200 } })
     == Lesson.gentle_landing
 }
 
@@ -116,8 +117,8 @@ test "a crow that sees a fright but not the landing makes nothing of it" {
   var crow = crow_at(:pepper, behind_washing)
   fright = Fright { name: :soot, spot: Spot { x: -270, y: 660 } }
   landing = Event { what: :landing([fright]), spot: Spot { x: -280, y: 630 } }
-  expect crow.can_see(fright.spot) and crow.frights_seen(landing).is_empty()
-  expect crow.witness(landing) is none
+  expect crow.can_see(fright.spot) and crow.vantage().frights_seen(landing).is_empty()
+  expect witness(edit crow, landing) is none
 }
 
 test "a crow that's hungry enough keeps coming, though it sees another startled" {
@@ -125,7 +126,7 @@ test "a crow that's hungry enough keeps coming, though it sees another startled"
   goal = Goal { spot: behind_washing, peanut: 0 }
   expect crow.approach(goal, behind_washing)
   fright = Fright { name: :soot, spot: behind_washing }
-  expect crow.witness(Event { what: :landing([fright]), spot: behind_washing })
+  expect witness(edit crow, Event { what: :landing([fright]), spot: behind_washing })
     == Lesson.others_startle
   expect crow.activity == :approaching(goal)
 }
@@ -134,7 +135,7 @@ test "a crow turns back if it sees another startled where it was going" {
   var crow = Crow(:pepper, Mind(:pepper, 0).fear(behind_washing) + 1)
   expect crow.approach(Goal { spot: behind_washing, peanut: 0 }, behind_washing)
   fright = Fright { name: :soot, spot: behind_washing }
-  expect crow.witness(Event { what: :landing([fright]), spot: behind_washing })
+  expect witness(edit crow, Event { what: :landing([fright]), spot: behind_washing })
     == Lesson.others_startle
   expect crow.activity == :retreating
 }
@@ -144,7 +145,7 @@ test "a crow that's startled at its meal takes the peanut along" {
   var crow = crow_at(:pepper, spot)
   fetch(edit crow, spot)
   expect crow.activity == :eating(7)
-  _ = crow.witness(Event { what: :landing([]), spot })
+  _ = witness(edit crow, Event { what: :landing([]), spot })
   expect crow.activity == :carrying(7)
 }
 
@@ -154,22 +155,27 @@ test "a crow with its head down misses a meal in plain view" {
   meal = Event { what: :meal(:soot), spot: Spot { x: 0, y: 900 } }
   expect crow.can_see(meal.spot)
   crow.start_burying(7)
-  expect crow.witness(meal) is none
+  expect witness(edit crow, meal) is none
 
   // It still sees what lands right beside it.
   larder = flock.larder(:mote)
-  expect crow.witness(Event { what: :landing([]), spot: Spot { ..larder, x: larder.x + 115 } })
-    is none
-  expect crow.witness(Event { what: :landing([]), spot: Spot { ..larder, x: larder.x + 114 } })
-    == Lesson.own_startle
+  expect witness(edit crow, Event {
+    what: :landing([]),
+    spot: Spot { ..larder, x: larder.x + 115 },
+  }) is none
+
+  expect witness(edit crow, Event {
+    what: :landing([]),
+    spot: Spot { ..larder, x: larder.x + 114 },
+  }) == Lesson.own_startle
 }
 
 test "a resting crow faces the latest landing that it saw" {
   var crow = crow_at(:pepper, behind_washing)
   for (x, faces_right) in [(-700, false), (0, true), (-700, false)] {
-    _ = crow.witness(Event { what: :landing([]), spot: Spot { x, y: 900 } })
-    _ = crow.witness(Event { what: :meal(:soot), spot: Spot { x: 0, y: 1000 } })
-    _ = crow.witness(Event { what: :landing([]), spot: Spot { ..before_washing, x: -400 } })
+    _ = witness(edit crow, Event { what: :landing([]), spot: Spot { x, y: 900 } })
+    _ = witness(edit crow, Event { what: :meal(:soot), spot: Spot { x: 0, y: 1000 } })
+    _ = witness(edit crow, Event { what: :landing([]), spot: Spot { ..before_washing, x: -400 } })
     crow.rest(1.0)
     expect crow.body.faces_right == faces_right
   }

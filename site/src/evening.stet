@@ -1,7 +1,7 @@
 // One evening, from a full bag until dusk, with what the week's earlier ones have left behind.
 import json { Json }
 import random { Rng }
-import ./crow { Crow, Event, Fright, Goal, Happening }
+import ./crow { Crow, Event, Fright, Goal, Happening, Vantage }
 import ./days { Day }
 import ./flock { Name }
 import ./habits
@@ -13,6 +13,11 @@ import ./week { Outcome }
 import ./yard { Spot }
 
 const longest_step = 0.05
+
+// Until a peanut lands, time passes in steps of just this length. So where the crows are when it
+// comes down doesn't depend on the frame rate, and can be worked out ahead.
+const falling_step = 1.0 / 120.0
+
 const seconds_per_hunger = 0.8
 const overnight_meal_size = 10  // For each peanut that a crow has hidden.
 
@@ -68,9 +73,10 @@ pub type Evening {
   pub readonly earlier: List<Outcome> = [],     // The week's finished evenings, from Monday.
   seconds_since_hunger: F64 = 0.0,
   quiet_seconds: F64 = 0.0,
+  spare_seconds: F64 = 0.0,  // Time that has passed, but doesn't yet make a falling step.
   news: List<News> = [],
   rng: Rng,
-  history: List<Scene> = [],  // The whole week's. Only `announce` adds to this.
+  history: List<Scene> = [],  // The whole week's. Only `teach` adds to this.
 }
   claim @crows.size == Name.all.size and every i, crow in @crows { Int(crow.name()) == i }
   claim every crow in @crows { crow.mind.day == @day }
@@ -126,7 +132,7 @@ pub type Evening {
   // No memory is from a day that's yet to come, so each has faded by just the nights since.
   claim every scene in @history { Int(scene.day) <= Int(@day) }
   // No peanut is eaten without a meal for the flock to see, and there's no meal without a peanut.
-  claim every method except [announce] {
+  claim every method except [announce, teach] {
     @peanuts.tally().eaten - meals_in(@history)
       == old @peanuts.tally().eaten - meals_in(old @history)
   }
@@ -264,6 +270,7 @@ pub fn Evening.is_sound(self) -> Bool {
   is_timely
     and 0.0 <= @seconds_since_hunger < seconds_per_hunger
     and @quiet_seconds >= 0.0
+    and 0.0 <= @spare_seconds < falling_step
     and @news.is_empty()
     and @crows.all(crow => crow.body.is_sound())
     and @peanuts.fates.all(fate => fate.is_sound())
@@ -286,7 +293,7 @@ fn Evening.has_whole_history(self) -> Bool {
   }
 
   tonight = @happenings_on(@day)
-  landed = @peanuts.tossed() - (if @flight?.bounces_made == 0 { 1 } else { 0 })
+  landed = @peanuts.tossed() - (if @is_peanut_falling() { 1 } else { 0 })
   tonight.count(what => what is :landing(_)) == landed and Name.all.all(name => {
     tonight.count(what => what == :meal(name)) == @peanuts.fates.count(fate => fate == :eaten(name))
   })
@@ -305,6 +312,9 @@ pub fn Evening.is_sun_low(self) -> Bool { @daylight is some(left) and left <= wa
 pub fn Evening.is_in_play(self) -> Bool { not @is_over and not @has_sun_set() }
 
 pub fn Evening.has_tosses_left(self) -> Bool { @peanuts.left() > 0 and @is_in_play() }
+
+// Whether a peanut has been tossed, and is yet to land.
+fn Evening.is_peanut_falling(self) -> Bool { @flight?.bounces_made == 0 }
 
 pub fn Evening.can_toss(self) -> Bool { @flight is none and @has_tosses_left() }
 
@@ -362,20 +372,31 @@ spec fn takes_nothing(was: Evening, now: Evening) -> Bool {
   }
 }
 
-// Until the peanut lands, the crows go on with what they'd begun, short of taking another. If they
-// froze or fled, it could startle one that it would have missed.
+// Until the peanut lands, the crows go on with what they'd begun, short of taking another. But each
+// takes the landing from where it would have been if the player had stayed out.
 fn Evening.let_peanut_land(edit self) {
   proved require not @is_over
   claim not @is_over and takes_nothing(old self, self)
   claim if old @flight?.bounces_made != 0 { identical(@crows, old @crows) }
 
-  while @flight?.bounces_made == 0 {
-    invariant old @flight?.bounces_made == 0 or identical(self, old self)
+  if not @is_peanut_falling() { return }
+  watchers = @foresee_watchers()
+  while @is_peanut_falling() {
+    for edit crow in @crows { crow.advance(falling_step) }
+    if @move_peanut(falling_step) is some(spot) {
+      @teach(Event { what: :landing(frights_among(watchers, spot)), spot }, watchers)
+    }
 
-    for edit crow in @crows { crow.advance(longest_step) }
-    @move_peanut(longest_step)
     @carry_on_with_held_peanuts()
   }
+}
+
+// The flock as it will stand when the falling peanut lands, if the evening goes on.
+fn Evening.foresee_watchers(self) -> List<Vantage> {
+  var later = copy self
+  while later.is_peanut_falling() { later.step(falling_step) }
+  later.history.last_where(scene => scene.event.what is :landing(_))?.crows
+    else panic("the landing isn't on record")
 }
 
 fn Evening.carry_on_with_held_peanuts(edit self) {
@@ -432,8 +453,21 @@ pub fn Evening.advance(edit self, seconds: F64) -> List<News> {
   claim never uses Peanuts.pick_up except [Evening.step]
   claim never uses Crow.approach except [Evening.decide, Evening.move_along]
 
-  steps = (seconds / longest_step).ceil().to_int_clamped(1, 10_000)
-  for _ in 0..steps { @step(seconds / F64(steps)) }
+  // While the player is out, each crow learns from just where it is.
+  claim never uses Evening.teach except [Evening.announce]
+
+  @spare_seconds += seconds
+  while @is_peanut_falling() and @spare_seconds >= falling_step {
+    @spare_seconds -= falling_step
+    @step(falling_step)
+  }
+
+  if not @is_peanut_falling() {
+    left = replace(edit @spare_seconds, 0.0)
+    steps = (left / longest_step).ceil().to_int_clamped(0, 10_000)
+    for _ in 0..steps { @step(left / F64(steps)) }
+  }
+
   replace(edit @news, [])
 }
 
@@ -442,7 +476,7 @@ fn Evening.step(edit self, seconds: F64) {
   if @is_over { return }
   @lower_sun(seconds)
   @grow_hungrier(seconds)
-  @move_peanut(seconds)
+  if @move_peanut(seconds) is some(spot) { @land(spot) }
   for i in 0..@crows.size {
     invariant takes_fairly(old self, self)
 
@@ -470,21 +504,15 @@ fn Evening.grow_hungrier(edit self, seconds: F64) {
   for edit crow in @crows { crow.grow_hungrier() }
 }
 
-fn Evening.move_peanut(edit self, seconds: F64) {
+// Returns where the peanut landed, if it has just done so.
+fn Evening.move_peanut(edit self, seconds: F64) -> Spot? {
   proved require not @is_over
   claim takes_nothing(old self, self)
 
   // It leaves no word of the landing anywhere else, for the whole flock to go by.
-  claim identical(self, Evening {
-    ..old self,
-    flight: @flight,
-    peanuts: @peanuts,
-    crows: @crows,
-    news: @news,
-    history: @history,
-  })
+  claim identical(self, Evening { ..old self, flight: @flight, peanuts: @peanuts, news: @news })
 
-  edit flight = @flight else return
+  edit flight = @flight else return none
   is_yet_to_land = flight.bounces_made == 0
   bounces = flight.advance(seconds)
   if flight.seconds >= flight.toss.seconds() {
@@ -492,8 +520,8 @@ fn Evening.move_peanut(edit self, seconds: F64) {
     @flight = none
   }
 
-  if is_yet_to_land and bounces.first() is some(spot) { @land(spot) }
   for spot in bounces { @news.push(:bounced(spot)) }
+  if is_yet_to_land { bounces.first() } else { none }
 }
 
 fn Evening.land(edit self, spot: Spot) {
@@ -501,10 +529,15 @@ fn Evening.land(edit self, spot: Spot) {
   claim identical(self, Evening { ..old self, crows: @crows, news: @news, history: @history })
   claim every i, was in old @crows { was.can_see(spot) or identical(@crows[i], was) }
 
-  frights = @crows
-    .filter(crow => crow.would_startle_at(spot))
-    .map(crow => Fright { name: crow.name(), spot: crow.spot() })
-  @announce(Event { what: :landing(frights), spot })
+  @announce(Event { what: :landing(frights_among(@vantages(), spot)), spot })
+}
+
+fn Evening.vantages(self) -> List<Vantage> { @crows.map(crow => crow.vantage()) }
+
+fn frights_among(watchers: [Vantage], landing: Spot) -> List<Fright> {
+  watchers
+    .filter(watcher => watcher.would_startle_at(landing))
+    .map(watcher => Fright { name: watcher.name, spot: watcher.spot })
 }
 
 fn Evening.announce(edit self, event: Event) {
@@ -531,35 +564,43 @@ fn Evening.announce(edit self, event: Event) {
     }
   }
 
-  @history.push(Scene { event, crows: @crows.map(crow => crow.vantage()), day: @day })
-  spec scene = @history[@history.size - 1]
-  var reactions = List<Reaction>()
-  spec before = @crows
-  prove every i, was in before { scene.crows.get(i) == was.vantage() }
-  prove every was in before {
-    if event.what is :landing(frights) {
-      (any fright in frights { was.can_see(fright.spot) }) == (any other in before {
-        was.can_see(other.spot()) and other.would_startle_at(event.spot)
-      })
+  @teach(event, @vantages())
+}
+
+// Puts the event on record, and has each crow make of it what it can from its place in `watchers`.
+fn Evening.teach(edit self, event: Event, watchers: [Vantage]) {
+  proved require history.names_the_startled(event, watchers)
+  claim identical(self, Evening { ..old self, crows: @crows, news: @news, history: @history })
+  claim identical(@history, old @history + [Scene { event, crows: watchers, day: @day }])
+  claim every i, was in old @crows {
+    if watchers[i].can_see(event.spot) {
+      @crows[i].mind.memories.size == was.mind.memories.size + 1
+    } else {
+      identical(@crows[i], was)
     }
   }
 
-  prove every was in before {
-    scene.crows.any(
-      other => was.vantage().can_see(other.spot) and other.would_startle_at(event.spot)
-    )
-      == (any other in before {
-        was.can_see(other.spot()) and other.would_startle_at(event.spot)
-      })
+  claim every i, was in old @crows {
+    if event.what is :meal(_) and watchers[i].can_see(event.spot) {
+      @crows[i].mind.fear(event.spot) < was.mind.fear(event.spot)
+        or @crows[i].mind.fear(event.spot) == 0
+    }
   }
 
+  @history.push(Scene { event, crows: watchers, day: @day })
+  spec scene = @history[@history.size - 1]
+  var reactions = List<Reaction>()
+  spec before = @crows
   for at, edit crow in @crows {
     invariant every i in 0..at {
       @crows[i].mind.memories == before[i].mind.memories + scene.memories_for(i)
     }
 
-    frights_seen = crow.frights_seen(event)
-    reactions.push(Reaction { name: crow.name(), lesson: crow.witness(event), frights_seen })
+    reactions.push(Reaction {
+      name: crow.name(),
+      lesson: crow.witness(event, from: watchers[at]),
+      frights_seen: watchers[at].frights_seen(event),
+    })
   }
 
   @news.push(:happened(event, reactions))

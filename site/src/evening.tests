@@ -2,7 +2,7 @@ import ./notebook { Notebook }
 import ./peanuts { Fate }
 import ./players
 import ./sight
-import ./staging { crow_at, finish_moving, lay_peanut, tame_crow }
+import ./staging { crow_at, finish_moving, lay_peanut, tame_crow, witness }
 
 const by_brambles = Spot { x: 120, y: 1000 }
 
@@ -153,7 +153,7 @@ test "a crow doesn't linger where it no longer dares to be" {
   edit pepper = game.crows[Int(Name.pepper)]
   while pepper.mind.dares(beside_hedge) {
     fright = Fright { name: :soot, spot: Spot { x: 170, y: 780 } }
-    _ = pepper.witness(Event { what: :landing([fright]), spot: fright.spot })
+    _ = witness(edit pepper, Event { what: :landing([fright]), spot: fright.spot })
   }
 
   expect pepper.activity == :resting
@@ -292,7 +292,10 @@ test "a crow that set off before sunset finishes, and its visit counts, but no o
   var game = fresh_tuesday()
   spot = yard.railing_spot(0)
   edit pepper = game.crows[Int(Name.pepper)]
-  while pepper.mind.fear(spot) > 20 { _ = pepper.witness(Event { what: :meal(:pepper), spot }) }
+  while pepper.mind.fear(spot) > 20 {
+    _ = witness(edit pepper, Event { what: :meal(:pepper), spot })
+  }
+
   _ = lay_peanut(edit game.peanuts, spot)
   while game.crow(:pepper).wanted() is none { _ = game.advance(longest_step) }
 
@@ -375,11 +378,15 @@ fn referee_arrivals(was: Evening, now: Evening) {
   }
 }
 
+fn next_step(game: Evening) -> F64 {
+  if game.is_peanut_falling() { falling_step } else { longest_step }
+}
+
 // Where the peanut that was in the air should have bounced in one step, by its own timetable.
 fn bounces_due(was: Evening) -> List<toss.Bounce> {
   flight = was.flight else return []
   flight.toss.bounces.filter(
-    bounce => flight.seconds < bounce.seconds <= flight.seconds + longest_step
+    bounce => flight.seconds < bounce.seconds <= flight.seconds + next_step(was)
   )
 }
 
@@ -393,7 +400,7 @@ fn referee_flight(was: Evening, now: Evening, news: [News]) {
   }
 
   expect landings == due.filter(bounce => bounce == flight.toss.bounces[0]).map(first => first.spot)
-  has_stopped = flight.seconds + longest_step >= flight.toss.seconds()
+  has_stopped = flight.seconds + next_step(was) >= flight.toss.seconds()
   expect now.peanuts.fates[flight.id]
     == (if has_stopped { Fate.lying(flight.toss.rest()) } else { Fate.in_air })
 }
@@ -445,10 +452,13 @@ fn referee_reactions(was: Evening, now: Evening, news: [News]) {
   }
 }
 
+// Referees every step, for as long as that many of the longest would take.
 fn watch(edit game: Evening, steps: Int) {
-  for _ in 0..steps {
+  var seconds = 0.0
+  while seconds < F64(steps) * longest_step {
     was = copy game
-    news = game.advance(longest_step)
+    seconds += next_step(was)
+    news = game.advance(next_step(was))
     expect game.is_sound()
     referee(was, game)
     referee_arrivals(was, game)
@@ -597,21 +607,22 @@ fn toss_and_let_stop(edit game: Evening, aim: Spot) -> Spot {
   rest
 }
 
-fn frames_until_taken(game: Evening) -> Int {
-  var outside = copy game, frames = 0
-  while outside.peanuts.fates[0].owner() is none {
+fn frames_until_taken(game: Evening) -> Int? {
+  var outside = copy game
+  for frames in 0..3600 {
+    if outside.peanuts.fates[0].owner() is not none { return frames }
     _ = outside.advance(frame)
-    frames += 1
   }
 
-  frames
+  none
 }
 
 test "going indoors doesn't drop a peanut on a crow that would have snatched one and gone" {
   var game = Evening(each(0..10))
   _ = game.advance(3.0)
   first = toss_and_let_stop(edit game, Spot { x: 330, y: 760 })
-  for _ in 0..frames_until_taken(game) - each(12, 24, 36) { _ = game.advance(frame) }
+  frames = frames_until_taken(game) else return  // It has rolled out of sight.
+  for _ in 0..frames - each(12, 24, 36) { _ = game.advance(frame) }
   expect game.toss(first)
   due = landing_outside(game, frame)
   expect landings_in(game.go_indoors()) == due

@@ -1,4 +1,4 @@
-import ./staging
+import ./staging { witness }
 
 fn verdict_at(crows: [Crow], x: Int, y: Int) -> Text {
   spot = yard.lawn_spot(x, y)
@@ -19,14 +19,14 @@ test "a refusal names what stands in the way" {
   expect verdict_at([Crow(:mote, 100)], 0, 200) == "Too near you, for now."
 
   var scarred = Crow(:pepper, 30)
-  _ = scarred.witness(crow.Event { what: :landing([]), spot: Spot { x: -130, y: 1190 } })
+  _ = witness(edit scarred, crow.Event { what: :landing([]), spot: Spot { x: -130, y: 1190 } })
   expect verdict_at([scarred], -130, 1100)
     == "They remember a fright there. Pepper might, once hungrier."
 }
 
 test "a fright isn't blamed for a spot that's far from it" {
   var scarred = Crow(:pepper, 100)
-  _ = scarred.witness(crow.Event { what: :landing([]), spot: Spot { x: -130, y: 1190 } })
+  _ = witness(edit scarred, crow.Event { what: :landing([]), spot: Spot { x: -130, y: 1190 } })
   expect verdict_at([scarred], 40, 880) == "Too near the scarecrow."
 }
 

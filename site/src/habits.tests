@@ -1,6 +1,6 @@
 import ./crow { Event }
 import ./flock { Name }
-import ./staging { crow_at, lay_peanut, tame_crow }
+import ./staging { crow_at, lay_peanut, tame_crow, witness }
 
 const by_brambles = Spot { x: 130, y: 1150 }
 const in_the_open = Spot { x: -100, y: 900 }
@@ -37,7 +37,7 @@ test "two crows race for a peanut on the lawn, and only one comes for one on the
 test "a crow watches from behind the latest landing that it saw, at ease and with room" {
   var rng = random.new(each(0..20)), crow = Crow(:parson, 100)
   landing = Spot { x: 200, y: 400 }
-  _ = crow.witness(Event { what: :landing([]), spot: landing })
+  _ = witness(edit crow, Event { what: :landing([]), spot: landing })
   neighbor = crow_at(:pepper, Spot { x: 370, y: 1000 })
   spots = List.filled_by(5, _ => lookout(crow, [neighbor], edit rng)).filter_map(spot => spot)
   expect not spots.is_empty()

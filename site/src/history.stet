@@ -54,13 +54,18 @@ fn Scene.lesson_for(self, watcher: Vantage) -> Lesson {
   }
 }
 
+// Whether a landing's frights are just those of the watchers that it would startle.
+pub spec fn names_the_startled(event: Event, watchers: [Vantage]) -> Bool {
+  :landing(frights) = event.what else return true
+  frights == watchers
+    .filter(other => other.would_startle_at(event.spot))
+    .map(other => Fright { name: other.name, spot: other.spot })
+}
+
 // Whether the event agrees with where the crows are.
 pub spec fn is_faithful(event: Event, crows: [Crow]) -> Bool {
   match event.what {
-    :landing(frights) => frights
-      == crows
-        .filter(other => other.would_startle_at(event.spot))
-        .map(other => Fright { name: other.name(), spot: other.spot() })
+    :landing(_) => names_the_startled(event, crows.map(other => other.vantage()))
     :meal(eater) => any other in crows { other.name() == eater and other.spot() == event.spot }
     :snatch(taker) => any other in crows {
       other.name() == taker

@@ -6,7 +6,11 @@ import ./notebook { Notebook }
 // The stamp is new at each save, so other pages notice even one that changes nothing else. It's
 // stored in the form that earlier builds read.
 pub data Kept { stamp: List<Int>, evening: Evening, notebook: Notebook }
-Kept is Json { is_saved = true; stamp as "lineage" }
+
+Kept is Json {
+  is_saved = true
+  stamp as "lineage"
+}
 
 pub fn Kept.text(self) -> Text { json.encode(self) }
 

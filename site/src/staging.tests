@@ -1,12 +1,15 @@
 // Puts crows and peanuts where the tests of other files need them.
 import ./crow { Crow, Event, Goal }
 import ./flock { Name }
+import ./mind { Lesson }
 import ./peanuts { Id, Peanuts }
 import ./yard { Spot }
 
 pub fn finish_moving(edit crow: Crow) {
   while not crow.body.is_done() { crow.advance(0.05) }
 }
+
+pub fn witness(edit crow: Crow, event: Event) -> Lesson? { crow.witness(event, crow.vantage()) }
 
 // A starving crow that has learned nothing, and stands at the spot.
 pub fn crow_at(name: Name, spot: Spot) -> Crow {
@@ -21,7 +24,7 @@ pub fn crow_at(name: Name, spot: Spot) -> Crow {
 pub fn tame_crow(name: Name) -> Crow {
   var crow = Crow(name, 100)
   spot = yard.railing_spot(0)
-  while not crow.mind.dares(spot) { _ = crow.witness(Event { what: :meal(name), spot }) }
+  while not crow.mind.dares(spot) { _ = witness(edit crow, Event { what: :meal(name), spot }) }
   crow
 }
 
