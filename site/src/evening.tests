@@ -777,3 +777,27 @@ pub fn tuesday_after_twelve() -> (Evening, Notebook) {
   expect not game.has_hope()
   (game, book)
 }
+
+// Whether a crow takes the peanut that has just stopped within a minute.
+fn is_soon_taken(edit game: Evening) -> Bool {
+  id = game.peanuts.tossed() - 1
+  for _ in 0..60 {
+    _ = game.advance(1.0)
+    if game.peanuts.fates[id].owner() is not none { return true }
+  }
+
+  false
+}
+
+test "a peanut at the foot of the hedge or the washing is taken within a minute" {
+  (pause, aim) = each((20.0, Spot { x: 520, y: 820 }), (60.0, Spot { x: -420, y: 600 }))
+  var taken = 0
+  for seed in 0..20 {
+    var game = Evening(seed)
+    _ = game.advance(pause)
+    _ = toss_and_let_stop(edit game, aim)
+    if is_soon_taken(edit game) { taken += 1 }
+  }
+
+  expect taken >= 19
+}
