@@ -801,3 +801,34 @@ test "a peanut at the foot of the hedge or the washing is taken within a minute"
 
   expect taken >= 19
 }
+
+test "wherever in the gold a peanut stops, it's nearly always taken within a minute" {
+  set_time_limit(120s)
+  start = if each(true, false) { Evening(1) } else { played_until_tuesday(1) }
+  var rng = random.new(1), tossed = 0, taken = 0
+  while tossed < 100 {
+    var game = copy start
+    _ = game.advance(rng.float() * 90.0)
+    rest =
+      toss_and_let_stop(edit game, yard.lawn_spot(rng.between(-800, 800), rng.between(200, 1200)))
+    if not game.crows.any(crow => crow.mind.is_at_ease(rest)) { continue }
+    tossed += 1
+    if is_soon_taken(edit game) { taken += 1 }
+  }
+
+  expect taken >= 95
+}
+
+test "a peanut that no crow has seen draws none" {
+  var without = Evening(each(0..10))
+  _ = without.advance(each(0.0, 20.0, 60.0))
+  spot = each(Spot { x: 520, y: 855 }, Spot { x: -420, y: 635 })
+  var with_peanut = copy without
+  _ = lay_peanut(edit with_peanut.peanuts, spot)
+  for _ in 0..1200 {
+    _ = without.advance(longest_step)
+    _ = with_peanut.advance(longest_step)
+    if without.crows.any(crow => crow.can_see(spot)) { return }
+    expect with_peanut.crows == without.crows
+  }
+}
