@@ -15,6 +15,7 @@ Point and click to toss, or drag a finger and lift it, or use the arrow keys and
 - Safe meals spread the gold, and so does hunger, so it pays to wait.
 - A landing within 1.15 m startles a crow, and worries those who see both the landing and the fright. Any other landing that a crow sees builds a little trust.
 - The washing and the hedge block a crow's view, and a crow that's burying a peanut sees only what's beside it.
+- A crow that has seen no landing for 16 to 24 seconds, depending on the crow, goes to look round the washing or the hedge. It takes them in turn, at that pace, and skips a turn if it finds nowhere there that it dares. So if you toss nothing more, a peanut that stops anywhere in the gold is nearly always taken within a minute.
 - The **notebook** measures each crow's courage at its hungriest. Pick a crow to read the week's notes under their days, and to shade the lawn for it alone. Picking it brings its newest note into view.
   - "To go" is the distance along the ground, from the stretch of railing that you can reach to the nearest spot that the crow dares. The whole lawn counts, and so does the ground straight out from that stretch. It's "all the way" once the crow dares the railing, and "won't come" if it dares no spot at all. The notes and the results measure from the same stretch.
   - The chart follows the share of the lawn that the crow dares, over the days of the week so far. Each chart is scaled to its own line, so compare crows by their figures.
@@ -89,7 +90,7 @@ What's proved holds however you play. What's only tested has been tried on examp
 - Proved: it's bound for that very place, or for within 20 cm of a peanut, and it dares any stop that it makes for on the way. Any other crow stays put, or is going straight to its perch or to where it buries peanuts.
 - Proved: a crow takes a peanut only after such an approach to where that peanut lies. It counts as a visitor once an evening, and only as it stands on the railing.
 - Proved: nothing that a crow does or sees makes it hungrier.
-- Only tested: how fast hunger grows, how its memories add up to a fear, which places it picks, and that its path clears the washing and the hedge. It's also only tested that a crow does go for a peanut that it dares, arrives, and picks it up.
+- Only tested: how fast hunger grows, how its memories add up to a fear, which places it picks, and that its path clears the washing and the hedge. It's also only tested that a crow does go for a peanut that it dares, arrives, and picks it up, and that one in the gold is taken within a minute, at least 19 times in 20.
 - The ground that a crow hops or flies over doesn't count, and nor do the last 20 cm. It weighs the places that it comes down at, and for a peanut, the spot where that lies.
 - A retreat needs no courage. A crow goes back to its perch, or to where it buries peanuts, however much it fears that place.
 
@@ -97,7 +98,7 @@ What's proved holds however you play. What's only tested has been tried on examp
 - Proved: all week, a crow remembers exactly the recorded events that it could see, in order and each with its day. A new week's crows remember nothing. What it makes of a landing depends only on itself and the crows that it can see.
 - Proved: an event leaves a crow that can't see it just as it was. A crow only sets off for a peanut that it can see, and a rival that can't see the peanut go keeps coming.
 - Proved: a crow sees a spot unless the washing or the hedge is in the way, even if it stands right against them. A crow that's burying a peanut sees less: nothing 1.15 m or more away.
-- Only tested: the height of a crow's eye; that a rival is noted as losing a race just when it saw that; and that a crow turns toward the latest landing that it saw, and watches from behind it.
+- Only tested: the height of a crow's eye; that a lying peanut makes no difference to how the crows move until one can see it; that a rival is noted as losing a race just when it saw that; and that a crow turns toward the latest landing that it saw, and watches from behind it.
 - An event is seen or missed at a single spot, and another crow at its feet. For a landing after you've gone indoors, what a crow could see goes by where it would have been if you'd stayed out, and working that out is only tested.
 - Manners, including whose turn it is at the railing, don't go by sight. A crow keeps clear of where the others are heading, doesn't make a third in a race, lets a newcomer have the railing, and doesn't start a stroll while a peanut is moving, whether or not it can see them. It knows a newcomer from a past visitor even if it missed the visit. Manners never change a fear, and are only tested.
 

@@ -71,7 +71,13 @@ fn Vantage.lesson_from(self, event: Event) -> Lesson {
   }
 }
 
-pub type Crow { pub readonly mind: Mind, pub readonly body: Body, pub readonly activity: Activity }
+pub type Crow {
+  pub readonly mind: Mind,
+  pub readonly body: Body,
+  pub readonly activity: Activity,
+  pub readonly idle_seconds: F64 = 0.0,  // Since it last saw a landing, or was due to peek.
+  pub readonly peeks: Size = 0,  // How often it has been due to peek round a screen this evening.
+}
   // For every moment of an approach, the crow's hunger outweighs its fear of that place.
   claim if @activity is :approaching(goal) { @mind.hunger > @mind.fear(goal.spot) }
   // Nor does it come down anywhere on the way that it doesn't dare. So the only places that it goes
@@ -198,6 +204,7 @@ pub fn Crow.witness(edit self, event: Event, from: Vantage) -> Lesson? {
   wiser.learn(lesson, event.spot)
   loses_nerve = @activity is :approaching(goal) and not @has_nerve_for(goal, wiser)
   if lesson == :own_startle or loses_nerve { @flee() }
+  if event.what is :landing(_) { @idle_seconds = 0.0 }
   @mind = wiser
   lesson
 }
@@ -296,8 +303,14 @@ pub fn Crow.empty_beak(edit self) {
 
 pub fn Crow.grow_hungrier(edit self) { @mind.grow_hungrier() }
 
+pub fn Crow.count_peek(edit self) {
+  @idle_seconds = 0.0
+  @peeks += 1
+}
+
 pub fn Crow.advance(edit self, seconds: F64) {
   claim if @activity is :resting | :eating(_) | :burying(_) { @spot() == old @spot() }
 
   @body.advance(seconds)
+  @idle_seconds += seconds
 }

@@ -229,7 +229,7 @@ const best_monday = `{"fewest_peanuts":16,"most_visitors":3}`
 // Plays a week in which five crows come on Monday, and then five, four, two and one. It stops a
 // turn short of the moment that's asked for, and opens the page there.
 fn sit_down_short_of(is_reached: fn(Evening) -> Bool) -> BrowserTab {
-  var evening = Evening(21)
+  var evening = Evening(26)
   var book = Notebook(evening)
   players.play_out(edit evening, edit book)
   loop {

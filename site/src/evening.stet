@@ -272,7 +272,7 @@ pub fn Evening.is_sound(self) -> Bool {
     and @quiet_seconds >= 0.0
     and 0.0 <= @spare_seconds < falling_step
     and @news.is_empty()
-    and @crows.all(crow => crow.body.is_sound())
+    and @crows.all(crow => crow.body.is_sound() and crow.idle_seconds >= 0.0)
     and @peanuts.fates.all(fate => fate.is_sound())
     and @visitors.all(name => @peanuts.fates.any(fate => fate.owner() == name))
     and @earlier.all(outcome => outcome.is_sound())
@@ -713,7 +713,14 @@ fn Evening.decide(edit self, i: Int) {
   }
 
   // Nobody strolls while a peanut is in the air, since the thrower couldn't have allowed for that.
-  if @flight is none and @is_restless(i) { @move_along(i) } else { @rest(i) }
+  if @flight is not none { return @rest(i) }
+  if habits.is_due_to_peek(@crows[i]) {
+    peek = habits.peeking_spot(@crows[i], @crows, edit @rng)
+    @crows[i].count_peek()
+    if peek is some(spot) and @crows[i].approach(Goal { spot }, halt: spot) { return }
+  }
+
+  if @is_restless(i) { @move_along(i) } else { @rest(i) }
 }
 
 // A crow that has been to the railing lets a newcomer have its turn there.

@@ -607,22 +607,21 @@ fn toss_and_let_stop(edit game: Evening, aim: Spot) -> Spot {
   rest
 }
 
-fn frames_until_taken(game: Evening) -> Int? {
+fn frames_until_taken(game: Evening) -> Int {
   var outside = copy game
   for frames in 0..3600 {
     if outside.peanuts.fates[0].owner() is not none { return frames }
     _ = outside.advance(frame)
   }
 
-  none
+  panic("nobody came")
 }
 
 test "going indoors doesn't drop a peanut on a crow that would have snatched one and gone" {
   var game = Evening(each(0..10))
   _ = game.advance(3.0)
   first = toss_and_let_stop(edit game, Spot { x: 330, y: 760 })
-  frames = frames_until_taken(game) else return  // It has rolled out of sight.
-  for _ in 0..frames - each(12, 24, 36) { _ = game.advance(frame) }
+  for _ in 0..frames_until_taken(game) - each(12, 24, 36) { _ = game.advance(frame) }
   expect game.toss(first)
   due = landing_outside(game, frame)
   expect landings_in(game.go_indoors()) == due
@@ -831,4 +830,23 @@ test "a peanut that no crow has seen draws none" {
     if without.crows.any(crow => crow.can_see(spot)) { return }
     expect with_peanut.crows == without.crows
   }
+
+  panic("nobody looked")
+}
+
+test "a careful player wins about twenty presents a week" {
+  set_time_limit(120s)
+  var presents = 0
+  for seed in 0..10 {
+    var game = Evening(seed)
+    while not week.is_finished(game) {
+      if game.tomorrow() is some(next) { game = copy next }
+      _ = game.toss(players.aim_for(game, 5))
+      _ = game.advance(10.0)
+    }
+
+    presents += week.presents(game)
+  }
+
+  expect 190 <= presents <= 220
 }

@@ -56,6 +56,25 @@ pub fn lookout(crow: Crow, flock: [Crow], edit rng: Rng) -> Spot? {
   try spots.min_by(spot => (not sight.is_clear(spot, interest), spot.distance(crow.spot())))
 }
 
+// A crow that's seeing peanuts land stays to watch. Each has its own patience, so that they don't
+// all go at once.
+pub fn is_due_to_peek(crow: Crow) -> Bool { crow.idle_seconds >= F64(16 + 2 * Int(crow.name())) }
+
+// Somewhere that the crow dares on the other side of the washing or the hedge, which it takes in
+// turn. From there it can see all that the screen hides from it now. It keeps to the side of the
+// lawn, out of the way of a toss.
+pub fn peeking_spot(crow: Crow, flock: [Crow], edit rng: Rng) -> Spot? {
+  screen = yard.screens[(crow.peeks + Int(crow.name())) % yard.screens.size]
+  side = if crow.spot().y > screen.y { -1 } else { 1 }
+  var spots = List.filled_by(10, _ => {
+    x = rng.between(screen.left - 150, screen.right + 150)
+    yard.lawn_spot(x, screen.y + side * rng.between(20, 150))
+  })
+
+  spots.retain(spot => crow.mind.dares(spot))
+  try spots.min_by(spot => (not has_room(spot, flock), -spot.x.abs()))
+}
+
 // A crow needs more room behind it than beside it, or they'd overlap as seen from the porch.
 fn has_room(spot: Spot, flock: [Crow]) -> Bool {
   flock.all(other => {

@@ -51,3 +51,35 @@ test "a crow that's at ease nowhere has nowhere to watch from" (seed: u16) {
   var rng = random.new(seed)
   expect lookout(Crow(:mote, 0), [], edit rng) is none
 }
+
+test "a crow peeks round each screen in turn, from whichever side it's on" {
+  var rng = random.new(each(0..10))
+  var crow = crow_at(:pepper, each(by_brambles, Spot { x: 400, y: 560 }))
+  hidden = if crow.spot() == by_brambles {
+    [Spot { x: -420, y: 640 }, Spot { x: 520, y: 860 }]
+  } else {
+    [Spot { x: -420, y: 645 }, Spot { x: 520, y: 865 }]
+  }
+
+  for foot in hidden {
+    spot = peeking_spot(crow, [crow], edit rng) else panic("it dares nowhere")
+    expect not crow.can_see(foot) and sight.is_clear(spot, foot) and crow.mind.dares(spot)
+    crow.count_peek()
+  }
+}
+
+test "a crow doesn't peek where it doesn't dare" (seed: u16) {
+  var rng = random.new(seed)
+  expect peeking_spot(Crow(:mote, 0), [], edit rng) is none
+}
+
+test "a landing that a crow sees puts off its next peek, and one that it misses doesn't" {
+  var crow = Crow(:pepper, 100)
+  crow.advance(15.9)
+  expect not is_due_to_peek(crow)
+  crow.advance(0.2)
+  _ = witness(edit crow, Event { what: :landing([]), spot: Spot { x: -420, y: 635 } })
+  expect is_due_to_peek(crow)
+  _ = witness(edit crow, Event { what: :landing([]), spot: in_the_open })
+  expect not is_due_to_peek(crow)
+}

@@ -27,7 +27,8 @@ pub view Help(on.close) {
       </li>
       <li>
         <strong>"Out of sight, out of mind. "</strong>
-        "A crow learns nothing from behind the washing or the hedge, or with its head down to bury a peanut."
+        "A crow learns nothing from behind the washing or the hedge, or with its head down to bury a peanut. "
+        "If you wait, one will go and look there."
       </li>
       <li>
         <strong>"The days shorten. "</strong>

@@ -92,7 +92,7 @@ test "a Tuesday that's left partway keeps its counts and its courage, and none o
 // Opens the page on a Monday when fifteen are eaten, and Pepper is flying to the sixteenth, which
 // is on the railing.
 fn sit_down_as_pepper_comes() -> BrowserTab {
-  var game = Evening(32)
+  var game = Evening(35)
   var book = Notebook(game)
   for _ in 0..15 {
     expect game.toss(players.aim_for(game, 0))
@@ -139,7 +139,7 @@ test "a visit counts as a present and a best result, whether or not its peanut i
 
 test "going indoors on Friday finishes the week, which can be the best" {
   set_time_limit(180s)
-  var game = Evening(7)
+  var game = Evening(3)
   var book = Notebook(game)
   for visitors in [5, 5, 4, 0] {
     while game.visitors.size < visitors and not game.is_over {

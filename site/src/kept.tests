@@ -83,6 +83,8 @@ test "an evening that breaks a rule is refused" {
     (`"has_gone_indoors":`, "true"),
     (`"seconds_since_hunger":`, "1e9"),
     (`"quiet_seconds":`, "-1e9"),
+    (`"spare_seconds":`, "1e9"),
+    (`"idle_seconds":`, "-1e9"),
     (`"gap":`, "800"),
     (`"shares":[`, "1,2,3,4"),
   ] {

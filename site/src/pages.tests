@@ -25,7 +25,7 @@ fn shares(tab: BrowserTab) -> List<Int> {
 test "a meal by the pumpkins is noted by its distance from the railing, and lifts its watchers' lines" {
   set_time_limit(120s)
   tab = sit_down()
-  wait(60s)
+  wait(63s)
   (before, dots) = (shares(tab), tab.bounding_boxes(css(".courage circle")))
   toss_at(tab, Spot { x: 480, y: 330 })
   expect becomes_true(20s, () => tally(tab) == "29 1 0 0")
