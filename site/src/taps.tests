@@ -1,6 +1,6 @@
 // A finger that taps a dialog's button twice, when the second tap falls on the yard.
 import test_tabs { BrowserTab, css, open_blank_tab, wait }
-import ./porch { by_brambles, on_canvas, tally }
+import ./porch { near_porch, on_canvas, tally }
 
 with test_tabs
 
@@ -26,4 +26,48 @@ test "a double tap on Stay out tosses nothing" {
   wait(each(80ms, 250ms))
   tap_at(tab, css("canvas"), (button.x - yard.x + 10.0, button.y - yard.y + 10.0))
   expect tally(tab) == "30 0 0 0"
+}
+
+type Asking = help | night | new_week | results
+
+fn tap_lawn(tab: BrowserTab) { tap_at(tab, css("canvas"), on_canvas(tab, near_porch)) }
+
+fn bring_up(tab: BrowserTab, asking: Asking) {
+  match asking {
+    :help => tab.tap("How to play")
+    :night => tab.tap("Call it a night")
+    :new_week => tab.tap("Start over")
+    :results => {
+      tab.tap("Call it a night")
+      tab.tap("Go indoors")
+      wait(1s)
+    }
+  }
+}
+
+fn in_bag(tab: BrowserTab) -> Text { tab.texts(css(".tally dd"))[0] }
+
+test "after any dialog's button, a tap within half a second tosses nothing, and a later one does" {
+  set_time_limit(120s)
+  (width, height) = each((390, 664), (844, 390))
+  tab = open_on_phone(width, height)
+  tap_lawn(tab)
+  wait(3s)
+  bring_up(tab, Asking.all[each(0..Asking.all.size)])
+  buttons = tab.texts(css("dialog button"))
+  button = buttons[each(0..buttons.size)]
+  tab.tap(button)
+
+  // The results cover the yard.
+  if button == "Go indoors" { return }
+  bag = if button is "Back to Monday" | "Come back tomorrow" { 30 } else { 29 }
+  for pause in [80ms, 170ms, 250ms] {
+    wait(pause)
+    tap_lawn(tab)
+    expect (button, in_bag(tab)) == (button, "{bag}")
+  }
+
+  wait(500ms)
+  tap_lawn(tab)
+  expect in_bag(tab) == "{if button == "Sit a while" { bag } else { bag - 1 }}"
 }
