@@ -38,7 +38,7 @@ The line under the yard says what a toss would do if it went just as intended an
 - Any evening stands still while the help or a question is open, or the page is hidden.
 - From sunset, nothing can be tossed and no crow sets off for a peanut. A moving peanut lands, a crow that's fetching or holding one finishes, and then the results come up. Untossed peanuts count as still in the bag.
 - If the bag is empty first, the evening ends a few seconds after the last peanut is dealt with. If a crow might still get hungry enough for one that's lying out, dusk waits, but for a minute at most, and not past sunset.
-- The results' buttons ignore any press that begins in their first second. A double click of the mouse on any dialog's button tosses nothing. After "Sit a while", the way on is under the yard.
+- The results' buttons ignore any press that begins in their first second. A double click or a double tap on any dialog's button tosses nothing: after a tap in a dialog, the yard ignores a finger for three quarters of a second. After "Sit a while", the way on is under the yard.
 
 **Calling it a night**
 - "Call it a night" is under the yard, from an evening's start until sunset or the results. It asks first, and says how many peanuts are still in the bag. "Stay out", or Escape, leaves the evening just as it was.
@@ -83,7 +83,6 @@ What's proved holds however you play. What's only tested has been tried on examp
 - Proved: before sunset, going indoors always ends the evening, with every crow bound for its perch. From sunset, or once the evening is over, it changes nothing. Nobody becomes a visitor, the bag and the lying peanuts stay as they are, a moving peanut is left lying, and one in a beak stays that crow's.
 - Proved: if no peanut is yet to land and no crow is eating, every crow's memories stay just as they were. Otherwise, it isn't proved that going indoors teaches nothing of its own.
 - Only tested: that an eater's peanut is eaten and a carried one hidden; that the last landing teaches just what it would have if you'd stayed out, at any frame rate; when the button is offered; and that "Stay out" changes nothing.
-- One case is known to break these rules: a double tap on "Stay out" can toss a peanut.
 
 **A crow approaches only when its hunger outweighs its remembered fear of that place.**
 - Proved: a crow sets off for a place only when its hunger is above its fear there, and that stays so all the way. If something it sees tips the balance, it gives up.

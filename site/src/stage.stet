@@ -6,13 +6,30 @@ import ./paint/scene { Easel, Scene }
 import ./session
 import ./yard { Spot }
 
+// A finger has no click count, so a double tap is known by its timing.
+const double_tap_time = 750ms
+
 pub view Stage() {
   // The pointer that's down. Its peanut is tossed when it's let go, unless it has left the canvas.
   var pressed: Int? = none
   var did_clicks_begin_here = false
 
+  // The rest of a double tap that closes a dialog falls on the yard, and isn't meant as a toss.
+  action ignore_taps() {
+    restart if running
+
+    await sleep(double_tap_time)
+  }
+
+  fn listen_to_dialogs() {
+    document.on_pointerup(lift => {
+      if lift.target_element?.closest("dialog") is not none { ignore_taps() }
+    })
+  }
+
   fn press(event: PointerEvent) {
     if event.button != 0 or @pressed is not none { return }
+    if ignore_taps.running and (event.touch or event.pen) { return }
     @pressed = event.id
     session.aim_at(spot_under(event))
   }
@@ -49,7 +66,10 @@ pub view Stage() {
     on.pointerup={release(event)}
     on.pointercancel={abandon(event)}
     on.pointerleave={abandon(event)}
-    on.mount={await keep_painted(element)}
+    on.mount={
+      listen_to_dialogs()
+      await keep_painted(element)
+    }
   ></canvas>
 }
 
