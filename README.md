@@ -5,7 +5,7 @@ You're on a porch on an autumn evening, with thirty peanuts and five wary crows.
     stet run --watch    # serves it at http://127.0.0.1:8080
     stet release        # writes the site to site/dist
 
-It's written in Stet, whose pages are experimental, and it has only been tried in Chromium. It needs Node 22.15 or later to build, and Chromium to test.
+It's written in Stet, whose pages are experimental, and it has only been tried in Chromium. It needs Node 22.15 or later to build, and Chromium and Python 3 to test.
 
 ## How to play
 
@@ -61,6 +61,7 @@ The browser keeps your best results, the sound setting and the week. Opening the
 - Starting over replaces the kept week at once.
 - If the kept week can't be read, or breaks the game's rules, a new one begins and the page says so. Your best results stay.
 - If the browser won't keep anything, the game plays on. If it stops partway, the older copy is dropped, since that would give peanuts back.
+- If the browser resets its graphics, the yard is drawn again as soon as they're back.
 - **One week is kept, and every page plays that one.** A page that you return to, by Back, Forward or switching tabs, takes up the kept week as a reload would, before anything can be done in it. If that week has come from another page, any question that was left open goes. If nothing readable is kept, the page carries on with the week that it has.
 - **With two windows in view, the evening runs in the one that you last opened, turned to or pressed something in.** The other stands still, shows the week as it's kept, and says so under the yard.
 
@@ -136,11 +137,11 @@ The rules for taking a peanut and visiting the railing are proved for each step 
 
 It's proved that the forecast blames a fright only within 3 m of it, the scarecrow only within 4 m, and you only within 12.5 m, but not that it picks the real reason. The rest of the forecast, the bouncing, the shading, the notes, the chart, the results and the best results are only tested.
 
-A simulated player checks that the game can be won, and another wins it through the page by following its advice. A referee watches every step of eight erratic Mondays and twelve later evenings, and checks the news against what the peanuts and the crows did. The tests read back a few pixels of the picture, and the rest was checked by eye. Friday's frames were timed by hand. Nobody has listened to the sounds.
+A simulated player checks that the game can be won, and another wins it through the page by following its advice. A referee watches every step of eight erratic Mondays and twelve later evenings, and checks the news against what the peanuts and the crows did. The tests read back a few pixels of the picture, and the rest was checked by eye. Two scripts in test/ drive Chromium through the Back button and a reset of its graphics. Touch has only been emulated. Friday's frames were timed by hand. Nobody has listened to the sounds.
 
 ## The code
 
-It's all in site/src.
+Apart from those scripts, it's all in site/src.
 
 | Files | What they hold |
 |-|-|

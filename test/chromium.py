@@ -85,8 +85,13 @@ class Tab:
     def skip_to_tomorrow(self):
         self.click("Call it a night")
         self.click("Go indoors")
-        while self.value("document.querySelector('.clock').textContent.includes('dusk')"):
+        self.wait_for("document.querySelector('.ending') != null")
+
+        # The results ignore a press in their first second, which a busy machine may stretch.
+        while True:
             time.sleep(1.2)
+            if self.value("document.querySelector('.ending') == null"):
+                return
             self.click("Come back tomorrow")
 
 

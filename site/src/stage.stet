@@ -68,7 +68,10 @@ pub view Stage() {
     on.pointerleave={abandon(event)}
     on.mount={
       listen_to_dialogs()
-      await keep_painted(element)
+      keep_painted(element)
+
+      // After the browser has reset its graphics, the next frame may be a second or more away.
+      element.on_contextrestored(_ => keep_painted(element))
     }
   ></canvas>
 }
@@ -79,11 +82,14 @@ fn spot_under(event: PointerEvent) -> Spot? {
   Camera.fitting(event.width, event.height).spot_at(event.x * zoom, event.y * zoom)
 }
 
-fn keep_painted(canvas: HTMLCanvasElement) {
+action keep_painted(canvas: HTMLCanvasElement) {
+  restart if running
+
   var size = (0, 0), easel: Easel? = none
   loop {
     wanted = device_pixels(canvas)
-    if wanted != size and wanted.0 > 0 and wanted.1 > 0 {
+    is_spoiled = easel is some(current) and current.is_wiped()
+    if (wanted != size or is_spoiled) and wanted.0 > 0 and wanted.1 > 0 {
       size = wanted
       easel = Easel.set_up(canvas, size.0, size.1)
     }

@@ -30,6 +30,7 @@ const mark_radius = 12.0
 pub type Easel {
   pen: Pen,
   backdrop: Pen,
+  meadow: Pen,
   golden_grass: CanvasPattern,
   bushes: Pen,
   land: Pen,  // The backdrop, with the gold where it is just now.
@@ -52,7 +53,13 @@ pub fn Easel.set_up(canvas: HTMLCanvasElement, pixels_wide: Int, pixels_high: In
   // Words stay readable on a small screen.
   text_size = max(14.0, 10.0 * width / F64(canvas.client_width))
   pen = try fit(canvas, pixels_wide, pixels_high)
-  Easel { pen, backdrop: scenery, golden_grass, bushes, land, camera, text_size }
+  Easel { pen, backdrop: scenery, meadow, golden_grass, bushes, land, camera, text_size }
+}
+
+// When the browser resets its graphics, a canvas comes back blank, and its pen has forgotten all
+// that `fit` set.
+pub fn Easel.is_wiped(self) -> Bool {
+  [@pen, @backdrop, @meadow, @bushes, @land].any(pen => pen.line_cap != :round)
 }
 
 fn spare(pixels_wide: Int, pixels_high: Int) -> Pen? {
