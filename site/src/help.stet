@@ -28,7 +28,7 @@ pub view Help(on.close) {
       <li>
         <strong>"Out of sight, out of mind. "</strong>
         "A crow learns nothing from behind the washing or the hedge, or with its head down to bury a peanut. "
-        "If you wait, one will go and look there."
+        "If you wait, the crows will peek round both, where they dare."
       </li>
       <li>
         <strong>"The days shorten. "</strong>
