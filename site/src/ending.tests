@@ -4,18 +4,12 @@ import ./flock { Name }
 import ./keys
 import ./notebook { Notebook }
 import ./players
-import ./porch { aim_at, by_brambles, clock, sit_down, tally, toss_at }
+import ./porch {
+  aim_at, by_brambles, clock, in_bag, sit_down, sit_down_in_small_tab, tally, toss_at,
+}
 import ./yard
 
 with test_tabs
-
-// A small canvas is quicker to paint.
-fn sit_down_for_long() -> BrowserTab {
-  tab = sit_down()
-  porch.shrink(tab)
-  wait(250ms)
-  tab
-}
 
 // Plays as a person might, by the page's own words, and returns how far out the peanut was aimed.
 fn follow_advice(tab: BrowserTab, last_y: Int) -> Int {
@@ -48,7 +42,7 @@ fn follow_advice(tab: BrowserTab, last_y: Int) -> Int {
 
 test "following the page's advice wins a visit, which is told at dusk and remembered" {
   set_time_limit(300s)
-  tab = sit_down_for_long()
+  tab = sit_down_in_small_tab()
   var y = 900
   for _ in 0..40 {
     if tab.count(css(".gift")) > 0 { break }
@@ -57,7 +51,7 @@ test "following the page's advice wins a visit, which is told at dusk and rememb
   }
 
   expect tab.count(css(".gift")) == 1
-  tossed = 30 - (tab.texts(css(".tally dd"))[0].to_int() else 0)
+  tossed = 30 - in_bag(tab)
   name = tab.texts(css(".entry:has(.gift) button"))[0]
   expect tab.has_text(css(".toast"), "{name} came to the railing")
 
@@ -76,7 +70,7 @@ test "following the page's advice wins a visit, which is told at dusk and rememb
 
 test "an evening of offering only the railing ends with nobody, and Tuesday follows" {
   set_time_limit(180s)
-  tab = sit_down_for_long()
+  tab = sit_down_in_small_tab()
   toss_at(tab, by_brambles)
   wait(8s)
   for _ in 0..29 {
@@ -105,7 +99,7 @@ test "an evening of offering only the railing ends with nobody, and Tuesday foll
 
 test "a player who's still tossing when dusk falls doesn't lose the results" {
   set_time_limit(180s)
-  tab = sit_down_for_long()
+  tab = sit_down_in_small_tab()
   for _ in 0..30 { tab.press("down") }
   for _ in 0..30 {
     tab.press("space")
@@ -133,7 +127,7 @@ test "a player who's still tossing when dusk falls doesn't lose the results" {
 
 // Puts the whole bag on the railing, and returns within a quarter of a second of the results.
 fn sit_until_dusk() -> BrowserTab {
-  tab = sit_down_for_long()
+  tab = sit_down_in_small_tab()
   for _ in 0..30 {
     toss_at(tab, yard.railing_spot(0))
     wait(1500ms)
@@ -252,7 +246,7 @@ test "an early visit on a later day leaves a present, but isn't a best result" {
   tab = sit_down_short_of(game => game.day == :thursday and not game.visitors.is_empty())
   expect tab.count(css(".gift")) == 0
   expect test_tabs.becomes_true(10s, () => tab.count(css(".gift")) == 1)
-  expect tab.texts(css(".tally dd"))[0].to_int() is some(left) and 30 - left < 16
+  expect 30 - in_bag(tab) < 16
   expect tab.stored(:local, "record") == best_monday
 }
 

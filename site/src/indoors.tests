@@ -1,27 +1,18 @@
 // Calling it a night, through the page.
-import test_tabs { BrowserTab, becomes_true, css, open_blank_tab, role, wait }
+import test_tabs { BrowserTab, becomes_true, css, role, wait }
 import ./evening { Evening }
 import ./flock { Name }
 import ./notebook { Notebook }
 import ./players
-import ./porch { by_brambles, clock, sit_down, sit_down_to, sit_down_with, tally, toss_at }
+import ./porch {
+  answer_results, by_brambles, clock, go_indoors, hunger, in_bag, sit_down, sit_down_to,
+  sit_down_with, tally, toss_at, totals,
+}
 import ./yard
 
 with test_tabs
 
 const offer = role(:button, "Call it a night")
-
-fn go_indoors(tab: BrowserTab) {
-  tab.click(offer)
-  tab.click("Go indoors")
-}
-
-fn totals(tab: BrowserTab) -> Text { tab.texts(css(".totals")).join("") }
-
-fn answer_results(tab: BrowserTab, button: Str) {
-  wait(1s)
-  tab.click(button)
-}
 
 test "a Monday can be left with a full bag, and Tuesday follows as usual" {
   tab = sit_down()
@@ -48,7 +39,7 @@ test "the evening stands still for the question, and staying out leaves it as it
   expect clock(tab) == "Tuesday 2:00 left" and tab.texts(css(".clock, .tally, .entry")) == shown
   toss_at(tab, by_brambles)
   wait(3s)
-  expect tab.texts(css(".tally dd"))[0] == "29" and clock(tab) != "Tuesday 2:00 left"
+  expect in_bag(tab) == 29 and clock(tab) != "Tuesday 2:00 left"
 }
 
 test "a double click on Stay out tosses nothing" {
@@ -86,7 +77,7 @@ test "a Tuesday that's left partway keeps its counts and its courage, and none o
   expect tab.texts(css(".courage")) == courage
   answer_results(tab, "Come back tomorrow")
   expect clock(tab) == "Wednesday 3:00 left" and tally(tab) == "30 0 0 0"
-  expect tab.texts(css(".crow-bramble .hunger"))[0].replace("%", "").to_int() is some(15..=30)
+  expect 15 <= hunger(tab, :bramble) <= 30
 }
 
 // Opens the page on a Monday when fifteen are eaten, and Pepper is flying to the sixteenth, which
@@ -214,10 +205,7 @@ test "the keyboard can call it a night, with a peanut in the air, and the help s
 }
 
 test "on a phone, the button keeps its words, and the yard lies between it and Start over" {
-  tab = open_blank_tab()
-  tab.add_touch_screen()
-  tab.resize(each(320, 390), 700)
-  tab.visit("/")
+  tab = porch.sit_down_at_touch_screen(each(320, 390), 700)
   (button, canvas) = (tab.bounding_box(offer), tab.bounding_box(css("canvas")))
   expect tab.bounding_box("Start over").y < canvas.y and canvas.y + canvas.height < button.y
   expect button.height >= 44.0 and button.width > 200.0 and button.y + button.height <= 700.0

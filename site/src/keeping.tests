@@ -2,7 +2,10 @@ import random
 import test_tabs { BrowserTab, becomes_true, css, open_blank_tab, wait }
 import ./flock { Name }
 import ./players
-import ./porch { by_brambles, clock, near_porch, sit_down, sit_down_to, tally, toss_at }
+import ./porch {
+  by_brambles, clock, go_indoors, hunger, near_porch, sit_down, sit_down_in_small_tab, sit_down_to,
+  tally, toss_at,
+}
 import ./yard
 
 with test_tabs
@@ -15,10 +18,6 @@ fn stored(tab: BrowserTab) -> Evening {
 }
 
 fn written(tab: BrowserTab) -> List<Text> { tab.texts(css(".tally, .entry h3, .courage, .note")) }
-
-fn hunger(tab: BrowserTab) -> Int {
-  tab.texts(css(".crow-mote .hunger"))[0].replace("%", "").to_int() else panic("no figure")
-}
 
 test "a peanut lands once and is eaten once, though the page is reloaded on the way" {
   set_time_limit(120s)
@@ -82,12 +81,12 @@ test "waiting is kept to within five seconds, and an hour away counts for nothin
   set_time_limit(120s)
   tab = sit_down()
   wait(19s)
-  before = hunger(tab)
+  before = hunger(tab, :mote)
   tab.close()
   wait(1h)
 
   // Hunger grows by six in five seconds.
-  expect before - 6 <= hunger(test_tabs.open_tab("/")) <= before
+  expect before - 6 <= hunger(test_tabs.open_tab("/"), :mote) <= before
 }
 
 test "nonsense gives a new evening and an apology, and leaves the best results" {
@@ -135,9 +134,9 @@ test "of two windows in view, the evening runs in the one that was last used, an
 
   // The evening doesn't run on in one while the other has a question open.
   first.click("Start over")
-  hungry = hunger(second)
+  hungry = hunger(second, :mote)
   wait(8s)
-  expect hunger(second) == hungry
+  expect hunger(second, :mote) == hungry
   first.click("Back to Monday")
   expect tally(second) == "30 0 0 0"
   wait(4s)
@@ -166,21 +165,9 @@ fn switch(from: BrowserTab, to: BrowserTab) {
   to.show()
 }
 
-fn go_indoors(tab: BrowserTab) {
-  tab.click("Call it a night")
-  tab.click("Go indoors")
-}
-
 fn skip_to_tomorrow(tab: BrowserTab) {
   go_indoors(tab)
-  wait(1s)
-  tab.click("Come back tomorrow")
-}
-
-fn sit_down_in_small_tab() -> BrowserTab {
-  tab = sit_down()
-  porch.shrink(tab)
-  tab
+  porch.answer_results(tab, "Come back tomorrow")
 }
 
 test "a tab that's returned to takes up the week that was played in another" {

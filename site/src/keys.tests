@@ -1,5 +1,5 @@
 import test_tabs { css, wait }
-import ./porch { sit_down, tally }
+import ./porch { in_bag, sit_down, tally }
 
 with test_tabs
 
@@ -31,7 +31,7 @@ test "holding Space down tosses just one peanut" {
   }
 
   tab.key_up("space")
-  expect tab.texts(css(".tally dd"))[0] == "29"
+  expect in_bag(tab) == 29
 }
 
 test "Space on a button presses it, and keys in the help toss nothing" {

@@ -4,10 +4,6 @@ import ./yard { Spot }
 
 with test_tabs
 
-fn hungers(tab: BrowserTab) -> List<Int> {
-  tab.texts(css(".hunger")).map(text => text.replace("%", "").to_int() else panic("no figure"))
-}
-
 test "each crow starts out as far from the railing as its nature keeps it" {
   tab = sit_down()
   expect tab.texts(css(".entry h3 button")) == ["Pepper", "Bramble", "Soot", "Parson", "Mote"]
@@ -38,6 +34,8 @@ test "a meal by the pumpkins is noted by its distance from the railing, and lift
     expect dots[i].y - dot.y >= 3.0 * F64(gain) and dot.x > dots[i].x
   }
 }
+
+fn hungers(tab: BrowserTab) -> List<Int> { Name.all.map(name => porch.hunger(tab, name)) }
 
 test "a meal takes 30 from the eater's hunger, and the others note it" {
   tab = sit_down()

@@ -1,6 +1,6 @@
 // Ways to play a whole evening, for the tests of other files.
 import ./courage { Gauge }
-import ./evening { Evening }
+import ./evening { Evening, News }
 import ./notebook { Notebook }
 import ./toss { Toss }
 import ./yard { Spot }
@@ -42,10 +42,14 @@ fn careful_lawn_aim(game: Evening) -> Spot {
   yard.lawn_spot(0, 1050)
 }
 
+fn write_down(news: [News], game: Evening, edit book: Notebook, edit gauge: Gauge) {
+  for item in news { book.record(item, game, edit gauge) }
+}
+
 // Lets time pass, with the notebook open.
 pub fn sit(edit game: Evening, edit book: Notebook, seconds: F64) {
   var gauge = Gauge()
-  for news in game.advance(seconds) { book.record(news, game, edit gauge) }
+  write_down(game.advance(seconds), game, edit book, edit gauge)
 }
 
 // Plays carefully, and without much waiting, until the results come up.
@@ -53,7 +57,7 @@ pub fn play_out(edit game: Evening, edit book: Notebook) {
   var gauge = Gauge()
   while not game.is_over {
     if game.can_toss() { _ = game.toss(careful_aim(game)) }
-    for news in game.advance(7.0) { book.record(news, game, edit gauge) }
+    write_down(game.advance(7.0), game, edit book, edit gauge)
   }
 }
 
@@ -66,7 +70,7 @@ pub fn aim_for(game: Evening, visitors: Int) -> Spot {
 
 pub fn go_indoors(edit game: Evening, edit book: Notebook) {
   var gauge = Gauge()
-  for news in game.go_indoors() { book.record(news, game, edit gauge) }
+  write_down(game.go_indoors(), game, edit book, edit gauge)
 }
 
 pub fn sleep(edit game: Evening, edit book: Notebook) {

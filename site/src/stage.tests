@@ -1,4 +1,4 @@
-import test_tabs { css, open_blank_tab, wait }
+import test_tabs { css, wait }
 import ./crow { Crow }
 import ./evening { Evening }
 import ./flock
@@ -85,9 +85,7 @@ test "letting go outside the yard keeps the peanut" {
 }
 
 test "a finger tosses when it lifts, and a second finger does nothing" {
-  tab = open_blank_tab()
-  tab.add_touch_screen()
-  tab.visit("/")
+  tab = porch.sit_down_at_touch_screen(1280, 800)
   (x, y) = on_canvas(tab, by_brambles)
   tab.finger_down(css("canvas"), x, y + 80.0)
   tab.finger_move(css("canvas"), x, y)

@@ -1,17 +1,8 @@
 // A finger that taps a dialog's button twice, when the second tap falls on the yard.
-import test_tabs { BrowserTab, css, open_blank_tab, wait }
-import ./porch { near_porch, on_canvas, tally }
+import test_tabs { BrowserTab, css, wait }
+import ./porch { in_bag, near_porch, on_canvas, sit_down_at_touch_screen, tally }
 
 with test_tabs
-
-fn open_on_phone(width: Int, height: Int) -> BrowserTab {
-  tab = open_blank_tab()
-  tab.add_touch_screen()
-  tab.resize(width, height)
-  tab.visit("/")
-  tab.set_frame_rate(4)
-  tab
-}
 
 fn tap_at(tab: BrowserTab, target: Str, point: (F64, F64)) {
   tab.finger_down(target, point.0, point.1)
@@ -19,7 +10,7 @@ fn tap_at(tab: BrowserTab, target: Str, point: (F64, F64)) {
 }
 
 test "a double tap on Stay out tosses nothing" {
-  tab = open_on_phone(390, 664)
+  tab = sit_down_at_touch_screen(390, 664)
   tab.tap("Call it a night")
   (button, yard) = (tab.bounding_box("Stay out"), tab.bounding_box(css("canvas")))
   tap_at(tab, "Stay out", (10.0, 10.0))
@@ -45,12 +36,10 @@ fn bring_up(tab: BrowserTab, asking: Asking) {
   }
 }
 
-fn in_bag(tab: BrowserTab) -> Text { tab.texts(css(".tally dd"))[0] }
-
 test "after any dialog's button, a tap within half a second tosses nothing, and a later one does" {
   set_time_limit(120s)
   (width, height) = each((390, 664), (844, 390))
-  tab = open_on_phone(width, height)
+  tab = sit_down_at_touch_screen(width, height)
   tap_lawn(tab)
   wait(3s)
   bring_up(tab, Asking.all[each(0..Asking.all.size)])
@@ -64,10 +53,10 @@ test "after any dialog's button, a tap within half a second tosses nothing, and 
   for pause in [80ms, 170ms, 250ms] {
     wait(pause)
     tap_lawn(tab)
-    expect (button, in_bag(tab)) == (button, "{bag}")
+    expect (button, in_bag(tab)) == (button, bag)
   }
 
   wait(500ms)
   tap_lawn(tab)
-  expect in_bag(tab) == "{if button == "Sit a while" { bag } else { bag - 1 }}"
+  expect in_bag(tab) == (if button == "Sit a while" { bag } else { bag - 1 })
 }
