@@ -97,6 +97,44 @@ test "an evening of offering only the railing ends with nobody, and Tuesday foll
   expect clock(tab) == "Tuesday 3:30 left"
 }
 
+// Plays a Monday with care until that moment, offering the railing to only that many crows, and
+// then goes indoors through the page.
+fn go_indoors_when(visitors: Int, is_reached: fn(Evening, Notebook) -> Bool) -> BrowserTab {
+  var evening = Evening(1)
+  var book = Notebook(evening)
+  while not is_reached(evening, book) {
+    expect not evening.is_over
+    _ = evening.toss(players.aim_for(evening, visitors))
+    players.sit(edit evening, edit book, 9.0)
+  }
+
+  tab = porch.sit_down_to(evening, book)
+  porch.go_indoors(tab)
+  tab
+}
+
+test "the results are headed by how many crows came" {
+  set_time_limit(180s)
+  (visitors, heading) = each(
+    (2, "Two crows came to you"),
+    (3, "Three crows came to you"),
+    (4, "Four crows came to you"),
+    (5, "The whole flock came to you"),
+  )
+  tab = go_indoors_when(visitors, (game, _) => game.visitors.size == visitors)
+  expect tab.texts(css(".ending h2")) == [heading]
+}
+
+test "if nobody came, the results name the crow that had the courage to" {
+  set_time_limit(120s)
+  tab = go_indoors_when(0, (_, book) => book.entries.any(entry => entry.gap == 0))
+  expect tab.texts(css(".gap")).map(gap => gap == "all the way")
+    == [true, false, false, false, false]
+  expect tab.texts(css(".ending h2")) == ["Not tonight"]
+  expect tab.texts(css(".verdict"))
+    == ["Pepper had the courage for the railing, and needed only a peanut there and an appetite."]
+}
+
 test "a player who's still tossing when dusk falls doesn't lose the results" {
   set_time_limit(180s)
   tab = sit_down_in_small_tab()

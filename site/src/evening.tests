@@ -13,6 +13,18 @@ test "a peanut near cover is soon eaten" {
   expect game.peanuts.tally() == peanuts.Tally { in_bag: 29, eaten: 1, hidden: 0, lying: 0 }
 }
 
+test "the same seed and tosses always give the same evening" {
+  var game = Evening(1)
+  for aim in [Spot { x: 170, y: 960 }, Spot { x: 330, y: 760 }, Spot { x: -130, y: 1200 }] {
+    expect game.toss(aim)
+    for _ in 0..15 { _ = game.advance(1.0) }
+  }
+
+  expect game.peanuts.fates[..3] == [:eaten(:parson), :eaten(:bramble), :eaten(:parson)]
+  expect game.crows.map(crow => crow.mind.hunger) == [100, 69, 100, 37, 100]
+  expect game.crows.map(crow => crow.mind.memories.size) == [6, 6, 6, 5, 6]
+}
+
 test "only one peanut moves at a time" {
   var game = Evening(1)
   expect game.toss(by_brambles) and not game.toss(by_brambles)

@@ -1,4 +1,5 @@
 import ./crow { Event }
+import ./evening { Evening }
 import ./flock { Name }
 import ./staging { crow_at, lay_peanut, tame_crow, witness }
 
@@ -71,6 +72,22 @@ test "a crow peeks round each screen in turn, from whichever side it's on" {
 test "a crow doesn't peek where it doesn't dare" (seed: u16) {
   var rng = random.new(seed)
   expect peeking_spot(Crow(:mote, 0), [], edit rng) is none
+}
+
+test "with no toss, Pepper is first due to peek after 16 seconds, and each next crow two later" {
+  (name, seconds) = each(
+    (Name.pepper, 16.0),
+    (Name.bramble, 18.0),
+    (Name.soot, 20.0),
+    (Name.parson, 22.0),
+    (Name.mote, 24.0),
+  )
+  var game = Evening(1)
+  _ = game.advance(seconds - 0.01)
+  var crow = copy game.crow(name)
+  expect crow.peeks == 0 and not is_due_to_peek(crow)
+  crow.advance(0.02)
+  expect is_due_to_peek(crow)
 }
 
 test "a landing that a crow sees puts off its next peek, and one that it misses doesn't" {

@@ -27,6 +27,24 @@ test "a Monday can be left with a full bag, and Tuesday follows as usual" {
   expect tab.texts(css(".crow-soot .share")) == ["dares 62% of the lawn"]
 }
 
+test "the question counts the bag down to its last peanut, and to none" {
+  set_time_limit(180s)
+  tab = porch.sit_down_in_small_tab()
+  for _ in 0..29 {
+    toss_at(tab, yard.railing_spot(0))
+    wait(1500ms)
+  }
+
+  tab.click(offer)
+  expect tab.is_visible("1 peanut is still in the bag.")
+  tab.click("Stay out")
+  toss_at(tab, yard.railing_spot(0))
+  tab.click(offer)
+  expect tab.is_visible("0 peanuts are still in the bag.") and tally(tab) == "0 0 0 29"
+  tab.click("Go indoors")
+  expect totals(tab) == "Of thirty peanuts: 0 eaten, 0 hidden and 30 left lying."
+}
+
 test "the evening stands still for the question, and staying out leaves it as it was" {
   set_time_limit(120s)
   tab = sit_down_with(:tuesday, 119.9)

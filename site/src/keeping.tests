@@ -160,6 +160,19 @@ test "a tab that's only opened, and then left, takes nothing from the one that's
   expect tally(idle) == "29 1 0 0"
 }
 
+test "a tab that's opened in the background leaves the evening where it is, until it's turned to" {
+  set_time_limit(120s)
+  played = sit_down()
+  toss_at(played, by_brambles)
+  background = open_blank_tab()
+  background.hide()
+  background.visit("/")
+  wait(10s)
+  expect tally(played) == "29 1 0 0" and not played.is_visible(moved)
+  switch(played, background)
+  expect tally(background) == "29 1 0 0" and not background.is_visible(moved)
+}
+
 fn switch(from: BrowserTab, to: BrowserTab) {
   from.hide()
   to.show()
@@ -188,6 +201,41 @@ test "a tab that's returned to takes up the week that was played in another" {
 
   switch(first, second)
   expect clock(second) == "Wednesday dusk" and second.is_visible("Not tonight")
+}
+
+test "a page that's returned to, and finds nonsense kept, carries on with the week that it has" {
+  set_time_limit(120s)
+  tab = sit_down_in_small_tab()
+  skip_to_tomorrow(tab)
+  toss_at(tab, yard.railing_spot(0))
+  wait(3s)
+  tab.hide()
+  tab.store(:local, "evening", "caw")
+  tab.show()
+  expect clock(tab).starts_with("Tuesday") and tally(tab) == "29 0 0 1"
+  expect not tab.is_visible(apology)
+  wait(5s)
+  tab.reload()
+  expect clock(tab).starts_with("Tuesday") and tally(tab) == "29 0 0 1"
+  expect not tab.is_visible(apology)
+}
+
+test "two windows in view both show the week's results, and then the new week" {
+  set_time_limit(180s)
+  first = porch.sit_down_with(:friday, 2.0)
+  second = sit_down_in_small_tab()
+  wait(3s)
+  expect first.has_text(css(".ending h2"), "Your week: ")
+  expect first.has_text(css(".ending"), "Your best week: ")
+  expect second.texts(css(".ending")) == first.texts(css(".ending"))
+
+  (pressed, other) = if each(true, false) { (first, second) } else { (second, first) }
+  porch.answer_results(pressed, "Start a new week")
+  for tab in [pressed, other] {
+    expect clock(tab) == "Monday no time limit" and tab.count(css(".ending")) == 0
+  }
+
+  expect other.is_visible(moved) and not pressed.is_visible(moved)
 }
 
 test "a question that was left open goes when the page takes up another's play" {

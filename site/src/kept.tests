@@ -1,3 +1,5 @@
+import ./flock { Name }
+import ./peanuts { Tally }
 import ./players
 import ./porch
 import ./week
@@ -102,6 +104,26 @@ test "an evening that was kept before there were weeks resumes as a Monday" {
   expect kept.notebook.entries.map(entry => entry.share()) == [70, 63, 61, 64, 54]
   play(edit kept, 300.0)
   expect kept.evening.peanuts.tally().eaten == 2 and kept.evening.can_toss()
+}
+
+// An earlier build kept this, with Wednesday's third peanut in the air.
+const wednesday: [u8] = embed "samples/wednesday.json"
+
+test "a kept Wednesday resumes with its daylight, counts and notes, and its peanut stops as it would" {
+  var kept = Kept.from_text(wednesday.utf8_lossy()) else panic("it was refused")
+  expect kept.text() == wednesday.utf8_lossy()
+  expect kept.evening.day == :wednesday and kept.evening.daylight == 155.70833333333042
+  expect week.outcomes(kept.evening).map(outcome => outcome.tally) == [
+    Tally { in_bag: 28, eaten: 1, hidden: 1, lying: 0 },
+    Tally { in_bag: 28, eaten: 2, hidden: 0, lying: 0 },
+    Tally { in_bag: 27, eaten: 1, hidden: 1, lying: 0 },
+  ]
+
+  entries = kept.notebook.entries
+  expect entries.map(entry => entry.pages().sum(page => page.notes.size)) == [14, 17, 14, 15, 17]
+  expect entries[Int(Name.bramble)].notes.last()?.text == "Watched Parson snatch one."
+  play(edit kept, 3.0)
+  expect kept.evening.peanuts.fates[2] == :lying(yard.lawn_spot(-119, 557))
 }
 
 test "a week can be resumed on any day, but not if a night is skipped or a memory is made up" {
