@@ -3,6 +3,7 @@ import json { Json }
 import random { Rng }
 import ./crow { Crow, Event, Fright, Goal, Happening, Vantage }
 import ./days { Day }
+import ./flight { Flight }
 import ./flock { Name }
 import ./habits
 import ./history { Scene }
@@ -40,26 +41,6 @@ pub type News =
   | first_visit(Name)
   | low_sun
   | dusk
-
-pub data Flight { id: Id, toss: Toss, seconds: F64 = 0.0, bounces_made: Int = 0 }
-
-// Lets time pass, and returns where the peanut bounced.
-fn Flight.advance(edit self, seconds: F64) -> List<Spot> {
-  @seconds += seconds
-  var spots = List<Spot>()
-  while @toss.bounces.get(@bounces_made) is some(bounce) and bounce.seconds <= @seconds {
-    spots.push(bounce.spot)
-    @bounces_made += 1
-  }
-
-  spots
-}
-
-fn Flight.is_sound(self) -> Bool {
-  @toss.is_sound()
-    and 0.0 <= @seconds < @toss.seconds()
-    and @bounces_made == @toss.bounces.count(bounce => bounce.seconds <= @seconds)
-}
 
 pub type Evening {
   pub readonly day: Day = :monday,
@@ -707,7 +688,7 @@ fn Evening.decide(edit self, i: Int) {
 
   if not @has_sun_set()
       and habits.best_peanut(@crows[i], @crows, @peanuts) is some(goal)
-      and not @gives_way(i, goal) {
+      and not habits.gives_way(@crows[i], @crows, @visitors, goal) {
     halt = habits.halt_before(@crows[i], @crows, goal, edit @rng)
     if @crows[i].approach(goal, halt) { return }
   }
@@ -720,21 +701,7 @@ fn Evening.decide(edit self, i: Int) {
     if peek is some(spot) and @crows[i].approach(Goal { spot }, halt: spot) { return }
   }
 
-  if @is_restless(i) { @move_along(i) } else { @rest(i) }
-}
-
-// A crow that has been to the railing lets a newcomer have its turn there.
-fn Evening.gives_way(self, i: Int, goal: Goal) -> Bool {
-  goal.spot.is_on_railing() and @visitors.has(@crows[i].name()) and @crows.any(other => {
-    not @visitors.has(other.name()) and other.can_see(goal.spot) and other.mind.dares(goal.spot)
-  })
-}
-
-fn Evening.is_restless(edit self, i: Int) -> Bool {
-  here = @crows[i].spot()
-  if here == flock.perch(@crows[i].name()) { return @rng.chance(0.2) }
-  is_out_in_front = here.y < @crows[i].mind.interest().y + 200
-  not @crows[i].mind.dares(here) or @rng.chance(if is_out_in_front { 0.45 } else { 0.15 })
+  if habits.is_restless(@crows[i], edit @rng) { @move_along(i) } else { @rest(i) }
 }
 
 // Finds somewhere to watch from, or else goes back to its perch.

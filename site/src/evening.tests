@@ -88,7 +88,8 @@ test "a landing that a crow can't see doesn't turn its head, or draw it anywhere
   right.rest(Int(Name.soot))
   expect left.crow(:soot) == right.crow(:soot)
   for _ in 0..20 {
-    expect left.is_restless(Int(Name.soot)) == right.is_restless(Int(Name.soot))
+    expect habits.is_restless(left.crow(:soot), edit left.rng)
+      == habits.is_restless(right.crow(:soot), edit right.rng)
     left.move_along(Int(Name.soot))
     right.move_along(Int(Name.soot))
     expect left.crow(:soot) == right.crow(:soot)
@@ -158,18 +159,6 @@ test "nobody sets off on a stroll while a peanut is moving" {
       }
     }
   }
-}
-
-test "a crow doesn't linger where it no longer dares to be" {
-  var game = evening_with([(:pepper, beside_hedge)])
-  edit pepper = game.crows[Int(Name.pepper)]
-  while pepper.mind.dares(beside_hedge) {
-    fright = Fright { name: :soot, spot: Spot { x: 170, y: 780 } }
-    _ = witness(edit pepper, Event { what: :landing([fright]), spot: fright.spot })
-  }
-
-  expect pepper.activity == :resting
-  for _ in 0..20 { expect game.is_restless(Int(Name.pepper)) }
 }
 
 // The bag is empty, and all of it is lying out of every crow's reach but for one peanut.

@@ -2,6 +2,7 @@
 // refuses any that the crow doesn't dare.
 import random { Rng }
 import ./crow { Crow, Goal }
+import ./flock { Name, perch }
 import ./peanuts { Peanuts }
 import ./sight
 import ./yard { Spot }
@@ -29,6 +30,13 @@ pub fn best_peanut(crow: Crow, flock: [Crow], peanuts: Peanuts) -> Goal? {
   try goals.min_by(goal => crow.mind.fear(goal.spot))
 }
 
+// A crow that has been to the railing lets a newcomer have its turn there.
+pub fn gives_way(crow: Crow, flock: [Crow], visitors: [Name], goal: Goal) -> Bool {
+  goal.spot.is_on_railing() and visitors.has(crow.name()) and flock.any(other => {
+    not visitors.has(other.name()) and other.can_see(goal.spot) and other.mind.dares(goal.spot)
+  })
+}
+
 // A crow would rather not land right by a peanut. It comes down to one side, across from any rival,
 // and sidles up.
 pub fn halt_before(crow: Crow, flock: [Crow], goal: Goal, edit rng: Rng) -> Spot {
@@ -41,6 +49,14 @@ pub fn halt_before(crow: Crow, flock: [Crow], goal: Goal, edit rng: Rng) -> Spot
   x = peanut.x + rng.between(70, 130) * (if is_from_left { -1 } else { 1 })
   halt = yard.lawn_spot(x, max(peanut.y, yard.lawn_front) + rng.between(0, 70))
   if sight.is_clear(halt, peanut) { halt } else { yard.lawn_spot(x, peanut.y) }
+}
+
+// Whether a crow that has had its rest moves on, or rests again where it is.
+pub fn is_restless(crow: Crow, edit rng: Rng) -> Bool {
+  here = crow.spot()
+  if here == perch(crow.name()) { return rng.chance(0.2) }
+  is_out_in_front = here.y < crow.mind.interest().y + 200
+  not crow.mind.dares(here) or rng.chance(if is_out_in_front { 0.45 } else { 0.15 })
 }
 
 // Somewhere comfortable and uncrowded to watch from, a little way behind the latest landing that

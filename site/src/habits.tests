@@ -1,4 +1,4 @@
-import ./crow { Event }
+import ./crow { Event, Fright }
 import ./evening { Evening }
 import ./flock { Name }
 import ./staging { crow_at, lay_peanut, tame_crow, witness }
@@ -33,6 +33,18 @@ fn racers_for(spot: Spot) -> Int {
 test "two crows race for a peanut on the lawn, and only one comes for one on the railing" {
   expect racers_for(by_brambles) == 2
   expect racers_for(yard.railing_spot(0)) == 1
+}
+
+test "a crow doesn't linger where it no longer dares to be" {
+  beside_hedge = Spot { x: 300, y: 780 }
+  var rng = random.new(1), pepper = crow_at(:pepper, beside_hedge)
+  while pepper.mind.dares(beside_hedge) {
+    fright = Fright { name: :soot, spot: Spot { x: 170, y: 780 } }
+    _ = witness(edit pepper, Event { what: :landing([fright]), spot: fright.spot })
+  }
+
+  expect pepper.activity == :resting
+  for _ in 0..20 { expect is_restless(pepper, edit rng) }
 }
 
 test "a crow watches from behind the latest landing that it saw, at ease and with room" {

@@ -1,7 +1,7 @@
 // Peanuts, in the bag, in the hand, in the air and on the ground.
 import browser
 import ../camera { Camera, Pixel }
-import ../evening { Flight }
+import ../flight { Flight }
 import ../point { Point }
 import ../toss
 import ../yard { Spot }
