@@ -1,0 +1,79 @@
+// How time passes, a step at a time.
+part of evening
+
+const longest_step = 0.05
+
+// Until a peanut lands, time passes in steps of just this length. So where the crows are when it
+// comes down doesn't depend on the frame rate, and can be worked out ahead.
+const falling_step = 1.0 / 120.0
+
+const seconds_per_hunger = 0.8
+
+// Lets time pass, and returns what happened.
+pub fn Evening.advance(edit self, seconds: F64) -> List<News> {
+  // Nothing here goes round the methods whose claims cover taking a peanut and setting off for one.
+  claim never uses Peanuts.pick_up except [Evening.step]
+  claim never uses Crow.approach except [Evening.decide, Evening.move_along]
+
+  // While the player is out, each crow learns from just where it is.
+  claim never uses Evening.teach except [Evening.announce]
+
+  @spare_seconds += seconds
+  while @is_peanut_falling() and @spare_seconds >= falling_step {
+    @spare_seconds -= falling_step
+    @step(falling_step)
+  }
+
+  if not @is_peanut_falling() {
+    left = replace(edit @spare_seconds, 0.0)
+    steps = (left / longest_step).ceil().to_int_clamped(0, 10_000)
+    for _ in 0..steps { @step(left / F64(steps)) }
+  }
+
+  replace(edit @news, [])
+}
+
+fn Evening.step(edit self, seconds: F64) {
+  for edit crow in @crows { crow.advance(seconds) }
+  if @is_over { return }
+  @lower_sun(seconds)
+  @grow_hungrier(seconds)
+  if @move_peanut(seconds) is some(spot) { @land(spot) }
+  for i in 0..@crows.size {
+    invariant takes_fairly(old self, self)
+
+    // The crows that are yet to have their turn haven't set off for any new peanut.
+    invariant every later in i..@crows.size { keeps_to((old @crows)[later], @crows[later]) }
+
+    if @crows[i].body.is_done() { @carry_on(i) }
+  }
+
+  @watch_for_dusk(seconds)
+}
+
+fn Evening.grow_hungrier(edit self, seconds: F64) {
+  @seconds_since_hunger += seconds
+  if @seconds_since_hunger < seconds_per_hunger { return }
+  @seconds_since_hunger -= seconds_per_hunger
+  for edit crow in @crows { crow.grow_hungrier() }
+}
+
+// Returns where the peanut landed, if it has just done so.
+fn Evening.move_peanut(edit self, seconds: F64) -> Spot? {
+  proved require not @is_over
+  claim takes_nothing(old self, self)
+
+  // It leaves no word of the landing anywhere else, for the whole flock to go by.
+  claim identical(self, Evening { ..old self, flight: @flight, peanuts: @peanuts, news: @news })
+
+  edit flight = @flight else return none
+  is_yet_to_land = flight.bounces_made == 0
+  bounces = flight.advance(seconds)
+  if flight.seconds >= flight.toss.seconds() {
+    @peanuts.come_to_rest(flight.id, flight.toss.rest())
+    @flight = none
+  }
+
+  for spot in bounces { @news.push(:bounced(spot)) }
+  if is_yet_to_land { bounces.first() } else { none }
+}
