@@ -3,7 +3,7 @@ import ./evening { Evening }
 import ./flock { Name }
 import ./staging { crow_at, lay_peanut, tame_crow, witness }
 
-const by_brambles = Spot { x: 130, y: 1150 }
+const far_back = Spot { x: 130, y: 1150 }
 const in_the_open = Spot { x: -100, y: 900 }
 
 test "a crow picks the least frightening peanut that it can see and dares" {
@@ -14,9 +14,9 @@ test "a crow picks the least frightening peanut that it can see and dares" {
   expect best_peanut(crow, [crow], peanuts) is none
 
   _ = lay_peanut(edit peanuts, in_the_open)
-  safest = lay_peanut(edit peanuts, by_brambles)
+  safest = lay_peanut(edit peanuts, far_back)
   _ = lay_peanut(edit peanuts, in_the_open)
-  expect best_peanut(crow, [crow], peanuts) == Goal { spot: by_brambles, peanut: safest }
+  expect best_peanut(crow, [crow], peanuts) == Goal { spot: far_back, peanut: safest }
 }
 
 // How many crows set off for one peanut, when all five would dare it.
@@ -31,7 +31,7 @@ fn racers_for(spot: Spot) -> Int {
 }
 
 test "two crows race for a peanut on the lawn, and only one comes for one on the railing" {
-  expect racers_for(by_brambles) == 2
+  expect racers_for(far_back) == 2
   expect racers_for(yard.railing_spot(0)) == 1
 }
 
@@ -67,8 +67,8 @@ test "a crow that's at ease nowhere has nowhere to watch from" (seed: u16) {
 
 test "a crow peeks round each screen in turn, from whichever side it's on" {
   var rng = random.new(each(0..10))
-  var crow = crow_at(:pepper, each(by_brambles, Spot { x: 400, y: 560 }))
-  hidden = if crow.spot() == by_brambles {
+  var crow = crow_at(:pepper, each(far_back, Spot { x: 400, y: 560 }))
+  hidden = if crow.spot() == far_back {
     [Spot { x: -420, y: 640 }, Spot { x: 520, y: 860 }]
   } else {
     [Spot { x: -420, y: 645 }, Spot { x: 520, y: 865 }]

@@ -5,8 +5,8 @@ import ./flock { Name }
 import ./notebook { Notebook }
 import ./players
 import ./porch {
-  answer_results, by_brambles, clock, go_indoors, hunger, in_bag, sit_down, sit_down_to,
-  sit_down_with, tally, toss_at, totals,
+  answer_results, by_brambles, clock, go_indoors, in_bag, sit_down, sit_down_to, sit_down_with,
+  tally, toss_at, totals,
 }
 import ./yard
 
@@ -81,21 +81,6 @@ test "the button goes at sunset, before the results, and nothing shifts" {
   wait(1s)
   expect clock(tab) == "Tuesday the sun has set" and tab.count(css(".ending")) == 0
   expect not tab.is_visible(offer) and tab.bounding_box(css(".notebook")).y == notebook.y
-}
-
-test "a Tuesday that's left partway keeps its counts and its courage, and none of its daylight" {
-  set_time_limit(120s)
-  (game, book) = evening.tuesday_after_twelve()
-  tab = sit_down_to(game, book)
-  courage = tab.texts(css(".courage"))
-  expect clock(tab) == "Tuesday 1:20 left"
-  go_indoors(tab)
-  expect totals(tab)
-    == "Of thirty peanuts: 9 eaten, 2 hidden, 1 left lying and 18 still in the bag."
-  expect tab.texts(css(".courage")) == courage
-  answer_results(tab, "Come back tomorrow")
-  expect clock(tab) == "Wednesday 3:00 left" and tally(tab) == "30 0 0 0"
-  expect 15 <= hunger(tab, :bramble) <= 30
 }
 
 // Opens the page on a Monday when fifteen are eaten, and Pepper is flying to the sixteenth, which

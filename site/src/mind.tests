@@ -1,6 +1,6 @@
 import random
 
-const by_brambles = Spot { x: 130, y: 1145 }
+const sheltered = Spot { x: 130, y: 1145 }
 const mid_lawn = Spot { x: 20, y: 400 }
 
 test "a crow weighs cover, the scarecrow and the thrower" {
@@ -18,9 +18,9 @@ test "fear of the scarecrow moves with it" {
 }
 
 test "hunger has to outweigh fear, so a tie isn't enough" {
-  expect Mind(:parson, 5).fear(by_brambles) == 5
-  expect not Mind(:parson, 5).dares(by_brambles)
-  expect Mind(:parson, 6).dares(by_brambles)
+  expect Mind(:parson, 5).fear(sheltered) == 5
+  expect not Mind(:parson, 5).dares(sheltered)
+  expect Mind(:parson, 6).dares(sheltered)
 }
 
 test "no crow dares the railing at first, however hungry" (name: Name, day: Day, x: i16) {
@@ -40,9 +40,9 @@ test "a meal counts most where it was eaten, and not at all far away" {
 test "a startle is held against the thrower everywhere, and a gentle landing makes up for some" {
   var mind = Mind(:parson, 50)
   mind.learn(:own_startle, mid_lawn)
-  expect mind.fear(mid_lawn) == 174 + 33 and mind.fear(by_brambles) == 5 + 3
+  expect mind.fear(mid_lawn) == 174 + 33 and mind.fear(sheltered) == 5 + 3
   mind.learn(:gentle_landing, mid_lawn)
-  expect mind.fear(by_brambles) == 5 + 2
+  expect mind.fear(sheltered) == 5 + 2
 }
 
 // How the lesson changes a crow's fear at its spot, and at 1.5 m, 3 m and 4.2 m from there.
@@ -69,16 +69,16 @@ test "the first memory of an evening still counts after the last" {
   mind.learn(:own_startle, mid_lawn)
 
   // Each of thirty peanuts lands, and may be eaten.
-  for _ in 0..29 { mind.learn(:gentle_landing, by_brambles) }
-  for _ in 0..30 { mind.learn(:others_meal, by_brambles) }
+  for _ in 0..29 { mind.learn(:gentle_landing, sheltered) }
+  for _ in 0..30 { mind.learn(:others_meal, sheltered) }
   expect mind.fear(mid_lawn) == 174 + 33 - 29
 }
 
 test "a crow expects a peanut where it last saw one land, however that went" {
   var mind = Mind(:mote, 50)
-  mind.learn(:gentle_landing, by_brambles)
+  mind.learn(:gentle_landing, sheltered)
   mind.learn(each(Lesson.gentle_landing, Lesson.own_startle, Lesson.others_startle), mid_lawn)
-  mind.learn(each(Lesson.own_meal, Lesson.others_snatch), by_brambles)
+  mind.learn(each(Lesson.own_meal, Lesson.others_snatch), sheltered)
   expect mind.interest() == mid_lawn
 }
 
@@ -95,7 +95,7 @@ const mid_railing = yard.railing_spot(0)
 // Pepper after a Monday of twenty gentle landings, and four meals in the middle of the railing.
 pub fn well_fed_pepper() -> Mind {
   var pepper = Mind(:pepper, 50)
-  for _ in 0..20 { pepper.learn(:gentle_landing, by_brambles) }
+  for _ in 0..20 { pepper.learn(:gentle_landing, sheltered) }
   for _ in 0..4 { pepper.learn(:own_meal, mid_railing) }
   pepper
 }
@@ -131,7 +131,7 @@ test "each memory fades from its own day" {
 }
 
 test "a crow doesn't expect a peanut where yesterday's landed" {
-  expect well_fed_pepper().interest() == by_brambles
+  expect well_fed_pepper().interest() == sheltered
   expect well_fed_pepper().after_night(50).interest() == Mind(:pepper, 50).interest()
 }
 

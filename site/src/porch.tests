@@ -9,6 +9,7 @@ import ./notebook { Notebook }
 import ./players
 import ./yard { Spot }
 
+// Some crow soon eats a peanut at the first of these, and none comes for one at the second.
 pub const by_brambles = Spot { x: 170, y: 960 }
 pub const near_porch = Spot { x: 200, y: 260 }
 
