@@ -98,7 +98,8 @@ test "an evening of offering only the railing ends with nobody, and Tuesday foll
 }
 
 // Plays a Monday with care until that moment, offering the railing to only that many crows, and
-// then goes indoors through the page.
+// then goes indoors through the page. Most seeds would do. All five have to come in the end, one at
+// a time, and Pepper has to be alone in daring the railing first.
 fn go_indoors_when(visitors: Int, is_reached: fn(Evening, Notebook) -> Bool) -> BrowserTab {
   var evening = Evening(1)
   var book = Notebook(evening)
@@ -258,15 +259,21 @@ test "starting over asks first, even with a peanut in the air" {
 
 const best_monday = `{"fewest_peanuts":16,"most_visitors":3}`
 
-// Plays a week in which five crows come on Monday, and then five, four, two and one. It stops a
-// turn short of the moment that's asked for, and opens the page there.
+// How many crows are offered the railing on each day.
+const visitors_by_day = [5, 5, 4, 2, 1]
+
+// If the crows' ways change, any other seed will do in which just that many come, and Thursday's
+// first comes after fewer than 16 peanuts, which would beat `best_monday` if it counted.
+const seed_for_seventeen_presents = 26
+
+// Plays that week, stops a turn short of the moment that's asked for, and opens the page there.
 fn sit_down_short_of(is_reached: fn(Evening) -> Bool) -> BrowserTab {
-  var evening = Evening(26)
+  var evening = Evening(seed_for_seventeen_presents)
   var book = Notebook(evening)
   players.play_out(edit evening, edit book)
   loop {
     if evening.is_over { players.sleep(edit evening, edit book) }
-    _ = evening.toss(players.aim_for(evening, [5, 5, 4, 2, 1][Int(evening.day)]))
+    _ = evening.toss(players.aim_for(evening, visitors_by_day[Int(evening.day)]))
     var next = copy evening, next_book = copy book
     players.sit(edit next, edit next_book, 4.5)
     if is_reached(next) { break }

@@ -83,17 +83,21 @@ test "the button goes at sunset, before the results, and nothing shifts" {
   expect not tab.is_visible(offer) and tab.bounding_box(css(".notebook")).y == notebook.y
 }
 
+// If the crows' ways change, any other seed will do in which each of the first fifteen peanuts is
+// eaten, with no visit, and Pepper is then the first to come for the sixteenth.
+const seed_for_pepper = 35
+
 // Opens the page on a Monday when fifteen are eaten, and Pepper is flying to the sixteenth, which
 // is on the railing.
 fn sit_down_as_pepper_comes() -> BrowserTab {
-  var game = Evening(35)
+  var game = Evening(seed_for_pepper)
   var book = Notebook(game)
   for _ in 0..15 {
     expect game.toss(players.aim_for(game, 0))
     players.sit(edit game, edit book, 25.0)
   }
 
-  expect game.toss(yard.railing_spot(0))
+  expect game.peanuts.tally().eaten == 15 and game.toss(yard.railing_spot(0))
   while game.crow(:pepper).wanted() != 15 or game.crow(:pepper).body.gait() != :flying {
     expect game.visitors.is_empty()
     players.sit(edit game, edit book, 0.1)

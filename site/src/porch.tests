@@ -48,7 +48,8 @@ pub fn sit_down_to(evening: Evening, notebook: Notebook) -> BrowserTab {
   tab
 }
 
-// The start of that day, in a week that has been played with care.
+// The start of that day, in a week that has been played with care. The tests count on a seed in
+// which all five crows come on Monday.
 pub fn week_until(day: Day) -> (Evening, Notebook) {
   var evening = Evening(3)
   var notebook = Notebook(evening)
