@@ -46,7 +46,7 @@ pub type Evening {
   spare_seconds: F64 = 0.0,  // Time that has passed, but doesn't yet make a falling step.
   news: List<News> = [],
   rng: Rng,
-  history: List<Scene> = [],  // The whole week's. Only `teach` adds to this.
+  history: List<Scene> = [],  // The whole week's. Only `teach_from_vantages` adds to this.
 }
   claim @crows.size == Name.all.size and every i, crow in @crows { Int(crow.name()) == i }
   claim every crow in @crows { crow.mind.day == @day }
@@ -102,7 +102,7 @@ pub type Evening {
   // No memory is from a day that's yet to come, so each has faded by just the nights since.
   claim every scene in @history { Int(scene.day) <= Int(@day) }
   // No peanut is eaten without a meal for the flock to see, and there's no meal without a peanut.
-  claim every method except [announce, teach] {
+  claim every method except [teach_where_they_stand, teach_from_vantages] {
     @peanuts.tally().eaten - meals_in(@history)
       == old @peanuts.tally().eaten - meals_in(old @history)
   }

@@ -54,7 +54,7 @@ fn Evening.let_peanut_land(edit self) {
   while @is_peanut_falling() {
     for edit crow in @crows { crow.advance(falling_step) }
     if @move_peanut(falling_step) is some(spot) {
-      @teach(Event { what: :landing(frights_among(watchers, spot)), spot }, watchers)
+      @teach_from_vantages(Event { what: :landing(frights_among(watchers, spot)), spot }, watchers)
     }
 
     @carry_on_with_held_peanuts()

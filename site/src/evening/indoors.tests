@@ -228,7 +228,7 @@ fn tuesday_after_twelve() -> (Evening, Notebook) {
     if id < 9 {
       expect game.peanuts.pick_up(id, :parson)
       game.peanuts.eat(id, :parson)
-      game.announce(Event { what: :meal(:parson), spot: game.crow(:parson).spot() })
+      game.teach_where_they_stand(Event { what: :meal(:parson), spot: game.crow(:parson).spot() })
     } else if id < 11 {
       expect game.peanuts.pick_up(id, :bramble)
       game.peanuts.hide(id, :bramble, flock.larder(:bramble))

@@ -6,7 +6,7 @@ fn Evening.land(edit self, spot: Spot) {
   claim identical(self, Evening { ..old self, crows: @crows, news: @news, history: @history })
   claim every i, was in old @crows { was.can_see(spot) or identical(@crows[i], was) }
 
-  @announce(Event { what: :landing(frights_among(@vantages(), spot)), spot })
+  @teach_where_they_stand(Event { what: :landing(frights_among(@vantages(), spot)), spot })
 }
 
 fn Evening.vantages(self) -> List<Vantage> { @crows.map(crow => crow.vantage()) }
@@ -17,54 +17,20 @@ fn frights_among(watchers: [Vantage], landing: Spot) -> List<Fright> {
     .map(watcher => Fright { name: watcher.name, spot: watcher.spot })
 }
 
-fn Evening.announce(edit self, event: Event) {
+fn Evening.teach_where_they_stand(edit self, event: Event) {
   proved require history.is_faithful(event, @crows)
-  claim identical(
-    @history,
-    old @history + [Scene { event, crows: (old @crows).map(was => was.vantage()), day: @day }],
-  )
+  claim has_taught(old self, self, event, (old @crows).map(was => was.vantage()))
 
-  // Every crow that can see the event remembers it, and the rest are left as they were.
-  claim every i, was in old @crows {
-    if was.can_see(event.spot) {
-      @crows[i].mind.memories.size == was.mind.memories.size + 1
-    } else {
-      identical(@crows[i], was)
-    }
-  }
-
-  // A safe meal makes its spot less frightening to everyone watching.
-  claim every i, was in old @crows {
-    if event.what is :meal(_) and was.can_see(event.spot) {
-      @crows[i].mind.fear(event.spot) < was.mind.fear(event.spot)
-        or @crows[i].mind.fear(event.spot) == 0
-    }
-  }
-
-  @teach(event, @vantages())
+  @teach_from_vantages(event, @vantages())
 }
 
-// Puts the event on record, and has each crow make of it what it can from its place in `watchers`.
-fn Evening.teach(edit self, event: Event, watchers: [Vantage]) {
-  proved require history.names_the_startled(event, watchers)
+// The vantages needn't be the crows' own, which is for the landing after the player goes indoors.
+fn Evening.teach_from_vantages(edit self, event: Event, vantages: [Vantage]) {
+  proved require history.names_the_startled(event, vantages)
   claim identical(self, Evening { ..old self, crows: @crows, news: @news, history: @history })
-  claim identical(@history, old @history + [Scene { event, crows: watchers, day: @day }])
-  claim every i, was in old @crows {
-    if watchers[i].can_see(event.spot) {
-      @crows[i].mind.memories.size == was.mind.memories.size + 1
-    } else {
-      identical(@crows[i], was)
-    }
-  }
+  claim has_taught(old self, self, event, vantages)
 
-  claim every i, was in old @crows {
-    if event.what is :meal(_) and watchers[i].can_see(event.spot) {
-      @crows[i].mind.fear(event.spot) < was.mind.fear(event.spot)
-        or @crows[i].mind.fear(event.spot) == 0
-    }
-  }
-
-  @history.push(Scene { event, crows: watchers, day: @day })
+  @history.push(Scene { event, crows: vantages, day: @day })
   spec scene = @history[@history.size - 1]
   var reactions = List<Reaction>()
   spec before = @crows
@@ -73,12 +39,31 @@ fn Evening.teach(edit self, event: Event, watchers: [Vantage]) {
       @crows[i].mind.memories == before[i].mind.memories + scene.memories_for(i)
     }
 
+    invariant every i in 0..at { has_taken_in(before[i], @crows[i], event, vantages[i]) }
+
     reactions.push(Reaction {
       name: crow.name(),
-      lesson: crow.witness(event, from: watchers[at]),
-      frights_seen: watchers[at].frights_seen(event),
+      lesson: crow.witness(event, from: vantages[at]),
+      frights_seen: vantages[at].frights_seen(event),
     })
+
+    prove has_taken_in(before[at], crow, event, vantages[at])
   }
 
   @news.push(:happened(event, reactions))
+}
+
+// Whether the event has been put on record, and each crow has taken it in from its vantage.
+spec fn has_taught(was: Evening, now: Evening, event: Event, vantages: [Vantage]) -> Bool {
+  identical(now.history, was.history + [Scene { event, crows: vantages, day: now.day }])
+    and every i, crow in was.crows { has_taken_in(crow, now.crows[i], event, vantages[i]) }
+}
+
+// A crow that can see the event remembers it, and any other is left as it was. A safe meal makes
+// its spot less frightening to everyone watching.
+spec fn has_taken_in(was: Crow, now: Crow, event: Event, vantage: Vantage) -> Bool {
+  if not vantage.can_see(event.spot) { return identical(now, was) }
+  fear = now.mind.fear(event.spot)
+  now.mind.memories.size == was.mind.memories.size + 1
+    and (event.what is not :meal(_) or fear < was.mind.fear(event.spot) or fear == 0)
 }

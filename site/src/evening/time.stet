@@ -16,7 +16,7 @@ pub fn Evening.advance(edit self, seconds: F64) -> List<News> {
   claim never uses Crow.approach except [Evening.decide, Evening.move_along]
 
   // While the player is out, each crow learns from just where it is.
-  claim never uses Evening.teach except [Evening.announce]
+  claim never uses Evening.teach_from_vantages except [Evening.teach_where_they_stand]
 
   @spare_seconds += seconds
   while @is_peanut_falling() and @spare_seconds >= falling_step {

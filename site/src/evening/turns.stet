@@ -98,7 +98,10 @@ fn Evening.reach_peanut(edit self, i: Int, id: Id, spot: Spot) {
     @news.push(:first_visit(name))
   }
 
-  if @crows[i].activity is :carrying(_) { @announce(Event { what: :snatch(name), spot }) }
+  if @crows[i].activity is :carrying(_) {
+    @teach_where_they_stand(Event { what: :snatch(name), spot })
+  }
+
   @turn_back_rivals(name, id, spot)
 }
 
@@ -126,6 +129,6 @@ fn Evening.finish_meal(edit self, i: Int, id: Id) {
   name = @crows[i].name()
   @peanuts.eat(id, name)
   @crows[i].swallow()
-  @announce(Event { what: :meal(name), spot: @crows[i].spot() })
+  @teach_where_they_stand(Event { what: :meal(name), spot: @crows[i].spot() })
   @rest(i)
 }
