@@ -289,14 +289,10 @@ pub fn Crow.start_burying(edit self, id: Id) {
   @body.wait(seconds_to_bury)
 }
 
-pub fn Crow.finish_burying(edit self) {
-  proved require @activity is :burying(_)
-
-  @activity = :resting
-}
-
-// For when the evening ends before it has had time to bury what it's holding.
+// Its peanut has been buried.
 pub fn Crow.empty_beak(edit self) {
+  proved require @held() is not none
+
   @body.stop()
   @activity = :resting
 }

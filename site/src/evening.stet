@@ -194,7 +194,12 @@ pub fn Evening.is_in_play(self) -> Bool { not @is_over and not @has_sun_set() }
 pub fn Evening.has_tosses_left(self) -> Bool { @peanuts.left() > 0 and @is_in_play() }
 
 // Whether a peanut has been tossed, and is yet to land.
-fn Evening.is_peanut_falling(self) -> Bool { @flight?.bounces_made == 0 }
+fn Evening.is_peanut_falling(self) -> Bool {
+  // Other claims lean on this function, so it has its own.
+  claim result == (@flight is some(flight) and flight.bounces_made == 0)
+
+  @flight?.bounces_made == 0
+}
 
 pub fn Evening.can_toss(self) -> Bool { @flight is none and @has_tosses_left() }
 

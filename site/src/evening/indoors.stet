@@ -10,7 +10,7 @@ pub fn Evening.go_indoors(edit self) -> List<News> {
   claim is_too_late or every crow in @crows { crow.activity is :retreating }
 
   // Only a peanut that's yet to land can move a crow, and only that or a meal can teach it.
-  spec has_landed = old @flight?.bounces_made != 0
+  spec has_landed = not (old self).is_peanut_falling()
   claim if has_landed {
     every i, was in old @crows { @crows[i].spot() == was.spot() }
   }
@@ -47,7 +47,7 @@ spec fn takes_nothing(was: Evening, now: Evening) -> Bool {
 fn Evening.let_peanut_land(edit self) {
   proved require not @is_over
   claim not @is_over and takes_nothing(old self, self)
-  claim if old @flight?.bounces_made != 0 { identical(@crows, old @crows) }
+  claim if not (old self).is_peanut_falling() { identical(@crows, old @crows) }
 
   if not @is_peanut_falling() { return }
   watchers = @foresee_watchers()
@@ -109,10 +109,6 @@ fn Evening.hide_held_peanuts(edit self) {
     invariant not @is_over and @flight is none and takes_nothing(old self, self)
     invariant every done in 0..i { @crows[done].held() is none }
 
-    id = @crows[i].held() else continue
-    name = @crows[i].name()
-    @peanuts.hide(id, name, flock.larder(name))
-    @crows[i].empty_beak()
-    @news.push(:buried(name))
+    if @crows[i].held() is some(id) { @bury(i, id, flock.larder(@crows[i].name())) }
   }
 }

@@ -66,8 +66,8 @@ fn Evening.move_peanut(edit self, seconds: F64) -> Spot? {
   // It leaves no word of the landing anywhere else, for the whole flock to go by.
   claim identical(self, Evening { ..old self, flight: @flight, peanuts: @peanuts, news: @news })
 
+  was_falling = @is_peanut_falling()
   edit flight = @flight else return none
-  is_yet_to_land = flight.bounces_made == 0
   bounces = flight.advance(seconds)
   if flight.seconds >= flight.toss.seconds() {
     @peanuts.come_to_rest(flight.id, flight.toss.rest())
@@ -75,5 +75,5 @@ fn Evening.move_peanut(edit self, seconds: F64) -> Spot? {
   }
 
   for spot in bounces { @news.push(:bounced(spot)) }
-  if is_yet_to_land { bounces.first() } else { none }
+  if was_falling { bounces.first() } else { none }
 }

@@ -13,7 +13,6 @@ fn Evening.carry_on(edit self, i: Int) {
     takes_nothing(old self, self) and @crows[i].wanted() is none
   }
 
-  name = @crows[i].name()
   match copy @crows[i].activity {
     :approaching(Goal { spot, peanut: some(id) }) => @reach_peanut(i, id, spot)
     :approaching(_) | :retreating => @rest(i)
@@ -21,9 +20,7 @@ fn Evening.carry_on(edit self, i: Int) {
     :carrying(id) => @crows[i].start_burying(id)
     :eating(id) => @finish_meal(i, id)
     :burying(id) => {
-      @peanuts.hide(id, name, @crows[i].spot())
-      @crows[i].finish_burying()
-      @news.push(:buried(name))
+      @bury(i, id, @crows[i].spot())
       @rest(i)
     }
   }
@@ -131,4 +128,13 @@ fn Evening.finish_meal(edit self, i: Int, id: Id) {
   @crows[i].swallow()
   @teach_where_they_stand(Event { what: :meal(name), spot: @crows[i].spot() })
   @rest(i)
+}
+
+fn Evening.bury(edit self, i: Int, id: Id, spot: Spot) {
+  proved require not @is_over and @crows[i].held() == id
+
+  name = @crows[i].name()
+  @peanuts.hide(id, name, spot)
+  @crows[i].empty_beak()
+  @news.push(:buried(name))
 }
