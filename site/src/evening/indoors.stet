@@ -42,40 +42,30 @@ spec fn takes_nothing(was: Evening, now: Evening) -> Bool {
   }
 }
 
-// Until the peanut lands, the crows go on with what they'd begun, short of taking another. But each
-// takes the landing from where it would have been if the player had stayed out.
+// Whether the evening hasn't ended, nothing has been taken, and no crow has got hungrier or set off
+// for a peanut.
+spec fn only_winds_down(was: Evening, now: Evening) -> Bool {
+  now.is_over == was.is_over and takes_nothing(was, now) and every i, crow in was.crows {
+    keeps_to(crow, now.crows[i]) and now.crows[i].mind.hunger <= crow.mind.hunger
+  }
+}
+
 fn Evening.let_peanut_land(edit self) {
   proved require not @is_over
   claim not @is_over and takes_nothing(old self, self)
   claim if not (old self).is_peanut_falling() { identical(@crows, old @crows) }
 
   if not @is_peanut_falling() { return }
-  watchers = @foresee_watchers()
-  while @is_peanut_falling() {
-    for edit crow in @crows { crow.advance(falling_step) }
-    if @move_peanut(falling_step) is some(spot) {
-      @teach_from_vantages(Event { what: :landing(frights_among(watchers, spot)), spot }, watchers)
-    }
-
-    @carry_on_with_held_peanuts()
-  }
+  player = Player.leaving(@foresee_vantages())
+  while @is_peanut_falling() { @step(falling_step, player) }
 }
 
-// The flock as it will stand when the falling peanut lands, if the evening goes on.
-fn Evening.foresee_watchers(self) -> List<Vantage> {
+// The flock as it will stand when the falling peanut lands, if the player stays out.
+fn Evening.foresee_vantages(self) -> List<Vantage> {
   var later = copy self
-  while later.is_peanut_falling() { later.step(falling_step) }
+  while later.is_peanut_falling() { later.step(falling_step, :out) }
   later.history.last_where(scene => scene.event.what is :landing(_))?.crows
     else panic("the landing isn't on record")
-}
-
-fn Evening.carry_on_with_held_peanuts(edit self) {
-  proved require not @is_over
-  claim not @is_over and takes_nothing(old self, self)
-
-  for i in 0..@crows.size {
-    if @crows[i].held() is not none and @crows[i].body.is_done() { @carry_on(i) }
-  }
 }
 
 fn Evening.stop_peanut(edit self) {

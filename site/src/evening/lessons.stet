@@ -9,6 +9,10 @@ fn Evening.land(edit self, spot: Spot) {
   @teach_where_they_stand(Event { what: :landing(frights_among(@vantages(), spot)), spot })
 }
 
+fn Evening.land_as_foreseen(edit self, spot: Spot, vantages: [Vantage]) {
+  @teach_from_vantages(Event { what: :landing(frights_among(vantages, spot)), spot }, vantages)
+}
+
 fn Evening.vantages(self) -> List<Vantage> { @crows.map(crow => crow.vantage()) }
 
 fn frights_among(watchers: [Vantage], landing: Spot) -> List<Fright> {

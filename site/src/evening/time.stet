@@ -16,39 +16,63 @@ pub fn Evening.advance(edit self, seconds: F64) -> List<News> {
   claim never uses Crow.approach except [Evening.decide, Evening.move_along]
 
   // While the player is out, each crow learns from just where it is.
-  claim never uses Evening.teach_from_vantages except [Evening.teach_where_they_stand]
+  claim never uses Evening.teach_from_vantages except [
+    Evening.teach_where_they_stand,
+    Evening.land_as_foreseen,
+  ]
+  claim Evening.land_as_foreseen never called
 
   @spare_seconds += seconds
   while @is_peanut_falling() and @spare_seconds >= falling_step {
     @spare_seconds -= falling_step
-    @step(falling_step)
+    @step(falling_step, :out)
   }
 
   if not @is_peanut_falling() {
     left = replace(edit @spare_seconds, 0.0)
     steps = (left / longest_step).ceil().to_int_clamped(0, 10_000)
-    for _ in 0..steps { @step(left / F64(steps)) }
+    for _ in 0..steps { @step(left / F64(steps), :out) }
   }
 
   replace(edit @news, [])
 }
 
-fn Evening.step(edit self, seconds: F64) {
+// A player who's leaving only waits for a falling peanut. Each crow takes that landing from the
+// vantage that's given here, which it would have had if the player had stayed out.
+type Player = out | leaving(List<Vantage>)
+
+// While the player is leaving, the evening gets no later, and the crows go on with what they'd
+// begun, short of taking another peanut.
+fn Evening.step(edit self, seconds: F64, player: Player) {
+  claim if player is :leaving(_) { only_winds_down(old self, self) }
+  claim if player is :out { Evening.land_as_foreseen never called }
+
   for edit crow in @crows { crow.advance(seconds) }
   if @is_over { return }
-  @lower_sun(seconds)
-  @grow_hungrier(seconds)
-  if @move_peanut(seconds) is some(spot) { @land(spot) }
+  if player is :out {
+    @lower_sun(seconds)
+    @grow_hungrier(seconds)
+  }
+
+  if @move_peanut(seconds) is some(spot) {
+    match player {
+      :out => @land(spot)
+      :leaving(vantages) => @land_as_foreseen(spot, vantages)
+    }
+  }
+
   for i in 0..@crows.size {
     invariant takes_fairly(old self, self)
+    invariant player is :out or only_winds_down(old self, self)
 
     // The crows that are yet to have their turn haven't set off for any new peanut.
     invariant every later in i..@crows.size { keeps_to((old @crows)[later], @crows[later]) }
 
-    if @crows[i].body.is_done() { @carry_on(i) }
+    has_turn = player is :out or @crows[i].held() is not none
+    if has_turn and @crows[i].body.is_done() { @carry_on(i) }
   }
 
-  @watch_for_dusk(seconds)
+  if player is :out { @watch_for_dusk(seconds) }
 }
 
 fn Evening.grow_hungrier(edit self, seconds: F64) {
