@@ -4,12 +4,13 @@ import widgets/toasts
 import ./coach
 import ./ending { Ending }
 import ./help { Help }
+import ./keeping
 import ./keys
 import ./pages { Pages }
+import ./questions
 import ./session
 import ./sound
 import ./stage { Stage }
-import ./week
 import ./words
 
 view Page() {
@@ -24,21 +25,9 @@ view Page() {
   }
 
   task play {
-    run while @is_in_view
-      and not session.is_elsewhere
-      and not @shows_help
-      and not start_over.running
-      and not call_it_a_night.running
+    run while @is_in_view and not keeping.is_elsewhere and not @shows_help and not questions.is_open
 
     await session.keep_time()
-  }
-
-  // A question was about the evening that this page had then.
-  task withdraw_questions {
-    restart on session.takeups
-
-    start_over.stop()
-    call_it_a_night.stop()
   }
 
   <main class="dark" on.keydown={keys.press(event, is_in_yard: false)}>
@@ -50,7 +39,7 @@ view Page() {
       <button class="ghost" aria-pressed={sound.is_on} on.click={sound.toggle()}>
         <Icon name={if sound.is_on { icons.volume_2 } else { icons.volume_x }}/><span>"Sound"</span>
       </button>
-      <button class="ghost" on.click={start_over()}>
+      <button class="ghost" on.click={questions.start_over()}>
         <Icon name={icons.rotate_ccw}/><span>"Start over"</span>
       </button>
     </header>
@@ -62,7 +51,9 @@ view Page() {
         <div class="bag">
           <Tally/>
           if session.evening.is_in_play() {
-            <button on.click={call_it_a_night()}><Icon name={icons.moon}/>"Call it a night"</button>
+            <button on.click={questions.call_it_a_night()}>
+              <Icon name={icons.moon}/>"Call it a night"
+            </button>
           }
         </div>
       </div>
@@ -73,35 +64,6 @@ view Page() {
     <dialog.ConfirmDialog/>
     <toasts.ToastList/>
   </main>
-}
-
-action start_over() {
-  skip if running
-
-  if week.has_had_toss(session.evening) and not week.is_finished(session.evening) {
-    is_sure = await dialog.confirm(
-      "Start a new week?",
-      detail: "It will be Monday again, and the crows will forget all that they’ve learned.",
-      accept: "Back to Monday",
-      decline: "Keep playing",
-    )
-    if not is_sure { return }
-  }
-
-  session.start_over()
-}
-
-action call_it_a_night() {
-  skip if running
-
-  left = session.evening.peanuts.left()
-  is_sure = await dialog.confirm(
-    "Call it a night?",
-    detail: "{left.with_noun("peanut is", "peanuts are")} still in the bag.",
-    accept: "Go indoors",
-    decline: "Stay out",
-  )
-  if is_sure { session.go_indoors() }
 }
 
 view DayAndTime() {
@@ -136,7 +98,7 @@ view Advice() {
       </p>
     }
     <p class="coach" role="status">
-      if session.is_elsewhere {
+      if keeping.is_elsewhere {
         "The evening has moved to another window. Play here to bring it back."
       } else {
         {coach.advice(session.evening)}

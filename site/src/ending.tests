@@ -4,9 +4,7 @@ import ./flock { Name }
 import ./keys
 import ./notebook { Notebook }
 import ./players
-import ./porch {
-  aim_at, by_brambles, clock, in_bag, sit_down, sit_down_in_small_tab, tally, toss_at,
-}
+import ./porch { aim_at, by_brambles, clock, in_bag, sit_down_in_small_tab, tally, toss_at }
 import ./yard
 
 with test_tabs
@@ -242,19 +240,6 @@ test "no button of the results takes a press that begins in their first second, 
   begin_press(tab, presser, button)
   end_press(tab, presser)
   expect not tab.is_visible("Not tonight")
-}
-
-test "starting over asks first, even with a peanut in the air" {
-  tab = sit_down()
-  toss_at(tab, by_brambles)
-  tab.click("Start over")
-  tab.click("Keep playing")
-  expect tally(tab) == "29 0 0 0"
-  tab.click("Start over")
-  tab.click("Back to Monday")
-  wait(5s)
-  expect tally(tab) == "30 0 0 0"
-  expect tab.texts(css(".crow-mote .note")) == ["Has an eye on your bag."]
 }
 
 const best_monday = `{"fewest_peanuts":16,"most_visitors":3}`

@@ -1,6 +1,8 @@
 import random
-import test_tabs { BrowserTab, becomes_true, css, open_blank_tab, wait }
+import test_tabs { BrowserTab, becomes_true, css, open_blank_tab, open_tab, wait }
+import ./evening { Evening }
 import ./flock { Name }
+import ./notebook { Notebook }
 import ./players
 import ./porch {
   by_brambles, clock, go_indoors, hunger, near_porch, sit_down, sit_down_in_small_tab, sit_down_to,
@@ -86,7 +88,36 @@ test "waiting is kept to within five seconds, and an hour away counts for nothin
   wait(1h)
 
   // Hunger grows by six in five seconds.
-  expect before - 6 <= hunger(test_tabs.open_tab("/"), :mote) <= before
+  expect before - 6 <= hunger(open_tab("/"), :mote) <= before
+}
+
+test "an hour away takes no daylight, and gives back five seconds at most" {
+  set_time_limit(120s)
+  tab = porch.sit_down_with(:thursday, each(64.0, 65.5, 66.9))
+  while clock(tab) != "Thursday 1:00 left" { wait(250ms) }
+  tab.close()
+  wait(1h)
+  expect "Thursday 1:00 left" <= clock(open_tab("/")) <= "Thursday 1:05 left"
+}
+
+test "a reload neither repeats a night nor skips one" {
+  set_time_limit(120s)
+  tab = porch.sit_down_to_results(:monday)
+  results = tab.texts(css(".ending"))
+  tab.reload()
+  expect tab.texts(css(".ending")) == results
+
+  tab.resize(1440, 900)
+  wait(1s)
+  tab.double_click("Come back tomorrow")
+  expect tally(tab) == "30 0 0 0"
+  notes = tab.texts(css(".courage, .note"))
+  tab.reload()
+  expect clock(tab) == "Tuesday 3:30 left" and tab.texts(css(".courage, .note")) == notes
+  for name in Name.all {
+    tab.click(name.title)
+    expect tab.count(css(".notes li"), showing: "Overnight") == 1
+  }
 }
 
 test "nonsense gives a new evening and an apology, and leaves the best results" {
@@ -144,6 +175,11 @@ test "of two windows in view, the evening runs in the one that was last used, an
   expect tally(second) == "30 0 0 0"
 }
 
+fn switch(from: BrowserTab, to: BrowserTab) {
+  from.hide()
+  to.show()
+}
+
 test "a tab that's only opened, and then left, takes nothing from the one that's being played" {
   set_time_limit(120s)
   played = sit_down()
@@ -171,11 +207,6 @@ test "a tab that's opened in the background leaves the evening where it is, unti
   expect tally(played) == "29 1 0 0" and not played.is_visible(moved)
   switch(played, background)
   expect tally(background) == "29 1 0 0" and not background.is_visible(moved)
-}
-
-fn switch(from: BrowserTab, to: BrowserTab) {
-  from.hide()
-  to.show()
 }
 
 fn skip_to_tomorrow(tab: BrowserTab) {

@@ -1,4 +1,4 @@
-// The game that's being played, and the clock that drives it.
+// The game that's being played, and the clock that drives it. keeping.stet says which page has it.
 import storage
 import widgets/toasts
 import ./courage { Gauge }
@@ -20,19 +20,14 @@ import ./yard { Spot }
 // If the browser stalls, a long gap counts as a short one.
 const longest_frame = 0.25
 
-// How often the evening is kept while nothing is happening to a peanut.
-const seconds_between_saves = 3.0
-
 // Where the arrow keys start from.
 const first_aim = Spot { x: 200, y: 930 }
 
 pub live record = storage.slot("record", Record {})
 
-var found = keeping.found()
-pub var evening = if @found is :resumable(kept) { kept.evening } else { new_evening() }
-pub var notebook = if @found is :resumable(kept) { kept.notebook } else { Notebook(@evening) }
+pub var evening = keeping.resumed?.evening else new_evening()
+pub var notebook = keeping.resumed?.notebook else Notebook(@evening)
 var gauge = gauge_for(@evening)
-var unsaved_seconds = 0.0
 pub var survey = Survey()
 var aim: Spot? = none
 var has_tossed_at_aim = false
@@ -47,12 +42,6 @@ pub var dusk = dusk_due(@evening)
 // Whether the results have been put aside, to sit a while.
 pub var is_lingering = false
 
-// The evening runs in one page at a time, which is the last to have kept it.
-pub var is_elsewhere = false
-
-// How many times this page has taken up the week from another.
-pub var takeups = 0
-
 pub live forecast: Forecast? = if @aim is some(spot) and @evening.has_tosses_left() {
   if @has_tossed_at_aim {
     Forecast.after_toss(@evening.crows, @evening.day, spot)
@@ -61,51 +50,6 @@ pub live forecast: Forecast? = if @aim is some(spot) and @evening.has_tosses_lef
   }
 } else {
   none
-}
-
-task begin_keeping {
-  if Window.is_visible() { keep() } else { @is_elsewhere = true }
-  if @found is :spoiled {
-    toasts.show("The last evening couldn’t be resumed, so this is a new week.", duration: 10s)
-  }
-}
-
-// The evening comes to whichever page the player has turned to.
-task watch_for_return {
-  loop {
-    await Window.wait_for(["visibilitychange", "pageshow", "focus", "pointerdown", "keydown"])
-    catch_up()
-    if @is_elsewhere and Window.is_visible() { keep() }
-  }
-}
-
-task watch_other_pages {
-  loop {
-    await Window.wait_for(["storage"])
-    catch_up()
-  }
-}
-
-// A hidden page can wait until it's returned to.
-fn catch_up() {
-  if Window.is_visible() and keeping.newer() is some(kept) { take_up(kept) }
-}
-
-// If another page has got there first, whatever was just done to this one's old evening is dropped.
-fn keep() {
-  @is_elsewhere = false
-  @unsaved_seconds = 0.0
-  if keeping.keep(@evening, @notebook) is some(kept) { take_up(kept) }
-}
-
-fn take_up(kept: Kept) {
-  @evening = kept.evening
-  @notebook = kept.notebook
-  @is_elsewhere = true
-  @takeups += 1
-  @dusk = dusk_due(@evening)
-  look_afresh()
-  update_survey()
 }
 
 // The evening moves on only while this is running.
@@ -131,9 +75,8 @@ fn advance(elapsed: F64) {
   if not news.any(item => item is :happened(_, _)) { update_survey() }
 
   // Whatever a reload mustn't undo is kept in the frame that shows it.
-  @unsaved_seconds += elapsed
   is_eventful = @evening.peanuts != peanuts_before or news.any(item => item is not :bounced(_))
-  if is_eventful or @unsaved_seconds >= seconds_between_saves { keep() }
+  if is_eventful { keeping.keep() } else { keeping.keep_if_due(elapsed) }
 }
 
 // The sun sinks with the clock, or on Monday as the bag empties.
@@ -190,15 +133,9 @@ fn gauge_for(game: Evening) -> Gauge {
 fn new_evening() -> Evening { Evening(Random.below(1_000_000)) }
 
 pub fn start_over() {
-  @evening = new_evening()
+  switch_to(new_evening())
   @notebook = Notebook(@evening)
-  begin_evening()
-}
-
-// The ended evening is kept at once, so a reload can't reopen it.
-pub fn go_indoors() {
-  for item in @evening.go_indoors() { report(item) }
-  keep()
+  keeping.keep()
 }
 
 // The night passes and is kept all at once, so a reload finds either the results or the new
@@ -206,23 +143,36 @@ pub fn go_indoors() {
 pub fn come_back_tomorrow() {
   next = @evening.tomorrow() else return
   @notebook.turn_page(@evening, next, edit @gauge)
+  switch_to(next)
+  keeping.keep()
+}
+
+// Shows a week that another page has kept, so there's nothing to keep. After the two above, the
+// next frames bring the sky and the gold round. Here the clock may not run, so they're set at once.
+pub fn take_up(kept: Kept) {
+  switch_to(kept.evening)
+  @notebook = kept.notebook
+  @dusk = dusk_due(@evening)
+  update_survey()
+}
+
+// Drops whatever was about the evening before. The aim stays, since the pointer hasn't moved, and
+// so does the gauge, which notices for itself when a crow has changed.
+fn switch_to(take next: Evening) {
   @evening = next
-  begin_evening()
-}
-
-pub fn linger() { @is_lingering = true }
-
-fn begin_evening() {
-  look_afresh()
-  keep()
-}
-
-fn look_afresh() {
   @is_lingering = false
   @recent = []
   @followed = none
   @has_tossed_at_aim = false
 }
+
+// The ended evening is kept at once, so a reload can't reopen it.
+pub fn go_indoors() {
+  for item in @evening.go_indoors() { report(item) }
+  keeping.keep()
+}
+
+pub fn linger() { @is_lingering = true }
 
 pub fn follow(name: Name) {
   @followed = if @followed == name { none } else { name }
@@ -238,6 +188,6 @@ pub fn nudge_aim(across: Int, along: Int) { aim_at((@aim else first_aim).nudged(
 pub fn toss() {
   if not @evening.toss(@aim else return) { return }
   @has_tossed_at_aim = true
-  keep()
+  keeping.keep()
   sound.wake()
 }

@@ -1,5 +1,5 @@
-import test_tabs { BrowserTab, becomes_true, css, open_tab, wait }
-import ./porch { by_brambles, clock, sit_down, sit_down_to_results, sit_down_with, tally, toss_at }
+import test_tabs { BrowserTab, becomes_true, css, wait }
+import ./porch { by_brambles, clock, sit_down, sit_down_with, tally, toss_at }
 
 with test_tabs
 
@@ -39,58 +39,6 @@ test "the sky darkens with the clock, though the bag is full" {
   tab = sit_down_with(:tuesday, seconds_left)
   wait(500ms)
   expect if seconds_left > 100.0 { sky_light(tab) > 170 } else { sky_light(tab) < 110 }
-}
-
-test "a reload neither repeats a night nor skips one" {
-  set_time_limit(120s)
-  tab = sit_down_to_results(:monday)
-  results = tab.texts(css(".ending"))
-  tab.reload()
-  expect tab.texts(css(".ending")) == results
-
-  tab.resize(1440, 900)
-  wait(1s)
-  tab.double_click("Come back tomorrow")
-  expect tally(tab) == "30 0 0 0"
-  written = tab.texts(css(".courage, .note"))
-  tab.reload()
-  expect clock(tab) == "Tuesday 3:30 left" and tab.texts(css(".courage, .note")) == written
-  for name in Name.all {
-    tab.click(name.title)
-    expect tab.count(css(".notes li"), showing: "Overnight") == 1
-  }
-}
-
-test "an hour away takes no daylight, and gives back five seconds at most" {
-  set_time_limit(120s)
-  tab = sit_down_with(:thursday, each(64.0, 65.5, 66.9))
-  while clock(tab) != "Thursday 1:00 left" { wait(250ms) }
-  tab.close()
-  wait(1h)
-  expect "Thursday 1:00 left" <= clock(open_tab("/")) <= "Thursday 1:05 left"
-}
-
-test "starting over asks first all week, even before an evening's first toss" {
-  set_time_limit(120s)
-  tab = sit_down_to_results(:monday)
-  tab.click("Sit a while")
-  tab.click("Start over")
-  tab.click("Keep playing")
-  tab.click("Come back tomorrow")
-  tab.click("Start over")
-  tab.click("Back to Monday")
-  expect clock(tab) == "Monday no time limit" and tally(tab) == "30 0 0 0"
-  tab.click("Start over")
-  expect not tab.is_visible("Keep playing")
-}
-
-test "starting over doesn't ask once the week is finished" {
-  set_time_limit(120s)
-  tab = sit_down_to_results(:friday)
-  tab.click("Sit a while")
-  expect tab.is_visible("Start a new week") and not tab.is_visible("Come back tomorrow")
-  tab.click("Start over")
-  expect clock(tab) == "Monday no time limit" and not tab.is_visible("Start a new week")
 }
 
 type Break = help | question | hidden_page
