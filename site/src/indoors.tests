@@ -60,18 +60,6 @@ test "the evening stands still for the question, and staying out leaves it as it
   expect in_bag(tab) == 29 and clock(tab) != "Tuesday 2:00 left"
 }
 
-test "a double click on Stay out tosses nothing" {
-  tab = sit_down()
-  tab.resize(1280, 800)
-  toss_at(tab, by_brambles)
-  wait(10s)
-  tab.click(offer)
-  tab.double_click("Stay out")
-  expect tally(tab) == "29 1 0 0"
-  toss_at(tab, by_brambles)
-  expect tally(tab) == "28 1 0 0"
-}
-
 test "the button goes at sunset, before the results, and nothing shifts" {
   set_time_limit(120s)
   tab = sit_down_with(:tuesday, 0.6)

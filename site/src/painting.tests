@@ -1,4 +1,5 @@
 import test_tabs { css, wait }
+import ./camera { Camera }
 import ./crow { Crow }
 import ./evening { Evening }
 import ./flock
@@ -7,7 +8,7 @@ import ./paint/birds
 import ./players
 import ./porch { aim_at, by_brambles, color_of, near_porch, on_canvas, sit_down, tally, toss_at }
 import ./toss
-import ./yard
+import ./yard { Spot }
 
 with test_tabs
 
@@ -31,17 +32,6 @@ test "the lawn glows where a crow would eat, and the glow spreads as they get hu
   expect color_of(tab, middle).r > 190 and color_of(tab, near_porch).r < 175
 }
 
-test "a peanut by the brambles is eaten, and one by the porch is left lying" {
-  tab = sit_down()
-  expect tally(tab) == "30 0 0 0"
-  toss_at(tab, by_brambles)
-  expect tally(tab) == "29 0 0 0"
-  wait(10s)
-  toss_at(tab, near_porch)
-  wait(8s)
-  expect tally(tab) == "28 1 0 1"
-}
-
 test "a crow that sees a startle shows it for a moment" {
   tab = sit_down()
   perch = flock.perch(:bramble)
@@ -63,37 +53,6 @@ test "a peanut that's left lying is drawn where it stopped" {
   tab.hover(css("h1"))
   wait(3s)
   expect stretch.any(spot => color_of(tab, spot).b < 165)
-}
-
-test "a double click tosses one peanut, and a right click none" {
-  tab = sit_down()
-  tab.right_click(css("canvas"))
-  expect tally(tab) == "30 0 0 0"
-  tab.double_click(css("canvas"))
-  expect tally(tab) == "29 0 0 0"
-}
-
-test "letting go outside the yard keeps the peanut" {
-  tab = sit_down()
-  aim_at(tab, by_brambles)
-  tab.pointer_down()
-  tab.point_at(css("h1"), 5.0, 5.0)
-  tab.pointer_up()
-  expect tally(tab) == "30 0 0 0"
-  toss_at(tab, by_brambles)
-  expect tally(tab) == "29 0 0 0"
-}
-
-test "a finger tosses when it lifts, and a second finger does nothing" {
-  tab = porch.sit_down_at_touch_screen(1280, 800)
-  (x, y) = on_canvas(tab, by_brambles)
-  tab.finger_down(css("canvas"), x, y + 80.0)
-  tab.finger_move(css("canvas"), x, y)
-  tab.finger_down(css("canvas"), 50.0, 200.0, finger: 2)
-  tab.finger_up(finger: 2)
-  expect tally(tab) == "30 0 0 0"
-  tab.finger_up()
-  expect tally(tab) == "29 0 0 0"
 }
 
 test "aiming says what would come of the toss, and marks where the peanut would stop" {

@@ -1,8 +1,64 @@
-// A finger that taps a dialog's button twice, when the second tap falls on the yard.
 import test_tabs { BrowserTab, css, wait }
-import ./porch { in_bag, near_porch, on_canvas, sit_down_at_touch_screen, tally }
+import ./porch {
+  aim_at, by_brambles, in_bag, near_porch, on_canvas, sit_down, sit_down_at_touch_screen, tally,
+  toss_at,
+}
 
 with test_tabs
+
+test "a peanut by the brambles is eaten, and one by the porch is left lying" {
+  tab = sit_down()
+  expect tally(tab) == "30 0 0 0"
+  toss_at(tab, by_brambles)
+  expect tally(tab) == "29 0 0 0"
+  wait(10s)
+  toss_at(tab, near_porch)
+  wait(8s)
+  expect tally(tab) == "28 1 0 1"
+}
+
+test "a double click tosses one peanut, and a right click none" {
+  tab = sit_down()
+  tab.right_click(css("canvas"))
+  expect tally(tab) == "30 0 0 0"
+  tab.double_click(css("canvas"))
+  expect tally(tab) == "29 0 0 0"
+}
+
+test "letting go outside the yard keeps the peanut" {
+  tab = sit_down()
+  aim_at(tab, by_brambles)
+  tab.pointer_down()
+  tab.point_at(css("h1"), 5.0, 5.0)
+  tab.pointer_up()
+  expect tally(tab) == "30 0 0 0"
+  toss_at(tab, by_brambles)
+  expect tally(tab) == "29 0 0 0"
+}
+
+test "a finger tosses when it lifts, and a second finger does nothing" {
+  tab = sit_down_at_touch_screen(1280, 800)
+  (x, y) = on_canvas(tab, by_brambles)
+  tab.finger_down(css("canvas"), x, y + 80.0)
+  tab.finger_move(css("canvas"), x, y)
+  tab.finger_down(css("canvas"), 50.0, 200.0, finger: 2)
+  tab.finger_up(finger: 2)
+  expect tally(tab) == "30 0 0 0"
+  tab.finger_up()
+  expect tally(tab) == "29 0 0 0"
+}
+
+test "a double click on Stay out tosses nothing" {
+  tab = sit_down()
+  tab.resize(1280, 800)
+  toss_at(tab, by_brambles)
+  wait(10s)
+  tab.click("Call it a night")
+  tab.double_click("Stay out")
+  expect tally(tab) == "29 1 0 0"
+  toss_at(tab, by_brambles)
+  expect tally(tab) == "28 1 0 0"
+}
 
 fn tap_at(tab: BrowserTab, target: Str, point: (F64, F64)) {
   tab.finger_down(target, point.0, point.1)
