@@ -6,7 +6,7 @@ import ./ending { Ending }
 import ./help { Help }
 import ./keeping
 import ./keys
-import ./pages { Pages }
+import ./notebook_panel { NotebookPanel }
 import ./questions
 import ./session
 import ./sound
@@ -49,7 +49,7 @@ view Page() {
       <div class="below">
         <Advice/>
         <div class="bag">
-          <Tally/>
+          <PeanutCounts/>
           if session.evening.is_in_play() {
             <button on.click={questions.call_it_a_night()}>
               <Icon name={icons.moon}/>"Call it a night"
@@ -58,7 +58,7 @@ view Page() {
         </div>
       </div>
     </section>
-    <Pages/>
+    <NotebookPanel/>
     if session.evening.is_over and not session.is_lingering { <Ending/> }
     if @shows_help { <Help on.close={@shows_help = false}/> }
     <dialog.ConfirmDialog/>
@@ -107,7 +107,7 @@ view Advice() {
   </div>
 }
 
-view Tally() {
+view PeanutCounts() {
   live tally = session.evening.peanuts.tally()
 
   <dl class="tally">

@@ -1,4 +1,4 @@
-import ./staging { crow_at, finish_moving, witness }
+import ./fixtures { crow_at, finish_moving, witness }
 
 const behind_washing = Spot { x: -420, y: 760 }
 const before_washing = Spot { x: -420, y: 520 }

@@ -2,7 +2,7 @@
 import widgets/dialog
 import ./days { Day }
 import ./flock
-import ./pages { Portrait }
+import ./notebook_panel { Portrait }
 import ./paint/plumage
 import ./peanuts { Tally }
 import ./session

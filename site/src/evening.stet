@@ -9,7 +9,7 @@ import ./days { Day }
 import ./flight { Flight }
 import ./flock { Name }
 import ./habits
-import ./history { Scene }
+import ./history { Occasion }
 import ./mind { Lesson }
 import ./peanuts { Id, Peanuts }
 import ./toss { Toss }
@@ -46,7 +46,7 @@ pub type Evening {
   spare_seconds: F64 = 0.0,  // Time that has passed, but doesn't yet make a falling step.
   news: List<News> = [],
   rng: Rng,
-  history: List<Scene> = [],  // The whole week's. Only `teach_from_vantages` adds to this.
+  history: List<Occasion> = [],  // The whole week's. Only `teach_from_vantages` adds to this.
 }
   claim @crows.size == Name.all.size and every i, crow in @crows { Int(crow.name()) == i }
   claim every crow in @crows { crow.mind.day == @day }
@@ -94,13 +94,13 @@ pub type Evening {
   // The first claim is the second, in a form that can be tested as a kept evening is read.
   claim every i, crow in @crows { history.accounts_for(@history, i, crow.mind.memories) }
   claim every i, crow in @crows {
-    crow.mind.memories == @history.flat_map(scene => scene.memories_for(i))
+    crow.mind.memories == @history.flat_map(occasion => occasion.memories_for(i))
   }
   claim every method {
     old @history.size <= @history.size and identical(@history[..old @history.size], old @history)
   }
   // No memory is from a day that's yet to come, so each has faded by just the nights since.
-  claim every scene in @history { Int(scene.day) <= Int(@day) }
+  claim every occasion in @history { Int(occasion.day) <= Int(@day) }
   // No peanut is eaten without a meal for the flock to see, and there's no meal without a peanut.
   claim every method except [teach_where_they_stand, teach_from_vantages] {
     @peanuts.tally().eaten - meals_in(@history)
@@ -166,7 +166,9 @@ spec fn keeps_to(was: Crow, now: Crow) -> Bool {
   now.wanted() is none or now.activity == was.activity
 }
 
-spec fn meals_in(scenes: [Scene]) -> Int { scenes.count(scene => scene.event.what is :meal(_)) }
+spec fn meals_in(occasions: [Occasion]) -> Int {
+  occasions.count(occasion => occasion.event.what is :meal(_))
+}
 
 pub fn Evening.new(seed: Int) -> Evening {
   claim result.day == :monday and result.peanuts.left() == 30 and result.history.is_empty()

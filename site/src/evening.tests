@@ -1,5 +1,5 @@
 // The tests of each part are beside it, in evening/, and share these spots and helpers.
-import ./staging { crow_at, lay_peanut }
+import ./fixtures { crow_at, lay_peanut }
 
 const near_cover = Spot { x: 120, y: 1000 }
 const behind_hedge = Spot { x: 400, y: 1000 }

@@ -1,4 +1,4 @@
-import ./staging { witness }
+import ./fixtures { witness }
 
 fn verdict_at(crows: [Crow], x: Int, y: Int) -> Text {
   spot = yard.lawn_spot(x, y)
@@ -48,7 +48,7 @@ test "a spot that the hedge hides is no use" {
 
 test "a startle is judged where the peanut lands, and a meal where it stops" {
   // This lands 1.7 m short of Pepper, and rolls on to within a meter.
-  rolled_near = Forecast([staging.crow_at(:pepper, Spot { x: -130, y: 1170 })], :monday, Spot {
+  rolled_near = Forecast([fixtures.crow_at(:pepper, Spot { x: -130, y: 1170 })], :monday, Spot {
     x: -100,
     y: 1000,
   })

@@ -1,7 +1,7 @@
 import ./crow { Event, Fright }
 import ./evening { Evening }
 import ./flock { Name }
-import ./staging { crow_at, lay_peanut, tame_crow, witness }
+import ./fixtures { crow_at, lay_peanut, tame_crow, witness }
 
 const far_back = Spot { x: 130, y: 1150 }
 const in_the_open = Spot { x: -100, y: 900 }

@@ -1,34 +1,46 @@
-// What an evening should have taught each crow. This is only for claims, and is written apart from
-// the code that does the teaching, so that a slip in one isn't in both.
+// The week's record of events. It's saved with the week, and it's where going indoors reads the
+// vantages for a last landing.
+//
+// The functions here say what that record should have taught each crow, for the claims and for
+// vetting a kept week. They're written apart from the code that does the teaching, so that a slip
+// in one isn't in both.
+import json { Json }
 import ./crow { Crow, Event, Fright, Goal, Vantage }
 import ./days { Day }
 import ./mind { Lesson, Memory }
 
-// An event, and the flock as it stood at that moment.
-pub data Scene { event: Event, crows: List<Vantage>, day: Day = :monday }
+// An event, and the vantage that each crow took it from.
+pub data Occasion { event: Event, vantages: List<Vantage>, day: Day = :monday }
 
-// What the scene leaves in the memory of the crow at place i of the flock.
-pub spec fn Scene.memories_for(self, i: Int) -> [Memory] {
-  watcher = @crows.get(i) else return []
+pub Occasion is Json { vantages as "crows" }
+
+// What the occasion leaves in the memory of the crow at place i of the flock.
+pub spec fn Occasion.memories_for(self, i: Int) -> [Memory] {
+  watcher = @vantages.get(i) else return []
   if not watcher.can_see(@event.spot) { return [] }
   [Memory { lesson: @lesson_for(watcher), spot: @event.spot, day: @day }]
 }
 
-// Whether those are just the memories that the scenes leave the crow at place i.
-pub fn accounts_for(scenes: [Scene], i: Int, memories: [Memory]) -> Bool {
-  claim result == (memories == scenes.flat_map(scene => scene.memories_for(i)))
+// Whether those are just the memories that the occasions leave the crow at place i.
+pub fn accounts_for(occasions: [Occasion], i: Int, memories: [Memory]) -> Bool {
+  claim result == (memories == occasions.flat_map(occasion => occasion.memories_for(i)))
   claim never panics
 
   var seen = 0, do_agree = true
-  for at, scene in scenes {
-    spec due = scenes[..at].flat_map(earlier => earlier.memories_for(i))
+  for at, occasion in occasions {
+    spec due = occasions[..at].flat_map(earlier => earlier.memories_for(i))
 
     invariant seen == due.size and seen <= at
     invariant do_agree == (seen <= memories.size and memories[..seen] == due)
 
-    watcher = scene.crows.get(i) else continue
-    if not watcher.can_see(scene.event.spot) { continue }
-    memory = Memory { lesson: scene.lesson_for(watcher), spot: scene.event.spot, day: scene.day }
+    watcher = occasion.vantages.get(i) else continue
+    if not watcher.can_see(occasion.event.spot) { continue }
+    memory = Memory {
+      lesson: occasion.lesson_for(watcher),
+      spot: occasion.event.spot,
+      day: occasion.day,
+    }
+
     if memories.get(seen) != memory { do_agree = false }
     seen += 1
   }
@@ -36,7 +48,7 @@ pub fn accounts_for(scenes: [Scene], i: Int, memories: [Memory]) -> Bool {
   do_agree and seen == memories.size
 }
 
-fn Scene.lesson_for(self, watcher: Vantage) -> Lesson {
+fn Occasion.lesson_for(self, watcher: Vantage) -> Lesson {
   match @event.what {
     :meal(eater) if eater == watcher.name => :own_meal
     :meal(_) => :others_meal
@@ -47,7 +59,7 @@ fn Scene.lesson_for(self, watcher: Vantage) -> Lesson {
 
       // Only the crows that the watcher can see come into it.
       sees_fright =
-        @crows.any(other => watcher.can_see(other.spot) and other.would_startle_at(@event.spot))
+        @vantages.any(other => watcher.can_see(other.spot) and other.would_startle_at(@event.spot))
 
       if sees_fright { :others_startle } else { :gentle_landing }
     }

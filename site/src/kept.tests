@@ -120,7 +120,7 @@ test "a kept Wednesday resumes with its daylight, counts and notes, and its pean
   ]
 
   entries = kept.notebook.entries
-  expect entries.map(entry => entry.pages().sum(page => page.notes.size)) == [14, 17, 14, 15, 17]
+  expect entries.map(entry => entry.logs().sum(log => log.notes.size)) == [14, 17, 14, 15, 17]
   expect entries[Int(Name.bramble)].notes.last()?.text == "Watched Parson snatch one."
   play(edit kept, 3.0)
   expect kept.evening.peanuts.fates[2] == :lying(yard.lawn_spot(-119, 557))

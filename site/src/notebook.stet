@@ -12,7 +12,7 @@ import ./yard { Spot }
 pub data Note { peanut: Int, text: Text }
 
 // What was written about a crow on one evening. `shares[n]` is what it dared after n peanuts.
-pub data Page { shares: List<Share>, notes: List<Note> }
+pub data DayLog { shares: List<Share>, notes: List<Note> }
 
 pub type Entry {
   pub readonly name: Name,
@@ -20,7 +20,7 @@ pub type Entry {
   pub readonly shares: List<Share>,  // `shares[n]` is what the crow dared after n peanuts.
   pub readonly notes: List<Note> = [],
   pub readonly came_at: Int? = none,  // How many peanuts had been tossed at tonight's first visit.
-  pub readonly earlier: List<Page> = [],  // One for each finished evening, from Monday.
+  pub readonly earlier: List<DayLog> = [],  // One for each finished evening, from Monday.
 }
 
 pub Entry is Json
@@ -28,7 +28,7 @@ pub Entry is Json
 pub fn Entry.share(self) -> Share { @shares[@shares.size - 1] }
 
 // From Monday's to this evening's.
-pub fn Entry.pages(self) -> List<Page> { @earlier + [Page { shares: @shares, notes: @notes }] }
+pub fn Entry.logs(self) -> List<DayLog> { @earlier + [DayLog { shares: @shares, notes: @notes }] }
 
 pub type Notebook { pub readonly entries: List<Entry> }
 pub Notebook is Json
@@ -43,15 +43,15 @@ pub fn Notebook.new(game: Evening) -> Notebook {
   }
 }
 
-// Starts each crow's page for the evening that follows `yesterday`, with a note of the night.
-pub fn Notebook.turn_page(edit self, yesterday: Evening, game: Evening, edit gauge: Gauge) {
+// Starts each crow's log for the evening that follows `yesterday`, with a note of the night.
+pub fn Notebook.begin_day(edit self, yesterday: Evening, game: Evening, edit gauge: Gauge) {
   for edit entry in @entries {
     thinker = game.crow(entry.name).mind
     var next = Entry {
       name: entry.name,
       gap: gap_of(thinker),
       shares: [gauge.share_of(thinker)],
-      earlier: entry.pages(),
+      earlier: entry.logs(),
     }
 
     next.notes.push(Note { peanut: 0, text: note_on_night(entry, next, yesterday, game) })
@@ -68,7 +68,7 @@ fn note_on_night(was: Entry, now: Entry, yesterday: Evening, game: Evening) -> T
 }
 
 // Whether it has the evening's crows, with their courage as it is now, its visitors, and a
-// page for each earlier evening.
+// log for each earlier evening.
 pub fn Notebook.is_true_to(self, game: Evening) -> Bool {
   tossed = game.peanuts.tossed()
   @entries.map(entry => entry.name) == Name.all and @entries.all(entry => {
@@ -78,7 +78,7 @@ pub fn Notebook.is_true_to(self, game: Evening) -> Bool {
       and entry.shares.last() == share_of(thinker)
       and entry.shares.size <= tossed + 1
       and entry.earlier.size == game.earlier.size
-      and entry.earlier.all(page => 1 <= page.shares.size <= peanuts.bag_size + 1)
+      and entry.earlier.all(log => 1 <= log.shares.size <= peanuts.bag_size + 1)
       and (if game.visitors.has(entry.name) { has_come } else { entry.came_at is none })
   })
 }

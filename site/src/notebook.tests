@@ -35,8 +35,8 @@ test "the notebook has a share for each peanut, and a visitor's gap has closed" 
     players.sit(edit game, edit book, 12.0)
   }
 
-  expect book.entries.map(page => page.gap) == game.crows.map(crow => gap_of(crow.mind))
-  expect book.entries.map(page => page.share()) == game.crows.map(crow => share_of(crow.mind))
+  expect book.entries.map(entry => entry.gap) == game.crows.map(crow => gap_of(crow.mind))
+  expect book.entries.map(entry => entry.share()) == game.crows.map(crow => share_of(crow.mind))
   entry = book.entries[Int(game.visitors[0])]
   expect entry.shares.size == game.peanuts.tossed() + 1
   expect entry.came_at == game.peanuts.tossed()
@@ -88,7 +88,7 @@ test "a night takes a well fed crow from all the way to 2.8 m, and from 83% of t
   expect figures(pepper.after_night(50)) == "2.8 m, 72%"
 }
 
-test "a new evening keeps yesterday's page, and opens with one note of the night" {
+test "a new evening keeps yesterday's log, and opens with one note of the night" {
   set_time_limit(120s)
   var game = Evening(3)
   var book = Notebook(game)
@@ -99,7 +99,7 @@ test "a new evening keeps yesterday's page, and opens with one note of the night
   expect Name.all.any(name => monday.peanuts.hidden_by(name) > 0)
   for i, entry in book.entries {
     was = closed.entries[i]
-    expect entry.earlier == [Page { shares: was.shares, notes: was.notes }]
+    expect entry.earlier == [DayLog { shares: was.shares, notes: was.notes }]
     expect entry.came_at is none and entry.share() < was.share()
     [Note { peanut: 0, text }] = entry.notes else panic("there isn't just one note")
     expect text.contains("courage {was.share()}% → {entry.share()}% ({words.gap(entry.gap)})")

@@ -120,6 +120,6 @@ pub fn go_indoors(edit game: Evening, edit book: Notebook) {
 pub fn sleep(edit game: Evening, edit book: Notebook) {
   next = game.tomorrow() else panic("there's no tomorrow yet")
   var gauge = Gauge()
-  book.turn_page(game, next, edit gauge)
+  book.begin_day(game, next, edit gauge)
   game = next
 }

@@ -142,7 +142,7 @@ pub fn start_over() {
 // evening.
 pub fn come_back_tomorrow() {
   next = @evening.tomorrow() else return
-  @notebook.turn_page(@evening, next, edit @gauge)
+  @notebook.begin_day(@evening, next, edit @gauge)
   switch_to(next)
   keeping.keep()
 }

@@ -1,4 +1,4 @@
-import ../staging { crow_at, lay_peanut, witness }
+import ../fixtures { crow_at, lay_peanut, witness }
 
 // The bag is empty, and all of it is lying out of every crow's reach but for one peanut.
 fn last_peanut_at(spot: Spot) -> Evening {

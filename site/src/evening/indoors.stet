@@ -64,7 +64,7 @@ fn Evening.let_peanut_land(edit self) {
 fn Evening.foresee_vantages(self) -> List<Vantage> {
   var later = copy self
   while later.is_peanut_falling() { later.step(falling_step, :out) }
-  later.history.last_where(scene => scene.event.what is :landing(_))?.crows
+  later.history.last_where(occasion => occasion.event.what is :landing(_))?.vantages
     else panic("the landing isn't on record")
 }
 

@@ -4,7 +4,7 @@ import ../peanuts { Fate }
 import ../players { erratic_aim, frame, played_until_tuesday, toss_and_let_stop }
 import ../porch
 import ../referees { referee_reactions }
-import ../staging { finish_moving, lay_peanut, tame_crow }
+import ../fixtures { finish_moving, lay_peanut, tame_crow }
 
 test "going indoors leaves the bag and the lawn as they are, and the night is like any other" {
   var game = if each(true, false) { Evening(1) } else { fresh_tuesday() }

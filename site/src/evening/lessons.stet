@@ -15,10 +15,10 @@ fn Evening.land_as_foreseen(edit self, spot: Spot, vantages: [Vantage]) {
 
 fn Evening.vantages(self) -> List<Vantage> { @crows.map(crow => crow.vantage()) }
 
-fn frights_among(watchers: [Vantage], landing: Spot) -> List<Fright> {
-  watchers
-    .filter(watcher => watcher.would_startle_at(landing))
-    .map(watcher => Fright { name: watcher.name, spot: watcher.spot })
+fn frights_among(vantages: [Vantage], landing: Spot) -> List<Fright> {
+  vantages
+    .filter(vantage => vantage.would_startle_at(landing))
+    .map(vantage => Fright { name: vantage.name, spot: vantage.spot })
 }
 
 fn Evening.teach_where_they_stand(edit self, event: Event) {
@@ -34,13 +34,13 @@ fn Evening.teach_from_vantages(edit self, event: Event, vantages: [Vantage]) {
   claim identical(self, Evening { ..old self, crows: @crows, news: @news, history: @history })
   claim has_taught(old self, self, event, vantages)
 
-  @history.push(Scene { event, crows: vantages, day: @day })
-  spec scene = @history[@history.size - 1]
+  @history.push(Occasion { event, vantages, day: @day })
+  spec occasion = @history[@history.size - 1]
   var reactions = List<Reaction>()
   spec before = @crows
   for at, edit crow in @crows {
     invariant every i in 0..at {
-      @crows[i].mind.memories == before[i].mind.memories + scene.memories_for(i)
+      @crows[i].mind.memories == before[i].mind.memories + occasion.memories_for(i)
     }
 
     invariant every i in 0..at { has_taken_in(before[i], @crows[i], event, vantages[i]) }
@@ -59,7 +59,7 @@ fn Evening.teach_from_vantages(edit self, event: Event, vantages: [Vantage]) {
 
 // Whether the event has been put on record, and each crow has taken it in from its vantage.
 spec fn has_taught(was: Evening, now: Evening, event: Event, vantages: [Vantage]) -> Bool {
-  identical(now.history, was.history + [Scene { event, crows: vantages, day: now.day }])
+  identical(now.history, was.history + [Occasion { event, vantages, day: now.day }])
     and every i, crow in was.crows { has_taken_in(crow, now.crows[i], event, vantages[i]) }
 }
 

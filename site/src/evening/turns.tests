@@ -1,4 +1,4 @@
-import ../staging { finish_moving, lay_peanut, tame_crow }
+import ../fixtures { finish_moving, lay_peanut, tame_crow }
 
 test "a peanut near cover is soon eaten" {
   var game = Evening(1)

@@ -24,7 +24,7 @@ pub fn Evening.is_sound(self) -> Bool {
 // Whether there's a landing for each peanut that has come down, and a meal for each that's eaten,
 // on its own day.
 fn Evening.has_whole_history(self) -> Bool {
-  days = @history.map(scene => Int(scene.day))
+  days = @history.map(occasion => Int(occasion.day))
   if days != days.sorted() { return false }
   for i, outcome in @earlier {
     happenings = @happenings_on(Day.all[i])
@@ -42,5 +42,5 @@ fn Evening.has_whole_history(self) -> Bool {
 }
 
 fn Evening.happenings_on(self, day: Day) -> List<Happening> {
-  @history.filter(scene => scene.day == day).map(scene => scene.event.what)
+  @history.filter(occasion => occasion.day == day).map(occasion => occasion.event.what)
 }

@@ -1,7 +1,7 @@
 // The notebook, as it's shown beside the yard.
 import ./days { Day }
 import ./flock { Name }
-import ./notebook { Entry, Note, Page }
+import ./notebook { Entry, Note, DayLog }
 import ./paint/plumage
 import ./peanuts { bag_size }
 import ./session
@@ -15,7 +15,7 @@ table character(name: Name) -> Str {
   :mote    => "young and shy"
 }
 
-pub view Pages() {
+pub view NotebookPanel() {
   <aside class="notebook light" aria-label="Notebook">
     <header><h2>"Notebook"</h2><p>"Pick a crow to follow it."</p></header>
     <ul>
@@ -26,7 +26,7 @@ pub view Pages() {
 
 view CrowEntry(entry: Entry) {
   live is_followed = session.followed == entry.name
-  live pages = entry.pages()
+  live logs = entry.logs()
   live hunger = session.evening.crow(entry.name).mind.hunger
 
   fn pick() {
@@ -59,20 +59,20 @@ view CrowEntry(entry: Entry) {
       </dd>
       <dt>"courage"</dt>
       <dd class="courage">
-        <Courage pages={@pages}/>
+        <Courage logs={@logs}/>
         <span class="figure gap">{words.gap(entry.gap)}</span>
         <span class="figure share">"dares {entry.share()}% of the lawn"</span>
       </dd>
     </dl>
     if @is_followed and not entry.notes.is_empty() {
-      <Notes name={entry.name} pages={@pages}/>
+      <Notes name={entry.name} logs={@logs}/>
     } else {
       <p class="note">{entry.notes.last()?.text else "Has an eye on your bag."}</p>
     }
   </li>
 }
 
-view Notes(name: Name, pages: List<Page>) {
+view Notes(name: Name, logs: List<DayLog>) {
   <div
     class="notes"
     role="group"
@@ -80,7 +80,7 @@ view Notes(name: Name, pages: List<Page>) {
     on.keydown={event.stop_propagation()}
     aria-label="Notes on {name.title}, newest first"
   >
-    for i in reverse 0..pages.size { <DayOfNotes day={Day.all[i]} notes={pages[i].notes}/> }
+    for i in reverse 0..logs.size { <DayOfNotes day={Day.all[i]} notes={logs[i].notes}/> }
   </div>
 }
 
@@ -103,11 +103,11 @@ const least_span = 15
 
 // Each share, after how many peanuts of the week it came. A finished day's line runs on to the end
 // of its bag, where the night shows as a step.
-fn course_of(pages: [Page]) -> List<(Int, Int)> {
+fn course_of(logs: [DayLog]) -> List<(Int, Int)> {
   var plotted = List<(Int, Int)>()
-  for day, page in pages {
-    for peanut, share in page.shares { plotted.push((day * bag_size + peanut, share)) }
-    if day < pages.size - 1 and page.shares.last() is some(share) {
+  for day, log in logs {
+    for peanut, share in log.shares { plotted.push((day * bag_size + peanut, share)) }
+    if day < logs.size - 1 and log.shares.last() is some(share) {
       plotted.push(((day + 1) * bag_size, share))
     }
   }
@@ -116,14 +116,14 @@ fn course_of(pages: [Page]) -> List<(Int, Int)> {
 }
 
 // The days so far share the width.
-view Courage(pages: List<Page>) {
-  plotted = course_of(pages)
+view Courage(logs: List<DayLog>) {
+  plotted = course_of(logs)
   shares = plotted.map(((_, share)) => share)
   lowest = shares.min() else return
   span = max(least_span, (shares.max() else return) - lowest)
   points = plotted.map(((peanut, share)) => {
     (
-      peanut * chart_width / (bag_size * pages.size),
+      peanut * chart_width / (bag_size * logs.size),
       chart_height - (share - lowest) * chart_height / span,
     )
   })
@@ -132,8 +132,8 @@ view Courage(pages: List<Page>) {
 
   <svg viewBox="-3 -3 {chart_width + 6} {chart_height + 6}" aria-hidden="true">
     <rect width={chart_width} height={chart_height}/>
-    for night in 1..pages.size {
-      across = night * chart_width / pages.size
+    for night in 1..logs.size {
+      across = night * chart_width / logs.size
       <line x1={across} x2={across} y2={chart_height}/>
     }
     <polyline points={points.map(((across, down)) => "{across},{down}").join(" ")}/>

@@ -107,11 +107,11 @@ test "the notes are kept under their days, and the chart spans them" {
   tab = porch.sit_down_to(evening, book)
   expect tab.count(css(".note"), showing: "Overnight: courage") == 5
   tab.click("Soot")
-  pages = book.entries[Int(Name.soot)].pages()
+  logs = book.entries[Int(Name.soot)].logs()
   expect tab.texts(css(".notes h4")) == ["Wednesday", "Tuesday", "Monday"]
-  for i, page in pages.reversed() {
+  for i, log in logs.reversed() {
     expect tab.texts(css(".notes section:nth-child({i + 1}) li"))
-      == page.notes.reversed().map(note => "{note.peanut}{note.text}")
+      == log.notes.reversed().map(note => "{note.peanut}{note.text}")
   }
 
   // The line starts at its lowest, and steps down at each night, a third and two thirds along.
