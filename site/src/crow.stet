@@ -143,8 +143,6 @@ pub fn Crow.vantage(self) -> Vantage {
   Vantage { name: @name(), spot: @spot(), eye: @eye(), has_head_down: @activity is :burying(_) }
 }
 
-pub fn Crow.is_close_to(self, spot: Spot) -> Bool { @vantage().is_close_to(spot) }
-
 // A crow that's burying has its head down, and sees only what's right beside it.
 pub fn Crow.can_see(self, spot: Spot) -> Bool {
   claim if result { sight.is_clear(@eye(), spot) }

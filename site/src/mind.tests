@@ -93,7 +93,7 @@ test "hunger stays between full and starving" {
 const mid_railing = yard.railing_spot(0)
 
 // Pepper after a Monday of twenty gentle landings, and four meals in the middle of the railing.
-pub fn well_fed_pepper() -> Mind {
+fn well_fed_pepper() -> Mind {
   var pepper = Mind(:pepper, 50)
   for _ in 0..20 { pepper.learn(:gentle_landing, sheltered) }
   for _ in 0..4 { pepper.learn(:own_meal, mid_railing) }

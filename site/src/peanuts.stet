@@ -76,7 +76,7 @@ pub spec fn Tally.makes_thirty(self) -> Bool { @in_bag + @eaten + @hidden + @lyi
 
 // A peanut that's in the air or in a beak isn't counted yet.
 pub fn Peanuts.tally(self) -> Tally {
-  claim if @are_all_settled() { result.eaten + result.hidden + result.lying == 30 }
+  claim result.in_bag == @fates.count(fate => fate is :in_bag)
   claim if @are_all_still() { result.makes_thirty() }
 
   Tally {
@@ -94,8 +94,6 @@ pub fn Peanuts.hidden_by(self, name: Name) -> Int {
 }
 
 pub fn Peanuts.tossed(self) -> Int { bag_size - @left() }
-
-pub fn Peanuts.are_all_settled(self) -> Bool { @fates.all(fate => fate.is_settled()) }
 
 // Whether none is in the air or in a beak.
 pub fn Peanuts.are_all_still(self) -> Bool {

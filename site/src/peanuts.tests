@@ -1,21 +1,17 @@
-const somewhere = Spot { x: 0, y: 900 }
+import ./fixtures { lay_peanut }
 
-fn drop_one(edit peanuts: Peanuts) -> Id {
-  id = peanuts.toss() else panic("the bag is empty")
-  peanuts.come_to_rest(id, somewhere)
-  id
-}
+const somewhere = Spot { x: 0, y: 900 }
 
 test "the bag holds thirty peanuts" {
   var peanuts = Peanuts()
-  for _ in 0..30 { _ = drop_one(edit peanuts) }
+  for _ in 0..30 { _ = lay_peanut(edit peanuts, somewhere) }
   expect peanuts.toss() is none
-  expect peanuts.are_all_settled()
+  expect peanuts.tally() == Tally { in_bag: 0, eaten: 0, hidden: 0, lying: 30 }
 }
 
 test "the second crow to reach a peanut gets nothing" {
   var peanuts = Peanuts()
-  id = drop_one(edit peanuts)
+  id = lay_peanut(edit peanuts, somewhere)
   expect peanuts.pick_up(id, :soot)
   expect not peanuts.pick_up(id, :mote)
   expect peanuts.fates[id].owner() == Name.soot
@@ -29,7 +25,7 @@ test "a peanut can't be caught in the air" {
 
 test "the tally counts each fate" {
   var peanuts = Peanuts()
-  for _ in 0..7 { _ = drop_one(edit peanuts) }
+  for _ in 0..7 { _ = lay_peanut(edit peanuts, somewhere) }
   for id in 0..4 { _ = peanuts.pick_up(id, :pepper) }
   peanuts.eat(0, :pepper)
   peanuts.eat(1, :pepper)

@@ -116,9 +116,9 @@ fn celebrate(name: Name) {
 
 fn update_survey() {
   // There's nothing left to aim for once the sun has set or the evening is over.
-  is_done = @evening.is_over or @evening.has_sun_set()
-  surveyed =
-    @evening.crows.filter(crow => not is_done and crow.name() == (@followed else crow.name()))
+  surveyed = @evening.crows.filter(
+    crow => @evening.is_in_play() and crow.name() == (@followed else crow.name())
+  )
   minds = surveyed.map(crow => crow.mind)
   if not @survey.is_of(minds) { @survey.update(minds) }
 }

@@ -42,8 +42,8 @@ spec fn takes_nothing(was: Evening, now: Evening) -> Bool {
   }
 }
 
-// Whether the evening hasn't ended, nothing has been taken, and no crow has got hungrier or set off
-// for a peanut.
+// Whether dusk hasn't come meanwhile, nothing has been taken, and no crow has got hungrier or set
+// off for a peanut.
 spec fn only_winds_down(was: Evening, now: Evening) -> Bool {
   now.is_over == was.is_over and takes_nothing(was, now) and every i, crow in was.crows {
     keeps_to(crow, now.crows[i]) and now.crows[i].mind.hunger <= crow.mind.hunger

@@ -3,7 +3,7 @@ import browser
 import ../camera { Camera, Pixel, width }
 import ../days { Day }
 import ../yard { Screen, Spot }
-import ./brush { Foliage, Pen, at, box, dot, foliage, hinged, line, oval, scatter, shadow, shape }
+import ./brush { Foliage, Pen, at, box, dot, foliage, hinged, line, oval, shadow, shape }
 
 pub type Prop = scarecrow | washing | hedge | shrub | pumpkins
 
