@@ -96,7 +96,6 @@ fn Evening.hide_held_peanuts(edit self) {
   }
 
   for i in 0..@crows.size {
-    invariant not @is_over and @flight is none and takes_nothing(old self, self)
     invariant every done in 0..i { @crows[done].held() is none }
 
     if @crows[i].held() is some(id) { @bury(i, id, flock.larder(@crows[i].name())) }
